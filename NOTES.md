@@ -1,0 +1,14 @@
+# Notes
+
+## Open questions
+- **Does a worker shelve a set that's checked in?** The spec gives workers only fetches and moves. So the counter is told the slot, and the set counts as being there at once.
+- **Where is a set while it's being carried to another slot?** It counts as being in its old slot until the worker scans it at the new one, and both slots are kept for it. A check-out in that time is accepted, but nobody is sent for the set until the move ends.
+- **Can a set change hands?** The spec doesn't say, so a tag belongs for good to the customer who first checked it in. A set that's sold gets a new tag.
+
+## What must always hold
+1. Two sets never share a slot, and each stored set is in exactly one.
+2. Only I can check out my set, and the worker is sent to the slot that holds it, even if compaction was moving it.
+3. A move always goes to an empty slot in a lower rack, and nothing else is sent there meanwhile.
+4. A slot's label and its rack, level and position convert back and forth without loss.
+5. Nothing that the server confirmed is lost in a restart, and a set's history is never rewritten.
+6. Clients that act at the same time get the answers that they'd get by taking turns.
