@@ -1,0 +1,22 @@
+// Runs the hotel's commands one at a time, and logs each to disk before it's answered.
+import error
+import server/state_machine
+import ./hotel { Answer, Command, Hotel }
+import ./refusal { Refusal }
+import ./slots { Layout }
+
+pub shared port Engine = state_machine.Machine<Hotel, Command, (), Answer, Refusal, ()>
+
+// Loads the hotel from `folder`, and keeps it open while `serve` runs.
+pub fn run(folder: Path, layout: Layout, serve: concurrent fn() fails error.Error) {
+  state_machine.run(
+    Engine,
+    folder,
+    () => Hotel.new(layout),
+    execute: (edit state, command) => state.execute(command),
+    look_up: (_, _) => (),
+    serve: serve,
+  )
+}
+
+pub fn execute(command: Command) -> Answer { state_machine.execute(Engine, command) }

@@ -1,0 +1,40 @@
+// tire-hotel --listen HOST:PORT --racks N --levels N --positions N [--data DIR]
+//
+// Tracks the tire sets that a shop stores for its customers. README.md has the protocol.
+import cli
+import net
+import system
+import tasks
+import server/listener
+import server/state_machine
+import ./engine { Engine }
+import ./slots { Layout, Level, Position, Rack }
+import ./talk
+
+data Options is cli.Cli {
+  listen: net.Address,  // where counter terminals and scanners connect
+  racks: Rack,          // how many racks there are, up to 99
+  levels: Level,        // how many levels each rack has, up to 9
+  positions: Position,  // how many slots each level has, up to 99
+  data: cli.File?,      // the folder that the data is saved in (data by default)
+}
+
+fn serve(address: net.Address) {
+  has_listened = listener.serve(
+    address.host,
+    address.port,
+    talk.options,
+    port => Console.line("listening on {address.line_with_port(port)}"),
+    connection => talk.handle_connection(edit connection),
+    talk.send_goodbye,
+  )
+  if not has_listened { tasks.quit(1) }
+}
+
+fn main() {
+  system.private_file_modes()  // so that this machine's other users can't read what it saves
+  options = cli.read<Options>("tire-hotel")
+  layout = Layout { racks: options.racks, levels: options.levels, positions: options.positions }
+  folder: Path = options.data?.path() else "data"
+  with Engine = state_machine.new() { engine.run(folder, layout, () => serve(options.listen)) }
+}

@@ -1,0 +1,50 @@
+// These tests run the real main on a simulated network, disk and clock.
+import server/scenarios { power_loss, start, write_bytes }
+
+with scenarios
+
+// Runs `scene` against a server with three racks of two slots each.
+fn with_server(scene: fn()) {
+  scenarios.run(
+    main,
+    settings: ["--listen", "127.0.0.1:8090", "--racks", "3", "--levels", "1", "--positions", "2"],
+    scene,
+  )
+}
+
+// Sends a request on the named connection, which stays open. Returns the reply, which is empty if
+// there wasn't one.
+fn send(client: Str, request: Str) -> Text {
+  write_bytes(client, "{request}\n", 10s).bytes().utf8_lossy().trim_end()
+}
+
+test "check-ins fill the racks from the lowest slot, until they're full" {
+  with_server(() => {
+    labels = ["R01-L1-P01", "R01-L1-P02", "R02-L1-P01", "R02-L1-P02", "R03-L1-P01", "R03-L1-P02"]
+    for i, label in labels { expect send("desk", "CHECKIN ann T{i}") == "OK {label}" }
+    expect send("desk", "CHECKIN ann T6") == "ERR full"
+  })
+}
+
+test "a set can't be checked in twice, even after a power failure" {
+  with_server(() => {
+    expect send("desk", "CHECKIN ann T1") == "OK R01-L1-P01"
+    power_loss()
+    start([])
+    expect send("till", "CHECKIN ann T1") == "ERR stored"
+    expect send("till", "CHECKIN bob T1") == "ERR not_yours"
+    expect send("till", "CHECKIN bob T2") == "OK R01-L1-P02"
+  })
+}
+
+test "a bad argument is refused, and a line that isn't a command closes the connection" {
+  with_server(() => {
+    expect send("desk", "CHECKIN ann") == "ERR bad"
+    expect send("desk", "CHECKIN änn T1") == "ERR bad"
+
+    reply = write_bytes("desk", "DANCE\nCHECKIN ann T1\n", 1s)
+    expect reply.bytes() == "ERR unknown\n"
+    expect reply.is_closed()
+    expect send("till", "CHECKIN ann T1") == "OK R01-L1-P01"
+  })
+}

@@ -1,0 +1,7 @@
+// Why a request was refused. The client gets "ERR" and the case's name, and nothing has changed.
+pub type Refusal =
+  | unknown    // There's no such command.
+  | bad        // An argument is missing, extra or malformed.
+  | not_yours  // The set belongs to another customer.
+  | stored     // The set is in the racks already.
+  | full       // No slot is free.
