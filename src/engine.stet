@@ -2,10 +2,11 @@
 import error
 import server/state_machine
 import ./hotel { Answer, Command, Hotel }
+import ./queries { Query, Report }
 import ./refusal { Refusal }
 import ./slots { Layout }
 
-pub shared port Engine = state_machine.Machine<Hotel, Command, (), Answer, Refusal, ()>
+pub shared port Engine = state_machine.Machine<Hotel, Command, Query, Answer, Refusal, Report>
 
 // Loads the hotel from `folder`, and keeps it open while `serve` runs.
 pub fn run(folder: Path, layout: Layout, serve: concurrent fn() fails error.Error) {
@@ -14,9 +15,11 @@ pub fn run(folder: Path, layout: Layout, serve: concurrent fn() fails error.Erro
     folder,
     () => Hotel.new(layout),
     execute: (edit state, command) => state.execute(command),
-    look_up: (_, _) => (),
+    look_up: queries.look_up,
     serve: serve,
   )
 }
 
 pub fn execute(command: Command) -> Answer { state_machine.execute(Engine, command) }
+
+pub fn look_up(query: Query) -> Report { state_machine.look_up(Engine, query) }

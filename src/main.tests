@@ -48,3 +48,19 @@ test "a bad argument is refused, and a line that isn't a command closes the conn
     expect send("till", "CHECKIN ann T1") == "OK R01-L1-P01"
   })
 }
+
+test "a set is found by its tag, its slot or its owner" {
+  with_server(() => {
+    for set in ["ann T3", "bob T2", "ann T1"] { _ = send("desk", "CHECKIN {set}") }
+
+    expect send("desk", "SHOW T2") == "OK T2 bob stored R01-L1-P02"
+    expect send("desk", "SHOW T4") == "ERR missing"
+    expect send("desk", "SLOT R02-L1-P01") == "OK T1 ann stored R02-L1-P01"
+    expect send("desk", "SLOT R02-L1-P02") == "OK empty"
+    expect send("desk", "SLOT R02-L1-P03") == "ERR missing"
+    expect send("desk", "SLOT R2-L1-P1") == "ERR bad"
+    expect send("desk", "SETS ann") == "OK 2\nT1 ann stored R02-L1-P01\nT3 ann stored R01-L1-P01"
+    expect send("desk", "SETS ann T1") == "OK 1\nT3 ann stored R01-L1-P01"
+    expect send("desk", "SETS cy") == "OK 0"
+  })
+}

@@ -11,6 +11,7 @@ type Name = Text where is_name(it)
 
 // The code on a tire set's tag, which stays with the set from one season to the next.
 pub data Tag { text: Name }
+pub Tag is Ordered
 pub Tag is Bytes
 
 pub fn parse_tag(word: Str) -> Tag? { Tag { text: try Name.of(word) } }

@@ -1,22 +1,62 @@
 // Reads a request from a line, and writes the reply. README.md lists the commands.
 import ./hotel { Answer, Command }
 import ./names { Customer, Tag }
+import ./queries { Query, Report, Summary }
 import ./refusal { Refusal }
+import ./slots { Slot }
+import ./warehouse { Stay }
 
-pub fn parse(line: [u8]) -> Command fails Refusal {
+// ## Requests
+
+pub type Request = command(Command) | query(Query)
+
+pub fn parse(line: [u8]) -> Request fails Refusal {
   text = line.utf8() else fail Refusal.unknown
   match text.words().list() {
-    ["CHECKIN", customer, tag] => :check_in(read_customer(customer), read_tag(tag))
-    ["CHECKIN", ..] => fail Refusal.bad
+    ["CHECKIN", customer, tag] => :command(:check_in(read_customer(customer), read_tag(tag)))
+    ["SHOW", tag] => :query(:show(read_tag(tag)))
+    ["SLOT", label] => :query(:slot(read_slot(label)))
+    ["SETS", customer] => :query(:sets(read_customer(customer), none))
+    ["SETS", customer, after] => :query(:sets(read_customer(customer), read_tag(after)))
+    [word, ..] if is_command(word) => fail Refusal.bad
     else => fail Refusal.unknown
   }
 }
 
+fn is_command(word: Str) -> Bool { word is "CHECKIN" | "SHOW" | "SLOT" | "SETS" }
+
 fn read_customer(word: Str) -> Customer { names.parse_customer(word) else fail Refusal.bad }
 fn read_tag(word: Str) -> Tag { names.parse_tag(word) else fail Refusal.bad }
+fn read_slot(word: Str) -> Slot { slots.parse_label(word) else fail Refusal.bad }
+
+// ## Replies
 
 pub fn format_answer(answer: Answer) -> Text {
   match answer {
     :put_in(slot) => "OK {slot.label()}"
   }
 }
+
+pub fn format_report(report: Report) -> Text {
+  match report {
+    :set(summary) => "OK {format_summary(summary)}"
+    :sets(summaries) => format_listing(summaries.map(format_summary))
+    :empty_slot => "OK empty"
+    :refused(reason) => format_refusal(reason)
+  }
+}
+
+pub fn format_refusal(reason: Refusal) -> Text { "ERR {reason.name}" }
+
+fn format_listing(lines: [Text]) -> Text {
+  var listing = "OK {lines.size}"
+  for line in lines { listing.add("\n{line}") }
+  listing
+}
+
+fn format_summary(summary: Summary) -> Text {
+  place = if summary.stay is some(stay) { format_stay(stay) } else { "away" }
+  "{summary.tag.text} {summary.owner.text} {place}"
+}
+
+fn format_stay(stay: Stay) -> Text { "stored {stay.slot.label()}" }

@@ -2,6 +2,7 @@
 pub type Refusal =
   | unknown    // There's no such command.
   | bad        // An argument is missing, extra or malformed.
+  | missing    // There's no such set or slot.
   | not_yours  // The set belongs to another customer.
   | stored     // The set is in the racks already.
   | full       // No slot is free.

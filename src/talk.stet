@@ -23,7 +23,7 @@ pub fn handle_connection(edit connection: listener.Connection) {
       match e {
         // The client may be speaking another protocol, so its later lines mustn't run as commands.
         Refusal(:unknown) => return connection.send("ERR unknown\n")
-        Refusal(reason) => "ERR {reason.name}"
+        Refusal(reason) => protocol.format_refusal(reason)
         error.Error(failure) => {
           Log.line("can't carry out a request: {failure}")
           if failure.had_no_effect() { "ERR down" } else { "ERR unsure" }
@@ -35,7 +35,12 @@ pub fn handle_connection(edit connection: listener.Connection) {
   }
 }
 
-fn respond(line: [u8]) -> Text { protocol.format_answer(engine.execute(protocol.parse(line))) }
+fn respond(line: [u8]) -> Text {
+  match protocol.parse(line) {
+    :command(command) => protocol.format_answer(engine.execute(command))
+    :query(query) => protocol.format_report(engine.look_up(query))
+  }
+}
 
 // The protocol has no message for the end of a connection.
 pub fn send_goodbye(_socket: net.Conn, _reason: listener.EndReason) {}
