@@ -1,7 +1,7 @@
 // All that's saved, and the commands that change it. Nothing here waits or reads the clock, since a
 // restart runs the logged commands again.
 import bytes { Bytes }
-import ./names { Customer, Tag }
+import ./names { Customer, Device, Tag }
 import ./refusal { Refusal }
 import ./slots { Layout, Slot }
 import ./warehouse { Warehouse }
@@ -14,13 +14,15 @@ pub Hotel is Bytes
 
 pub fn Hotel.new(layout: Layout) -> Hotel { Hotel { warehouse: Warehouse.new(layout) } }
 
-pub type Command = | check_in(customer: Customer, tag: Tag)
+pub type Action = | check_in(customer: Customer, tag: Tag)
+
+pub data Command { by: Device, at: Moment, action: Action }
 pub Command is Bytes
 
 pub type Answer = | put_in(Slot)
 
 pub fn Hotel.execute(edit self, command: Command) -> Answer fails Refusal {
-  match command {
+  match command.action {
     :check_in(customer, tag) => :put_in(@check_in(customer, tag))
   }
 }

@@ -7,6 +7,7 @@ import system
 import tasks
 import server/listener
 import server/state_machine
+import ./access { Keyring }
 import ./engine { Engine }
 import ./slots { Layout, Level, Position, Rack }
 import ./talk
@@ -19,13 +20,13 @@ data Options is cli.Cli {
   data: cli.File?,      // the folder that the data is saved in (data by default)
 }
 
-fn serve(address: net.Address) {
+fn serve(address: net.Address, keyring: Keyring) {
   has_listened = listener.serve(
     address.host,
     address.port,
     talk.options,
     port => Console.line("listening on {address.line_with_port(port)}"),
-    connection => talk.handle_connection(edit connection),
+    connection => talk.handle_connection(edit connection, keyring),
     talk.send_goodbye,
   )
   if not has_listened { tasks.quit(1) }
@@ -34,7 +35,10 @@ fn serve(address: net.Address) {
 fn main() {
   system.private_file_modes()  // so that this machine's other users can't read what it saves
   options = cli.read<Options>("tire-hotel")
+  keyring = access.read_keyring()
   layout = Layout { racks: options.racks, levels: options.levels, positions: options.positions }
   folder: Path = options.data?.path() else "data"
-  with Engine = state_machine.new() { engine.run(folder, layout, () => serve(options.listen)) }
+  with Engine = state_machine.new() {
+    engine.run(folder, layout, () => serve(options.listen, keyring))
+  }
 }

@@ -1,15 +1,55 @@
 // These tests run the real main on a simulated network, disk and clock.
-import server/scenarios { power_loss, start, write_bytes }
+import server/scenarios { checkpoint, close, power_loss, send_sigterm, start, wait, write_bytes }
 
 with scenarios
 
-// Runs `scene` against a server with three racks of two slots each.
+const counters = ["desk", "till"]
+const scanners = ["red", "blue"]
+
+fn token(device: Str) -> Text { "{device}-0123456789abcdef" }
+
+fn token_list(devices: [Str]) -> Text { devices.map(name => "{name}:{token(name)}").join(",") }
+
+// Runs `scene` against a server with three racks of two slots each. Every device has signed in, on
+// a connection that's named after it.
 fn with_server(scene: fn()) {
   scenarios.run(
     main,
-    settings: ["--listen", "127.0.0.1:8090", "--racks", "3", "--levels", "1", "--positions", "2"],
-    scene,
+    settings: [
+      "--listen=127.0.0.1:8090",
+      "--racks=3",
+      "--levels=1",
+      "--positions=2",
+      "COUNTER_TOKENS={token_list(counters)}",
+      "SCANNER_TOKENS={token_list(scanners)}",
+    ],
+    () => {
+      connect_all()
+      scene()
+    },
   )
+}
+
+fn connect_all() {
+  for device in counters {
+    expect send(device, "HELLO counter {token(device)}") == "OK {device}"
+  }
+
+  for device in scanners {
+    expect send(device, "HELLO scanner {token(device)}") == "OK {device}"
+  }
+}
+
+fn reconnect_all() {
+  for device in counters { close(device) }
+  for device in scanners { close(device) }
+  connect_all()
+}
+
+fn restart_after_power_loss() {
+  power_loss()
+  start([])
+  reconnect_all()
 }
 
 // Sends a request on the named connection, which stays open. Returns the reply, which is empty if
@@ -17,6 +57,44 @@ fn with_server(scene: fn()) {
 fn send(client: Str, request: Str) -> Text {
   write_bytes(client, "{request}\n", 10s).bytes().utf8_lossy().trim_end()
 }
+
+// ## Signing in
+
+test "nothing runs without a right token" {
+  with_server(() => {
+    first_line = each("HELLO counter guess", "HELLO counter {token("red")}", "HELLO", "SHOW T1", "")
+    reply = write_bytes("stranger", "{first_line}\nCHECKIN ann T1\n", 1s)
+    expect reply.bytes() == "ERR denied\n"
+    expect reply.is_closed()
+    expect send("desk", "SHOW T1") == "ERR missing"
+  })
+}
+
+test "a silent stranger is dropped, but a silent terminal isn't" {
+  with_server(() => {
+    expect write_bytes("stranger", "", 1m).is_closed()
+    wait(8h)
+    expect send("desk", "SETS ann") == "OK 0"
+  })
+}
+
+test "a scanner can look sets up, but can't do the counter's work" {
+  with_server(() => {
+    expect send("red", "CHECKIN ann T1") == "ERR denied"
+    expect send("red", "SETS ann") == "OK 0"
+  })
+}
+
+test "the server doesn't start with a device's name that isn't a word" {
+  with_server(() => {
+    send_sigterm()
+    since = checkpoint()
+    start(["SCANNER_TOKENS=r d:{token("red")}"])
+    expect since.exit_codes() == [2]
+  })
+}
+
+// ## Checking in
 
 test "check-ins fill the racks from the lowest slot, until they're full" {
   with_server(() => {
@@ -29,8 +107,7 @@ test "check-ins fill the racks from the lowest slot, until they're full" {
 test "a set can't be checked in twice, even after a power failure" {
   with_server(() => {
     expect send("desk", "CHECKIN ann T1") == "OK R01-L1-P01"
-    power_loss()
-    start([])
+    restart_after_power_loss()
     expect send("till", "CHECKIN ann T1") == "ERR stored"
     expect send("till", "CHECKIN bob T1") == "ERR not_yours"
     expect send("till", "CHECKIN bob T2") == "OK R01-L1-P02"

@@ -22,5 +22,11 @@ pub Customer is Bytes
 
 pub fn parse_customer(word: Str) -> Customer? { Customer { text: try Name.of(word) } }
 
+// The name of a counter terminal or a scanner, which comes from its token.
+pub data Device { text: Name }
+pub Device is Bytes
+
+pub fn parse_device(word: Str) -> Device? { Device { text: try Name.of(word) } }
+
 expect parse_tag("") is none and parse_tag("a\rb") is none and parse_tag("a b") is none
 expect parse_tag("x".repeat(64)) is not none and parse_tag("x".repeat(65)) is none

@@ -1,5 +1,6 @@
 // Reads a request from a line, and writes the reply. README.md lists the commands.
-import ./hotel { Answer, Command }
+import ./access { Role }
+import ./hotel { Action, Answer }
 import ./names { Customer, Tag }
 import ./queries { Query, Report, Summary }
 import ./refusal { Refusal }
@@ -8,12 +9,19 @@ import ./warehouse { Stay }
 
 // ## Requests
 
-pub type Request = command(Command) | query(Query)
+pub type Request = action(Action) | query(Query)
+
+// Returns the role and the token in a connection's first line.
+pub fn parse_hello(line: [u8]) -> (Role, Text) fails Refusal {
+  text = line.utf8() else fail Refusal.denied
+  ["HELLO", role, token] = text.words().list() else fail Refusal.denied
+  (Role.from_name(role) else fail Refusal.denied, token)
+}
 
 pub fn parse(line: [u8]) -> Request fails Refusal {
   text = line.utf8() else fail Refusal.unknown
   match text.words().list() {
-    ["CHECKIN", customer, tag] => :command(:check_in(read_customer(customer), read_tag(tag)))
+    ["CHECKIN", customer, tag] => :action(:check_in(read_customer(customer), read_tag(tag)))
     ["SHOW", tag] => :query(:show(read_tag(tag)))
     ["SLOT", label] => :query(:slot(read_slot(label)))
     ["SETS", customer] => :query(:sets(read_customer(customer), none))

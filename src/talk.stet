@@ -2,24 +2,36 @@
 import error
 import net
 import server/listener
+import ./access { Caller, Keyring }
 import ./engine
+import ./hotel { Command }
 import ./protocol
 import ./refusal { Refusal }
 
 const max_line_size = 1_024
 
 pub const options: listener.Options = listener.Options {
-  idle_timeout: 12h,  // A counter terminal may be silent for most of a quiet day.
+  idle_timeout: 30s,  // until the client has signed in
   request_read_timeout: 30s,
   shutdown_timeout: 4s,
   files_per_connection: 0,
 }
 
-pub fn handle_connection(edit connection: listener.Connection) {
+pub fn handle_connection(edit connection: listener.Connection, keyring: Keyring) {
+  connection.mark_idle()
+  hello = connection.read_line(max_line_size)
+  caller = sign_in(connection.socket, keyring, hello) catch reason {
+    return connection.send("{protocol.format_refusal(reason)}\n")
+  }
+
+  connection.send("OK {caller.device.text}\n")
+
+  // A counter terminal may be silent all day. TCP keepalive drops a dead one.
+  connection.idle_timeout = forever
   loop {
     connection.mark_idle()  // A shutdown doesn't wait for a connection that is between requests.
     line = connection.read_line(max_line_size)
-    reply = respond(line) catch e {
+    reply = respond(caller, line) catch e {
       match e {
         // The client may be speaking another protocol, so its later lines mustn't run as commands.
         Refusal(:unknown) => return connection.send("ERR unknown\n")
@@ -35,9 +47,17 @@ pub fn handle_connection(edit connection: listener.Connection) {
   }
 }
 
-fn respond(line: [u8]) -> Text {
+fn sign_in(socket: net.Conn, keyring: Keyring, line: [u8]) -> Caller {
+  (role, token) = protocol.parse_hello(line)
+  keyring.sign_in(socket, role, token)
+}
+
+fn respond(caller: Caller, line: [u8]) -> Text {
   match protocol.parse(line) {
-    :command(command) => protocol.format_answer(engine.execute(command))
+    :action(action) => {
+      if not caller.may_do(action) { fail Refusal.denied }
+      protocol.format_answer(engine.execute(Command { by: caller.device, at: Clock.now(), action }))
+    }
     :query(query) => protocol.format_report(engine.look_up(query))
   }
 }

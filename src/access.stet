@@ -1,0 +1,43 @@
+// Who is connected, and what they may do. Each terminal and each scanner has a token of its own.
+import net
+import server/auth_throttle
+import server/config
+import ./hotel { Action }
+import ./names { Device }
+import ./refusal { Refusal }
+
+pub type Role = counter | scanner
+
+pub type Caller { pub readonly device: Device, pub readonly role: Role }
+
+pub type Keyring { counters: config.Tokens, scanners: config.Tokens }
+
+pub fn read_keyring() -> Keyring {
+  counters = config.tokens_from_env("COUNTER_TOKENS")
+  scanners = config.tokens_from_env("SCANNER_TOKENS")
+  if (counters.names() + scanners.names()).any(name => names.parse_device(name) is none) {
+    fail config.exit_error(2, "a token's name has to be one word, of up to 64 ASCII characters")
+  }
+
+  Keyring { counters, scanners }
+}
+
+pub fn Keyring.sign_in(self, socket: net.Conn, role: Role, token: Str) -> Caller fails Refusal {
+  tokens = match role {
+    :counter => @counters
+    :scanner => @scanners
+  }
+
+  match auth_throttle.verify_token_text(socket, token, tokens) {
+    :valid(name) => {
+      device = names.parse_device(name) else panic("read_keyring checked the names")
+      Caller { device, role }
+    }
+    :invalid => fail Refusal.denied
+    :try_later => fail Refusal.throttled
+  }
+}
+
+pub fn Caller.may_do(self, action: Action) -> Bool { @role == role_for(action) }
+
+table role_for(action: Action) -> Role { :check_in(_, _) => :counter }
