@@ -40,4 +40,7 @@ pub fn Keyring.sign_in(self, socket: net.Conn, role: Role, token: Str) -> Caller
 
 pub fn Caller.may_do(self, action: Action) -> Bool { @role == role_for(action) }
 
-table role_for(action: Action) -> Role { :check_in(_, _) => :counter }
+table role_for(action: Action) -> Role {
+  :check_in(_, _) or :check_out(_, _) => :counter
+  :next_job or :finish(_)             => :scanner
+}

@@ -17,6 +17,7 @@ pub fn run(folder: Path, layout: Layout, serve: concurrent fn() fails error.Erro
     execute: (edit state, command) => state.execute(command),
     look_up: queries.look_up,
     serve: serve,
+    precheck: Hotel.precheck,
   )
 }
 

@@ -2,9 +2,10 @@
 // restart runs the logged commands again.
 import bytes { Bytes }
 import ./names { Customer, Device, Tag }
+import ./planner
 import ./refusal { Refusal }
 import ./slots { Layout, Slot }
-import ./warehouse { Warehouse }
+import ./warehouse { Job, Scan, Stay, Warehouse }
 
 // What's kept about a set, even while it's on its owner's car.
 pub data Record { owner: Customer }
@@ -14,16 +15,36 @@ pub Hotel is Bytes
 
 pub fn Hotel.new(layout: Layout) -> Hotel { Hotel { warehouse: Warehouse.new(layout) } }
 
-pub type Action = | check_in(customer: Customer, tag: Tag)
+pub type Action =
+  | check_in(customer: Customer, tag: Tag)
+  | check_out(customer: Customer, tag: Tag)
+  | next_job
+  | finish(Scan)
 
 pub data Command { by: Device, at: Moment, action: Action }
 pub Command is Bytes
 
-pub type Answer = | put_in(Slot)
+// What a scanner is told: go to `slot` for the set with this tag.
+pub data Instruction { job: Job, tag: Tag, owner: Customer, slot: Slot }
+
+pub type Answer = put_in(Slot) | requested(Stay) | go(Instruction) | done
+
+// Scanners keep asking while there's no work. What's refused here isn't logged.
+pub fn Hotel.precheck(self, command: Command) fails Refusal {
+  if command.action is :next_job and planner.plan(@warehouse, command.by) is none {
+    fail Refusal.no_work
+  }
+}
 
 pub fn Hotel.execute(edit self, command: Command) -> Answer fails Refusal {
   match command.action {
     :check_in(customer, tag) => :put_in(@check_in(customer, tag))
+    :check_out(customer, tag) => :requested(@check_out(customer, tag))
+    :next_job => :go(@next_job(command.by))
+    :finish(scan) => {
+      @warehouse.finish(command.by, scan)
+      :done
+    }
   }
 }
 
@@ -32,4 +53,32 @@ fn Hotel.check_in(edit self, customer: Customer, tag: Tag) -> Slot {
   slot = @warehouse.store(tag)
   if not @records.has(tag) { @records[tag] = Record { owner: customer } }
   slot
+}
+
+fn Hotel.check_out(edit self, customer: Customer, tag: Tag) -> Stay {
+  @check_owner(customer, tag)
+  @warehouse.request(tag)
+  @warehouse.stays[tag]
+}
+
+fn Hotel.check_owner(self, customer: Customer, tag: Tag) {
+  record = @records.get(tag) else fail Refusal.missing
+  if record.owner != customer { fail Refusal.not_yours }
+}
+
+fn Hotel.next_job(edit self, scanner: Device) -> Instruction {
+  plan = planner.plan(@warehouse, scanner) else fail Refusal.no_work
+  match plan {
+    :resume(tag) => @instruction(tag)
+    :fetch(tag) => {
+      @warehouse.start_fetch(tag, scanner)
+      @instruction(tag)
+    }
+  }
+}
+
+fn Hotel.instruction(self, tag: Tag) -> Instruction {
+  stay = @warehouse.stays[tag]
+  job = stay.job else panic("the set has a job")
+  Instruction { job, tag, owner: @records[tag].owner, slot: stay.slot }
 }

@@ -141,3 +141,68 @@ test "a set is found by its tag, its slot or its owner" {
     expect send("desk", "SETS cy") == "OK 0"
   })
 }
+
+// ## Checking out
+
+test "a check-out sends a worker to the owner's set, and frees its slot once it's scanned" {
+  with_server(() => {
+    for set in ["ann T1", "bob T2"] { _ = send("desk", "CHECKIN {set}") }
+    expect send("red", "NEXT") == "ERR no_work"
+    expect send("desk", "CHECKOUT ann T1") == "OK wanted R01-L1-P01"
+    expect send("red", "NEXT") == "OK fetch 1 T1 ann R01-L1-P01"
+    expect send("blue", "NEXT") == "ERR no_work"
+    expect send("desk", "SHOW T1") == "OK T1 ann wanted R01-L1-P01 fetching red"
+    expect send("desk", "CHECKIN cy T3") == "OK R02-L1-P01"
+
+    expect send("red", "DONE 1 T1 R01-L1-P01") == "OK"
+    expect send("desk", "SHOW T1") == "OK T1 ann away"
+    expect send("desk", "CHECKIN cy T4") == "OK R01-L1-P01"
+    expect send("desk", "CHECKIN bob T1") == "ERR not_yours"
+    expect send("desk", "CHECKIN ann T1") == "OK R02-L1-P02"
+  })
+}
+
+test "only a counter can check a set out, for its owner, once" {
+  with_server(() => {
+    _ = send("desk", "CHECKIN ann T1")
+    expect send("red", "CHECKOUT ann T1") == "ERR denied"
+    expect send("desk", "CHECKOUT bob T1") == "ERR not_yours"
+    expect send("desk", "CHECKOUT ann T2") == "ERR missing"
+    expect send("desk", "CHECKOUT ann T1") == "OK wanted R01-L1-P01"
+    expect send("till", "CHECKOUT ann T1") == "ERR wanted"
+    expect send("desk", "NEXT") == "ERR denied"
+
+    _ = send("red", "NEXT")
+    expect send("red", "DONE 1 T1 R01-L1-P01") == "OK"
+    expect send("desk", "CHECKOUT ann T1") == "ERR away"
+  })
+}
+
+test "a wrong scan doesn't end a fetch" {
+  with_server(() => {
+    for request in ["CHECKIN ann T1", "CHECKIN bob T2", "CHECKOUT ann T1"] {
+      _ = send("desk", request)
+    }
+
+    _ = send("red", "NEXT")
+    expect send("red", "DONE 1 T2 R01-L1-P02") == "ERR wrong_set"
+    expect send("red", "DONE 1 T1 R01-L1-P02") == "ERR wrong_slot"
+    expect send("red", "DONE 2 T1 R01-L1-P01") == "ERR no_job"
+    expect send("red", "DONE one T1 R01-L1-P01") == "ERR bad"
+    expect send("blue", "DONE 1 T1 R01-L1-P01") == "ERR no_job"
+    expect send("red", "DONE 1 T1 R01-L1-P01") == "OK"
+    expect send("red", "DONE 1 T1 R01-L1-P01") == "ERR no_job"
+  })
+}
+
+test "sets are fetched in the order of their check-outs, and a job outlasts a restart" {
+  with_server(() => {
+    for tag in ["T1", "T2"] { _ = send("desk", "CHECKIN ann {tag}") }
+    for tag in ["T2", "T1"] { _ = send("desk", "CHECKOUT ann {tag}") }
+    expect send("red", "NEXT") == "OK fetch 1 T2 ann R01-L1-P02"
+
+    restart_after_power_loss()
+    expect send("red", "NEXT") == "OK fetch 1 T2 ann R01-L1-P02"
+    expect send("blue", "NEXT") == "OK fetch 2 T1 ann R01-L1-P01"
+  })
+}

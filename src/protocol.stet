@@ -1,11 +1,11 @@
 // Reads a request from a line, and writes the reply. README.md lists the commands.
 import ./access { Role }
-import ./hotel { Action, Answer }
+import ./hotel { Action, Answer, Instruction }
 import ./names { Customer, Tag }
 import ./queries { Query, Report, Summary }
 import ./refusal { Refusal }
 import ./slots { Slot }
-import ./warehouse { Stay }
+import ./warehouse { Scan, Stay }
 
 // ## Requests
 
@@ -22,6 +22,9 @@ pub fn parse(line: [u8]) -> Request fails Refusal {
   text = line.utf8() else fail Refusal.unknown
   match text.words().list() {
     ["CHECKIN", customer, tag] => :action(:check_in(read_customer(customer), read_tag(tag)))
+    ["CHECKOUT", customer, tag] => :action(:check_out(read_customer(customer), read_tag(tag)))
+    ["NEXT"] => :action(:next_job)
+    ["DONE", job, tag, label] => :action(:finish(read_scan(job, tag, label)))
     ["SHOW", tag] => :query(:show(read_tag(tag)))
     ["SLOT", label] => :query(:slot(read_slot(label)))
     ["SETS", customer] => :query(:sets(read_customer(customer), none))
@@ -31,18 +34,33 @@ pub fn parse(line: [u8]) -> Request fails Refusal {
   }
 }
 
-fn is_command(word: Str) -> Bool { word is "CHECKIN" | "SHOW" | "SLOT" | "SETS" }
+fn is_command(word: Str) -> Bool {
+  word is "CHECKIN" | "CHECKOUT" | "NEXT" | "DONE" | "SHOW" | "SLOT" | "SETS"
+}
 
 fn read_customer(word: Str) -> Customer { names.parse_customer(word) else fail Refusal.bad }
 fn read_tag(word: Str) -> Tag { names.parse_tag(word) else fail Refusal.bad }
 fn read_slot(word: Str) -> Slot { slots.parse_label(word) else fail Refusal.bad }
+
+fn read_scan(job: Str, tag: Str, label: Str) -> Scan {
+  job_number = job.parse_digits(10) else fail Refusal.bad
+  Scan { job_number, tag: read_tag(tag), slot: read_slot(label) }
+}
 
 // ## Replies
 
 pub fn format_answer(answer: Answer) -> Text {
   match answer {
     :put_in(slot) => "OK {slot.label()}"
+    :requested(stay) => "OK {format_stay(stay)}"
+    :go(instruction) => "OK {format_instruction(instruction)}"
+    :done => "OK"
   }
+}
+
+fn format_instruction(instruction: Instruction) -> Text {
+  Instruction { job, tag, owner, slot } = instruction
+  "fetch {job.number} {tag.text} {owner.text} {slot.label()}"
 }
 
 pub fn format_report(report: Report) -> Text {
@@ -67,4 +85,9 @@ fn format_summary(summary: Summary) -> Text {
   "{summary.tag.text} {summary.owner.text} {place}"
 }
 
-fn format_stay(stay: Stay) -> Text { "stored {stay.slot.label()}" }
+fn format_stay(stay: Stay) -> Text {
+  status = if stay.turn is none { "stored" } else { "wanted" }
+  place = "{status} {stay.slot.label()}"
+  job = stay.job else return place
+  "{place} fetching {job.scanner.text}"
+}
