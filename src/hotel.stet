@@ -8,7 +8,12 @@ import ./slots { Layout, Slot }
 import ./warehouse { Job, Scan, Stay, Warehouse }
 
 // What's kept about a set, even while it's on its owner's car.
-pub data Record { owner: Customer }
+pub data Record { owner: Customer, history: List<Event> = [] }
+
+// `slot` is where the set was once this had happened, or for :fetched, where it was taken from.
+pub data Event { at: Moment, by: Device, kind: EventKind, slot: Slot }
+
+pub type EventKind = checked_in | checked_out | fetch_started | fetched
 
 pub type Hotel { pub readonly warehouse: Warehouse, pub readonly records: Map<Tag, Record> = Map() }
 pub Hotel is Bytes
@@ -38,27 +43,35 @@ pub fn Hotel.precheck(self, command: Command) fails Refusal {
 
 pub fn Hotel.execute(edit self, command: Command) -> Answer fails Refusal {
   match command.action {
-    :check_in(customer, tag) => :put_in(@check_in(customer, tag))
-    :check_out(customer, tag) => :requested(@check_out(customer, tag))
-    :next_job => :go(@next_job(command.by))
+    :check_in(customer, tag) => :put_in(@check_in(command, customer, tag))
+    :check_out(customer, tag) => :requested(@check_out(command, customer, tag))
+    :next_job => :go(@next_job(command))
     :finish(scan) => {
       @warehouse.finish(command.by, scan)
+      @record(command, scan.tag, :fetched, scan.slot)
       :done
     }
   }
 }
 
-fn Hotel.check_in(edit self, customer: Customer, tag: Tag) -> Slot {
+fn Hotel.record(edit self, command: Command, tag: Tag, kind: EventKind, slot: Slot) {
+  @records[tag].history.push(Event { at: command.at, by: command.by, kind, slot })
+}
+
+fn Hotel.check_in(edit self, command: Command, customer: Customer, tag: Tag) -> Slot {
   if @records.get(tag) is some(record) and record.owner != customer { fail Refusal.not_yours }
   slot = @warehouse.store(tag)
   if not @records.has(tag) { @records[tag] = Record { owner: customer } }
+  @record(command, tag, :checked_in, slot)
   slot
 }
 
-fn Hotel.check_out(edit self, customer: Customer, tag: Tag) -> Stay {
+fn Hotel.check_out(edit self, command: Command, customer: Customer, tag: Tag) -> Stay {
   @check_owner(customer, tag)
   @warehouse.request(tag)
-  @warehouse.stays[tag]
+  stay = @warehouse.stays[tag]
+  @record(command, tag, :checked_out, stay.slot)
+  stay
 }
 
 fn Hotel.check_owner(self, customer: Customer, tag: Tag) {
@@ -66,12 +79,13 @@ fn Hotel.check_owner(self, customer: Customer, tag: Tag) {
   if record.owner != customer { fail Refusal.not_yours }
 }
 
-fn Hotel.next_job(edit self, scanner: Device) -> Instruction {
-  plan = planner.plan(@warehouse, scanner) else fail Refusal.no_work
+fn Hotel.next_job(edit self, command: Command) -> Instruction {
+  plan = planner.plan(@warehouse, command.by) else fail Refusal.no_work
   match plan {
     :resume(tag) => @instruction(tag)
     :fetch(tag) => {
-      @warehouse.start_fetch(tag, scanner)
+      @warehouse.start_fetch(tag, command.by)
+      @record(command, tag, :fetch_started, @warehouse.stays[tag].slot)
       @instruction(tag)
     }
   }

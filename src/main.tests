@@ -1,5 +1,8 @@
 // These tests run the real main on a simulated network, disk and clock.
-import server/scenarios { checkpoint, close, power_loss, send_sigterm, start, wait, write_bytes }
+import time
+import server/scenarios {
+  checkpoint, close, move_clock, power_loss, send_sigterm, start, wait, write_bytes,
+}
 
 with scenarios
 
@@ -204,5 +207,48 @@ test "sets are fetched in the order of their check-outs, and a job outlasts a re
     restart_after_power_loss()
     expect send("red", "NEXT") == "OK fetch 1 T2 ann R01-L1-P02"
     expect send("blue", "NEXT") == "OK fetch 2 T1 ann R01-L1-P01"
+  })
+}
+
+// ## History
+
+// Returns a set's history, without the times.
+fn history(tag: Str) -> List<Text> {
+  send("desk", "HISTORY {tag}").lines()[1..].map(line => line.words().list()[1..].join(" "))
+}
+
+test "a set's history runs on through seasons and restarts" {
+  with_server(() => {
+    for request in ["CHECKIN ann T1", "CHECKOUT bob T1"] { _ = send("desk", request) }
+    _ = send("till", "CHECKOUT ann T1")
+    send_sigterm()
+    start([])
+    reconnect_all()
+
+    for request in ["NEXT", "NEXT", "DONE 1 T1 R01-L1-P01"] { _ = send("red", request) }
+    restart_after_power_loss()
+
+    for set in ["bob T2", "ann T1"] { _ = send("desk", "CHECKIN {set}") }
+    expect history("T1") == [
+      "checked_in R01-L1-P01 desk",
+      "checked_out R01-L1-P01 till",
+      "fetch_started R01-L1-P01 red",
+      "fetched R01-L1-P01 red",
+      "checked_in R01-L1-P02 desk",
+    ]
+    expect send("desk", "HISTORY T3") == "ERR missing"
+  })
+}
+
+test "an event keeps its time when the log is run again" {
+  with_server(() => {
+    _ = send("desk", "CHECKIN ann T1")
+    before = send("desk", "HISTORY T1")
+    at = time.parse(before.words().list()[2]) else panic("an event begins with its time")
+    expect Clock.now() - 1s < at <= Clock.now()
+
+    move_clock(24h)
+    restart_after_power_loss()
+    expect send("desk", "HISTORY T1") == before
   })
 }

@@ -1,6 +1,6 @@
 // Reads a request from a line, and writes the reply. README.md lists the commands.
 import ./access { Role }
-import ./hotel { Action, Answer, Instruction }
+import ./hotel { Action, Answer, Event, Instruction }
 import ./names { Customer, Tag }
 import ./queries { Query, Report, Summary }
 import ./refusal { Refusal }
@@ -29,22 +29,28 @@ pub fn parse(line: [u8]) -> Request fails Refusal {
     ["SLOT", label] => :query(:slot(read_slot(label)))
     ["SETS", customer] => :query(:sets(read_customer(customer), none))
     ["SETS", customer, after] => :query(:sets(read_customer(customer), read_tag(after)))
+    ["HISTORY", tag] => :query(:history(read_tag(tag), 0))
+    ["HISTORY", tag, skip] => :query(:history(read_tag(tag), read_number(skip)))
     [word, ..] if is_command(word) => fail Refusal.bad
     else => fail Refusal.unknown
   }
 }
 
 fn is_command(word: Str) -> Bool {
-  word is "CHECKIN" | "CHECKOUT" | "NEXT" | "DONE" | "SHOW" | "SLOT" | "SETS"
+  word is "CHECKIN" | "CHECKOUT" | "NEXT" | "DONE" | "SHOW" | "SLOT" | "SETS" | "HISTORY"
 }
 
 fn read_customer(word: Str) -> Customer { names.parse_customer(word) else fail Refusal.bad }
 fn read_tag(word: Str) -> Tag { names.parse_tag(word) else fail Refusal.bad }
 fn read_slot(word: Str) -> Slot { slots.parse_label(word) else fail Refusal.bad }
 
+fn read_number(word: Str) -> Size {
+  number = word.parse_digits(10) else fail Refusal.bad
+  Size.of(number) else fail Refusal.bad
+}
+
 fn read_scan(job: Str, tag: Str, label: Str) -> Scan {
-  job_number = job.parse_digits(10) else fail Refusal.bad
-  Scan { job_number, tag: read_tag(tag), slot: read_slot(label) }
+  Scan { job_number: read_number(job), tag: read_tag(tag), slot: read_slot(label) }
 }
 
 // ## Replies
@@ -67,6 +73,7 @@ pub fn format_report(report: Report) -> Text {
   match report {
     :set(summary) => "OK {format_summary(summary)}"
     :sets(summaries) => format_listing(summaries.map(format_summary))
+    :events(events) => format_listing(events.map(format_event))
     :empty_slot => "OK empty"
     :refused(reason) => format_refusal(reason)
   }
@@ -90,4 +97,8 @@ fn format_stay(stay: Stay) -> Text {
   place = "{status} {stay.slot.label()}"
   job = stay.job else return place
   "{place} fetching {job.scanner.text}"
+}
+
+fn format_event(event: Event) -> Text {
+  "{event.at} {event.kind.name} {event.slot.label()} {event.by.text}"
 }

@@ -1,5 +1,5 @@
 // The requests that only read. Each is answered from one state of the hotel.
-import ./hotel { Hotel }
+import ./hotel { Event, Hotel }
 import ./names { Customer, Tag }
 import ./refusal { Refusal }
 import ./slots { Slot }
@@ -7,11 +7,16 @@ import ./warehouse { Stay }
 
 const page_size = 100  // The most lines that one listing has.
 
-pub type Query = show(Tag) | sets(Customer, after: Tag?) | slot(Slot)
+pub type Query = show(Tag) | sets(Customer, after: Tag?) | slot(Slot) | history(Tag, skip: Size)
 
 pub data Summary { tag: Tag, owner: Customer, stay: Stay? }
 
-pub type Report = set(Summary) | sets(List<Summary>) | empty_slot | refused(Refusal)
+pub type Report =
+  | set(Summary)
+  | sets(List<Summary>)
+  | empty_slot
+  | events(List<Event>)
+  | refused(Refusal)
 
 pub fn look_up(state: Hotel, query: Query) -> Report {
   match query {
@@ -20,6 +25,11 @@ pub fn look_up(state: Hotel, query: Query) -> Report {
     :slot(slot) => {
       if not state.warehouse.layout.has(slot) { return :refused(:missing) }
       show(state, state.warehouse.holders.get(slot) else return :empty_slot)
+    }
+    :history(tag, skip) => {
+      record = state.records.get(tag) else return :refused(:missing)
+      if skip >= record.history.size { return :events([]) }
+      :events(record.history[skip..].first_items(page_size))
     }
   }
 }

@@ -1,16 +1,38 @@
 import ./hotel { Action, Command }
 import ./names { Device }
 import ./slots { Layout }
+import ./warehouse { Scan }
+
+fn new_hotel() -> Hotel { Hotel.new(Layout { racks: 2, levels: 1, positions: 99 }) }
+
+fn act(edit state: Hotel, action: Action) {
+  _ = state.execute(Command { by: Device { text: "desk" }, at: Moment.epoch(), action })
+}
 
 test "a fleet's sets are listed a page at a time" {
   fleet = Customer { text: "fleet" }
-  var state = Hotel.new(Layout { racks: 2, levels: 1, positions: 99 })
+  var state = new_hotel()
   tags = List.filled_by(150, i => Tag { text: "T{i.zero_pad(3)}" })
-  for tag in tags.reversed() {
-    action = Action.check_in(fleet, tag)
-    _ = state.execute(Command { by: Device { text: "desk" }, at: Moment.epoch(), action })
-  }
+  for tag in tags.reversed() { act(edit state, :check_in(fleet, tag)) }
 
   expect sets_of(state, fleet, none).map(set => set.tag) == tags[..100]
   expect sets_of(state, fleet, tags[99]).map(set => set.tag) == tags[100..]
+}
+
+test "a long history is listed a page at a time" {
+  ann = Customer { text: "ann" }
+  tag = Tag { text: "T1" }
+  var state = new_hotel()
+  for job_number in 1..=30 {
+    act(edit state, :check_in(ann, tag))
+    act(edit state, :check_out(ann, tag))
+    act(edit state, :next_job)
+    act(edit state, :finish(Scan { job_number, tag, slot: state.warehouse.stays[tag].slot }))
+  }
+
+  events = state.records[tag].history
+  expect events.size == 120
+  expect look_up(state, :history(tag, 0)) == :events(events[..100])
+  expect look_up(state, :history(tag, 100)) == :events(events[100..])
+  expect look_up(state, :history(tag, each(120, 121))) == :events([])
 }
