@@ -26,7 +26,10 @@ pub type Action =
   | next_job
   | finish(Scan)
 
-pub data Command { by: Device, at: Moment, action: Action }
+// Who asked for an action, and when.
+pub data Stamp { by: Device, at: Moment }
+
+pub type Command = act(Stamp, Action) | set_layout(Layout)
 pub Command is Bytes
 
 // What a scanner is told: go to `slot` for the set with this tag.
@@ -36,41 +39,51 @@ pub type Answer = put_in(Slot) | requested(Stay) | go(Instruction) | done
 
 // Scanners keep asking while there's no work. What's refused here isn't logged.
 pub fn Hotel.precheck(self, command: Command) fails Refusal {
-  if command.action is :next_job and planner.plan(@warehouse, command.by) is none {
+  if command is :act(stamp, :next_job) and planner.plan(@warehouse, stamp.by) is none {
     fail Refusal.no_work
   }
 }
 
 pub fn Hotel.execute(edit self, command: Command) -> Answer fails Refusal {
-  match command.action {
-    :check_in(customer, tag) => :put_in(@check_in(command, customer, tag))
-    :check_out(customer, tag) => :requested(@check_out(command, customer, tag))
-    :next_job => :go(@next_job(command))
-    :finish(scan) => {
-      @warehouse.finish(command.by, scan)
-      @record(command, scan.tag, :fetched, scan.slot)
+  match command {
+    :act(stamp, action) => @act(stamp, action)
+    :set_layout(layout) => {
+      @warehouse.set_layout(layout)
       :done
     }
   }
 }
 
-fn Hotel.record(edit self, command: Command, tag: Tag, kind: EventKind, slot: Slot) {
-  @records[tag].history.push(Event { at: command.at, by: command.by, kind, slot })
+fn Hotel.act(edit self, stamp: Stamp, action: Action) -> Answer {
+  match action {
+    :check_in(customer, tag) => :put_in(@check_in(stamp, customer, tag))
+    :check_out(customer, tag) => :requested(@check_out(stamp, customer, tag))
+    :next_job => :go(@next_job(stamp))
+    :finish(scan) => {
+      @warehouse.finish(stamp.by, scan)
+      @record(stamp, scan.tag, :fetched, scan.slot)
+      :done
+    }
+  }
 }
 
-fn Hotel.check_in(edit self, command: Command, customer: Customer, tag: Tag) -> Slot {
+fn Hotel.record(edit self, stamp: Stamp, tag: Tag, kind: EventKind, slot: Slot) {
+  @records[tag].history.push(Event { at: stamp.at, by: stamp.by, kind, slot })
+}
+
+fn Hotel.check_in(edit self, stamp: Stamp, customer: Customer, tag: Tag) -> Slot {
   if @records.get(tag) is some(record) and record.owner != customer { fail Refusal.not_yours }
   slot = @warehouse.store(tag)
   if not @records.has(tag) { @records[tag] = Record { owner: customer } }
-  @record(command, tag, :checked_in, slot)
+  @record(stamp, tag, :checked_in, slot)
   slot
 }
 
-fn Hotel.check_out(edit self, command: Command, customer: Customer, tag: Tag) -> Stay {
+fn Hotel.check_out(edit self, stamp: Stamp, customer: Customer, tag: Tag) -> Stay {
   @check_owner(customer, tag)
   @warehouse.request(tag)
   stay = @warehouse.stays[tag]
-  @record(command, tag, :checked_out, stay.slot)
+  @record(stamp, tag, :checked_out, stay.slot)
   stay
 }
 
@@ -79,13 +92,13 @@ fn Hotel.check_owner(self, customer: Customer, tag: Tag) {
   if record.owner != customer { fail Refusal.not_yours }
 }
 
-fn Hotel.next_job(edit self, command: Command) -> Instruction {
-  plan = planner.plan(@warehouse, command.by) else fail Refusal.no_work
+fn Hotel.next_job(edit self, stamp: Stamp) -> Instruction {
+  plan = planner.plan(@warehouse, stamp.by) else fail Refusal.no_work
   match plan {
     :resume(tag) => @instruction(tag)
     :fetch(tag) => {
-      @warehouse.start_fetch(tag, command.by)
-      @record(command, tag, :fetch_started, @warehouse.stays[tag].slot)
+      @warehouse.start_fetch(tag, stamp.by)
+      @record(stamp, tag, :fetch_started, @warehouse.stays[tag].slot)
       @instruction(tag)
     }
   }

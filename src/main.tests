@@ -13,24 +13,25 @@ fn token(device: Str) -> Text { "{device}-0123456789abcdef" }
 
 fn token_list(devices: [Str]) -> Text { devices.map(name => "{name}:{token(name)}").join(",") }
 
+fn settings(racks: Int = 3, levels: Int = 1) -> List<Text> {
+  [
+    "--listen=127.0.0.1:8090",
+    "--racks={racks}",
+    "--levels={levels}",
+    "--positions=2",
+    "COUNTER_TOKENS={token_list(counters)}",
+    "SCANNER_TOKENS={token_list(scanners)}",
+  ]
+}
+
 // Runs `scene` against a server with three racks of two slots each. Every device has signed in, on
 // a connection that's named after it.
 fn with_server(scene: fn()) {
-  scenarios.run(
-    main,
-    settings: [
-      "--listen=127.0.0.1:8090",
-      "--racks=3",
-      "--levels=1",
-      "--positions=2",
-      "COUNTER_TOKENS={token_list(counters)}",
-      "SCANNER_TOKENS={token_list(scanners)}",
-    ],
-    () => {
-      connect_all()
-      scene()
-    },
-  )
+  scenarios.run(main, autostart: false, () => {
+    start(settings())
+    connect_all()
+    scene()
+  })
 }
 
 fn connect_all() {
@@ -250,5 +251,35 @@ test "an event keeps its time when the log is run again" {
     move_clock(24h)
     restart_after_power_loss()
     expect send("desk", "HISTORY T1") == before
+  })
+}
+
+// ## Changing the racks
+
+test "racks can be added, and the sets keep their labels" {
+  with_server(() => {
+    for i in 0..6 { _ = send("desk", "CHECKIN ann T{i}") }
+    send_sigterm()
+    start(settings(levels: 2))
+    reconnect_all()
+
+    expect send("desk", "LAYOUT") == "OK 3 2 2"
+    expect send("desk", "SHOW T2") == "OK T2 ann stored R02-L1-P01"
+    expect send("desk", "CHECKIN ann T6") == "OK R01-L2-P01"
+  })
+}
+
+test "only empty racks can be taken away" {
+  with_server(() => {
+    for i in 0..3 { _ = send("desk", "CHECKIN ann T{i}") }
+    send_sigterm()
+    since = checkpoint()
+    start(settings(racks: 1))
+    expect since.exit_codes() == [2]
+
+    start(settings(racks: 2))
+    reconnect_all()
+    expect send("desk", "CHECKIN ann T3") == "OK R02-L1-P02"
+    expect send("desk", "CHECKIN ann T4") == "ERR full"
   })
 }

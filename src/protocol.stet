@@ -31,13 +31,14 @@ pub fn parse(line: [u8]) -> Request fails Refusal {
     ["SETS", customer, after] => :query(:sets(read_customer(customer), read_tag(after)))
     ["HISTORY", tag] => :query(:history(read_tag(tag), 0))
     ["HISTORY", tag, skip] => :query(:history(read_tag(tag), read_number(skip)))
+    ["LAYOUT"] => :query(:layout)
     [word, ..] if is_command(word) => fail Refusal.bad
     else => fail Refusal.unknown
   }
 }
 
 fn is_command(word: Str) -> Bool {
-  word is "CHECKIN" | "CHECKOUT" | "NEXT" | "DONE" | "SHOW" | "SLOT" | "SETS" | "HISTORY"
+  word is "CHECKIN" | "CHECKOUT" | "NEXT" | "DONE" | "SHOW" | "SLOT" | "SETS" | "HISTORY" | "LAYOUT"
 }
 
 fn read_customer(word: Str) -> Customer { names.parse_customer(word) else fail Refusal.bad }
@@ -75,6 +76,7 @@ pub fn format_report(report: Report) -> Text {
     :sets(summaries) => format_listing(summaries.map(format_summary))
     :events(events) => format_listing(events.map(format_event))
     :empty_slot => "OK empty"
+    :layout(layout) => "OK {layout.racks} {layout.levels} {layout.positions}"
     :refused(reason) => format_refusal(reason)
   }
 }

@@ -2,12 +2,17 @@
 import ./hotel { Event, Hotel }
 import ./names { Customer, Tag }
 import ./refusal { Refusal }
-import ./slots { Slot }
+import ./slots { Layout, Slot }
 import ./warehouse { Stay }
 
 const page_size = 100  // The most lines that one listing has.
 
-pub type Query = show(Tag) | sets(Customer, after: Tag?) | slot(Slot) | history(Tag, skip: Size)
+pub type Query =
+  | show(Tag)
+  | sets(Customer, after: Tag?)
+  | slot(Slot)
+  | history(Tag, skip: Size)
+  | layout
 
 pub data Summary { tag: Tag, owner: Customer, stay: Stay? }
 
@@ -16,6 +21,7 @@ pub type Report =
   | sets(List<Summary>)
   | empty_slot
   | events(List<Event>)
+  | layout(Layout)
   | refused(Refusal)
 
 pub fn look_up(state: Hotel, query: Query) -> Report {
@@ -31,6 +37,7 @@ pub fn look_up(state: Hotel, query: Query) -> Report {
       if skip >= record.history.size { return :events([]) }
       :events(record.history[skip..].first_items(page_size))
     }
+    :layout => :layout(state.warehouse.layout)
   }
 }
 

@@ -1,12 +1,11 @@
-import ./hotel { Action, Command }
+import ./hotel { Action, Stamp }
 import ./names { Device }
-import ./slots { Layout }
 import ./warehouse { Scan }
 
 fn new_hotel() -> Hotel { Hotel.new(Layout { racks: 2, levels: 1, positions: 99 }) }
 
 fn act(edit state: Hotel, action: Action) {
-  _ = state.execute(Command { by: Device { text: "desk" }, at: Moment.epoch(), action })
+  _ = state.execute(:act(Stamp { by: Device { text: "desk" }, at: Moment.epoch() }, action))
 }
 
 test "a fleet's sets are listed a page at a time" {

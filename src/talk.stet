@@ -4,7 +4,7 @@ import net
 import server/listener
 import ./access { Caller, Keyring }
 import ./engine
-import ./hotel { Command }
+import ./hotel { Stamp }
 import ./protocol
 import ./refusal { Refusal }
 
@@ -56,7 +56,8 @@ fn respond(caller: Caller, line: [u8]) -> Text {
   match protocol.parse(line) {
     :action(action) => {
       if not caller.may_do(action) { fail Refusal.denied }
-      protocol.format_answer(engine.execute(Command { by: caller.device, at: Clock.now(), action }))
+      stamp = Stamp { by: caller.device, at: Clock.now() }
+      protocol.format_answer(engine.execute(:act(stamp, action)))
     }
     :query(query) => protocol.format_report(engine.look_up(query))
   }

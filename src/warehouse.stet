@@ -29,6 +29,11 @@ pub Warehouse is Bytes
 
 pub fn Warehouse.new(layout: Layout) -> Warehouse { Warehouse { layout } }
 
+pub fn Warehouse.set_layout(edit self, layout: Layout) fails Refusal {
+  if @holders.any((slot, _) => not layout.has(slot)) { fail Refusal.stored }
+  @layout = layout
+}
+
 // ## Checking in
 
 pub fn Warehouse.lowest_free_slot(self) -> Slot? {
