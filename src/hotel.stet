@@ -2,7 +2,7 @@
 // restart runs the logged commands again.
 import bytes { Bytes }
 import ./names { Customer, Device, Tag }
-import ./planner
+import ./planner { Plan }
 import ./refusal { Refusal }
 import ./slots { Layout, Slot }
 import ./warehouse { Job, Scan, Stay, Warehouse }
@@ -13,12 +13,26 @@ pub data Record { owner: Customer, history: List<Event> = [] }
 // `slot` is where the set was once this had happened, or for :fetched, where it was taken from.
 pub data Event { at: Moment, by: Device, kind: EventKind, slot: Slot }
 
-pub type EventKind = checked_in | checked_out | fetch_started | fetched
+pub type EventKind = checked_in | checked_out | fetch_started | fetched | move_started | moved
 
-pub type Hotel { pub readonly warehouse: Warehouse, pub readonly records: Map<Tag, Record> = Map() }
+// `settle_time` is how long compaction leaves a set alone after it's put down.
+pub data Settings { layout: Layout, settle_time: Duration }
+
+pub type Hotel {
+  pub readonly warehouse: Warehouse,
+  pub readonly records: Map<Tag, Record> = Map(),
+  settle_time: Duration,
+}
+
 pub Hotel is Bytes
 
-pub fn Hotel.new(layout: Layout) -> Hotel { Hotel { warehouse: Warehouse.new(layout) } }
+pub fn Hotel.new(settings: Settings) -> Hotel {
+  Hotel { warehouse: Warehouse.new(settings.layout), settle_time: settings.settle_time }
+}
+
+pub fn Hotel.settings(self) -> Settings {
+  Settings { layout: @warehouse.layout, settle_time: @settle_time }
+}
 
 pub type Action =
   | check_in(customer: Customer, tag: Tag)
@@ -29,7 +43,7 @@ pub type Action =
 // Who asked for an action, and when.
 pub data Stamp { by: Device, at: Moment }
 
-pub type Command = act(Stamp, Action) | set_layout(Layout)
+pub type Command = act(Stamp, Action) | configure(Settings)
 pub Command is Bytes
 
 // What a scanner is told: go to `slot` for the set with this tag.
@@ -39,16 +53,15 @@ pub type Answer = put_in(Slot) | requested(Stay) | go(Instruction) | done
 
 // Scanners keep asking while there's no work. What's refused here isn't logged.
 pub fn Hotel.precheck(self, command: Command) fails Refusal {
-  if command is :act(stamp, :next_job) and planner.plan(@warehouse, stamp.by) is none {
-    fail Refusal.no_work
-  }
+  if command is :act(stamp, :next_job) and @plan(stamp) is none { fail Refusal.no_work }
 }
 
 pub fn Hotel.execute(edit self, command: Command) -> Answer fails Refusal {
   match command {
     :act(stamp, action) => @act(stamp, action)
-    :set_layout(layout) => {
-      @warehouse.set_layout(layout)
+    :configure(settings) => {
+      @warehouse.set_layout(settings.layout)
+      @settle_time = settings.settle_time
       :done
     }
   }
@@ -60,8 +73,8 @@ fn Hotel.act(edit self, stamp: Stamp, action: Action) -> Answer {
     :check_out(customer, tag) => :requested(@check_out(stamp, customer, tag))
     :next_job => :go(@next_job(stamp))
     :finish(scan) => {
-      @warehouse.finish(stamp.by, scan)
-      @record(stamp, scan.tag, :fetched, scan.slot)
+      task = @warehouse.finish(stamp.by, scan, stamp.at)
+      @record(stamp, scan.tag, if task is :fetch { :fetched } else { :moved }, scan.slot)
       :done
     }
   }
@@ -73,7 +86,7 @@ fn Hotel.record(edit self, stamp: Stamp, tag: Tag, kind: EventKind, slot: Slot) 
 
 fn Hotel.check_in(edit self, stamp: Stamp, customer: Customer, tag: Tag) -> Slot {
   if @records.get(tag) is some(record) and record.owner != customer { fail Refusal.not_yours }
-  slot = @warehouse.store(tag)
+  slot = @warehouse.store(tag, stamp.at)
   if not @records.has(tag) { @records[tag] = Record { owner: customer } }
   @record(stamp, tag, :checked_in, slot)
   slot
@@ -92,13 +105,18 @@ fn Hotel.check_owner(self, customer: Customer, tag: Tag) {
   if record.owner != customer { fail Refusal.not_yours }
 }
 
+fn Hotel.plan(self, stamp: Stamp) -> Plan? {
+  planner.plan(@warehouse, stamp.by, stamp.at, @settle_time)
+}
+
 fn Hotel.next_job(edit self, stamp: Stamp) -> Instruction {
-  plan = planner.plan(@warehouse, stamp.by) else fail Refusal.no_work
+  plan = @plan(stamp) else fail Refusal.no_work
   match plan {
     :resume(tag) => @instruction(tag)
-    :fetch(tag) => {
-      @warehouse.start_fetch(tag, stamp.by)
-      @record(stamp, tag, :fetch_started, @warehouse.stays[tag].slot)
+    :start(tag, task) => {
+      @warehouse.start(stamp.by, tag, task)
+      kind: EventKind = if task is :fetch { :fetch_started } else { :move_started }
+      @record(stamp, tag, kind, @warehouse.stays[tag].slot)
       @instruction(tag)
     }
   }

@@ -1,4 +1,4 @@
-// tire-hotel --listen HOST:PORT --racks N --levels N --positions N [--data DIR]
+// tire-hotel --listen HOST:PORT --racks N --levels N --positions N [--settle TIME] [--data DIR]
 //
 // Tracks the tire sets that a shop stores for its customers. README.md has the protocol.
 import cli
@@ -9,15 +9,17 @@ import server/listener
 import server/state_machine
 import ./access { Keyring }
 import ./engine { Engine }
+import ./hotel { Settings }
 import ./slots { Layout, Level, Position, Rack }
 import ./talk
 
 data Options is cli.Cli {
-  listen: net.Address,  // where counter terminals and scanners connect
-  racks: Rack,          // how many racks there are, up to 99
-  levels: Level,        // how many levels each rack has, up to 9
-  positions: Position,  // how many slots each level has, up to 99
-  data: cli.File?,      // the folder that the data is saved in (data by default)
+  listen: net.Address,     // where counter terminals and scanners connect
+  racks: Rack,             // how many racks there are
+  levels: Level,           // how many levels each rack has
+  positions: Position,     // how many slots each level has
+  settle: Duration = 10m,  // how long compaction leaves a set alone after it's put down
+  data: cli.File?,         // the folder that the data is saved in (data by default)
 }
 
 fn serve(address: net.Address, keyring: Keyring) {
@@ -37,8 +39,9 @@ fn main() {
   options = cli.read<Options>("tire-hotel")
   keyring = access.read_keyring()
   layout = Layout { racks: options.racks, levels: options.levels, positions: options.positions }
+  settings = Settings { layout, settle_time: options.settle }
   folder: Path = options.data?.path() else "data"
   with Engine = state_machine.new() {
-    engine.run(folder, layout, () => serve(options.listen, keyring))
+    engine.run(folder, settings, () => serve(options.listen, keyring))
   }
 }

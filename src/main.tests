@@ -211,6 +211,86 @@ test "sets are fetched in the order of their check-outs, and a job outlasts a re
   })
 }
 
+// ## Compaction
+
+// Fills the racks with ann's T0 to T5, and hands out T0 to T2 by jobs 1 to 3. That leaves T3 in
+// R02-L1-P02, and T4 and T5 in rack 3.
+fn empty_the_lower_racks() {
+  for i in 0..6 { _ = send("desk", "CHECKIN ann T{i}") }
+  for i, label in ["R01-L1-P01", "R01-L1-P02", "R02-L1-P01"] {
+    _ = send("desk", "CHECKOUT ann T{i}")
+    _ = send("red", "NEXT")
+    expect send("red", "DONE {i + 1} T{i} {label}") == "OK"
+  }
+}
+
+test "compaction brings the highest sets down, and stops when no lower rack has room" {
+  with_server(() => {
+    empty_the_lower_racks()
+    wait(10m)
+    expect send("red", "NEXT") == "OK move 4 T5 ann R03-L1-P02 R01-L1-P01"
+    expect send("blue", "NEXT") == "OK move 5 T4 ann R03-L1-P01 R01-L1-P02"
+    expect send("blue", "DONE 5 T4 R01-L1-P02") == "OK"
+    expect send("red", "DONE 4 T5 R01-L1-P01") == "OK"
+
+    wait(10m)
+    expect send("red", "NEXT") == "ERR no_work"
+    expect send("desk", "SLOT R03-L1-P02") == "OK empty"
+    expect history("T5")
+      == ["checked_in R03-L1-P02 desk", "move_started R03-L1-P02 red", "moved R01-L1-P01 red"]
+  })
+}
+
+test "a set isn't moved until it has had time to reach its slot" {
+  with_server(() => {
+    empty_the_lower_racks()
+    wait(9m)
+    expect send("red", "NEXT") == "ERR no_work"
+
+    start(settings() + ["--settle=5m"])
+    reconnect_all()
+    expect send("red", "NEXT") == "OK move 4 T5 ann R03-L1-P02 R01-L1-P01"
+  })
+}
+
+test "a clock that was a year ahead doesn't hold compaction up" {
+  with_server(() => {
+    move_clock(365 * 24h)
+    empty_the_lower_racks()
+    move_clock(-365 * 24h)
+    expect send("red", "NEXT") == "OK move 4 T5 ann R03-L1-P02 R01-L1-P01"
+  })
+}
+
+test "both of a move's slots are kept for its set, through a restart too" {
+  with_server(() => {
+    empty_the_lower_racks()
+    wait(10m)
+    _ = send("red", "NEXT")
+    restart_after_power_loss()
+
+    expect send("desk", "SLOT R01-L1-P01") == "OK T5 ann stored R03-L1-P02 moving red R01-L1-P01"
+    expect send("desk", "CHECKIN bob T6") == "OK R01-L1-P02"
+    expect send("desk", "CHECKIN bob T7") == "OK R02-L1-P01"
+    expect send("desk", "CHECKIN bob T8") == "ERR full"
+    expect send("red", "DONE 4 T5 R03-L1-P02") == "ERR wrong_slot"
+    expect send("red", "DONE 4 T5 R01-L1-P01") == "OK"
+    expect send("desk", "CHECKIN bob T8") == "OK R03-L1-P02"
+  })
+}
+
+test "a set that's checked out during its move is fetched from its new slot, before other moves" {
+  with_server(() => {
+    empty_the_lower_racks()
+    wait(10m)
+    _ = send("red", "NEXT")
+    expect send("desk", "CHECKOUT ann T5") == "OK wanted R03-L1-P02 moving red R01-L1-P01"
+    expect send("blue", "NEXT") == "OK move 5 T4 ann R03-L1-P01 R01-L1-P02"
+    expect send("red", "DONE 4 T5 R01-L1-P01") == "OK"
+    expect send("red", "NEXT") == "OK fetch 6 T5 ann R01-L1-P01"
+  })
+}
+
 // ## History
 
 // Returns a set's history, without the times.

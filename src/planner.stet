@@ -1,14 +1,19 @@
 // Chooses what a scanner does next.
 import ./names { Device, Tag }
-import ./warehouse { Warehouse }
+import ./slots { Slot }
+import ./warehouse { Stay, Task, Warehouse }
 
-pub type Plan = resume(Tag) | fetch(Tag)
+pub type Plan = resume(Tag) | start(Tag, Task)
 
 // A scanner has one job at a time, so one that asks again, as after a lost reply, gets the same
-// job.
-pub fn plan(racks: Warehouse, scanner: Device) -> Plan? {
+// job. Otherwise waiting customers come before compaction.
+pub fn plan(racks: Warehouse, scanner: Device, now: Moment, settle_time: Duration) -> Plan? {
   if racks.set_handled_by(scanner) is some(tag) { return :resume(tag) }
-  :fetch(try longest_waiting(racks))
+  if longest_waiting(racks) is some(tag) { return :start(tag, :fetch) }
+
+  tag = try highest_movable(racks, now, settle_time)
+  to = try racks.lowest_free_slot()
+  if to.rack < racks.stays[tag].slot.rack { :start(tag, :move(to)) } else { none }
 }
 
 // Returns the set that's first in line, of those that no worker has yet.
@@ -23,4 +28,23 @@ fn longest_waiting(racks: Warehouse) -> Tag? {
   }
 
   first
+}
+
+fn highest_movable(racks: Warehouse, now: Moment, settle_time: Duration) -> Tag? {
+  var highest: Tag? = none, highest_slot: Slot? = none
+  for tag, stay in racks.stays {
+    if highest_slot is some(slot) and stay.slot < slot { continue }
+    if stay.job is none and has_settled(stay, now, settle_time) {
+      highest = tag
+      highest_slot = stay.slot
+    }
+  }
+
+  highest
+}
+
+// A set that was just checked in may still be on its way to its slot. A time that's far in the
+// future came from a wrong clock, and mustn't keep the set where it is.
+fn has_settled(stay: Stay, now: Moment, settle_time: Duration) -> Bool {
+  now - stay.put_down_at >= settle_time or stay.put_down_at - now >= settle_time
 }

@@ -1,6 +1,6 @@
 // Reads a request from a line, and writes the reply. README.md lists the commands.
 import ./access { Role }
-import ./hotel { Action, Answer, Event, Instruction }
+import ./hotel { Action, Answer, Event, Instruction, Settings }
 import ./names { Customer, Tag }
 import ./queries { Query, Report, Summary }
 import ./refusal { Refusal }
@@ -31,7 +31,7 @@ pub fn parse(line: [u8]) -> Request fails Refusal {
     ["SETS", customer, after] => :query(:sets(read_customer(customer), read_tag(after)))
     ["HISTORY", tag] => :query(:history(read_tag(tag), 0))
     ["HISTORY", tag, skip] => :query(:history(read_tag(tag), read_number(skip)))
-    ["LAYOUT"] => :query(:layout)
+    ["LAYOUT"] => :query(:settings)
     [word, ..] if is_command(word) => fail Refusal.bad
     else => fail Refusal.unknown
   }
@@ -67,7 +67,11 @@ pub fn format_answer(answer: Answer) -> Text {
 
 fn format_instruction(instruction: Instruction) -> Text {
   Instruction { job, tag, owner, slot } = instruction
-  "fetch {job.number} {tag.text} {owner.text} {slot.label()}"
+  set = "{job.number} {tag.text} {owner.text} {slot.label()}"
+  match job.task {
+    :fetch => "fetch {set}"
+    :move(to) => "move {set} {to.label()}"
+  }
 }
 
 pub fn format_report(report: Report) -> Text {
@@ -76,7 +80,7 @@ pub fn format_report(report: Report) -> Text {
     :sets(summaries) => format_listing(summaries.map(format_summary))
     :events(events) => format_listing(events.map(format_event))
     :empty_slot => "OK empty"
-    :layout(layout) => "OK {layout.racks} {layout.levels} {layout.positions}"
+    :settings(Settings { layout, .. }) => "OK {layout.racks} {layout.levels} {layout.positions}"
     :refused(reason) => format_refusal(reason)
   }
 }
@@ -98,7 +102,10 @@ fn format_stay(stay: Stay) -> Text {
   status = if stay.turn is none { "stored" } else { "wanted" }
   place = "{status} {stay.slot.label()}"
   job = stay.job else return place
-  "{place} fetching {job.scanner.text}"
+  match job.task {
+    :fetch => "{place} fetching {job.scanner.text}"
+    :move(to) => "{place} moving {job.scanner.text} {to.label()}"
+  }
 }
 
 fn format_event(event: Event) -> Text {

@@ -1,8 +1,8 @@
 // The requests that only read. Each is answered from one state of the hotel.
-import ./hotel { Event, Hotel }
+import ./hotel { Event, Hotel, Settings }
 import ./names { Customer, Tag }
 import ./refusal { Refusal }
-import ./slots { Layout, Slot }
+import ./slots { Slot }
 import ./warehouse { Stay }
 
 const page_size = 100  // The most lines that one listing has.
@@ -12,7 +12,7 @@ pub type Query =
   | sets(Customer, after: Tag?)
   | slot(Slot)
   | history(Tag, skip: Size)
-  | layout
+  | settings
 
 pub data Summary { tag: Tag, owner: Customer, stay: Stay? }
 
@@ -21,7 +21,7 @@ pub type Report =
   | sets(List<Summary>)
   | empty_slot
   | events(List<Event>)
-  | layout(Layout)
+  | settings(Settings)
   | refused(Refusal)
 
 pub fn look_up(state: Hotel, query: Query) -> Report {
@@ -37,7 +37,7 @@ pub fn look_up(state: Hotel, query: Query) -> Report {
       if skip >= record.history.size { return :events([]) }
       :events(record.history[skip..].first_items(page_size))
     }
-    :layout => :layout(state.warehouse.layout)
+    :settings => :settings(state.settings())
   }
 }
 

@@ -1,8 +1,11 @@
 import ./hotel { Action, Stamp }
 import ./names { Device }
+import ./slots { Layout }
 import ./warehouse { Scan }
 
-fn new_hotel() -> Hotel { Hotel.new(Layout { racks: 2, levels: 1, positions: 99 }) }
+fn new_hotel() -> Hotel {
+  Hotel.new(Settings { layout: Layout { racks: 2, levels: 1, positions: 99 }, settle_time: 0s })
+}
 
 fn act(edit state: Hotel, action: Action) {
   _ = state.execute(:act(Stamp { by: Device { text: "desk" }, at: Moment.epoch() }, action))

@@ -6,13 +6,16 @@ import ./slots { Layout, Slot }
 
 // A set's time in the racks, from its check-in until it's fetched.
 pub data Stay {
-  slot: Slot,
+  slot: Slot,  // During a move, this is the slot that it's coming from.
+  put_down_at: Moment,
   turn: Int? = none,  // Its place in the line of check-outs, if its owner has asked for it.
   job: Job? = none,
 }
 
 // A worker's trip to a set. A number is never used again, so a late scan can't end a newer job.
-pub data Job { number: Int, scanner: Device }
+pub data Job { number: Int, scanner: Device, task: Task }
+
+pub type Task = fetch | move(to: Slot)
 
 // What a worker scanned to end a job: the set's tag, and the label of a slot.
 pub data Scan { job_number: Int, tag: Tag, slot: Slot }
@@ -20,7 +23,8 @@ pub data Scan { job_number: Int, tag: Tag, slot: Slot }
 pub type Warehouse {
   pub readonly layout: Layout,
   pub readonly stays: Map<Tag, Stay> = Map(),
-  pub readonly holders: Map<Slot, Tag> = Map(),  // A slot that isn't here is free.
+  // The set that's in each slot, or is being moved there. A slot that isn't here is free.
+  pub readonly holders: Map<Slot, Tag> = Map(),
   turns_given: Int = 0,
   jobs_given: Int = 0,
 }
@@ -50,10 +54,10 @@ pub fn Warehouse.lowest_free_slot(self) -> Slot? {
 }
 
 // Gives a set the lowest free slot, and returns that.
-pub fn Warehouse.store(edit self, tag: Tag) -> Slot fails Refusal {
+pub fn Warehouse.store(edit self, tag: Tag, now: Moment) -> Slot fails Refusal {
   if @stays.has(tag) { fail Refusal.stored }
   slot = @lowest_free_slot() else fail Refusal.full
-  @stays[tag] = Stay { slot }
+  @stays[tag] = Stay { slot, put_down_at: now }
   @holders[slot] = tag
   slot
 }
@@ -78,25 +82,55 @@ pub fn Warehouse.set_handled_by(self, scanner: Device) -> Tag? {
   none
 }
 
-pub fn Warehouse.start_fetch(edit self, tag: Tag, scanner: Device) {
-  require @stays.get(tag) is some(stay) and stay.turn is not none and stay.job is none
-
-  @jobs_given += 1
-  @stays[tag].job = Job { number: @jobs_given, scanner }
+// A fetch is only for a set that its owner has asked for, and a move is only to a free slot in a
+// lower rack.
+pub fn Warehouse.can_start(self, tag: Tag, task: Task) -> Bool {
+  stay = @stays.get(tag) else return false
+  if stay.job is not none { return false }
+  match task {
+    :fetch => stay.turn is not none
+    :move(to) => @layout.has(to) and not @holders.has(to) and to.rack < stay.slot.rack
+  }
 }
 
-// Ends a fetch, if the scan shows the right set in the right slot.
-pub fn Warehouse.finish(edit self, scanner: Device, scan: Scan) fails Refusal {
-  @check_job(scanner, scan)
-  slot = @stays[scan.tag].slot
-  if scan.slot != slot { fail Refusal.wrong_slot }
-  @stays.swap_remove(scan.tag)
-  @holders.swap_remove(slot)
+pub fn Warehouse.start(edit self, scanner: Device, tag: Tag, task: Task) {
+  require @can_start(tag, task)
+
+  @jobs_given += 1
+  @stays[tag].job = Job { number: @jobs_given, scanner, task }
+  if task is :move(to) { @holders[to] = tag }
+}
+
+// Ends a job, and returns what it was. A fetch is scanned at the slot that the set is taken from,
+// and a move at the one that it's put in.
+pub fn Warehouse.finish(edit self, scanner: Device, scan: Scan, now: Moment) -> Task fails Refusal {
+  job = @scanned_job(scanner, scan)
+  stay = @stays[scan.tag]
+  match job.task {
+    :fetch => {
+      if scan.slot != stay.slot { fail Refusal.wrong_slot }
+      @stays.swap_remove(scan.tag)
+    }
+    :move(to) => {
+      if scan.slot != to { fail Refusal.wrong_slot }
+      @stays[scan.tag] = Stay { slot: to, put_down_at: now, turn: stay.turn }
+    }
+  }
+
+  @holders.swap_remove(stay.slot)
+  job.task
 }
 
 // Fails unless the scanner has the job that it names, and scanned that job's set.
-fn Warehouse.check_job(self, scanner: Device, scan: Scan) {
-  tag = @set_handled_by(scanner) else fail Refusal.no_job
-  if @stays[tag].job?.number != scan.job_number { fail Refusal.no_job }
-  if tag != scan.tag { fail Refusal.wrong_set }
+fn Warehouse.scanned_job(self, scanner: Device, scan: Scan) -> Job {
+  if @stays.get(scan.tag)?.job is some(job) and job.matches(scanner, scan) { return job }
+  if @stays.any((_, stay) => stay.job is some(job) and job.matches(scanner, scan)) {
+    fail Refusal.wrong_set
+  }
+
+  fail Refusal.no_job
+}
+
+fn Job.matches(self, scanner: Device, scan: Scan) -> Bool {
+  @scanner == scanner and @number == scan.job_number
 }
