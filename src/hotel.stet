@@ -13,7 +13,16 @@ pub data Record { owner: Customer, history: List<Event> = [] }
 // `slot` is where the set was once this had happened, or for :fetched, where it was taken from.
 pub data Event { at: Moment, by: Device, kind: EventKind, slot: Slot }
 
-pub type EventKind = checked_in | checked_out | fetch_started | fetched | move_started | moved
+pub type EventKind =
+  | checked_in
+  | checked_out
+  | canceled
+  | fetch_started
+  | fetched
+  | move_started
+  | moved
+  | left
+  | taken_over
 
 // `settle_time` is how long compaction leaves a set alone after it's put down.
 pub data Settings { layout: Layout, settle_time: Duration }
@@ -37,8 +46,11 @@ pub fn Hotel.settings(self) -> Settings {
 pub type Action =
   | check_in(customer: Customer, tag: Tag)
   | check_out(customer: Customer, tag: Tag)
+  | cancel(customer: Customer, tag: Tag)
   | next_job
   | finish(Scan)
+  | leave(Scan)
+  | take_over(Tag)
 
 // Who asked for an action, and when.
 pub data Stamp { by: Device, at: Moment }
@@ -71,11 +83,27 @@ fn Hotel.act(edit self, stamp: Stamp, action: Action) -> Answer {
   match action {
     :check_in(customer, tag) => :put_in(@check_in(stamp, customer, tag))
     :check_out(customer, tag) => :requested(@check_out(stamp, customer, tag))
+    :cancel(customer, tag) => {
+      @check_owner(customer, tag)
+      @warehouse.cancel_request(tag)
+      @record(stamp, tag, :canceled, @warehouse.stays[tag].slot)
+      :done
+    }
     :next_job => :go(@next_job(stamp))
     :finish(scan) => {
       task = @warehouse.finish(stamp.by, scan, stamp.at)
       @record(stamp, scan.tag, if task is :fetch { :fetched } else { :moved }, scan.slot)
       :done
+    }
+    :leave(scan) => {
+      @warehouse.leave(stamp.by, scan, stamp.at)
+      @record(stamp, scan.tag, :left, scan.slot)
+      :done
+    }
+    :take_over(tag) => {
+      @warehouse.take_over(stamp.by, tag)
+      @record(stamp, tag, :taken_over, @warehouse.stays[tag].slot)
+      :go(@instruction(tag))
     }
   }
 }

@@ -291,6 +291,64 @@ test "a set that's checked out during its move is fetched from its new slot, bef
   })
 }
 
+// ## Work that isn't finished
+
+test "a check-out can be canceled until a worker is sent" {
+  with_server(() => {
+    _ = send("desk", "CHECKIN ann T1")
+    expect send("desk", "CANCEL ann T1") == "ERR not_wanted"
+    _ = send("desk", "CHECKOUT ann T1")
+    expect send("desk", "CANCEL bob T1") == "ERR not_yours"
+    expect send("red", "CANCEL ann T1") == "ERR denied"
+    expect send("desk", "CANCEL ann T1") == "OK"
+    expect send("red", "NEXT") == "ERR no_work"
+
+    _ = send("desk", "CHECKOUT ann T1")
+    _ = send("red", "NEXT")
+    expect send("desk", "CANCEL ann T1") == "ERR busy"
+  })
+}
+
+test "a fetch that's left goes to the end of the line" {
+  with_server(() => {
+    for tag in ["T1", "T2"] { _ = send("desk", "CHECKIN ann {tag}") }
+    for tag in ["T1", "T2"] { _ = send("desk", "CHECKOUT ann {tag}") }
+    _ = send("red", "NEXT")
+    expect send("desk", "LEAVE 1 T1 R01-L1-P01") == "ERR denied"
+    expect send("red", "LEAVE 1 T1 R01-L1-P01") == "OK"
+    expect send("red", "NEXT") == "OK fetch 2 T2 ann R01-L1-P02"
+    expect send("blue", "NEXT") == "OK fetch 3 T1 ann R01-L1-P01"
+  })
+}
+
+test "a move that's left frees its target, and the next move is for another set" {
+  with_server(() => {
+    empty_the_lower_racks()
+    wait(10m)
+    _ = send("red", "NEXT")
+    expect send("red", "LEAVE 4 T5 R01-L1-P01") == "ERR wrong_slot"
+    expect send("red", "LEAVE 4 T5 R03-L1-P02") == "OK"
+    expect send("red", "NEXT") == "OK move 5 T4 ann R03-L1-P01 R01-L1-P01"
+  })
+}
+
+test "a colleague can take over from a dead scanner, whose late scan is then refused" {
+  with_server(() => {
+    empty_the_lower_racks()
+    wait(10m)
+    _ = send("red", "NEXT")
+    _ = send("desk", "CHECKOUT ann T5")
+    expect send("desk", "TAKE T5") == "ERR denied"
+    expect send("red", "TAKE T5") == "ERR busy"
+    expect send("blue", "TAKE T4") == "ERR no_job"
+    expect send("blue", "TAKE T5") == "OK move 5 T5 ann R03-L1-P02 R01-L1-P01"
+    expect send("red", "DONE 4 T5 R01-L1-P01") == "ERR no_job"
+
+    expect send("blue", "LEAVE 5 T5 R03-L1-P02") == "OK"
+    expect send("blue", "NEXT") == "OK fetch 6 T5 ann R03-L1-P02"
+  })
+}
+
 // ## History
 
 // Returns a set's history, without the times.

@@ -23,8 +23,11 @@ pub fn parse(line: [u8]) -> Request fails Refusal {
   match text.words().list() {
     ["CHECKIN", customer, tag] => :action(:check_in(read_customer(customer), read_tag(tag)))
     ["CHECKOUT", customer, tag] => :action(:check_out(read_customer(customer), read_tag(tag)))
+    ["CANCEL", customer, tag] => :action(:cancel(read_customer(customer), read_tag(tag)))
     ["NEXT"] => :action(:next_job)
     ["DONE", job, tag, label] => :action(:finish(read_scan(job, tag, label)))
+    ["LEAVE", job, tag, label] => :action(:leave(read_scan(job, tag, label)))
+    ["TAKE", tag] => :action(:take_over(read_tag(tag)))
     ["SHOW", tag] => :query(:show(read_tag(tag)))
     ["SLOT", label] => :query(:slot(read_slot(label)))
     ["SETS", customer] => :query(:sets(read_customer(customer), none))
@@ -38,7 +41,8 @@ pub fn parse(line: [u8]) -> Request fails Refusal {
 }
 
 fn is_command(word: Str) -> Bool {
-  word is "CHECKIN" | "CHECKOUT" | "NEXT" | "DONE" | "SHOW" | "SLOT" | "SETS" | "HISTORY" | "LAYOUT"
+  word is "CHECKIN" | "CHECKOUT" | "CANCEL" | "NEXT" | "DONE" | "LEAVE" | "TAKE" | "SHOW" | "SLOT"
+    | "SETS" | "HISTORY" | "LAYOUT"
 }
 
 fn read_customer(word: Str) -> Customer { names.parse_customer(word) else fail Refusal.bad }

@@ -72,6 +72,14 @@ pub fn Warehouse.request(edit self, tag: Tag) fails Refusal {
   stay.turn = @turns_given
 }
 
+// Takes a set out of the line. It's too late once a worker has been sent to fetch it.
+pub fn Warehouse.cancel_request(edit self, tag: Tag) fails Refusal {
+  edit stay = @stays.get(tag) else fail Refusal.away
+  if stay.turn is none { fail Refusal.not_wanted }
+  if stay.job is some(job) and job.task is :fetch { fail Refusal.busy }
+  stay.turn = none
+}
+
 // ## Jobs
 
 pub fn Warehouse.set_handled_by(self, scanner: Device) -> Tag? {
@@ -119,6 +127,33 @@ pub fn Warehouse.finish(edit self, scanner: Device, scan: Scan, now: Moment) -> 
 
   @holders.swap_remove(stay.slot)
   job.task
+}
+
+// Ends a job with the set still in its slot. A fetch goes to the end of the line, so that one which
+// can't be done doesn't hold up the others.
+pub fn Warehouse.leave(edit self, scanner: Device, scan: Scan, now: Moment) fails Refusal {
+  job = @scanned_job(scanner, scan)
+  stay = @stays[scan.tag]
+  if scan.slot != stay.slot { fail Refusal.wrong_slot }
+  match job.task {
+    :fetch => {
+      @turns_given += 1
+      @stays[scan.tag] = Stay { slot: stay.slot, put_down_at: now, turn: @turns_given }
+    }
+    :move(to) => {
+      @stays[scan.tag] = Stay { slot: stay.slot, put_down_at: now, turn: stay.turn }
+      @holders.swap_remove(to)
+    }
+  }
+}
+
+// Hands a job to another scanner. Jobs don't time out, because only someone who looks at the racks
+// can tell how far the first worker got.
+pub fn Warehouse.take_over(edit self, scanner: Device, tag: Tag) fails Refusal {
+  job = @stays.get(tag)?.job else fail Refusal.no_job
+  if @set_handled_by(scanner) is not none { fail Refusal.busy }
+  @jobs_given += 1
+  @stays[tag].job = Job { number: @jobs_given, scanner, task: job.task }
 }
 
 // Fails unless the scanner has the job that it names, and scanned that job's set.
