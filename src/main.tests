@@ -1,8 +1,12 @@
 // These tests run the real main on a simulated network, disk and clock.
+import concurrency_check
+import sim
+import tasks
 import time
 import server/scenarios {
-  checkpoint, close, move_clock, power_loss, send_sigterm, start, wait, write_bytes,
+  checkpoint, close, move_clock, power_loss, send_sigterm, set_disk_fault, start, wait, write_bytes,
 }
+import ./model { Model }
 
 with scenarios
 
@@ -34,14 +38,14 @@ fn with_server(scene: fn()) {
   })
 }
 
-fn connect_all() {
-  for device in counters {
-    expect send(device, "HELLO counter {token(device)}") == "OK {device}"
-  }
+fn sign_in(device: Str) -> Text {
+  role = if counters.has(device) { "counter" } else { "scanner" }
+  send(device, "HELLO {role} {token(device)}")
+}
 
-  for device in scanners {
-    expect send(device, "HELLO scanner {token(device)}") == "OK {device}"
-  }
+fn connect_all() {
+  for device in counters { expect sign_in(device) == "OK {device}" }
+  for device in scanners { expect sign_in(device) == "OK {device}" }
 }
 
 fn reconnect_all() {
@@ -419,5 +423,125 @@ test "only empty racks can be taken away" {
     reconnect_all()
     expect send("desk", "CHECKIN ann T3") == "OK R02-L1-P02"
     expect send("desk", "CHECKIN ann T4") == "ERR full"
+  })
+}
+
+// ## Many clients, and failures
+
+type Call = concurrency_check.Call<(Text, Text), Text>
+
+const pace = concurrency_check.Timing { gaps: [0s, 1ms, 100ms] }
+
+// After a crash, `send` opens a new connection, which the server closes for not beginning with
+// HELLO. This then signs in as a real client would, and again if the server crashes again.
+fn send_signed_in(device: Str, request: Str) -> Text {
+  for _ in 0..20 {
+    reply = send(device, request)
+    if reply != "ERR denied" { return reply }
+    close(device)
+    if sign_in(device) == "" { return "" }
+  }
+
+  "ERR denied"
+}
+
+// The result is none if the reply doesn't say what happened.
+fn recorded(device: Str, request: Str) -> Call {
+  sent: (Text, Text) = (device, request)
+  concurrency_check.call_or_unknown(sent, pace, _ => {
+    reply = send_signed_in(device, request)
+    if reply is "" | "ERR unsure" { none } else { reply }
+  })
+}
+
+fn work_at_counter(device: Str) -> List<Call> {
+  requests = if device == "desk" {
+    ["CHECKOUT ann T5", "CHECKIN bob T6", "CANCEL ann T5", "SHOW T4"]
+  } else {
+    ["CHECKIN cy T6", "CHECKOUT ann T4", "CHECKIN ann T0", "CHECKOUT ann T5"]
+  }
+
+  requests.map(request => recorded(device, request))
+}
+
+fn work_in_racks(device: Str) -> List<Call> {
+  var calls = List<Call>()
+  for round in 0..3 {
+    request = if device == "blue" and round == 1 { "TAKE T5" } else { "NEXT" }
+    call = recorded(device, request)
+    calls.push(call)
+    job = call.result else break
+    scan = model.scan_for(job, is_done: Sim.below(4) > 0) else continue
+    calls.push(recorded(device, scan))
+  }
+
+  calls
+}
+
+// Has every device work at once in half-empty racks, and expects some serial order of their
+// requests to explain every reply, and where each set is afterward.
+fn expect_serial_order(faults: [sim.FaultKind]) {
+  with_server(() => {
+    start(settings() + ["--settle=0s"])
+    reconnect_all()
+    var first = model.new()
+    for (device, request) in model.spring() {
+      expect send(device, request) == first.respond(device, request)
+    }
+
+    var calls = simulate(only: faults, () => tasks.map_index(4, i => {
+      if i < 2 { work_at_counter(counters[i]) } else { work_in_racks(scanners[i - 2]) }
+    }))
+
+    reconnect_all()
+    afterward = List.filled_by(7, i => recorded("desk", "SHOW T{i}"))
+    expect afterward.all(call => call.result is some(reply) and reply != "ERR down")
+    calls.push(afterward)
+
+    violation = concurrency_check.find_violation(first, concurrency_check.merge(calls), fits)
+    expect violation is none
+  })
+}
+
+fn fits(edit plain: Model, call: Call) -> Bool {
+  if call.result == "ERR down" { return true }  // It promises that nothing was done.
+  (device, request) = call.request
+  call.result == plain.respond(device, request)
+}
+
+test "check-ins, check-outs and moves at the same time match some serial order" {
+  expect_serial_order([])
+}
+
+test "they still do when the server crashes, the power fails or the disk does" {
+  set_time_limit(120s)
+  expect_serial_order(sim.FaultKind.all)
+}
+
+test "on a full disk, changes are refused and sets can still be found" {
+  with_server(() => {
+    _ = send("desk", "CHECKIN ann T1")
+    set_disk_fault(:full)
+    expect send("desk", "CHECKIN bob T2") == "ERR down"
+    expect send("till", "SHOW T2") == "ERR missing"
+    expect send("till", "SHOW T1") == "OK T1 ann stored R01-L1-P01"
+
+    set_disk_fault(:ok)
+    wait(1m)
+    expect send("desk", "CHECKIN bob T2") == "OK R01-L1-P02"
+  })
+}
+
+test "a shutdown answers a change that has begun" {
+  with_server(() => {
+    set_disk_fault(:slow(1s))
+    (reply, _) = tasks.all(
+      () => send("desk", "CHECKIN ann T1"),
+      () => {
+        wait(100ms)
+        send_sigterm()
+      },
+    )
+    expect reply == "OK R01-L1-P01"
   })
 }
