@@ -1,4 +1,6 @@
 // Chooses what a scanner does next.
+must only panic explicitly
+
 import ./names { Device, Tag }
 import ./slots { Slot }
 import ./warehouse { Stay, Task, Warehouse }
@@ -8,6 +10,9 @@ pub type Plan = resume(Tag) | start(Tag, Task)
 // A scanner has one job at a time, so one that asks again, as after a lost reply, gets the same
 // job. Otherwise waiting customers come before compaction.
 pub fn plan(racks: Warehouse, scanner: Device, now: Moment, settle_time: Duration) -> Plan? {
+  claim if result is some(:start(tag, task)) { racks.can_start(tag, task) }
+  claim if result is some(:resume(tag)) { racks.stays.get(tag)?.job?.scanner == scanner }
+
   if racks.set_handled_by(scanner) is some(tag) { return :resume(tag) }
   if longest_waiting(racks) is some(tag) { return :start(tag, :fetch) }
 
@@ -31,6 +36,8 @@ fn longest_waiting(racks: Warehouse) -> Tag? {
 }
 
 fn highest_movable(racks: Warehouse, now: Moment, settle_time: Duration) -> Tag? {
+  claim if result is some(tag) { racks.stays.get(tag) is some(stay) and stay.job is none }
+
   var highest: Tag? = none, highest_slot: Slot? = none
   for tag, stay in racks.stays {
     if highest_slot is some(slot) and stay.slot < slot { continue }

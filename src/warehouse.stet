@@ -1,4 +1,6 @@
 // Which set is in which slot. Only this module can change that.
+must only panic explicitly
+
 import bytes { Bytes }
 import ./names { Device, Tag }
 import ./refusal { Refusal }
@@ -11,6 +13,15 @@ pub data Stay {
   turn: Int? = none,  // Its place in the line of check-outs, if its owner has asked for it.
   job: Job? = none,
 }
+
+// Returns the slot that the set is being moved to.
+pub fn Stay.target(self) -> Slot? {
+  if @job is some(job) and job.task is :move(to) { to } else { none }
+}
+
+pub fn Stay.is_being_fetched(self) -> Bool { @job is some(job) and job.task is :fetch }
+
+spec fn Stay.uses_slot(self, slot: Slot) -> Bool { @slot == slot or @target() == slot }
 
 // A worker's trip to a set. A number is never used again, so a late scan can't end a newer job.
 pub data Job { number: Int, scanner: Device, task: Task }
@@ -28,6 +39,32 @@ pub type Warehouse {
   turns_given: Int = 0,
   jobs_given: Int = 0,
 }
+  // Each set holds its slot, and the one in a lower rack that it's being moved to.
+  claim every tag, stay in @stays { @holders.get(stay.slot) == tag }
+  claim every tag, stay in @stays {
+    if stay.target() is some(to) { @holders.get(to) == tag and to.rack < stay.slot.rack }
+  }
+
+  // No other slot is held, so none goes to waste.
+  claim every slot, tag in @holders {
+    @layout.has(slot) and @stays.get(tag) is some(stay) and stay.uses_slot(slot)
+  }
+
+  // Nobody is sent to fetch a set that hasn't been checked out.
+  claim every _, stay in @stays {
+    if stay.is_being_fetched() { stay.turn is not none }
+  }
+
+pub proof fn sets_never_share_a_slot(racks: Warehouse, one: Tag, other: Tag) {
+  require one != other and racks.stays.has(one) and racks.stays.has(other)
+
+  spec a = racks.stays[one]
+  spec b = racks.stays[other]
+  claim a.slot != b.slot
+  claim if a.job is some(job) and job.task is :move(to) {
+    to != b.slot and b.job?.task != :move(to)
+  }
+}
 
 pub Warehouse is Bytes
 
@@ -40,7 +77,14 @@ pub fn Warehouse.set_layout(edit self, layout: Layout) fails Refusal {
 
 // ## Checking in
 
+pub fn Warehouse.is_free(self, slot: Slot) -> Bool { @layout.has(slot) and not @holders.has(slot) }
+
 pub fn Warehouse.lowest_free_slot(self) -> Slot? {
+  claim if result is some(slot) { @is_free(slot) }
+  claim every slot: Slot {
+    if @is_free(slot) { result is some(lowest) and lowest <= slot }
+  }
+
   for rack in 1..=@layout.racks {
     for level in 1..=@layout.levels {
       for position in 1..=@layout.positions {
@@ -76,7 +120,7 @@ pub fn Warehouse.request(edit self, tag: Tag) fails Refusal {
 pub fn Warehouse.cancel_request(edit self, tag: Tag) fails Refusal {
   edit stay = @stays.get(tag) else fail Refusal.away
   if stay.turn is none { fail Refusal.not_wanted }
-  if stay.job is some(job) and job.task is :fetch { fail Refusal.busy }
+  if stay.is_being_fetched() { fail Refusal.busy }
   stay.turn = none
 }
 
@@ -97,12 +141,12 @@ pub fn Warehouse.can_start(self, tag: Tag, task: Task) -> Bool {
   if stay.job is not none { return false }
   match task {
     :fetch => stay.turn is not none
-    :move(to) => @layout.has(to) and not @holders.has(to) and to.rack < stay.slot.rack
+    :move(to) => @is_free(to) and to.rack < stay.slot.rack
   }
 }
 
 pub fn Warehouse.start(edit self, scanner: Device, tag: Tag, task: Task) {
-  require @can_start(tag, task)
+  proved require @can_start(tag, task)
 
   @jobs_given += 1
   @stays[tag].job = Job { number: @jobs_given, scanner, task }
