@@ -1,5 +1,7 @@
 // All that's saved, and the commands that change it. Nothing here waits or reads the clock, since a
 // restart runs the logged commands again.
+must only panic explicitly
+
 import bytes { Bytes }
 import ./names { Customer, Device, Tag }
 import ./planner { Plan }
@@ -32,6 +34,7 @@ pub type Hotel {
   pub readonly records: Map<Tag, Record> = Map(),
   settle_time: Duration,
 }
+  claim every tag, _ in @warehouse.stays { @records.has(tag) }
 
 pub Hotel is Bytes
 
@@ -69,6 +72,78 @@ pub fn Hotel.precheck(self, command: Command) fails Refusal {
 }
 
 pub fn Hotel.execute(edit self, command: Command) -> Answer fails Refusal {
+  spec before = old self
+
+  // The engine undoes nothing when a command is refused.
+  claim if fails { identical(self, before) }
+
+  // A set never changes owner, and its history is only added to.
+  claim every tag, was in before.records {
+    @owner(tag) == was.owner and was.history.is_prefix_of(@records[tag].history)
+  }
+
+  // A check-in is refused only for another customer's tag, a stored set or full racks.
+  claim if fails and command is :act(_, :check_in(customer, tag)) {
+    (before.owner(tag) is some(owner) and owner != customer)
+      or before.stay(tag) is not none
+      or every slot: Slot { not before.warehouse.is_free(slot) }
+  }
+
+  // It's told a slot that was free, and that now holds the customer's set.
+  claim if succeeds and command is :act(_, :check_in(customer, tag)) {
+    result is :put_in(slot)
+      and before.warehouse.is_free(slot)
+      and @stay(tag)?.slot == slot
+      and @owner(tag) == customer
+  }
+
+  // The owner of a stored set can always check it out, and nothing else makes a set wanted.
+  claim if command is :act(_, :check_out(customer, tag)) {
+    succeeds
+        == (before.owner(tag) == customer
+          and before.stay(tag) is not none
+          and not before.is_wanted(tag))
+      and (fails or @is_wanted(tag))
+  }
+
+  claim every tag, _ in @warehouse.stays {
+    if @is_wanted(tag) and not before.is_wanted(tag) {
+      command is :act(_, :check_out(customer, named)) and named == tag and @owner(tag) == customer
+    }
+  }
+
+  // A check-out stands until its set is fetched or its owner cancels it, whatever compaction does.
+  claim every tag, _ in @warehouse.stays {
+    if before.is_wanted(tag) and not @is_wanted(tag) {
+      command is :act(_, :cancel(customer, named)) and named == tag and @owner(tag) == customer
+    }
+  }
+
+  // A set's slot changes only by a scan at the end of its move, and it leaves the racks only by a
+  // scan at its slot, after its check-out.
+  claim every tag, was in before.warehouse.stays {
+    if @stay(tag) is some(now) {
+      now.slot == was.slot or (was.target() == now.slot and is_scan_of(command, tag, now.slot))
+    } else {
+      before.is_wanted(tag) and was.is_being_fetched() and is_scan_of(command, tag, was.slot)
+    }
+  }
+
+  // While a set waits to be fetched, a scanner that has no job and asks for one is given a fetch.
+  claim if command is :act(stamp, :next_job) and before.warehouse.has_fetch_for(stamp.by) {
+    succeeds and result is :go(told) and told.job.task is :fetch
+  }
+
+  // A scanner is sent to the slot that holds the set, and is the one that has the job.
+  claim if succeeds and result is :go(told) {
+    @stay(told.tag) is some(stay)
+      and stay.slot == told.slot
+      and stay.job == told.job
+      and @owner(told.tag) == told.owner
+      and command is :act(stamp, _)
+      and told.job.scanner == stamp.by
+  }
+
   match command {
     :act(stamp, action) => @act(stamp, action)
     :configure(settings) => {
@@ -77,6 +152,14 @@ pub fn Hotel.execute(edit self, command: Command) -> Answer fails Refusal {
       :done
     }
   }
+}
+
+spec fn Hotel.owner(self, tag: Tag) -> Customer? { @records.get(tag)?.owner }
+spec fn Hotel.stay(self, tag: Tag) -> Stay? { @warehouse.stays.get(tag) }
+spec fn Hotel.is_wanted(self, tag: Tag) -> Bool { @stay(tag)?.turn is not none }
+
+spec fn is_scan_of(command: Command, tag: Tag, slot: Slot) -> Bool {
+  command is :act(_, :finish(scan)) and scan.tag == tag and scan.slot == slot
 }
 
 fn Hotel.act(edit self, stamp: Stamp, action: Action) -> Answer {
@@ -109,6 +192,8 @@ fn Hotel.act(edit self, stamp: Stamp, action: Action) -> Answer {
 }
 
 fn Hotel.record(edit self, stamp: Stamp, tag: Tag, kind: EventKind, slot: Slot) {
+  proved require @records.has(tag)
+
   @records[tag].history.push(Event { at: stamp.at, by: stamp.by, kind, slot })
 }
 
@@ -151,6 +236,8 @@ fn Hotel.next_job(edit self, stamp: Stamp) -> Instruction {
 }
 
 fn Hotel.instruction(self, tag: Tag) -> Instruction {
+  proved require @warehouse.stays.get(tag)?.job is not none
+
   stay = @warehouse.stays[tag]
   job = stay.job else panic("the set has a job")
   Instruction { job, tag, owner: @records[tag].owner, slot: stay.slot }

@@ -12,6 +12,7 @@ pub type Plan = resume(Tag) | start(Tag, Task)
 pub fn plan(racks: Warehouse, scanner: Device, now: Moment, settle_time: Duration) -> Plan? {
   claim if result is some(:start(tag, task)) { racks.can_start(tag, task) }
   claim if result is some(:resume(tag)) { racks.stays.get(tag)?.job?.scanner == scanner }
+  claim if racks.has_fetch_for(scanner) { result is some(:start(_, :fetch)) }
 
   if racks.set_handled_by(scanner) is some(tag) { return :resume(tag) }
   if longest_waiting(racks) is some(tag) { return :start(tag, :fetch) }

@@ -134,6 +134,12 @@ pub fn Warehouse.set_handled_by(self, scanner: Device) -> Tag? {
   none
 }
 
+// Whether the scanner has no job, and there's a set that only waits for a worker to fetch it.
+pub spec fn Warehouse.has_fetch_for(self, scanner: Device) -> Bool {
+  (every _, stay in @stays { stay.job?.scanner != scanner })
+    and any _, stay in @stays { stay.turn is not none and stay.job is none }
+}
+
 // A fetch is only for a set that its owner has asked for, and a move is only to a free slot in a
 // lower rack.
 pub fn Warehouse.can_start(self, tag: Tag, task: Task) -> Bool {
