@@ -14,6 +14,7 @@ pub fn run(folder: Path, settings: Settings, serve: concurrent fn() fails error.
     Engine,
     folder,
     () => Hotel.new(settings),
+    config: state_machine.Config<Command> { may_grow: is_check_in },
     execute: (edit state, command) => state.execute(command),
     look_up: queries.look_up,
     serve: () => {
@@ -23,6 +24,9 @@ pub fn run(folder: Path, settings: Settings, serve: concurrent fn() fails error.
     precheck: Hotel.precheck,
   )
 }
+
+// When memory runs short, check-ins are refused, so that what's left goes to handing sets back.
+fn is_check_in(command: Command) -> Bool { command is :act(_, :check_in(_, _)) }
 
 // Writes only if the settings have changed, so that the server can still start on a full disk.
 fn configure(settings: Settings) {
