@@ -70,7 +70,14 @@ fn send(client: Str, request: Str) -> Text {
 
 test "nothing runs without a right token" {
   with_server(() => {
-    first_line = each("HELLO counter guess", "HELLO counter {token("red")}", "HELLO", "SHOW T1", "")
+    first_line = each(
+      "HELLO counter guess",
+      "HELLO counter {token("red")}",
+      "HELLO boss {token("desk")}",
+      "HELLO",
+      "SHOW T1",
+      "",
+    )
     reply = write_bytes("stranger", "{first_line}\nCHECKIN ann T1\n", 1s)
     expect reply.bytes() == "ERR denied\n"
     expect reply.is_closed()
@@ -99,6 +106,14 @@ test "the server doesn't start with a device's name that isn't a word" {
     since = checkpoint()
     start(["SCANNER_TOKENS=r d:{token("red")}"])
     expect since.exit_codes() == [2]
+  })
+}
+
+test "bytes that aren't text, or an endless line, close the connection" {
+  with_server(() => {
+    expect write_bytes("stranger", [0xff, '\n'], 1s).bytes() == "ERR denied\n"
+    expect write_bytes("desk", [0xff, '\n'], 1s).bytes() == "ERR unknown\n"
+    expect write_bytes("till", "x".repeat(2_000), 5s).is_closed()
   })
 }
 
@@ -310,6 +325,7 @@ test "a check-out can be canceled until a worker is sent" {
     _ = send("desk", "CHECKOUT ann T1")
     _ = send("red", "NEXT")
     expect send("desk", "CANCEL ann T1") == "ERR busy"
+    expect history("T1")[2] == "canceled R01-L1-P01 desk"
   })
 }
 
@@ -350,6 +366,7 @@ test "a colleague can take over from a dead scanner, whose late scan is then ref
 
     expect send("blue", "LEAVE 5 T5 R03-L1-P02") == "OK"
     expect send("blue", "NEXT") == "OK fetch 6 T5 ann R03-L1-P02"
+    expect history("T5")[3..5] == ["taken_over R03-L1-P02 blue", "left R03-L1-P02 blue"]
   })
 }
 
@@ -379,6 +396,8 @@ test "a set's history runs on through seasons and restarts" {
       "fetched R01-L1-P01 red",
       "checked_in R01-L1-P02 desk",
     ]
+    expect send("desk", "HISTORY T1 5") == "OK 0"
+    expect send("desk", "HISTORY T1 {Int.max_value()}") == "ERR bad"
     expect send("desk", "HISTORY T3") == "ERR missing"
   })
 }

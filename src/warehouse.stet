@@ -62,7 +62,7 @@ pub proof fn sets_never_share_a_slot(racks: Warehouse, one: Tag, other: Tag) {
   spec b = racks.stays[other]
   claim a.slot != b.slot
   claim if a.job is some(job) and job.task is :move(to) {
-    to != b.slot and b.job?.task != :move(to)
+    to.rack < a.slot.rack and to != b.slot and b.job?.task != :move(to)
   }
 }
 
@@ -70,6 +70,7 @@ pub Warehouse is Bytes
 
 pub fn Warehouse.new(layout: Layout) -> Warehouse { Warehouse { layout } }
 
+// Fails if a set is stored in a slot that the new layout lacks, or is being moved to one.
 pub fn Warehouse.set_layout(edit self, layout: Layout) fails Refusal {
   if @holders.any((slot, _) => not layout.has(slot)) { fail Refusal.stored }
   @layout = layout
@@ -77,7 +78,16 @@ pub fn Warehouse.set_layout(edit self, layout: Layout) fails Refusal {
 
 // ## Checking in
 
-pub fn Warehouse.is_free(self, slot: Slot) -> Bool { @layout.has(slot) and not @holders.has(slot) }
+pub fn Warehouse.is_free(self, slot: Slot) -> Bool {
+  spec exists = slot.rack <= @layout.racks
+    and slot.level <= @layout.levels
+    and slot.position <= @layout.positions
+  spec is_unused = every _, stay in @stays { stay.slot != slot and stay.job?.task != :move(slot) }
+
+  claim result == (exists and is_unused)
+
+  @layout.has(slot) and not @holders.has(slot)
+}
 
 pub fn Warehouse.lowest_free_slot(self) -> Slot? {
   claim if result is some(slot) { @is_free(slot) }
