@@ -12,3 +12,13 @@
 4. A slot's label and its rack, level and position convert back and forth without loss.
 5. Nothing that the server confirmed is lost in a restart, and a set's history is never rewritten.
 6. Clients that act at the same time get the answers that they'd get by taking turns.
+
+## Other rules
+- Fetches come before moves, in the order of their check-outs. One that's left goes to the end of the line.
+- A move takes the highest set that has settled and has no job to the lowest free slot, if that's in a lower rack. Slots are ordered by rack, then level, then position.
+- Leaving a job starts the set's settling time again. Settling never delays a fetch.
+- A job stays with its scanner's name through disconnections and restarts, and never times out.
+- Taking a job over gives it a new number. The first scanner isn't told until its scan is refused.
+- Tags and customers are compared exactly, so `ann` and `Ann` are different customers.
+- A connection that's silent for 30 seconds before signing in is closed. After that it may be silent for any time.
+- When memory runs short, check-ins are refused before anything else is.

@@ -1,3 +1,70 @@
 # Tire hotel
 
-A TCP server that tracks the tire sets that a shop stores for its customers between seasons.
+A TCP server for a shop that stores its customers' tire sets between seasons. Counter terminals check sets in and out. The server picks the slots, sends workers' scanners to fetch sets, plans the moves that gather the rest into the lower racks, and keeps every set's history on disk.
+
+## Running it
+Build it with `stet build`. Give each device a name and a random token, such as `openssl rand -hex 16` prints.
+
+    export COUNTER_TOKENS=desk:4f1c9a7e2b8d6053
+    export SCANNER_TOKENS=red:9d3e5b1a7c0f2468,blue:71a0c4e8f2b6d935
+    tmp/main --listen 127.0.0.1:7000 --racks 20 --levels 4 --positions 25
+
+- There can be up to 99 racks, of 9 levels with 99 positions. Rack 3, level 2, position 17 is labeled `R03-L2-P17`. A restart may change the numbers, unless that takes away a slot that's in use.
+- `--data DIR` is where the data is saved, `data` by default.
+- `--settle 10m` is how long compaction leaves a set alone after it's put down, so that one which was just checked in has time to reach its slot.
+- Connections aren't encrypted, so keep the port inside the shop's network. Stop the server with SIGTERM before you upgrade it.
+
+## The protocol
+A request is one line of words. Here are two connections, such as `nc 127.0.0.1 7000` opens:
+
+    desk> HELLO counter 4f1c9a7e2b8d6053      OK desk
+    desk> CHECKIN ann T100                    OK R01-L1-P01
+    desk> CHECKOUT bob T100                   ERR not_yours
+    desk> CHECKOUT ann T100                   OK wanted R01-L1-P01
+    red>  HELLO scanner 9d3e5b1a7c0f2468      OK red
+    red>  NEXT                                OK fetch 1 T100 ann R01-L1-P01
+    red>  DONE 1 T100 R01-L1-P01              OK
+    red>  NEXT                                ERR no_work
+    desk> SHOW T100                           OK T100 ann away
+
+A customer, and the tag on a set, are each 1 to 64 printable ASCII characters with no spaces.
+
+| Who | Request | What it does | After `OK` |
+|-|-|-|-|
+| both | `HELLO counter TOKEN`, `HELLO scanner TOKEN` | Signs in, as the first line | the device's name |
+| counter | `CHECKIN CUSTOMER TAG` | Gives the set the lowest free slot | its label |
+| counter | `CHECKOUT CUSTOMER TAG` | Puts the set in line to be fetched | its *place* |
+| counter | `CANCEL CUSTOMER TAG` | Takes it out of line, unless it's being fetched | |
+| scanner | `NEXT` | Starts a job, or repeats the one that the scanner has. After `ERR no_work`, ask again in a few seconds | a *job* |
+| scanner | `DONE NUMBER TAG LABEL` | Ends a job. Scan the slot that a fetch takes from, or that a move goes to | |
+| scanner | `LEAVE NUMBER TAG LABEL` | Gives a job up, with the set in its old slot | |
+| scanner | `TAKE TAG` | Takes over the set's job from a dead scanner. Find the set first, since it may be in either slot or on a cart | a *job* |
+| both | `SHOW TAG` | Finds a set | a *set* |
+| both | `SLOT LABEL` | Finds the set that's in a slot, or is being moved there | a *set*, or `empty` |
+| both | `SETS CUSTOMER [AFTER_TAG]` | Lists up to 100 of a customer's sets, by tag | a count, then a line for each *set* |
+| both | `HISTORY TAG [SKIP]` | Lists up to 100 events, oldest first | a count, then lines of `TIME EVENT LABEL DEVICE` |
+| both | `LAYOUT` | Gives the warehouse's size | `RACKS LEVELS POSITIONS` |
+
+- A *job* is `fetch NUMBER TAG CUSTOMER LABEL` or `move NUMBER TAG CUSTOMER FROM TO`.
+- A *set* is `TAG CUSTOMER`, and then `away` or its place.
+- A *place* is `stored LABEL` or `wanted LABEL`. While a worker has the set, `fetching SCANNER` or `moving SCANNER TO` follows.
+- An event is `checked_in`, `checked_out`, `canceled`, `fetch_started`, `fetched`, `move_started`, `moved`, `left` or `taken_over`.
+
+A refusal is `ERR` and a word from [src/refusal.stet](src/refusal.stet), and changes nothing. Nor does `ERR down`, which means that the disk or the memory is full or failing. After `ERR unsure`, or no reply, the change may have been made, so ask `SHOW` or `NEXT`. The server closes the connection after a failed sign-in, an unknown command or a line of over 1,024 bytes.
+
+## What's proved
+These hold for the server's records, whatever commands it runs:
+- Each stored set has one slot, and no two sets have the same one. A move's target is in a lower rack, and until the move ends, no other set is in it or is being moved there.
+- A check-in gets a slot that was free. It's refused only if the tag is another customer's, the set is stored already, or no slot is free.
+- A stored set can be checked out once, in its owner's name and no other, even during a move. The check-out stands until the set is fetched or it's canceled in that name.
+- While a checked-out set waits for a worker, a scanner that has no job and asks for one is given a fetch. Every job that's given out names the set's owner and its present slot.
+- A set changes slot only by a scan at its move's target. It leaves only by a scan at its own slot, after its check-out.
+- A set never changes owner, its history is only added to, and a refused command changes nothing.
+- Every slot's label reads back as that slot, and nothing else does.
+
+## What's only tested
+- That simultaneous requests match some serial order, and that confirmed changes survive crashes, power failures and a bad disk.
+- Which fetch or move comes next, that compaction finishes, that a scanner has one job at a time and ends only its own, and what each event in a history says.
+- Signing in, who may do what, look-ups, and the reading of requests and writing of replies.
+
+test/run.py plays a busy spring against the built server, and slow/largest.sh does so with all 88,209 slots.
