@@ -68,6 +68,13 @@ pub type Answer = put_in(Slot) | requested(Stay) | go(Instruction) | done
 
 // Scanners keep asking while there's no work. What's refused here isn't logged.
 pub fn Hotel.precheck(self, command: Command) fails Refusal {
+  // `execute` refuses this too, so its claims on what's accepted hold for the two together.
+  claim if command is :act(stamp, :next_job) and not @has_work(stamp) {
+    fails Refusal.no_work
+  } else {
+    succeeds
+  }
+
   if command is :act(stamp, :next_job) and @plan(stamp) is none { fail Refusal.no_work }
 }
 
@@ -129,6 +136,11 @@ pub fn Hotel.execute(edit self, command: Command) -> Answer fails Refusal {
     }
   }
 
+  // A scanner that asks for a job is refused only if there's no work for it.
+  claim if command is :act(stamp, :next_job) {
+    if before.has_work(stamp) { succeeds and result is :go(_) } else { fails Refusal.no_work }
+  }
+
   // While a set waits to be fetched, a scanner that has no job and asks for one is given a fetch.
   claim if command is :act(stamp, :next_job) and before.warehouse.has_fetch_for(stamp.by) {
     succeeds and result is :go(told) and told.job.task is :fetch
@@ -157,6 +169,10 @@ pub fn Hotel.execute(edit self, command: Command) -> Answer fails Refusal {
 spec fn Hotel.owner(self, tag: Tag) -> Customer? { @records.get(tag)?.owner }
 spec fn Hotel.stay(self, tag: Tag) -> Stay? { @warehouse.stays.get(tag) }
 spec fn Hotel.is_wanted(self, tag: Tag) -> Bool { @stay(tag)?.turn is not none }
+
+spec fn Hotel.has_work(self, stamp: Stamp) -> Bool {
+  planner.has_work(@warehouse, stamp.by, stamp.at, @settle_time)
+}
 
 spec fn is_scan_of(command: Command, tag: Tag, slot: Slot) -> Bool {
   command is :act(_, :finish(scan)) and scan.tag == tag and scan.slot == slot

@@ -4,7 +4,8 @@ import sim
 import tasks
 import time
 import server/scenarios {
-  checkpoint, close, move_clock, power_loss, send_sigterm, set_disk_fault, start, wait, write_bytes,
+  checkpoint, close, count_writes_containing, move_clock, power_loss, send_sigterm, set_disk_fault,
+  start, wait, write_bytes,
 }
 import ./model { Model }
 
@@ -548,6 +549,15 @@ test "on a full disk, changes are refused and sets can still be found" {
     set_disk_fault(:ok)
     wait(1m)
     expect send("desk", "CHECKIN bob T2") == "OK R01-L1-P02"
+  })
+}
+
+test "a scanner that finds no work writes nothing to the disk" {
+  with_server(() => {
+    _ = send("desk", "CHECKIN ann T1")
+    expect count_writes_containing("desk") > 0
+    expect send("blue", "NEXT") == "ERR no_work"
+    expect count_writes_containing("blue") == 0
   })
 }
 

@@ -7,9 +7,30 @@ import ./warehouse { Stay, Task, Warehouse }
 
 pub type Plan = resume(Tag) | start(Tag, Task)
 
+// Whether the scanner has a job to go on with, or some set could be fetched or moved.
+pub spec fn has_work(
+  racks: Warehouse,
+  scanner: Device,
+  now: Moment,
+  settle_time: Duration,
+) -> Bool {
+  any _, stay in racks.stays {
+    stay.job?.scanner == scanner
+      or stay.is_waiting()
+      or (is_movable(stay, now, settle_time)
+        and any to: Slot { racks.is_free(to) and to.rack < stay.slot.rack })
+  }
+}
+
+// No worker has the set, and it wasn't put down within the settling time of now.
+spec fn is_movable(stay: Stay, now: Moment, settle_time: Duration) -> Bool {
+  stay.job is none and (now - stay.put_down_at).abs() >= settle_time
+}
+
 // A scanner has one job at a time, so one that asks again, as after a lost reply, gets the same
 // job. Otherwise waiting customers come before compaction.
 pub fn plan(racks: Warehouse, scanner: Device, now: Moment, settle_time: Duration) -> Plan? {
+  claim (result is not none) == has_work(racks, scanner, now, settle_time)
   claim if result is some(:start(tag, task)) { racks.can_start(tag, task) }
   claim if result is some(:resume(tag)) { racks.stays.get(tag)?.job?.scanner == scanner }
   claim if racks.has_fetch_for(scanner) { result is some(:start(_, :fetch)) }
@@ -24,6 +45,11 @@ pub fn plan(racks: Warehouse, scanner: Device, now: Moment, settle_time: Duratio
 
 // Returns the set that's first in line, of those that no worker has yet.
 fn longest_waiting(racks: Warehouse) -> Tag? {
+  claim if result is some(tag) { racks.stays.get(tag) is some(stay) and stay.is_waiting() }
+  claim every _, stay in racks.stays {
+    if stay.is_waiting() { result is not none }
+  }
+
   var first: Tag? = none, first_turn = 0
   for tag, stay in racks.stays {
     turn = stay.turn else continue
@@ -37,10 +63,32 @@ fn longest_waiting(racks: Warehouse) -> Tag? {
 }
 
 fn highest_movable(racks: Warehouse, now: Moment, settle_time: Duration) -> Tag? {
-  claim if result is some(tag) { racks.stays.get(tag) is some(stay) and stay.job is none }
+  claim if result is some(tag) {
+    racks.stays.get(tag) is some(stay) and is_movable(stay, now, settle_time)
+  }
+
+  claim every _, stay in racks.stays {
+    if is_movable(stay, now, settle_time) {
+      result is some(tag) and stay.slot <= racks.stays[tag].slot
+    }
+  }
 
   var highest: Tag? = none, highest_slot: Slot? = none
   for tag, stay in racks.stays {
+    invariant if highest is some(best) {
+      racks.stays.get(best) is some(kept)
+        and highest_slot == kept.slot
+        and is_movable(kept, now, settle_time)
+    } else {
+      highest_slot is none
+    }
+
+    invariant every seen, other in racks.stays {
+      if not _rest.has(seen) and is_movable(other, now, settle_time) {
+        highest_slot is some(slot) and other.slot <= slot
+      }
+    }
+
     if highest_slot is some(slot) and stay.slot < slot { continue }
     if stay.job is none and has_settled(stay, now, settle_time) {
       highest = tag

@@ -21,6 +21,9 @@ pub fn Stay.target(self) -> Slot? {
 
 pub fn Stay.is_being_fetched(self) -> Bool { @job is some(job) and job.task is :fetch }
 
+// The set has been checked out, and only waits for a worker to fetch it.
+pub spec fn Stay.is_waiting(self) -> Bool { @turn is not none and @job is none }
+
 spec fn Stay.uses_slot(self, slot: Slot) -> Bool { @slot == slot or @target() == slot }
 
 // A worker's trip to a set. A number is never used again, so a late scan can't end a newer job.
@@ -137,6 +140,12 @@ pub fn Warehouse.cancel_request(edit self, tag: Tag) fails Refusal {
 // ## Jobs
 
 pub fn Warehouse.set_handled_by(self, scanner: Device) -> Tag? {
+  claim if result is some(tag) {
+    @stays.get(tag)?.job?.scanner == scanner
+  } else {
+    @is_idle(scanner)
+  }
+
   for tag, stay in @stays {
     if stay.job is some(job) and job.scanner == scanner { return tag }
   }
@@ -144,10 +153,13 @@ pub fn Warehouse.set_handled_by(self, scanner: Device) -> Tag? {
   none
 }
 
+pub spec fn Warehouse.is_idle(self, scanner: Device) -> Bool {
+  every _, stay in @stays { stay.job?.scanner != scanner }
+}
+
 // Whether the scanner has no job, and there's a set that only waits for a worker to fetch it.
 pub spec fn Warehouse.has_fetch_for(self, scanner: Device) -> Bool {
-  (every _, stay in @stays { stay.job?.scanner != scanner })
-    and any _, stay in @stays { stay.turn is not none and stay.job is none }
+  @is_idle(scanner) and any _, stay in @stays { stay.is_waiting() }
 }
 
 // A fetch is only for a set that its owner has asked for, and a move is only to a free slot in a
