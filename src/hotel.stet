@@ -96,12 +96,22 @@ pub fn Hotel.execute(edit self, command: Command) -> Answer fails Refusal {
       or every slot: Slot { not before.warehouse.is_free(slot) }
   }
 
-  // It's told a slot that was free, and that now holds the customer's set.
-  claim if succeeds and command is :act(_, :check_in(customer, tag)) {
+  // It's told the lowest slot that was free, which now holds the customer's set.
+  claim if succeeds and command is :act(stamp, :check_in(customer, tag)) {
     result is :put_in(slot)
       and before.warehouse.is_free(slot)
-      and @stay(tag)?.slot == slot
+      and (every lower: Slot {
+        if lower < slot { not before.warehouse.is_free(lower) }
+      })
+      and @is_put_down(tag, slot, stamp.at)
       and @owner(tag) == customer
+  }
+
+  // A set enters the racks only by its own check-in, in its owner's name.
+  claim every tag, _ in @warehouse.stays {
+    if before.stay(tag) is none {
+      command is :act(_, :check_in(customer, named)) and named == tag and @owner(tag) == customer
+    }
   }
 
   // The owner of a stored set can always check it out, and nothing else makes a set wanted.
@@ -124,6 +134,33 @@ pub fn Hotel.execute(edit self, command: Command) -> Answer fails Refusal {
     if before.is_wanted(tag) and not @is_wanted(tag) {
       command is :act(_, :cancel(customer, named)) and named == tag and @owner(tag) == customer
     }
+  }
+
+  // The owner can cancel a check-out until a worker is sent for the set.
+  claim if command is :act(_, :cancel(customer, tag)) {
+    succeeds
+        == (before.owner(tag) == customer
+          and before.is_wanted(tag)
+          and before.job(tag)?.task != :fetch)
+      and (fails or not @is_wanted(tag))
+  }
+
+  // A job is finished by its own scanner's right scan, and by no other. A fetch then takes the set
+  // out of the racks, and a move leaves it in the slot that was scanned.
+  claim if command is :act(stamp, :finish(scan)) {
+    if not before.is_own_job(stamp.by, scan) {
+      fails
+    } else if before.job(scan.tag)?.task is some(:move(to)) {
+      succeeds == (scan.slot == to) and (fails or @is_put_down(scan.tag, to, stamp.at))
+    } else {
+      succeeds == (scan.slot == before.stay(scan.tag)?.slot) and (fails or @stay(scan.tag) is none)
+    }
+  }
+
+  // It's left by a scan at the set's old slot, where the set then stays.
+  claim if command is :act(stamp, :leave(scan)) {
+    succeeds == (before.is_own_job(stamp.by, scan) and scan.slot == before.stay(scan.tag)?.slot)
+      and (fails or @is_put_down(scan.tag, scan.slot, stamp.at))
   }
 
   // A set's slot changes only by a scan at the end of its move, and it leaves the racks only by a
@@ -168,7 +205,18 @@ pub fn Hotel.execute(edit self, command: Command) -> Answer fails Refusal {
 
 spec fn Hotel.owner(self, tag: Tag) -> Customer? { @records.get(tag)?.owner }
 spec fn Hotel.stay(self, tag: Tag) -> Stay? { @warehouse.stays.get(tag) }
+spec fn Hotel.job(self, tag: Tag) -> Job? { @stay(tag)?.job }
 spec fn Hotel.is_wanted(self, tag: Tag) -> Bool { @stay(tag)?.turn is not none }
+
+// Whether the scanned set has a job, which is this scanner's and has the number that it gave.
+spec fn Hotel.is_own_job(self, scanner: Device, scan: Scan) -> Bool {
+  @job(scan.tag) is some(job) and job.scanner == scanner and job.number == scan.job_number
+}
+
+// Whether the set is in this slot with no job, and its settling time began at `at`.
+spec fn Hotel.is_put_down(self, tag: Tag, slot: Slot, at: Moment) -> Bool {
+  @stay(tag) is some(stay) and stay.slot == slot and stay.job is none and stay.put_down_at == at
+}
 
 spec fn Hotel.has_work(self, stamp: Stamp) -> Bool {
   planner.has_work(@warehouse, stamp.by, stamp.at, @settle_time)
