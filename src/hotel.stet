@@ -89,6 +89,24 @@ pub fn Hotel.execute(edit self, command: Command) -> Answer fails Refusal {
     @owner(tag) == was.owner and was.history.is_prefix_of(@records[tag].history)
   }
 
+  // An action changes only the set that it names, or that its answer sends the scanner to. Each
+  // change adds its one event to that set's history.
+  claim if succeeds and command is :act(stamp, action) {
+    subject(action, result) is some(tag)
+      and @changes_only(before, tag)
+      and @records_change(before, stamp, tag)
+  }
+
+  // New settings change no set, and are refused only if they'd take away a slot that's in use.
+  claim if command is :configure(settings) {
+    identical(@records, before.records)
+      and identical(@warehouse.stays, before.warehouse.stays)
+      and succeeds == before.warehouse.fits(settings.layout)
+      and (fails or @settings() == settings)
+  } else {
+    @settings() == before.settings()
+  }
+
   // A check-in is refused only for another customer's tag, a stored set or full racks.
   claim if fails and command is :act(_, :check_in(customer, tag)) {
     (before.owner(tag) is some(owner) and owner != customer)
@@ -204,6 +222,7 @@ pub fn Hotel.execute(edit self, command: Command) -> Answer fails Refusal {
 }
 
 spec fn Hotel.owner(self, tag: Tag) -> Customer? { @records.get(tag)?.owner }
+spec fn Hotel.event_count(self, tag: Tag) -> Int { @records.get(tag)?.history.size else 0 }
 spec fn Hotel.stay(self, tag: Tag) -> Stay? { @warehouse.stays.get(tag) }
 spec fn Hotel.job(self, tag: Tag) -> Job? { @stay(tag)?.job }
 spec fn Hotel.is_wanted(self, tag: Tag) -> Bool { @stay(tag)?.turn is not none }
@@ -226,7 +245,59 @@ spec fn is_scan_of(command: Command, tag: Tag, slot: Slot) -> Bool {
   command is :act(_, :finish(scan)) and scan.tag == tag and scan.slot == slot
 }
 
+spec fn subject(action: Action, answer: Answer) -> Tag? {
+  match action {
+    :check_in(_, tag) | :check_out(_, tag) | :cancel(_, tag) | :take_over(tag) => tag
+    :finish(scan) | :leave(scan) => scan.tag
+    :next_job => if answer is :go(told) { told.tag } else { none }
+  }
+}
+
+spec fn Hotel.changes_only(self, before: Hotel, tag: Tag) -> Bool {
+  every other: Tag {
+    other == tag
+      or (identical(@records.get(other), before.records.get(other))
+        and identical(@stay(other), before.stay(other)))
+  }
+}
+
+// Whether the set's history has one more event if the set has changed, and no more if it hasn't.
+// That event has to say what happened, where, when and at whose request.
+spec fn Hotel.records_change(self, before: Hotel, stamp: Stamp, tag: Tag) -> Bool {
+  if @stay(tag) == before.stay(tag) { return @event_count(tag) == before.event_count(tag) }
+  @event_count(tag) == before.event_count(tag) + 1
+    and @records.get(tag)?.history.last() is some(event)
+    and describes(event, before.stay(tag), @stay(tag))
+    and event.by == stamp.by
+    and event.at == stamp.at
+}
+
+// Whether the event is a true account of how a set changed, whichever command changed it.
+spec fn describes(event: Event, before: Stay?, after: Stay?) -> Bool {
+  was = before else return event.kind == :checked_in and event.slot == after?.slot
+  now = after else return event.kind == :fetched and event.slot == was.slot
+  event.slot == now.slot and match event.kind {
+    :checked_in | :fetched => false
+    :checked_out => was.turn is none and now.turn is not none
+    :canceled => was.turn is not none and now.turn is none
+    :fetch_started => was.job is none and now.job?.task is some(:fetch)
+    :move_started => was.job is none and now.job?.task is some(:move(_))
+    :moved => now.slot != was.slot
+    :left => was.job is not none and now.job is none and now.slot == was.slot
+    :taken_over =>
+      was.job is some(first) and now.job is some(second) and first.scanner != second.scanner
+  }
+}
+
 fn Hotel.act(edit self, stamp: Stamp, action: Action) -> Answer {
+  claim if succeeds {
+    subject(action, result) is some(tag) and @changes_only(old self, tag)
+  }
+
+  claim if succeeds {
+    subject(action, result) is some(tag) and @records_change(old self, stamp, tag)
+  }
+
   match action {
     :check_in(customer, tag) => :put_in(@check_in(stamp, customer, tag))
     :check_out(customer, tag) => :requested(@check_out(stamp, customer, tag))

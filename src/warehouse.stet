@@ -73,8 +73,16 @@ pub Warehouse is Bytes
 
 pub fn Warehouse.new(layout: Layout) -> Warehouse { Warehouse { layout } }
 
+pub spec fn Warehouse.fits(self, layout: Layout) -> Bool {
+  every _, stay in @stays {
+    layout.has(stay.slot) and if stay.target() is some(to) { layout.has(to) }
+  }
+}
+
 // Fails if a set is stored in a slot that the new layout lacks, or is being moved to one.
 pub fn Warehouse.set_layout(edit self, layout: Layout) fails Refusal {
+  claim succeeds == (old self).fits(layout)
+
   if @holders.any((slot, _) => not layout.has(slot)) { fail Refusal.stored }
   @layout = layout
 }
