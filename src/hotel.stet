@@ -181,6 +181,30 @@ pub fn Hotel.execute(edit self, command: Command) -> Answer fails Refusal {
       and (fails or @is_put_down(scan.tag, scan.slot, stamp.at))
   }
 
+  // A scanner that has no job can take over any other's, and the task stays the same.
+  claim if command is :act(stamp, :take_over(tag)) {
+    succeeds == (before.job(tag) is not none and before.warehouse.is_idle(stamp.by))
+      and (fails
+        or (result is :go(told) and told.tag == tag and told.job.task == before.job(tag)?.task))
+  }
+
+  // Otherwise a job stays with its scanner until that one scans it.
+  claim every tag, was in before.warehouse.stays {
+    if was.job is some(job) and @job(tag) != job {
+      command is :act(stamp, action) and match action {
+        :take_over(named) => named == tag
+        :finish(scan) | :leave(scan) => scan.tag == tag and stamp.by == job.scanner
+        else => false
+      }
+    }
+  }
+
+  // A job's number is never used again, so a late scan can't end a newer job.
+  claim @warehouse.jobs_given >= before.warehouse.jobs_given
+  claim every tag, stay in @warehouse.stays {
+    if stay.job is some(job) and before.job(tag) != job { job.number > before.warehouse.jobs_given }
+  }
+
   // A set's slot changes only by a scan at the end of its move, and it leaves the racks only by a
   // scan at its slot, after its check-out.
   claim every tag, was in before.warehouse.stays {

@@ -31,7 +31,10 @@ spec fn is_movable(stay: Stay, now: Moment, settle_time: Duration) -> Bool {
 // job. Otherwise waiting customers come before compaction.
 pub fn plan(racks: Warehouse, scanner: Device, now: Moment, settle_time: Duration) -> Plan? {
   claim (result is not none) == has_work(racks, scanner, now, settle_time)
-  claim if result is some(:start(tag, task)) { racks.can_start(tag, task) }
+  claim if result is some(:start(tag, task)) {
+    racks.can_start(tag, task) and racks.is_idle(scanner)
+  }
+
   claim if result is some(:resume(tag)) { racks.stays.get(tag)?.job?.scanner == scanner }
   claim if racks.has_fetch_for(scanner) { result is some(:start(_, :fetch)) }
 

@@ -40,7 +40,7 @@ pub type Warehouse {
   // The set that's in each slot, or is being moved there. A slot that isn't here is free.
   pub readonly holders: Map<Slot, Tag> = Map(),
   turns_given: Int = 0,
-  jobs_given: Int = 0,
+  pub readonly jobs_given: Int = 0,
 }
   // Each set holds its slot, and the one in a lower rack that it's being moved to.
   claim every tag, stay in @stays { @holders.get(stay.slot) == tag }
@@ -56,6 +56,21 @@ pub type Warehouse {
   // Nobody is sent to fetch a set that hasn't been checked out.
   claim every _, stay in @stays {
     if stay.is_being_fetched() { stay.turn is not none }
+  }
+
+  // A scanner has one job at a time, and `jobs_given` has counted it.
+  // allow(slow-guard): the inner loop runs once for each scanner that has a job.
+  claim every tag, stay in @stays {
+    if stay.job is some(job) {
+      job.number <= @jobs_given and every other_tag, other in @stays {
+        other_tag == tag or other.job?.scanner != job.scanner
+      }
+    }
+  }
+
+  // The next turn comes after all that are in line.
+  claim every _, stay in @stays {
+    if stay.turn is some(turn) { turn <= @turns_given }
   }
 
 pub proof fn sets_never_share_a_slot(racks: Warehouse, one: Tag, other: Tag) {
@@ -182,7 +197,7 @@ pub fn Warehouse.can_start(self, tag: Tag, task: Task) -> Bool {
 }
 
 pub fn Warehouse.start(edit self, scanner: Device, tag: Tag, task: Task) {
-  proved require @can_start(tag, task)
+  proved require @can_start(tag, task) and @is_idle(scanner)
 
   @jobs_given += 1
   @stays[tag].job = Job { number: @jobs_given, scanner, task }
