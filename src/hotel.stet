@@ -85,9 +85,7 @@ pub fn Hotel.execute(edit self, command: Command) -> Answer fails Refusal {
   claim if fails { identical(self, before) }
 
   // A set never changes owner, and its history is only added to.
-  claim every tag, was in before.records {
-    @owner(tag) == was.owner and was.history.is_prefix_of(@records[tag].history)
-  }
+  claim @keeps_records(before)
 
   // An action changes only the set that it names, or that its answer sends the scanner to. Each
   // change adds its one event to that set's history.
@@ -117,10 +115,7 @@ pub fn Hotel.execute(edit self, command: Command) -> Answer fails Refusal {
   // It's told the lowest slot that was free, which now holds the customer's set.
   claim if succeeds and command is :act(stamp, :check_in(customer, tag)) {
     result is :put_in(slot)
-      and before.warehouse.is_free(slot)
-      and (every lower: Slot {
-        if lower < slot { not before.warehouse.is_free(lower) }
-      })
+      and before.warehouse.is_lowest_free(slot)
       and @is_put_down(tag, slot, stamp.at)
       and @owner(tag) == customer
   }
@@ -225,6 +220,24 @@ pub fn Hotel.execute(edit self, command: Command) -> Answer fails Refusal {
     succeeds and result is :go(told) and told.job.task is :fetch
   }
 
+  // A scanner that has a job is told it again, and any other starts the one that comes next.
+  claim if succeeds and command is :act(stamp, :next_job) and result is :go(told) {
+    if before.warehouse.is_idle(stamp.by) {
+      planner.comes_next(before.warehouse, told.tag, told.job.task, stamp.at, before.settle_time)
+    } else {
+      identical(self, before)
+    }
+  }
+
+  // A check-out goes to the end of the line, as does a fetch that's left. No other turn changes.
+  claim if succeeds and command is :act(_, action) and subject(action, result) is some(tag) {
+    if action is :check_out(_, _) or (action is :leave(_) and before.job(tag)?.task == :fetch) {
+      @warehouse.is_last_in_line(tag)
+    } else {
+      not @is_wanted(tag) or @stay(tag)?.turn == before.stay(tag)?.turn
+    }
+  }
+
   // A scanner is sent to the slot that holds the set, and is the one that has the job.
   claim if succeeds and result is :go(told) {
     @stay(told.tag) is some(stay)
@@ -277,6 +290,14 @@ spec fn subject(action: Action, answer: Answer) -> Tag? {
   }
 }
 
+spec fn Hotel.keeps_records(self, before: Hotel) -> Bool {
+  every tag, was in before.records {
+    @records.get(tag) is some(now)
+      and now.owner == was.owner
+      and was.history.is_prefix_of(now.history)
+  }
+}
+
 spec fn Hotel.changes_only(self, before: Hotel, tag: Tag) -> Bool {
   every other: Tag {
     other == tag
@@ -314,6 +335,8 @@ spec fn describes(event: Event, before: Stay?, after: Stay?) -> Bool {
 }
 
 fn Hotel.act(edit self, stamp: Stamp, action: Action) -> Answer {
+  // `execute` claims these too. Proving them here first keeps its search short.
+  claim @keeps_records(old self)
   claim if succeeds {
     subject(action, result) is some(tag) and @changes_only(old self, tag)
   }

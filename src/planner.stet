@@ -22,6 +22,28 @@ pub spec fn has_work(
   }
 }
 
+// Whether this is the job to start: a fetch of the waiting set that's first in line, or if none
+// waits, a move of the highest set that may be moved to the lowest free slot.
+pub spec fn comes_next(
+  racks: Warehouse,
+  tag: Tag,
+  task: Task,
+  now: Moment,
+  settle_time: Duration,
+) -> Bool {
+  stay = racks.stays.get(tag) else return false
+  match task {
+    :fetch => stay.is_waiting()
+      and every _, other in racks.stays { not (other.is_waiting() and other.is_ahead_of(stay)) }
+    :move(to) => is_movable(stay, now, settle_time)
+      and (every _, other in racks.stays {
+        not other.is_waiting()
+          and (other.slot <= stay.slot or not is_movable(other, now, settle_time))
+      })
+      and racks.is_lowest_free(to)
+  }
+}
+
 // No worker has the set, and it wasn't put down within the settling time of now.
 spec fn is_movable(stay: Stay, now: Moment, settle_time: Duration) -> Bool {
   stay.job is none and (now - stay.put_down_at).abs() >= settle_time
@@ -35,6 +57,7 @@ pub fn plan(racks: Warehouse, scanner: Device, now: Moment, settle_time: Duratio
     racks.can_start(tag, task) and racks.is_idle(scanner)
   }
 
+  claim if result is some(:start(tag, task)) { comes_next(racks, tag, task, now, settle_time) }
   claim if result is some(:resume(tag)) { racks.stays.get(tag)?.job?.scanner == scanner }
   claim if racks.has_fetch_for(scanner) { result is some(:start(_, :fetch)) }
 
@@ -50,11 +73,23 @@ pub fn plan(racks: Warehouse, scanner: Device, now: Moment, settle_time: Duratio
 fn longest_waiting(racks: Warehouse) -> Tag? {
   claim if result is some(tag) { racks.stays.get(tag) is some(stay) and stay.is_waiting() }
   claim every _, stay in racks.stays {
-    if stay.is_waiting() { result is not none }
+    if stay.is_waiting() {
+      result is some(tag) and not stay.is_ahead_of(racks.stays[tag])
+    }
   }
 
   var first: Tag? = none, first_turn = 0
   for tag, stay in racks.stays {
+    invariant if first is some(best) {
+      racks.stays.get(best) is some(kept) and kept.is_waiting() and kept.turn == first_turn
+    }
+
+    invariant every seen, other in racks.stays {
+      if not _rest.has(seen) and other.job is none and other.turn is some(other_turn) {
+        first is not none and first_turn <= other_turn
+      }
+    }
+
     turn = stay.turn else continue
     if stay.job is none and (first is none or turn < first_turn) {
       first = tag

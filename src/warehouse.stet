@@ -24,6 +24,10 @@ pub fn Stay.is_being_fetched(self) -> Bool { @job is some(job) and job.task is :
 // The set has been checked out, and only waits for a worker to fetch it.
 pub spec fn Stay.is_waiting(self) -> Bool { @turn is not none and @job is none }
 
+pub spec fn Stay.is_ahead_of(self, other: Stay) -> Bool {
+  @turn is some(turn) and other.turn is some(other_turn) and turn < other_turn
+}
+
 spec fn Stay.uses_slot(self, slot: Slot) -> Bool { @slot == slot or @target() == slot }
 
 // A worker's trip to a set. A number is never used again, so a late scan can't end a newer job.
@@ -115,6 +119,10 @@ pub fn Warehouse.is_free(self, slot: Slot) -> Bool {
   @layout.has(slot) and not @holders.has(slot)
 }
 
+pub spec fn Warehouse.is_lowest_free(self, slot: Slot) -> Bool {
+  @is_free(slot) and every other: Slot { slot <= other or not @is_free(other) }
+}
+
 pub fn Warehouse.lowest_free_slot(self) -> Slot? {
   claim if result is some(slot) { @is_free(slot) }
   claim every slot: Slot {
@@ -143,6 +151,12 @@ pub fn Warehouse.store(edit self, tag: Tag, now: Moment) -> Slot fails Refusal {
 }
 
 // ## Checking out
+
+pub spec fn Warehouse.is_last_in_line(self, tag: Tag) -> Bool {
+  @stays.get(tag) is some(last)
+    and last.turn is not none
+    and every other, stay in @stays { other == tag or stay.turn is none or stay.is_ahead_of(last) }
+}
 
 // Puts a set at the end of the line of check-outs.
 pub fn Warehouse.request(edit self, tag: Tag) fails Refusal {
