@@ -25,6 +25,33 @@ pub type Report =
   | refused(Refusal)
 
 pub fn look_up(state: Hotel, query: Query) -> Report {
+  // A set is found by its tag, if it was ever checked in.
+  claim if query is :show(tag) {
+    if state.records.has(tag) {
+      result is :set(found) and found.tag == tag
+    } else {
+      result == :refused(:missing)
+    }
+  }
+
+  // A slot shows the set that's in it or is being moved there, and is only called empty if it's
+  // free.
+  claim if query is :slot(slot) {
+    (result is :empty_slot) == state.warehouse.is_free(slot)
+      and (result is :set(_)) == (any _, stay in state.warehouse.stays { is_at(stay, slot) })
+  }
+
+  claim if query is :slot(slot) and result is :set(found) {
+    found.stay is some(stay) and is_at(stay, slot)
+  }
+
+  // Each set that's shown has its own owner and place, and a customer's list has no one else's.
+  claim if result is :set(found) { is_true(state, found) }
+  claim if query is :sets(customer, _) {
+    result is :sets(page)
+      and every found in page { is_true(state, found) and found.owner == customer }
+  }
+
   match query {
     :show(tag) => show(state, tag)
     :sets(customer, after) => :sets(sets_of(state, customer, after))
@@ -41,6 +68,13 @@ pub fn look_up(state: Hotel, query: Query) -> Report {
   }
 }
 
+spec fn is_at(stay: Stay, slot: Slot) -> Bool { stay.slot == slot or stay.target() == slot }
+
+spec fn is_true(state: Hotel, found: Summary) -> Bool {
+  state.records.get(found.tag)?.owner == found.owner
+    and state.warehouse.stays.get(found.tag) == found.stay
+}
+
 fn show(state: Hotel, tag: Tag) -> Report {
   record = state.records.get(tag) else return :refused(:missing)
   :set(summary(state, tag, record.owner))
@@ -52,6 +86,8 @@ fn summary(state: Hotel, tag: Tag, owner: Customer) -> Summary {
 
 // Returns a page of a customer's sets, in the order of their tags.
 fn sets_of(state: Hotel, customer: Customer, after: Tag?) -> List<Summary> {
+  claim every found in result { is_true(state, found) and found.owner == customer }
+
   var tags = List<Tag>()
   for tag, record in state.records {
     if after is some(last) and tag <= last { continue }
