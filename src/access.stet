@@ -23,6 +23,16 @@ pub fn read_keyring() -> Keyring {
 }
 
 pub fn Keyring.sign_in(self, socket: net.Conn, role: Role, token: Str) -> Caller fails Refusal {
+  // A caller has shown a token from its role's list, and gets that token's name.
+  claim if succeeds {
+    result.role == role and any auth_throttle.verify_token_text(_, shown, list) returned outcome {
+      shown == token
+        and identical(list, if role is :counter { @counters } else { @scanners })
+        and outcome is :valid(name)
+        and result.device.text == name
+    }
+  }
+
   tokens = match role {
     :counter => @counters
     :scanner => @scanners

@@ -23,6 +23,9 @@ data Options is cli.Cli {
 }
 
 fn serve(address: net.Address, keyring: Keyring) {
+  // Clients reach the hotel only through `handle_connection`, whose claims say who may do what.
+  claim never uses Engine except [talk.handle_connection]
+
   has_listened = listener.serve(
     address.host,
     address.port,

@@ -1,5 +1,7 @@
 // These tests run the real main on a simulated network, disk and clock.
 import concurrency_check
+import fake_net
+import net
 import sim
 import tasks
 import time
@@ -115,6 +117,55 @@ test "bytes that aren't text, or an endless line, close the connection" {
     expect write_bytes("stranger", [0xff, '\n'], 1s).bytes() == "ERR denied\n"
     expect write_bytes("desk", [0xff, '\n'], 1s).bytes() == "ERR unknown\n"
     expect write_bytes("till", "x".repeat(2_000), 5s).is_closed()
+  })
+}
+
+// Sends lines on a new connection from a public address, and returns all that comes back. The
+// scene's own connections are local, and so are never throttled.
+fn send_from_outside(lines: Str) -> Text {
+  fake_net.at(fake_net.nth_address(1))
+  socket = net.connect("127.0.0.1", scenarios.port)
+  socket.add(lines)
+  _ = net.Net.shutdown(socket)
+  var reply = List<u8>()
+  while socket.next() is some(bytes) { reply.extend(bytes) }
+  reply.utf8_lossy()
+}
+
+test "a public address that keeps guessing is throttled, but a right token still works there" {
+  with_server(() => {
+    guess = "HELLO counter guess\nCHECKIN ann T1\n"
+    for _ in 0..30 { expect send_from_outside(guess) == "ERR denied\n" }
+    expect send_from_outside(guess) == "ERR throttled\n"
+    expect send_from_outside("HELLO counter {token("desk")}\nSHOW T1\n") == "OK desk\nERR missing\n"
+
+    wait(1m)
+    expect send_from_outside(guess) == "ERR denied\n"
+  })
+}
+
+test "a stranger can't tell what's stored" {
+  with_server(() => {
+    line = each("SHOW T1", "SETS ann", "HISTORY T1", "CHECKOUT ann T1", "HELLO counter ann")
+    before = send("stranger", line)
+    expect send("desk", "CHECKIN ann T1") == "OK R01-L1-P01"
+    close("stranger")
+    expect send("stranger", line) == before
+  })
+}
+
+test "no token reaches a reply, the log or the disk" {
+  with_server(() => {
+    since = checkpoint()
+    secret = token("desk")
+    expect send("stranger", "HELLO scanner {secret}") == "ERR denied"
+    expect send("till", "HELLO counter {secret}") == "ERR unknown"
+    expect send("desk", "CHECKIN ann T1") == "OK R01-L1-P01"
+    start(["SCANNER_TOKENS=r d:{secret}"])
+
+    expect since.exit_codes() == [0, 2]
+    expect since.places_reached(secret) == []
+    expect count_writes_containing(secret) == 0
   })
 }
 

@@ -18,6 +18,20 @@ pub const options: listener.Options = listener.Options {
 }
 
 pub fn handle_connection(edit connection: listener.Connection, keyring: Keyring) {
+  // Nothing is looked up or changed until this connection has signed in.
+  claim before engine.look_up(_) { Keyring.sign_in returned _ }
+
+  // A change is made in the name of the device that signed in, and only if it's that device's work.
+  claim before engine.execute(command) {
+    last Keyring.sign_in returned signed_in
+      and command is :act(stamp, action)
+      and stamp.by == signed_in.device
+      and (signed_in.role is :counter)
+        == (action is :check_in(_, _) | :check_out(_, _) | :cancel(_, _))
+  }
+
+  claim never uses engine.Engine except [engine.execute, engine.look_up]
+
   connection.mark_idle()
   hello = connection.read_line(max_line_size)
   caller = sign_in(connection.socket, keyring, hello) catch reason {
