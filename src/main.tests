@@ -2,6 +2,7 @@
 import concurrency_check
 import fake_net
 import net
+import runtime
 import sim
 import tasks
 import time
@@ -600,6 +601,47 @@ test "on a full disk, changes are refused and sets can still be found" {
     set_disk_fault(:ok)
     wait(1m)
     expect send("desk", "CHECKIN bob T2") == "OK R01-L1-P02"
+  })
+}
+
+test "when memory is short, only check-ins are refused" {
+  with_server(() => {
+    empty_the_lower_racks()
+    wait(10m)
+    runtime.simulate_memory_shortage(true)
+    expect send("desk", "CHECKIN bob T6") == "ERR down"
+    expect send("desk", "CHECKIN ann T0") == "ERR down"
+    expect send("desk", "SHOW T6") == "ERR missing"
+
+    expect send("red", "NEXT") == "OK move 4 T5 ann R03-L1-P02 R01-L1-P01"
+    expect send("blue", "TAKE T5") == "OK move 5 T5 ann R03-L1-P02 R01-L1-P01"
+    expect send("blue", "LEAVE 5 T5 R03-L1-P02") == "OK"
+    expect send("desk", "CHECKOUT ann T3") == "OK wanted R02-L1-P02"
+    expect send("desk", "CANCEL ann T3") == "OK"
+    expect send("desk", "CHECKOUT ann T4") == "OK wanted R03-L1-P01"
+    expect send("red", "NEXT") == "OK fetch 6 T4 ann R03-L1-P01"
+    expect send("red", "DONE 6 T4 R03-L1-P01") == "OK"
+
+    runtime.simulate_memory_shortage(false)
+    expect send("desk", "CHECKIN bob T6") == "OK R01-L1-P01"
+  })
+}
+
+test "a change that the disk may not have kept is answered with ERR unsure" {
+  with_server(() => {
+    _ = send("desk", "CHECKIN ann T1")
+    set_disk_fault(:error)
+    expect send("desk", "CHECKIN bob T2") == "ERR unsure"
+
+    // Until the disk works, nobody is shown what a power failure could still undo.
+    expect send("till", "SHOW T2") == "ERR down"
+    expect send("till", "CHECKIN bob T3") == "ERR down"
+
+    set_disk_fault(:ok)
+    wait(1m)
+    expect send("desk", "SETS bob") == "OK 1\nT2 bob stored R01-L1-P02"
+    restart_after_power_loss()
+    expect send("desk", "SETS bob") == "OK 1\nT2 bob stored R01-L1-P02"
   })
 }
 
