@@ -1,10 +1,10 @@
-import ./model { Model }
+import ./model { Model, Setup }
 import ./protocol
 import ./queries
 
 type SetNumber = Int where 0 <= it <= 7
-type RackNumber = Int where 1 <= it <= 3
-type PositionNumber = Int where 1 <= it <= 2
+type SlotNumber = Int where 0 <= it <= 15
+type Minutes = Int where -11 <= it <= 11  // A clock can be set back.
 type Scanner = red | blue | green
 type Owner = ann | bob
 
@@ -17,18 +17,27 @@ type Step =
   | done(Scanner)
   | leave(Scanner)
   | take_over(Scanner, SetNumber)
-  | misscan(Scanner, is_done: Bool, SetNumber, RackNumber, PositionNumber)
+  | misscan(Scanner, is_done: Bool, SetNumber, SlotNumber)
+  | move_clock(Minutes)
+  | restart(Setup)
+
+// The labels of the largest layout that a Setup can have.
+const all_labels: List<Text> = Setup { racks: 4, levels: 2, positions: 2 }.labels()
 
 // The real hotel and the model, side by side.
 type Pair { real: Hotel, plain: Model, last_jobs: Map<Text, Text> = Map() }
 
-fn new_pair() -> Pair {
-  layout = Layout { racks: 3, levels: 1, positions: 2 }
-  Pair { real: Hotel.new(Settings { layout, settle_time: 0s }), plain: model.new() }
+fn settings_for(setup: Setup) -> Settings {
+  layout = Layout { racks: setup.racks, levels: setup.levels, positions: setup.positions }
+  Settings { layout, settle_time: 1m * setup.settle_minutes }
 }
 
-fn respond(edit state: Hotel, device: Str, request: Str) -> Text {
-  stamp = Stamp { by: names.parse_device(device) else panic("a bad name"), at: Moment.epoch() }
+fn new_pair() -> Pair {
+  Pair { real: Hotel.new(settings_for(Setup {})), plain: model.new() }
+}
+
+fn respond(edit state: Hotel, device: Str, request: Str, now: Moment) -> Text {
+  stamp = Stamp { by: names.parse_device(device) else panic("a bad name"), at: now }
   match protocol.parse(request) {
     :action(action) => {
       state.precheck(:act(stamp, action))
@@ -39,7 +48,10 @@ fn respond(edit state: Hotel, device: Str, request: Str) -> Text {
 }
 
 fn Pair.send(edit self, device: Str, request: Str) {
-  reply = respond(edit @real, device, request) catch reason { protocol.format_refusal(reason) }
+  reply = respond(edit @real, device, request, @plain.now) catch reason {
+    protocol.format_refusal(reason)
+  }
+
   expect reply == @plain.respond(device, request)
   if model.scan_for(reply, true) is not none { @last_jobs[device] = reply }
 }
@@ -57,17 +69,23 @@ fn Pair.take_step(edit self, step: Step) {
     :done(scanner) => @send(scanner.name, @scan(scanner, true) else "NEXT")
     :leave(scanner) => @send(scanner.name, @scan(scanner, false) else "NEXT")
     :take_over(scanner, set) => @send(scanner.name, "TAKE T{set}")
-    :misscan(scanner, is_done, set, rack, position) => {
+    :misscan(scanner, is_done, set, slot) => {
       right = @scan(scanner, is_done) else return
       job = right.words().list()[..2].join(" ")
-      @send(scanner.name, "{job} T{set} R0{rack}-L1-P0{position}")
+      @send(scanner.name, "{job} T{set} {all_labels[slot]}")
+    }
+    :move_clock(minutes) => @plain.now += 1m * minutes
+    :restart(setup) => {
+      answer: Answer? = @real.execute(:configure(settings_for(setup))) catch _ { none }
+      expect (answer == :done) == @plain.restart(setup)
     }
   }
 }
 
-test "the hotel agrees with a plain model" (steps: List<Step>) {
+test "the hotel agrees with a plain model" (setup: Setup, steps: List<Step>) {
   var pair = new_pair()
   for (device, request) in model.spring() { pair.send(device, request) }
+  pair.take_step(:restart(setup))
 
   for step in steps {
     pair.take_step(step)
@@ -85,5 +103,5 @@ test "the hotel agrees with a plain model" (steps: List<Step>) {
 test "no line makes the hotel panic" (line: Text) {
   var pair = new_pair()
   verb = each("", "CHECKIN ann ", "DONE 1 T1 ", "HISTORY T1 ", "SLOT ", "SETS ", "TAKE ")
-  _ = respond(edit pair.real, "desk", verb + line) catch _ {}
+  _ = respond(edit pair.real, "desk", verb + line, pair.plain.now) catch _ {}
 }

@@ -1,36 +1,72 @@
 // A slow, plain tire hotel, written from the protocol's description. It calls none of the real
-// code. It has three racks of two slots, numbered 0 to 5, and compaction doesn't wait for a set to
-// settle.
+// code. A slot is just its label, and labels sort as slots do.
 
-const slot_count = 6
+type RackCount = Int where 1 <= it <= 4
+type OneOrTwo = Int where 1 <= it <= 2
+type SettleMinutes = Int where it is 0 | 10
 
-fn label(slot: Int) -> Text { "R0{slot / 2 + 1}-L1-P0{slot % 2 + 1}" }
+// The flags that a server is started with.
+pub data Setup {
+  racks: RackCount = 3,
+  levels: OneOrTwo = 1,
+  positions: OneOrTwo = 2,
+  settle_minutes: SettleMinutes = 0,
+}
+
+// Returns every slot's label, from the lowest.
+pub fn Setup.labels(self) -> List<Text> {
+  var labels = List<Text>()
+  for rack in 1..=@racks {
+    for level in 1..=@levels {
+      for position in 1..=@positions { labels.push("R0{rack}-L{level}-P0{position}") }
+    }
+  }
+
+  labels
+}
+
+pub fn rack_of(label: Str) -> Text { label.first_bytes(3) }
 
 // A trip with no `to` is a fetch.
-data Trip { number: Int, scanner: Text, tag: Text, to: Int? }
+data Trip { number: Int, scanner: Text, tag: Text, to: Text? }
 
 pub type Model {
-  shelves: List<Text?> = List.filled(slot_count, none),
+  pub readonly setup: Setup = Setup {},
+  pub now: Moment = Moment.epoch(),
+  slots: Map<Text, Text> = Map(),  // each stored set's slot, by its tag
+  put_down_at: Map<Text, Moment> = Map(),
   owners: Map<Text, Text> = Map(),
   line: List<Text> = [],
   trips: List<Trip> = [],
   trip_count: Int = 0,
 }
 
-// Requests, each with its sender, that leave three sets in the upper slots for compaction to move.
+// Requests, each with its sender, that leave three sets in a new model's upper slots for compaction
+// to move.
 pub fn spring() -> List<(Text, Text)> {
+  labels = Setup {}.labels()
   var requests = List<(Text, Text)>()
-  for i in 0..slot_count { requests.push(("desk", "CHECKIN ann T{i}")) }
+  for i in 0..labels.size { requests.push(("desk", "CHECKIN ann T{i}")) }
   for i in 0..3 {
     requests.push(("desk", "CHECKOUT ann T{i}"))
     requests.push(("red", "NEXT"))
-    requests.push(("red", "DONE {i + 1} T{i} {label(i)}"))
+    requests.push(("red", "DONE {i + 1} T{i} {labels[i]}"))
   }
 
   requests
 }
 
 pub fn new() -> Model { Model {} }
+
+// Returns false if the server would refuse to start with these flags.
+pub fn Model.restart(edit self, setup: Setup) -> Bool {
+  if @setup.labels().any(slot => @holder(slot) is not none and not setup.labels().has(slot)) {
+    return false
+  }
+
+  @setup = setup
+  true
+}
 
 // Returns the request by which a worker ends a job, given the reply that described it.
 pub fn scan_for(job: Str, is_done: Bool) -> Text? {
@@ -45,7 +81,7 @@ pub fn Model.respond(edit self, device: Str, request: Str) -> Text {
     [verb, customer, tag] if verb is "CHECKOUT" | "CANCEL" => {
       owner = @owners.get(tag) else return "ERR missing"
       if owner != customer { return "ERR not_yours" }
-      if @slot_of(tag) is none { return "ERR away" }
+      if not @slots.has(tag) { return "ERR away" }
       if verb == "CHECKOUT" { @check_out(tag) } else { @cancel(tag) }
     }
     ["NEXT"] => @next(device)
@@ -61,33 +97,41 @@ pub fn Model.respond(edit self, device: Str, request: Str) -> Text {
   }
 }
 
-fn Model.slot_of(self, tag: Str) -> Int? { @shelves.find_where(shelf => shelf == tag) }
-
 fn Model.trip_for(self, tag: Str) -> Trip? { @trips.first_where(trip => trip.tag == tag) }
 
-fn Model.lowest_free(self) -> Int? {
-  for slot, shelf in @shelves {
-    if shelf is none and not @trips.any(trip => trip.to == slot) { return slot }
+// Returns the set that's in a slot, or is being moved there.
+fn Model.holder(self, slot: Str) -> Text? {
+  for tag, at in @slots {
+    if at == slot or @trip_for(tag)?.to == slot { return tag }
   }
 
   none
 }
 
+fn Model.lowest_free(self) -> Text? { @setup.labels().first_where(slot => @holder(slot) is none) }
+
+// A set that seems to have been put down well into the future has settled too.
+fn Model.is_settling(self, tag: Str) -> Bool {
+  settle_time = 1m * @setup.settle_minutes
+  @now - settle_time < @put_down_at[tag] < @now + settle_time
+}
+
 fn Model.place(self, tag: Str) -> Text {
-  slot = @slot_of(tag) else return "away"
-  place = "{if @line.has(tag) { "wanted" } else { "stored" }} {label(slot)}"
+  slot = @slots.get(tag) else return "away"
+  place = "{if @line.has(tag) { "wanted" } else { "stored" }} {slot}"
   trip = @trip_for(tag) else return place
   to = trip.to else return "{place} fetching {trip.scanner}"
-  "{place} moving {trip.scanner} {label(to)}"
+  "{place} moving {trip.scanner} {to}"
 }
 
 fn Model.check_in(edit self, customer: Str, tag: Str) -> Text {
   if @owners.get(tag) is some(owner) and owner != customer { return "ERR not_yours" }
-  if @slot_of(tag) is not none { return "ERR stored" }
+  if @slots.has(tag) { return "ERR stored" }
   slot = @lowest_free() else return "ERR full"
-  @shelves[slot] = tag
+  @slots[tag] = slot
+  @put_down_at[tag] = @now
   @owners[tag] = customer
-  "OK {label(slot)}"
+  "OK {slot}"
 }
 
 fn Model.check_out(edit self, tag: Str) -> Text {
@@ -110,15 +154,17 @@ fn Model.next(edit self, scanner: Str) -> Text {
   }
 
   to = @lowest_free() else return "ERR no_work"
-  for from in reverse 0..slot_count {
-    tag = @shelves[from] else continue
-    if @trip_for(tag) is none and to / 2 < from / 2 { return @start(scanner, tag, to) }
+  for from in @setup.labels().reversed() {
+    tag = @holder(from) else continue
+    if @trip_for(tag) is none and not @is_settling(tag) and rack_of(to) < rack_of(from) {
+      return @start(scanner, tag, to)
+    }
   }
 
   "ERR no_work"
 }
 
-fn Model.start(edit self, scanner: Str, tag: Str, to: Int?) -> Text {
+fn Model.start(edit self, scanner: Str, tag: Str, to: Text?) -> Text {
   @trip_count += 1
   trip = Trip { number: @trip_count, scanner, tag, to }
   @trips.push(trip)
@@ -126,9 +172,9 @@ fn Model.start(edit self, scanner: Str, tag: Str, to: Int?) -> Text {
 }
 
 fn Model.describe(self, trip: Trip) -> Text {
-  from = @slot_of(trip.tag) else panic("a trip is for a stored set")
-  set = "{trip.number} {trip.tag} {@owners[trip.tag]} {label(from)}"
-  if trip.to is some(to) { "OK move {set} {label(to)}" } else { "OK fetch {set}" }
+  from = @slots[trip.tag]
+  set = "{trip.number} {trip.tag} {@owners[trip.tag]} {from}"
+  if trip.to is some(to) { "OK move {set} {to}" } else { "OK fetch {set}" }
 }
 
 fn Model.end_trip(
@@ -143,16 +189,15 @@ fn Model.end_trip(
     else return "ERR no_job"
   trip = @trips[at]
   if trip.tag != tag { return "ERR wrong_set" }
-  from = @slot_of(tag) else panic("a trip is for a stored set")
-  if scanned != label(if is_done { trip.to else from } else { from }) { return "ERR wrong_slot" }
+  from = @slots[tag]
+  if scanned != (if is_done { trip.to else from } else { from }) { return "ERR wrong_slot" }
 
   _ = @trips.remove(at)
-  if is_done { @shelves[from] = none }
-  if trip.to is some(to) {
-    if is_done { @shelves[to] = tag }
-  } else {
+  @slots[tag] = scanned
+  @put_down_at[tag] = @now
+  if trip.to is none {
     @line.retain(other => other != tag)
-    if not is_done { @line.push(tag) }
+    if is_done { _ = @slots.swap_remove(tag) } else { @line.push(tag) }
   }
 
   "OK"
