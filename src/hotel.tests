@@ -21,9 +21,6 @@ type Step =
   | move_clock(Minutes)
   | restart(Setup)
 
-// The labels of the largest layout that a Setup can have.
-const all_labels: List<Text> = Setup { racks: 4, levels: 2, positions: 2 }.labels()
-
 // The real hotel and the model, side by side.
 type Pair { real: Hotel, plain: Model, last_jobs: Map<Text, Text> = Map() }
 
@@ -72,7 +69,7 @@ fn Pair.take_step(edit self, step: Step) {
     :misscan(scanner, is_done, set, slot) => {
       right = @scan(scanner, is_done) else return
       job = right.words().list()[..2].join(" ")
-      @send(scanner.name, "{job} T{set} {all_labels[slot]}")
+      @send(scanner.name, "{job} T{set} {model.all_labels[slot]}")
     }
     :move_clock(minutes) => @plain.now += 1m * minutes
     :restart(setup) => {
@@ -89,7 +86,7 @@ test "the hotel agrees with a plain model" (setup: Setup, steps: List<Step>) {
 
   for step in steps {
     pair.take_step(step)
-    for set in 0..=7 { pair.send("desk", "SHOW T{set}") }
+    for request in model.look_ups() { pair.send("desk", request) }
 
     // Each stored set's history ends at its slot.
     for tag, stay in pair.real.warehouse.stays {

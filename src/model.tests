@@ -25,6 +25,9 @@ pub fn Setup.labels(self) -> List<Text> {
   labels
 }
 
+// The labels of the largest layout that a Setup can have.
+pub const all_labels: List<Text> = Setup { racks: 4, levels: 2, positions: 2 }.labels()
+
 pub fn rack_of(label: Str) -> Text { label.first_bytes(3) }
 
 // A trip with no `to` is a fetch.
@@ -36,6 +39,7 @@ pub type Model {
   slots: Map<Text, Text> = Map(),  // each stored set's slot, by its tag
   put_down_at: Map<Text, Moment> = Map(),
   owners: Map<Text, Text> = Map(),
+  histories: Map<Text, List<Text>> = Map(),
   line: List<Text> = [],
   trips: List<Trip> = [],
   trip_count: Int = 0,
@@ -54,6 +58,16 @@ pub fn spring() -> List<(Text, Text)> {
   }
 
   requests
+}
+
+// Requests that show all there is to see of ann's and bob's sets T0 to T7.
+pub fn look_ups() -> List<Text> {
+  var requests: List<Text> = ["LAYOUT", "SETS ann", "SETS bob", "SETS ann T3"]
+  for set in 0..=7 {
+    requests.append(["SHOW T{set}", "HISTORY T{set}", "HISTORY T{set} 2"])
+  }
+
+  requests + all_labels.map(label => "SLOT {label}")
 }
 
 pub fn new() -> Model { Model {} }
@@ -77,12 +91,12 @@ pub fn scan_for(job: Str, is_done: Bool) -> Text? {
 
 pub fn Model.respond(edit self, device: Str, request: Str) -> Text {
   match request.words().list() {
-    ["CHECKIN", customer, tag] => @check_in(customer, tag)
+    ["CHECKIN", customer, tag] => @check_in(device, customer, tag)
     [verb, customer, tag] if verb is "CHECKOUT" | "CANCEL" => {
       owner = @owners.get(tag) else return "ERR missing"
       if owner != customer { return "ERR not_yours" }
       if not @slots.has(tag) { return "ERR away" }
-      if verb == "CHECKOUT" { @check_out(tag) } else { @cancel(tag) }
+      if verb == "CHECKOUT" { @check_out(device, tag) } else { @cancel(device, tag) }
     }
     ["NEXT"] => @next(device)
     [verb, number, tag, scanned] => @end_trip(device, verb == "DONE", number, tag, scanned)
@@ -90,11 +104,45 @@ pub fn Model.respond(edit self, device: Str, request: Str) -> Text {
       at = @trips.find_where(trip => trip.tag == tag) else return "ERR no_job"
       if @trips.any(trip => trip.scanner == device) { return "ERR busy" }
       trip = @trips.remove(at)
-      @start(device, tag, trip.to)
+      @start(device, tag, trip.to, "taken_over")
     }
-    ["SHOW", tag] => "OK {tag} {@owners.get(tag) else return "ERR missing"} {@place(tag)}"
+    else => @look_up(request)
+  }
+}
+
+// A listing isn't cut into pages here, so keep a test's below 100 lines.
+fn Model.look_up(self, request: Str) -> Text {
+  match request.words().list() {
+    ["SHOW", tag] => if @owners.has(tag) { "OK {@set_line(tag)}" } else { "ERR missing" }
+    ["SLOT", slot] => {
+      if not @setup.labels().has(slot) { return "ERR missing" }
+      "OK {@set_line(@holder(slot) else return "OK empty")}"
+    }
+    ["SETS", customer] => @sets(customer, "")
+    ["SETS", customer, after] => @sets(customer, after)
+    ["HISTORY", tag] => @history(tag, 0)
+    ["HISTORY", tag, skip] => @history(tag, skip.to_int() else panic("a bad number"))
+    ["LAYOUT"] => "OK {@setup.racks} {@setup.levels} {@setup.positions}"
     else => panic("the model has no such command")
   }
+}
+
+fn listing(lines: [Text]) -> Text { "OK {lines.size}" + lines.map(line => "\n{line}").join("") }
+
+fn Model.set_line(self, tag: Str) -> Text { "{tag} {@owners[tag]} {@place(tag)}" }
+
+fn Model.sets(self, customer: Str, after: Str) -> Text {
+  tags = @owners.keys().filter(tag => @owners[tag] == customer and tag > after)
+  listing(tags.sorted().map(tag => @set_line(tag)))
+}
+
+fn Model.history(self, tag: Str, skip: Int) -> Text {
+  events = @histories.get(tag) else return "ERR missing"
+  listing(events[min(skip, events.size)..])
+}
+
+fn Model.note(edit self, device: Str, tag: Str, event: Str) {
+  @histories.get_or_insert(tag, []).push("{@now} {event} {@slots[tag]} {device}")
 }
 
 fn Model.trip_for(self, tag: Str) -> Trip? { @trips.first_where(trip => trip.tag == tag) }
@@ -124,47 +172,51 @@ fn Model.place(self, tag: Str) -> Text {
   "{place} moving {trip.scanner} {to}"
 }
 
-fn Model.check_in(edit self, customer: Str, tag: Str) -> Text {
+fn Model.check_in(edit self, device: Str, customer: Str, tag: Str) -> Text {
   if @owners.get(tag) is some(owner) and owner != customer { return "ERR not_yours" }
   if @slots.has(tag) { return "ERR stored" }
   slot = @lowest_free() else return "ERR full"
   @slots[tag] = slot
   @put_down_at[tag] = @now
   @owners[tag] = customer
+  @note(device, tag, "checked_in")
   "OK {slot}"
 }
 
-fn Model.check_out(edit self, tag: Str) -> Text {
+fn Model.check_out(edit self, device: Str, tag: Str) -> Text {
   if @line.has(tag) { return "ERR wanted" }
   @line.push(tag)
+  @note(device, tag, "checked_out")
   "OK {@place(tag)}"
 }
 
-fn Model.cancel(edit self, tag: Str) -> Text {
+fn Model.cancel(edit self, device: Str, tag: Str) -> Text {
   if not @line.has(tag) { return "ERR not_wanted" }
   if @trip_for(tag) is some(trip) and trip.to is none { return "ERR busy" }
   @line.retain(other => other != tag)
+  @note(device, tag, "canceled")
   "OK"
 }
 
 fn Model.next(edit self, scanner: Str) -> Text {
   if @trips.first_where(trip => trip.scanner == scanner) is some(trip) { return @describe(trip) }
   if @line.first_where(tag => @trip_for(tag) is none) is some(tag) {
-    return @start(scanner, tag, none)
+    return @start(scanner, tag, none, "fetch_started")
   }
 
   to = @lowest_free() else return "ERR no_work"
   for from in @setup.labels().reversed() {
     tag = @holder(from) else continue
     if @trip_for(tag) is none and not @is_settling(tag) and rack_of(to) < rack_of(from) {
-      return @start(scanner, tag, to)
+      return @start(scanner, tag, to, "move_started")
     }
   }
 
   "ERR no_work"
 }
 
-fn Model.start(edit self, scanner: Str, tag: Str, to: Text?) -> Text {
+fn Model.start(edit self, scanner: Str, tag: Str, to: Text?, event: Str) -> Text {
+  @note(scanner, tag, event)
   @trip_count += 1
   trip = Trip { number: @trip_count, scanner, tag, to }
   @trips.push(trip)
@@ -195,6 +247,11 @@ fn Model.end_trip(
   _ = @trips.remove(at)
   @slots[tag] = scanned
   @put_down_at[tag] = @now
+  @note(
+    scanner,
+    tag,
+    if not is_done { "left" } else if trip.to is none { "fetched" } else { "moved" },
+  )
   if trip.to is none {
     @line.retain(other => other != tag)
     if is_done { _ = @slots.swap_remove(tag) } else { @line.push(tag) }
