@@ -79,10 +79,15 @@ fn Pair.take_step(edit self, step: Step) {
   }
 }
 
-test "the hotel agrees with a plain model" (setup: Setup, steps: List<Step>) {
+fn pair_in_spring(setup: Setup) -> Pair {
   var pair = new_pair()
   for (device, request) in model.spring() { pair.send(device, request) }
   pair.take_step(:restart(setup))
+  pair
+}
+
+test "the hotel agrees with a plain model" (setup: Setup, steps: List<Step>) {
+  var pair = pair_in_spring(setup)
 
   for step in steps {
     pair.take_step(step)
@@ -95,6 +100,28 @@ test "the hotel agrees with a plain model" (setup: Setup, steps: List<Step>) {
   }
 
   expect bytes.try_decode<Hotel>(bytes.encode(pair.real)) == pair.real
+}
+
+test "whatever came before, the work runs out, with every check-out fetched and the racks compact" (
+  setup: Setup,
+  steps: List<Step>,
+) {
+  var pair = pair_in_spring(setup)
+  for step in steps { pair.take_step(step) }
+
+  // Each of the eight sets may have to come down three racks, and then be fetched.
+  for _ in 0..8 * 4 {
+    pair.plain.now += 24h
+    for scanner in Scanner.all {
+      pair.take_step(:next(scanner))
+      pair.take_step(:done(scanner))
+    }
+  }
+
+  racks = pair.real.warehouse
+  expect racks.stays.all((_, stay) => stay.turn is none and stay.job is none)
+  racks_needed = racks.stays.size.ceil_div(racks.layout.levels * racks.layout.positions)
+  expect racks.stays.all((_, stay) => stay.slot.rack <= racks_needed)
 }
 
 test "no line makes the hotel panic" (line: Text) {
