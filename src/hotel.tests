@@ -1,32 +1,14 @@
 import ./model { Model, Setup }
 import ./protocol
 import ./queries
-
-type SetNumber = Int where 0 <= it <= 7
-type SlotNumber = Int where 0 <= it <= 15
-type Minutes = Int where -11 <= it <= 11  // A clock can be set back.
-type Scanner = red | blue | green
-type Owner = ann | bob
-
-// `done` and `leave` scan the last job that the scanner was given, even if it has ended since.
-type Step =
-  | check_in(Owner, SetNumber)
-  | check_out(Owner, SetNumber)
-  | cancel(Owner, SetNumber)
-  | next(Scanner)
-  | done(Scanner)
-  | leave(Scanner)
-  | take_over(Scanner, SetNumber)
-  | misscan(Scanner, is_done: Bool, SetNumber, SlotNumber)
-  | move_clock(Minutes)
-  | restart(Setup)
+import ./steps { Jobs, Scanner, Step }
 
 // The real hotel and the model, side by side.
-type Pair { real: Hotel, plain: Model, last_jobs: Map<Text, Text> = Map() }
+type Pair { real: Hotel, plain: Model, jobs: Jobs = steps.no_jobs() }
 
 fn settings_for(setup: Setup) -> Settings {
   layout = Layout { racks: setup.racks, levels: setup.levels, positions: setup.positions }
-  Settings { layout, settle_time: 1m * setup.settle_minutes }
+  Settings { layout, settle_time: 1h * setup.settle_hours }
 }
 
 fn new_pair() -> Pair {
@@ -50,32 +32,17 @@ fn Pair.send(edit self, device: Str, request: Str) {
   }
 
   expect reply == @plain.respond(device, request)
-  if model.scan_for(reply, true) is not none { @last_jobs[device] = reply }
-}
-
-fn Pair.scan(self, scanner: Scanner, is_done: Bool) -> Text? {
-  model.scan_for(try @last_jobs.get(scanner.name), is_done)
+  @jobs.note(device, reply)
 }
 
 fn Pair.take_step(edit self, step: Step) {
   match step {
-    :check_in(owner, set) => @send("desk", "CHECKIN {owner.name} T{set}")
-    :check_out(owner, set) => @send("desk", "CHECKOUT {owner.name} T{set}")
-    :cancel(owner, set) => @send("desk", "CANCEL {owner.name} T{set}")
-    :next(scanner) => @send(scanner.name, "NEXT")
-    :done(scanner) => @send(scanner.name, @scan(scanner, true) else "NEXT")
-    :leave(scanner) => @send(scanner.name, @scan(scanner, false) else "NEXT")
-    :take_over(scanner, set) => @send(scanner.name, "TAKE T{set}")
-    :misscan(scanner, is_done, set, slot) => {
-      right = @scan(scanner, is_done) else return
-      job = right.words().list()[..2].join(" ")
-      @send(scanner.name, "{job} T{set} {model.all_labels[slot]}")
-    }
-    :move_clock(minutes) => @plain.now += 1m * minutes
+    :move_clock(hours) => @plain.now += 1h * hours
     :restart(setup) => {
       answer: Answer? = @real.execute(:configure(settings_for(setup))) catch _ { none }
       expect (answer == :done) == @plain.restart(setup)
     }
+    else => if @jobs.request_for(step) is some((device, request)) { @send(device, request) }
   }
 }
 
@@ -86,10 +53,10 @@ fn pair_in_spring(setup: Setup) -> Pair {
   pair
 }
 
-test "the hotel agrees with a plain model" (setup: Setup, steps: List<Step>) {
+test "the hotel agrees with a plain model" (setup: Setup, plan: List<Step>) {
   var pair = pair_in_spring(setup)
 
-  for step in steps {
+  for step in plan {
     pair.take_step(step)
     for request in model.look_ups() { pair.send("desk", request) }
 
@@ -104,14 +71,14 @@ test "the hotel agrees with a plain model" (setup: Setup, steps: List<Step>) {
 
 test "whatever came before, the work runs out, with every check-out fetched and the racks compact" (
   setup: Setup,
-  steps: List<Step>,
+  plan: List<Step>,
 ) {
   var pair = pair_in_spring(setup)
-  for step in steps { pair.take_step(step) }
+  for step in plan { pair.take_step(step) }
 
   // Each of the eight sets may have to come down three racks, and then be fetched.
   for _ in 0..8 * 4 {
-    pair.plain.now += 24h
+    pair.plain.now += 365 * 24h
     for scanner in Scanner.all {
       pair.take_step(:next(scanner))
       pair.take_step(:done(scanner))

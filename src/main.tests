@@ -7,10 +7,11 @@ import sim
 import tasks
 import time
 import server/scenarios {
-  checkpoint, close, count_writes_containing, move_clock, power_loss, send_sigterm, set_disk_fault,
-  start, wait, write_bytes,
+  checkpoint, close, count_writes_containing, kill, move_clock, power_loss, send_sigterm,
+  set_disk_fault, start, wait, write_bytes,
 }
-import ./model { Model }
+import ./model { Model, Setup }
+import ./steps { Jobs, Step }
 
 with scenarios
 
@@ -495,6 +496,89 @@ test "only empty racks can be taken away" {
     reconnect_all()
     expect send("desk", "CHECKIN ann T3") == "OK R02-L1-P02"
     expect send("desk", "CHECKIN ann T4") == "ERR full"
+  })
+}
+
+// ## Against the model
+
+// The model's clock doesn't count the time that requests take, so events' times are left out.
+fn without_times(reply: Str) -> Text {
+  lines = reply.lines().map(line => {
+    (first, rest) = line.cut(' ')
+    if time.parse(first) is none { line } else { rest else "" }
+  })
+
+  lines.join("\n")
+}
+
+// Starts the server with a third scanner. The model's clock moves by whole hours, so the settling
+// time is half an hour short, to keep the time that requests take from making a difference.
+fn start_with(setup: Setup) {
+  start([
+    "--listen=127.0.0.1:8090",
+    "--racks={setup.racks}",
+    "--levels={setup.levels}",
+    "--positions={setup.positions}",
+    "--settle={max(60 * setup.settle_hours - 30, 0)}m",
+    "SCANNER_TOKENS={token_list(["red", "blue", "green"])}",
+  ])
+}
+
+// What the server should hold, and the jobs that it has given out.
+type Mirror { plain: Model = model.new(), jobs: Jobs = steps.no_jobs() }
+
+fn Mirror.send(edit self, device: Str, request: Str) {
+  reply = send(device, request)
+  expect without_times(reply) == without_times(@plain.respond(device, request))
+  @jobs.note(device, reply)
+}
+
+fn Mirror.restart(edit self, setup: Setup) {
+  match Sim.below(3) {
+    0 => send_sigterm()
+    1 => kill()
+    else => power_loss()
+  }
+
+  since = checkpoint()
+  start_with(setup)
+  if @plain.restart(setup) {
+    expect since.exit_codes() == []
+  } else {
+    expect since.exit_codes() == [2]
+    start_with(@plain.setup)
+  }
+
+  reconnect_all()
+  close("green")
+  expect sign_in("green") == "OK green"
+}
+
+type Steps = List<Step> where it.size <= 24
+
+test "the server agrees with the model, through crashes and changes of layout" (plan: Steps) {
+  with_server(() => {
+    start_with(Setup {})
+    reconnect_all()
+    expect sign_in("green") == "OK green"
+    var mirror = Mirror {}
+    for (device, request) in model.spring() { mirror.send(device, request) }
+
+    for step in plan {
+      match step {
+        :move_clock(hours) => {
+          move_clock(1h * hours)
+          mirror.plain.now += 1h * hours
+        }
+        :restart(setup) => mirror.restart(setup)
+        else => if mirror.jobs.request_for(step) is some((device, request)) {
+          mirror.send(device, request)
+        }
+      }
+    }
+
+    mirror.restart(mirror.plain.setup)
+    for request in model.look_ups() { mirror.send("desk", request) }
   })
 }
 

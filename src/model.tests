@@ -3,14 +3,14 @@
 
 type RackCount = Int where 1 <= it <= 4
 type OneOrTwo = Int where 1 <= it <= 2
-type SettleMinutes = Int where it is 0 | 10
+type SettleHours = Int where it is 0 | 10
 
 // The flags that a server is started with.
 pub data Setup {
   racks: RackCount = 3,
   levels: OneOrTwo = 1,
   positions: OneOrTwo = 2,
-  settle_minutes: SettleMinutes = 0,
+  settle_hours: SettleHours = 0,
 }
 
 // Returns every slot's label, from the lowest.
@@ -160,7 +160,7 @@ fn Model.lowest_free(self) -> Text? { @setup.labels().first_where(slot => @holde
 
 // A set that seems to have been put down well into the future has settled too.
 fn Model.is_settling(self, tag: Str) -> Bool {
-  settle_time = 1m * @setup.settle_minutes
+  settle_time = 1h * @setup.settle_hours
   @now - settle_time < @put_down_at[tag] < @now + settle_time
 }
 

@@ -1,0 +1,53 @@
+// What a generated test does to the hotel and to the model.
+import ./model { Setup }
+
+type SetNumber = Int where 0 <= it <= 7
+type SlotNumber = Int where 0 <= it <= 15
+type Hours = Int where -11 <= it <= 11  // A clock can be set back.
+pub type Scanner = red | blue | green
+type Owner = ann | bob
+
+// `done` and `leave` scan the last job that the scanner was given, even if it has ended since.
+pub type Step =
+  | check_in(Owner, SetNumber)
+  | check_out(Owner, SetNumber)
+  | cancel(Owner, SetNumber)
+  | next(Scanner)
+  | done(Scanner)
+  | leave(Scanner)
+  | take_over(Scanner, SetNumber)
+  | misscan(Scanner, is_done: Bool, SetNumber, SlotNumber)
+  | move_clock(Hours)
+  | restart(Setup)
+
+// The reply that described each scanner's last job.
+pub type Jobs { replies: Map<Text, Text> = Map() }
+
+pub fn no_jobs() -> Jobs { Jobs {} }
+
+pub fn Jobs.note(edit self, device: Str, reply: Str) {
+  if model.scan_for(reply, true) is not none { @replies[device] = reply }
+}
+
+fn Jobs.scan(self, scanner: Scanner, is_done: Bool) -> Text? {
+  model.scan_for(try @replies.get(scanner.name), is_done)
+}
+
+// Returns the device and the request, if the step sends one.
+pub fn Jobs.request_for(self, step: Step) -> (Text, Text)? {
+  match step {
+    :check_in(owner, set) => ("desk", "CHECKIN {owner.name} T{set}")
+    :check_out(owner, set) => ("desk", "CHECKOUT {owner.name} T{set}")
+    :cancel(owner, set) => ("desk", "CANCEL {owner.name} T{set}")
+    :next(scanner) => (scanner.name, "NEXT")
+    :done(scanner) => (scanner.name, @scan(scanner, true) else "NEXT")
+    :leave(scanner) => (scanner.name, @scan(scanner, false) else "NEXT")
+    :take_over(scanner, set) => (scanner.name, "TAKE T{set}")
+    :misscan(scanner, is_done, set, slot) => {
+      right = try @scan(scanner, is_done)
+      job = right.words().list()[..2].join(" ")
+      (scanner.name, "{job} T{set} {model.all_labels[slot]}")
+    }
+    :move_clock(_) | :restart(_) => none
+  }
+}
