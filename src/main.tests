@@ -635,7 +635,8 @@ fn work_in_racks(device: Str) -> List<Call> {
 }
 
 // Has every device work at once in half-empty racks, and expects some serial order of their
-// requests to explain every reply, and where each set is afterward.
+// requests to explain every reply, where each set is afterward, and the histories of the two
+// that they compete for.
 fn expect_serial_order(faults: [sim.FaultKind]) {
   with_server(() => {
     start(settings() + ["--settle=0s"])
@@ -649,9 +650,13 @@ fn expect_serial_order(faults: [sim.FaultKind]) {
       if i < 2 { work_at_counter(counters[i]) } else { work_in_racks(scanners[i - 2]) }
     }))
 
+    // A call with no answer fits any order, so only a fault may cause one.
+    if faults.is_empty() { expect calls.all(made => made.all(is_answered)) }
+
     reconnect_all()
     afterward = List.filled_by(7, i => recorded("desk", "SHOW T{i}"))
-    expect afterward.all(call => call.result is some(reply) and reply != "ERR down")
+      + [4, 5].map(i => recorded("desk", "HISTORY T{i}"))
+    expect afterward.all(is_answered)
     calls.push(afterward)
 
     violation = concurrency_check.find_violation(first, concurrency_check.merge(calls), fits)
@@ -659,10 +664,13 @@ fn expect_serial_order(faults: [sim.FaultKind]) {
   })
 }
 
+fn is_answered(call: Call) -> Bool { call.result is some(reply) and reply != "ERR down" }
+
 fn fits(edit plain: Model, call: Call) -> Bool {
   if call.result == "ERR down" { return true }  // It promises that nothing was done.
   (device, request) = call.request
-  call.result == plain.respond(device, request)
+  expected = without_times(plain.respond(device, request))
+  call.result is some(reply) and without_times(reply) == expected
 }
 
 test "check-ins, check-outs and moves at the same time match some serial order" {
