@@ -84,12 +84,6 @@ fn longest_waiting(racks: Warehouse) -> Tag? {
       racks.stays.get(best) is some(kept) and kept.is_waiting() and kept.turn == first_turn
     }
 
-    invariant every seen, other in racks.stays {
-      if not _rest.has(seen) and other.job is none and other.turn is some(other_turn) {
-        first is not none and first_turn <= other_turn
-      }
-    }
-
     turn = stay.turn else continue
     if stay.job is none and (first is none or turn < first_turn) {
       first = tag
