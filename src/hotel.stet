@@ -127,7 +127,7 @@ pub fn Hotel.execute(edit self, command: Command) -> Answer fails Refusal {
     }
   }
 
-  // The owner of a stored set can always check it out, and nothing else makes a set wanted.
+  // The owner of a stored set can always check it out.
   claim if command is :act(_, :check_out(customer, tag)) {
     succeeds
         == (before.owner(tag) == customer
@@ -136,6 +136,12 @@ pub fn Hotel.execute(edit self, command: Command) -> Answer fails Refusal {
       and (fails or @is_wanted(tag))
   }
 
+  // The counter is told where the set is, and where it's going if it's being moved.
+  claim if succeeds and command is :act(_, :check_out(_, tag)) {
+    result is :requested(stay) and stay == @stay(tag)
+  }
+
+  // Nothing else makes a set wanted.
   claim every tag, _ in @warehouse.stays {
     if @is_wanted(tag) and not before.is_wanted(tag) {
       command is :act(_, :check_out(customer, named)) and named == tag and @owner(tag) == customer
@@ -174,6 +180,14 @@ pub fn Hotel.execute(edit self, command: Command) -> Answer fails Refusal {
   claim if command is :act(stamp, :leave(scan)) {
     succeeds == (before.is_own_job(stamp.by, scan) and scan.slot == before.stay(scan.tag)?.slot)
       and (fails or @is_put_down(scan.tag, scan.slot, stamp.at))
+  }
+
+  // Only a scanner that asks is given a job, and only a scan starts the settling time again.
+  claim if command is :act(_, :check_out(_, tag) | :cancel(_, tag)) { @job(tag) == before.job(tag) }
+  claim every tag, was in before.warehouse.stays {
+    if @stay(tag) is some(now) and now.put_down_at != was.put_down_at {
+      command is :act(_, :finish(_) | :leave(_))
+    }
   }
 
   // A scanner that has no job can take over any other's, and the task stays the same.
