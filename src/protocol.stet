@@ -1,4 +1,6 @@
 // Reads a request from a line, and writes the reply. README.md lists the commands.
+must only panic explicitly
+
 import ./access { Role }
 import ./hotel { Action, Answer, Event, Instruction, Settings }
 import ./names { Customer, Tag }

@@ -1,4 +1,6 @@
 // The requests that only read. Each is answered from one state of the hotel.
+must only panic explicitly
+
 import ./hotel { Event, Hotel, Settings }
 import ./names { Customer, Tag }
 import ./refusal { Refusal }
