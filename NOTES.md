@@ -17,8 +17,11 @@
 - Fetches come before moves, in the order of their check-outs. One that's left goes to the end of the line.
 - A move takes the highest set that has settled and has no job to the lowest free slot, if that's in a lower rack. Slots are ordered by rack, then level, then position.
 - Leaving a job starts the set's settling time again. Settling never delays a fetch.
+- If the clock is set back, a set that seems to have been put down at least the settling time from now counts as settled.
 - A job stays with its scanner's name through disconnections and restarts, and never times out.
 - Taking a job over gives it a new number. The first scanner isn't told until its scan is refused.
 - Tags and customers are compared exactly, so `ann` and `Ann` are different customers.
 - A connection that's silent for 30 seconds before signing in is closed. After that it may be silent for any time.
+- A public address that has sent 30 wrong tokens gets `ERR throttled`, and one more try every 2 seconds. A token of 16 bytes or more is always checked, and local and private addresses aren't limited.
+- While a change is waiting for a disk that's failing, look-ups get `ERR down` too.
 - When memory runs short, check-ins are refused before anything else is.

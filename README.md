@@ -12,6 +12,7 @@ Build it with `stet build`. Give each device a name and a random token, such as 
 - There can be up to 99 racks, of 9 levels with 99 positions. Rack 3, level 2, position 17 is labeled `R03-L2-P17`. A restart may change the numbers, unless that takes away a slot that's in use.
 - `--data DIR` is where the data is saved, `data` by default.
 - `--settle 10m` is how long compaction leaves a set alone after it's put down, so that one which was just checked in has time to reach its slot.
+- All the data is kept in memory. Keep it under a quarter of the limit, which is `STET_MEMORY` or else the machine's. Beyond that the server logs that it can't save a snapshot, and another build won't start on its data.
 - Connections aren't encrypted, so keep the port inside the shop's network. Stop the server with SIGTERM before you upgrade it.
 
 ## The protocol
@@ -53,18 +54,45 @@ A customer, and the tag on a set, are each 1 to 64 printable ASCII characters wi
 A refusal is `ERR` and a word from [src/refusal.stet](src/refusal.stet), and changes nothing. Nor does `ERR down`, which means that the disk or the memory is full or failing. After `ERR unsure`, or no reply, the change may have been made, so ask `SHOW` or `NEXT`. The server closes the connection after a failed sign-in, an unknown command or a line of over 1,024 bytes.
 
 ## What's proved
-These hold for the server's records, whatever commands it runs:
+These hold for the server's records, whatever commands it runs.
+
+**Slots**
 - Each stored set has one slot, and no two sets have the same one. A move's target is in a lower rack, and until the move ends, no other set is in it or is being moved there.
-- A check-in gets a slot that was free. It's refused only if the tag is another customer's, the set is stored already, or no slot is free.
-- A stored set can be checked out once, in its owner's name and no other, even during a move. The check-out stands until the set is fetched or it's canceled in that name.
-- While a checked-out set waits for a worker, a scanner that has no job and asks for one is given a fetch. Every job that's given out names the set's owner and its present slot.
+- A set enters the racks only by its own check-in, which gets the lowest free slot. That's refused only if the tag is another customer's, the set is stored already, or no slot is free.
 - A set changes slot only by a scan at its move's target. It leaves only by a scan at its own slot, after its check-out.
-- A set never changes owner, its history is only added to, and a refused command changes nothing.
+- New settings change no set, and are refused just when they'd take away a slot that's in use.
 - Every slot's label reads back as that slot, and nothing else does.
+
+**Check-outs and jobs**
+- A stored set can be checked out once, in its owner's name and no other, even during a move. The check-out stands until the set is fetched or it's canceled in that name, which works unless the set is being fetched.
+- A scanner that asks for work is refused only if it has no job, and no set can be fetched or moved. If it has a job, it's told that one again. Otherwise it gets the waiting fetch that's first in line, or if none waits, a move of the highest set that has settled and has no job to the lowest free slot.
+- A check-out goes to the end of the line, as does a fetch that's left, and the others keep their order.
+- Every job that's given out names the set's owner and its present slot. A scanner has one job at a time, and a job's number is never used again.
+- A job ends by its own scanner's scan of the right number, tag and slot, which is always accepted, and by no other scan. It changes hands only by `TAKE`, which any scanner that has no job may do.
+
+**History and look-ups**
+- A request changes one set at most, and a refused one changes nothing. A set never changes owner, and its history is only added to.
+- Each change to a set adds exactly one event, with what happened, the slot, and the request's device and time. Nothing else adds one.
+- `SHOW` finds any set that was ever checked in. `SLOT` finds the set that's in a slot or is being moved there, and says `empty` just when it's free. They and `SETS` give each set's own owner and place, and `SETS` lists nobody else's.
+
+**Access**
+- A connection can't look anything up or change anything until the server library has accepted its token, from its role's list. Each change is then made in that token's name, and only if it's that role's work.
+
+### Where the proofs stop
+- They start from a request that has been read, and end at an answer that is yet to be written.
+- What they call accepted is accepted by the hotel's rules, which are `Hotel.precheck` and then `Hotel.execute`. The server can still refuse it with `ERR down`. That src/engine.stet runs those two, logs commands and restores them is only tested here.
+- They say when a request is refused, but not with which word, apart from `no_work` and `SHOW`'s `missing`.
+- They're about the records, and can't know that a worker put a set where the scan says.
+
+## What's checked at run time
+- When a snapshot is loaded, it's checked against the rules on slots and on one job for each scanner.
+- The counters of jobs and turns are checked for overflow, and a device's name is checked again when it signs in.
 
 ## What's only tested
 - That simultaneous requests match some serial order, and that confirmed changes survive crashes, power failures and a bad disk.
-- Which fetch or move comes next, that compaction finishes, that a scanner has one job at a time and ends only its own, and what each event in a history says.
-- Signing in, who may do what, look-ups, and the reading of requests and writing of replies.
+- The reading of requests, the wording of replies and refusals, and that compaction finishes.
+- That `SETS` leaves no set out, that `HISTORY` and `LAYOUT` report what's recorded, and the order and pages of listings.
+- That a right token signs in and may do its role's work, that guessing is throttled, and that no token reaches a reply, the log or the disk.
+- `ERR down` and `ERR unsure`, and that only check-ins are refused when memory is short. That shortage is simulated.
 
-test/run.py plays a busy spring against the built server, and slow/largest.sh does so with all 88,209 slots.
+Generated requests, clock changes and restarts with other layouts run against both the rules and the whole server, and the replies are compared with a plain model's, in src/model.tests. test/run.py plays a busy spring against the built server, and slow/largest.sh does so with all 88,209 slots.
