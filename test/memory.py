@@ -11,7 +11,7 @@ import tempfile
 from concurrent.futures import ThreadPoolExecutor
 
 PORT = int(os.environ["PORT"])
-LANES = range(16)  # Each has a set and devices of its own, so their changes share the disk's syncs.
+LANES = range(16)  # They work at the same time, so that their changes share the disk's syncs.
 
 
 def device(role, number):
@@ -59,10 +59,17 @@ class Down(Exception):
 
 
 class Lane:
+    """Starts with one set that's stored, and another that its first scanner has been sent for."""
+
     def __init__(self, number):
-        self.tag = f"T{number}"
         self.desk = Client("counter", number)
+        self.scanners = [Client("scanner", 2 * number + i) for i in range(2)]
+        self.tags = [f"stored{number}", f"wanted{number}"]
         self.changes = 0
+        for tag in self.tags:
+            self.change(self.desk, f"CHECKIN ann {tag}")
+        self.change(self.desk, f"CHECKOUT ann {self.tags[1]}")
+        self.job = self.change(self.scanners[0], "NEXT")
 
     def change(self, client, request):
         reply = client.ask(request)
@@ -72,43 +79,63 @@ class Lane:
         self.changes += 1
         return reply[1:]
 
-    def run_until_down(self, work):
-        """Returns how many changes were confirmed."""
+    def repeat_until_down(self, work):
         with contextlib.suppress(Down):
-            work(self)
-        return self.changes
+            while True:
+                work(self)
+
+    # Each of these adds to the data, and could go on for ever.
+
+    def check_out_and_cancel(self):
+        self.change(self.desk, f"CHECKOUT ann {self.tags[0]}")
+        self.change(self.desk, f"CANCEL ann {self.tags[0]}")
+
+    def take_job_over(self):
+        self.job = self.change(self.scanners[1], f"TAKE {self.job[2]}")
+        self.scanners.reverse()
+
+    def leave_job_and_ask_again(self):
+        _, number, tag, _, label = self.job
+        self.change(self.scanners[0], f"LEAVE {number} {tag} {label}")
+        self.job = self.change(self.scanners[0], "NEXT")
+
+    def check_in_another(self):
+        tag = f"{self.tags[0]}-{len(self.tags)}-".ljust(64, "x")
+        self.change(self.desk, f"CHECKIN ann {tag}")
+        self.tags.append(tag)
 
 
-def check_out_and_cancel(lane):
-    while True:
-        lane.change(lane.desk, f"CHECKOUT ann {lane.tag}")
-        lane.change(lane.desk, f"CANCEL ann {lane.tag}")
-
-
-def count_events(tag):
-    client, count = Client("scanner", 0), 0
+def count_events(client, tag):
+    count = 0
     while True:
         status, size = client.ask(f"HISTORY {tag} {count}")
         assert status == "OK", size
-        if size == "0":
-            return count
         for _ in range(int(size)):
             client.stream.readline()
         count += int(size)
+        if int(size) < 100:
+            return count
 
 
-def expect_to_survive(work):
-    """Expects `work` to be refused in the end, and all that it did to be on show, after a crash too."""
+def expect_an_event_for_each_change(lanes):
+    client = Client("scanner", 0)
+    events = sum(count_events(client, tag) for lane in lanes for tag in lane.tags)
+    assert events == sum(lane.changes for lane in lanes)
+
+
+def expect_to_survive(kinds_of_work):
+    """Expects each kind to be refused in the end, and look-ups to go on, after a crash too."""
     folder = tempfile.mkdtemp(dir=".")
     with ThreadPoolExecutor(len(LANES)) as pool, running_server(folder):
         lanes = [Lane(number) for number in LANES]
-        for lane in lanes:
-            lane.change(lane.desk, f"CHECKIN ann {lane.tag}")
-        changes = sum(pool.map(lambda lane: lane.run_until_down(work), lanes))
-        assert sum(count_events(lane.tag) for lane in lanes) == changes
+        for work in kinds_of_work:
+            list(pool.map(lambda lane: lane.repeat_until_down(work), lanes))
+        expect_an_event_for_each_change(lanes)
 
     with running_server(folder):
-        assert sum(count_events(lane.tag) for lane in lanes) == changes
+        expect_an_event_for_each_change(lanes)
 
 
-expect_to_survive(check_out_and_cancel)
+REPEATS = [Lane.check_out_and_cancel, Lane.take_job_over, Lane.leave_job_and_ask_again]
+expect_to_survive(REPEATS + [Lane.check_in_another])  # a few long histories
+expect_to_survive([Lane.check_in_another] + REPEATS)  # many sets
