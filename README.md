@@ -93,6 +93,6 @@ These hold for the server's records, whatever commands it runs.
 - The reading of requests, the wording of replies and refusals, and that compaction finishes.
 - That `SETS` leaves no set out, that `HISTORY` and `LAYOUT` report what's recorded, and the order and pages of listings.
 - That a right token signs in and may do its role's work, that guessing is throttled, and that no token reaches a reply, the log or the disk.
-- `ERR down` and `ERR unsure`, and that only check-ins are refused when memory is short. That shortage is simulated.
+- `ERR down` and `ERR unsure`, that check-ins are the first to be refused when memory is short, and that look-ups go on when it's full.
 
-Generated requests, clock changes and restarts with other layouts run against both the rules and the whole server, and the replies are compared with a plain model's, in src/model.tests. test/run.py plays a busy spring against the built server, and slow/largest.sh does so with all 88,209 slots.
+Generated requests, clock changes and restarts with other layouts run against both the rules and the whole server, and the replies are compared with a plain model's, in src/model.tests. test/run.py plays a busy spring against the built server, and slow/largest.sh does so with all 88,209 slots. test/memory.py fills its memory.

@@ -1,5 +1,6 @@
 // Runs the hotel's commands one at a time, and logs each to disk before it's answered.
 import error
+import serving
 import server/config
 import server/state_machine
 import ./hotel { Answer, Command, Hotel, Settings }
@@ -25,17 +26,25 @@ pub fn run(folder: Path, settings: Settings, serve: concurrent fn() fails error.
   )
 }
 
-// When memory runs short, check-ins are refused, so that what's left goes to handing sets back.
+// When memory runs short, check-ins are refused first, so that what's left goes to handing sets
+// back.
 fn is_check_in(command: Command) -> Bool { command is :act(_, :check_in(_, _)) }
 
 // Writes only if the settings have changed, so that the server can still start on a full disk.
 fn configure(settings: Settings) {
   if look_up(:settings) == :settings(settings) { return }
-  _ = execute(:configure(settings)) catch Refusal(_) {
+  _ = state_machine.execute(Engine, :configure(settings)) catch Refusal(_) {
     fail config.exit_error(2, "a slot that's in use is outside --racks, --levels or --positions")
   }
 }
 
-pub fn execute(command: Command) -> Answer { state_machine.execute(Engine, command) }
+// The engine only ever refuses check-ins, at 70% of the memory limit. But every change adds to a
+// history, so the rest stop here, while there's still room to look sets up and to restart.
+const max_memory_percent = 80
+
+pub fn execute(command: Command) -> Answer {
+  if serving.lasts_past(max_memory_percent, 0) { fail error.new(507, "memory is full") }
+  state_machine.execute(Engine, command)
+}
 
 pub fn look_up(query: Query) -> Report { state_machine.look_up(Engine, query) }
