@@ -1,22 +1,24 @@
 #!/usr/bin/env python3
 """Fills the built server's memory, under a small limit, which the simulated tests don't have.
 
-The test runner sets PROGRAM and PORT.
+The test runner sets PROGRAM and PORT. Arguments, if any, are the limit in megabytes, the number of
+sets that each counter works on, and the least size of a device's name, which every event holds.
 """
 import contextlib
 import os
 import socket
 import subprocess
+import sys
 import tempfile
 from concurrent.futures import ThreadPoolExecutor
 
+MEGABYTES, SETS, NAME_SIZE = [int(word) for word in sys.argv[1:]] or [16, 1, 64]
 PORT = int(os.environ["PORT"])
 LANES = range(16)  # They work at the same time, so that their changes share the disk's syncs.
 
 
 def device(role, number):
-    """A long name makes each event larger, so the memory fills sooner."""
-    return f"{role}{number}-".ljust(64, "x")
+    return f"{role}{number}".ljust(NAME_SIZE, "x")
 
 
 def token(role, number):
@@ -28,13 +30,13 @@ def token_list(role, count):
 
 
 @contextlib.contextmanager
-def running_server(folder):
-    env = dict(os.environ, STET_MEMORY="16M")
+def running_server(folder, log=None):
+    env = dict(os.environ, STET_MEMORY=f"{MEGABYTES}M")
     env["COUNTER_TOKENS"] = token_list("counter", len(LANES))
     env["SCANNER_TOKENS"] = token_list("scanner", 2 * len(LANES))
     flags = ["--racks=99", "--levels=9", "--positions=99", f"--data={folder}"]
     command = [os.environ["PROGRAM"], f"--listen=127.0.0.1:{PORT}", *flags]
-    process = subprocess.Popen(command, env=env, stdout=subprocess.PIPE)
+    process = subprocess.Popen(command, env=env, stdout=subprocess.PIPE, stderr=log)
     try:
         assert process.stdout.readline().startswith(b"listening"), "the server didn't start"
         yield process
@@ -59,16 +61,17 @@ class Down(Exception):
 
 
 class Lane:
-    """Starts with one set that's stored, and another that its first scanner has been sent for."""
+    """Starts with some sets that are stored, and one that its first scanner has been sent for."""
 
     def __init__(self, number):
         self.desk = Client("counter", number)
         self.scanners = [Client("scanner", 2 * number + i) for i in range(2)]
-        self.tags = [f"stored{number}", f"wanted{number}"]
+        self.stored = [f"stored{number}-{i}" for i in range(SETS)]
+        self.tags = [f"wanted{number}"] + self.stored
         self.changes = 0
         for tag in self.tags:
             self.change(self.desk, f"CHECKIN ann {tag}")
-        self.change(self.desk, f"CHECKOUT ann {self.tags[1]}")
+        self.change(self.desk, f"CHECKOUT ann wanted{number}")
         self.job = self.change(self.scanners[0], "NEXT")
 
     def change(self, client, request):
@@ -87,8 +90,9 @@ class Lane:
     # Each of these adds to the data, and could go on for ever.
 
     def check_out_and_cancel(self):
-        self.change(self.desk, f"CHECKOUT ann {self.tags[0]}")
-        self.change(self.desk, f"CANCEL ann {self.tags[0]}")
+        for tag in self.stored:
+            self.change(self.desk, f"CHECKOUT ann {tag}")
+            self.change(self.desk, f"CANCEL ann {tag}")
 
     def take_job_over(self):
         self.job = self.change(self.scanners[1], f"TAKE {self.job[2]}")
@@ -124,7 +128,7 @@ def expect_an_event_for_each_change(lanes):
 
 
 def expect_to_survive(kinds_of_work):
-    """Expects each kind to be refused in the end, and look-ups to go on, after a crash too."""
+    """Expects each kind to be refused in the end, and look-ups to go on, after restarts too."""
     folder = tempfile.mkdtemp(dir=".")
     with ThreadPoolExecutor(len(LANES)) as pool, running_server(folder):
         lanes = [Lane(number) for number in LANES]
@@ -132,10 +136,18 @@ def expect_to_survive(kinds_of_work):
             list(pool.map(lambda lane: lane.repeat_until_down(work), lanes))
         expect_an_event_for_each_change(lanes)
 
+    # Another build only starts on data that ends in a snapshot.
+    with tempfile.TemporaryFile("w+") as log, running_server(folder, log) as server:
+        expect_an_event_for_each_change(lanes)
+        server.terminate()
+        assert server.wait(60) == 0, "the server didn't stop cleanly"
+        log.seek(0)
+        assert "couldn't save a last snapshot" not in log.read()
+
     with running_server(folder):
         expect_an_event_for_each_change(lanes)
 
 
 REPEATS = [Lane.check_out_and_cancel, Lane.take_job_over, Lane.leave_job_and_ask_again]
-expect_to_survive(REPEATS + [Lane.check_in_another])  # a few long histories
+expect_to_survive(REPEATS + [Lane.check_in_another])  # long histories
 expect_to_survive([Lane.check_in_another] + REPEATS)  # many sets
