@@ -1,0 +1,13 @@
+#!/bin/sh
+# Runs test/memory.py on hotels of many shapes, since how much room a history takes depends on its
+# length. Set PROGRAM to the built server's full path, and PORT to a free port.
+set -e
+script=$(cd "$(dirname "$0")/../test" && pwd)/memory.py
+folder=$(mktemp -d)
+trap 'rm -r "$folder"' EXIT
+cd "$folder"
+for sets in 60 125 400; do
+  "$script" 16 $sets 64
+  "$script" 16 $sets 0
+  "$script" 32 $sets 0
+done
