@@ -12,7 +12,7 @@ Build it with `stet build`. Give each device a name and a random token, such as 
 - There can be up to 99 racks, of 9 levels with 99 positions. Rack 3, level 2, position 17 is labeled `R03-L2-P17`. A restart may change the numbers, unless that takes away a slot that's in use.
 - `--data DIR` is where the data is saved, `data` by default.
 - `--settle 10m` is how long compaction leaves a set alone after it's put down, so that one which was just checked in has time to reach its slot.
-- All the data is kept in memory. Keep it under a quarter of the limit, which is `STET_MEMORY` or else the machine's. Beyond that the server logs that it can't save a snapshot, and another build won't start on its data.
+- All the data is kept in memory, and takes about 100 bytes an event and 1 KB a set. The limit is `STET_MEMORY`, or else the machine's. Raise it when the log says that 60% is in use, since changes are refused soon after.
 - Connections aren't encrypted, so keep the port inside the shop's network. Stop the server with SIGTERM before you upgrade it.
 
 ## The protocol
@@ -89,10 +89,10 @@ These hold for the server's records, whatever commands it runs.
 - The counters of jobs and turns are checked for overflow, and a device's name is checked again when it signs in.
 
 ## What's only tested
-- That simultaneous requests match some serial order, and that confirmed changes survive crashes, power failures and a bad disk.
+- That simultaneous requests match some serial order, that confirmed changes survive crashes, power failures and a bad disk, and that a snapshot brings back the hotel that was saved.
 - The reading of requests, the wording of replies and refusals, and that compaction finishes.
 - That `SETS` leaves no set out, that `HISTORY` and `LAYOUT` report what's recorded, and the order and pages of listings.
 - That a right token signs in and may do its role's work, that guessing is throttled, and that no token reaches a reply, the log or the disk.
 - `ERR down` and `ERR unsure`, that check-ins are the first to be refused when memory is short, and that look-ups go on when it's full.
 
-Generated requests, clock changes and restarts with other layouts run against both the rules and the whole server, and the replies are compared with a plain model's, in src/model.tests. test/run.py plays a busy spring against the built server, and slow/largest.sh does so with all 88,209 slots. test/memory.py fills its memory.
+Generated requests, clock changes and restarts with other layouts run against both the rules and the whole server, and the replies are compared with a plain model's, in src/model.tests. test/run.py plays a busy spring against the built server, and slow/largest.sh does so with all 88,209 slots. test/memory.py fills its memory and restarts it, and slow/memory.sh does so for hotels of many shapes.

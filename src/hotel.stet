@@ -2,7 +2,10 @@
 // restart runs the logged commands again.
 must only panic explicitly
 
+part snapshot
+
 import bytes { Bytes }
+import server/state_machine
 import ./names { Customer, Device, Tag }
 import ./planner { Plan }
 import ./refusal { Refusal }
@@ -35,8 +38,6 @@ pub type Hotel {
   settle_time: Duration,
 }
   claim every tag, _ in @warehouse.stays { @records.has(tag) }
-
-pub Hotel is Bytes
 
 pub fn Hotel.new(settings: Settings) -> Hotel {
   Hotel { warehouse: Warehouse.new(settings.layout), settle_time: settings.settle_time }

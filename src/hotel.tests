@@ -35,10 +35,21 @@ fn Pair.send(edit self, device: Str, request: Str) {
   @jobs.note(device, reply)
 }
 
+// Saves the hotel as a snapshot would, and loads that in a server that has other settings.
+fn reloaded(state: Hotel) -> Hotel {
+  var loaded = Hotel.new(settings_for(Setup { racks: 1 }))
+  state.each_row(row => {
+    loaded.restore(bytes.try_decode<Row>(bytes.encode(row)) else panic("a row reads back"))
+  })
+
+  loaded
+}
+
 fn Pair.take_step(edit self, step: Step) {
   match step {
     :move_clock(hours) => @plain.now += 1h * hours
     :restart(setup) => {
+      @real = reloaded(@real)
       answer: Answer? = @real.execute(:configure(settings_for(setup))) catch _ { none }
       expect (answer == :done) == @plain.restart(setup)
     }
@@ -66,7 +77,34 @@ test "the hotel agrees with a plain model" (setup: Setup, plan: List<Step>) {
     }
   }
 
-  expect bytes.try_decode<Hotel>(bytes.encode(pair.real)) == pair.real
+  expect reloaded(pair.real) == pair.real
+}
+
+test "a history that takes several rows comes back whole, and in order" {
+  var pair = pair_in_spring(Setup {})
+  for _ in 0..events_per_row + 1 {
+    pair.take_step(:move_clock(1))
+    pair.send("desk", "CHECKOUT ann T5")
+    pair.send("desk", "CANCEL ann T5")
+  }
+
+  expect pair.real.records[Tag { text: "T5" }].history.size > 2 * events_per_row
+  expect reloaded(pair.real) == pair.real
+}
+
+test "a snapshot that an earlier build saved whole is still loaded" (
+  setup: Setup,
+  plan: List<Step>,
+) {
+  var pair = pair_in_spring(setup)
+  for step in plan { pair.take_step(step) }
+  Hotel { warehouse, records, settle_time } = pair.real
+  saved = bytes.encode(WholeHotel { warehouse, records, settle_time })
+
+  var loaded = Hotel.new(settings_for(Setup { racks: 1 }))
+  expect not loaded.restore_whole(saved[..saved.size - 1])
+  expect loaded.restore_whole(saved)
+  expect loaded == pair.real
 }
 
 test "whatever came before, the work runs out, with every check-out fetched and the racks compact" (

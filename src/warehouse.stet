@@ -43,7 +43,7 @@ pub type Warehouse {
   pub readonly stays: Map<Tag, Stay> = Map(),
   // The set that's in each slot, or is being moved there. A slot that isn't here is free.
   pub readonly holders: Map<Slot, Tag> = Map(),
-  turns_given: Int = 0,
+  pub readonly turns_given: Int = 0,
   pub readonly jobs_given: Int = 0,
 }
   // Each set holds its slot, and the one in a lower rack that it's being moved to.
@@ -277,4 +277,30 @@ fn Warehouse.scanned_job(self, scanner: Device, scan: Scan) -> Job {
 
 fn Job.matches(self, scanner: Device, scan: Scan) -> Bool {
   @scanner == scanner and @number == scan.job_number
+}
+
+// ## Loading a snapshot
+
+// Returns empty racks that go on counting turns and jobs from where a saved warehouse had got to.
+pub fn Warehouse.resume(layout: Layout, turns_given: Int, jobs_given: Int) -> Warehouse {
+  claim result.stays.is_empty()
+
+  Warehouse { layout, turns_given, jobs_given }
+}
+
+// Puts a saved set back, or panics if that would break one of the warehouse's rules.
+pub fn Warehouse.restore(edit self, tag: Tag, stay: Stay) {
+  claim every other, _ in @stays { other == tag or (old self).stays.has(other) }
+
+  if @stays.has(tag) or not @is_free(stay.slot) { panic("a saved set has a slot to itself") }
+  if stay.turn is some(turn) and turn > @turns_given { panic("a saved turn has been counted") }
+  @stays[tag] = Stay { ..stay, job: none }
+  @holders[stay.slot] = tag
+
+  job = stay.job else return
+  if job.number > @jobs_given { panic("a saved job has been counted") }
+  if @set_handled_by(job.scanner) is not none { panic("a scanner has one saved job at most") }
+  if not @can_start(tag, job.task) { panic("a saved job is one that could be started") }
+  @stays[tag].job = job
+  if job.task is :move(to) { @holders[to] = tag }
 }

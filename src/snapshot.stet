@@ -1,0 +1,56 @@
+// Saves the hotel as a series of small rows, so that a snapshot needs little memory.
+part of hotel
+
+const events_per_row = 100
+
+// The header comes first, and a set's events come after the set.
+pub type Row =
+  | header(settings: Settings, turns_given: Int, jobs_given: Int)
+  | set(tag: Tag, owner: Customer, stay: Stay?)
+  | events(tag: Tag, events: List<Event>)
+
+pub Row is Bytes
+
+pub Hotel is state_machine.InRows {
+  fn each_row(self, save: fn(take Row)) {
+    save(:header(@settings(), @warehouse.turns_given, @warehouse.jobs_given))
+    for tag, record in @records {
+      save(:set(tag, record.owner, @warehouse.stays.get(tag)))
+      for events in record.history.chunks(events_per_row) { save(:events(tag, events)) }
+    }
+  }
+
+  fn restore(edit self, row: Row) {
+    match row {
+      :header(settings, turns_given, jobs_given) => {
+        @warehouse = Warehouse.resume(settings.layout, turns_given, jobs_given)
+        @settle_time = settings.settle_time
+      }
+      :set(tag, owner, stay) => {
+        @records[tag] = Record { owner }
+        if stay is some(saved) { @warehouse.restore(tag, saved) }
+      }
+      :events(tag, events) => {
+        edit record = @records.get(tag) else panic("a set is saved before its events")
+
+        // Pushed one at a time, a history gets just the spare room that it had before the restart.
+        // With any other, the hotel might no longer fit in memory.
+        for event in events { record.history.push(event) }
+      }
+    }
+  }
+
+  fn restore_whole(edit self, saved: [u8]) -> Bool {
+    WholeHotel { warehouse, records, settle_time } =
+      bytes.try_decode<WholeHotel>(saved) else return false
+    whole = Hotel { warehouse, records, settle_time }
+    whole.each_row(row => @restore(row))
+    true
+  }
+}
+
+// What earlier builds saved as a snapshot.
+type WholeHotel { warehouse: Warehouse, records: Map<Tag, Record> = Map(), settle_time: Duration }
+  claim every tag, _ in @warehouse.stays { @records.has(tag) }
+
+WholeHotel is Bytes
