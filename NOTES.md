@@ -24,4 +24,4 @@
 - A connection that's silent for 30 seconds before signing in is closed. After that it may be silent for any time.
 - A public address that has sent 30 wrong tokens gets `ERR throttled`, and one more try every 2 seconds. A token of 16 bytes or more is always checked, and local and private addresses aren't limited.
 - While a change is waiting for a disk that's failing, look-ups get `ERR down` too.
-- Check-ins get `ERR down` once 70% of the memory limit is in use, and all other changes and `NEXT` from 80%. Look-ups go on.
+- Check-ins get `ERR down` once 70% of the memory limit is in use, and all other changes and `NEXT` from 1 MB short of 80%. Look-ups go on.

@@ -41,9 +41,10 @@ fn configure(settings: Settings) {
 // The engine only ever refuses check-ins, at 70% of the memory limit. But every change adds to a
 // history, so the rest stop here, while there's still room to look sets up and to restart.
 const max_memory_percent = 80
+const spare_pages = 256  // 1 MB, since under a small limit the code takes much of the other 20%.
 
 pub fn execute(command: Command) -> Answer {
-  if serving.lasts_past(max_memory_percent, 0) { fail error.new(507, "memory is full") }
+  if serving.lasts_past(max_memory_percent, spare_pages) { fail error.new(507, "memory is full") }
   state_machine.execute(Engine, command)
 }
 
