@@ -8,7 +8,7 @@ import tasks
 import time
 import server/scenarios {
   checkpoint, close, count_writes_containing, kill, move_clock, power_loss, send_sigterm,
-  set_disk_fault, start, wait, write_bytes,
+  set_disk_fault, start, start_build, wait, write_bytes,
 }
 import ./model { Model, Setup }
 import ./steps { Jobs, Step }
@@ -496,6 +496,20 @@ test "only empty racks can be taken away" {
     reconnect_all()
     expect send("desk", "CHECKIN ann T3") == "OK R02-L1-P02"
     expect send("desk", "CHECKIN ann T4") == "ERR full"
+  })
+}
+
+test "a start that's refused for its layout doesn't stand in the way of another build" {
+  with_server(() => {
+    for i in 0..3 { _ = send("desk", "CHECKIN ann T{i}") }
+    send_sigterm()
+    since = checkpoint()
+    start_build(1, settings(racks: 1))
+    start_build(0, settings())
+    expect since.exit_codes() == [2]
+
+    reconnect_all()
+    expect send("desk", "SHOW T2") == "OK T2 ann stored R02-L1-P01"
   })
 }
 
