@@ -26,6 +26,9 @@ fn serve(address: net.Address, keyring: Keyring) {
   // Clients reach the hotel only through `handle_connection`, whose claims say who may do what.
   claim never uses Engine except [talk.handle_connection]
 
+  // To the data, quitting is a crash, after which no other build will start on it.
+  claim never uses tasks.Exit
+
   has_listened = listener.serve(
     address.host,
     address.port,

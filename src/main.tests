@@ -7,7 +7,7 @@ import sim
 import tasks
 import time
 import server/scenarios {
-  checkpoint, close, count_writes_containing, kill, move_clock, power_loss, send_sigterm,
+  checkpoint, close, count_writes_containing, kill, listen_at, move_clock, power_loss, send_sigterm,
   set_disk_fault, start, start_build, wait, write_bytes,
 }
 import ./model { Model, Setup }
@@ -22,9 +22,9 @@ fn token(device: Str) -> Text { "{device}-0123456789abcdef" }
 
 fn token_list(devices: [Str]) -> Text { devices.map(name => "{name}:{token(name)}").join(",") }
 
-fn settings(racks: Int = 3, levels: Int = 1) -> List<Text> {
+fn settings(racks: Int = 3, levels: Int = 1, port: Int = 8090) -> List<Text> {
   [
-    "--listen=127.0.0.1:8090",
+    "--listen=127.0.0.1:{port}",
     "--racks={racks}",
     "--levels={levels}",
     "--positions=2",
@@ -499,17 +499,26 @@ test "only empty racks can be taken away" {
   })
 }
 
-test "a start that's refused for its layout doesn't stand in the way of another build" {
+test "however a start fails, another build can then start on the data" {
   with_server(() => {
     for i in 0..3 { _ = send("desk", "CHECKIN ann T{i}") }
     send_sigterm()
+    listen_at("another program", 7000)
+    (flags, exit_code) = each(
+      (settings(racks: 1), 2),
+      (settings(racks: 0), 2),
+      (settings(port: 7000), 1),
+      (settings(racks: 4, port: 7000), 1),
+    )
+
     since = checkpoint()
-    start_build(1, settings(racks: 1))
-    start_build(0, settings())
-    expect since.exit_codes() == [2]
+    start_build(each(0, 1), flags)
+    start_build(2, settings())
+    expect since.exit_codes() == [exit_code]
 
     reconnect_all()
     expect send("desk", "SHOW T2") == "OK T2 ann stored R02-L1-P01"
+    expect send("desk", "LAYOUT") == "OK 3 1 2"
   })
 }
 
