@@ -19,8 +19,14 @@ pub fn run(folder: Path, settings: Settings, serve: concurrent fn() fails error.
     execute: (edit state, command) => state.execute(command),
     look_up: queries.look_up,
     serve: () => {
-      configure(settings)
-      serve()
+      {
+        configure(settings)
+        serve()
+      } catch failure {
+        // The engine takes no last snapshot after a failure, and another build needs one to start.
+        if not state_machine.snapshot_now(Engine) { Log.line("can't save a last snapshot") }
+        fail failure
+      }
     },
     precheck: Hotel.precheck,
   )

@@ -5,6 +5,7 @@ import cli
 import net
 import system
 import tasks
+import server/config
 import server/listener
 import server/state_machine
 import ./access { Keyring }
@@ -37,7 +38,9 @@ fn serve(address: net.Address, keyring: Keyring) {
     connection => talk.handle_connection(edit connection, keyring),
     talk.send_goodbye,
   )
-  if not has_listened { tasks.quit(1) }
+  if not has_listened {
+    fail config.exit_error(1, "can't listen on --listen's address")
+  }
 }
 
 fn main() {
