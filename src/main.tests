@@ -43,10 +43,12 @@ fn with_server(scene: fn()) {
   })
 }
 
-fn sign_in(device: Str) -> Text {
+fn hello(device: Str) -> Text {
   role = if counters.has(device) { "counter" } else { "scanner" }
-  send(device, "HELLO {role} {token(device)}")
+  "HELLO {role} {token(device)}"
 }
+
+fn sign_in(device: Str) -> Text { send(device, hello(device)) }
 
 fn connect_all() {
   for device in counters { expect sign_in(device) == "OK {device}" }
@@ -611,26 +613,34 @@ type Call = concurrency_check.Call<(Text, Text), Text>
 
 const pace = concurrency_check.Timing { gaps: [0s, 1ms, 100ms] }
 
+// A device, and the name of the connection that it's using.
+type Client { device: Text, connection: Text }
+
 // After a crash, `send` opens a new connection, which the server closes for not beginning with
 // HELLO. This then signs in as a real client would, and again if the server crashes again.
-fn send_signed_in(device: Str, request: Str) -> Text {
+fn Client.send_signed_in(self, request: Str) -> Text {
   for _ in 0..20 {
-    reply = send(device, request)
+    reply = send(@connection, request)
     if reply != "ERR denied" { return reply }
-    close(device)
-    if sign_in(device) == "" { return "" }
+    close(@connection)
+    if send(@connection, hello(@device)) == "" { return "" }
   }
 
   "ERR denied"
 }
 
 // The result is none if the reply doesn't say what happened.
-fn recorded(device: Str, request: Str) -> Call {
-  sent: (Text, Text) = (device, request)
-  concurrency_check.call_or_unknown(sent, pace, _ => {
-    reply = send_signed_in(device, request)
+fn Client.recorded(edit self, request: Str) -> Call {
+  sent: (Text, Text) = (@device, request)
+  call = concurrency_check.call_or_unknown(sent, pace, _ => {
+    // A fault may cancel this call, but a scene can't go on once one of its waits is canceled.
+    reply = tasks.uncanceled(forever, () => @send_signed_in(request))
     if reply is "" | "ERR unsure" { none } else { reply }
   })
+
+  // A fault may also end the call in the middle of a write, which leaves its connection unusable.
+  if call.result is none { @connection += " again" }
+  call
 }
 
 fn work_at_counter(device: Str) -> List<Call> {
@@ -640,18 +650,19 @@ fn work_at_counter(device: Str) -> List<Call> {
     ["CHECKIN cy T6", "CHECKOUT ann T4", "CHECKIN ann T0", "CHECKOUT ann T5"]
   }
 
-  requests.map(request => recorded(device, request))
+  var client = Client { device, connection: device }
+  requests.map(request => client.recorded(request))
 }
 
 fn work_in_racks(device: Str) -> List<Call> {
-  var calls = List<Call>()
+  var client = Client { device, connection: device }, calls = List<Call>()
   for round in 0..3 {
     request = if device == "blue" and round == 1 { "TAKE T5" } else { "NEXT" }
-    call = recorded(device, request)
+    call = client.recorded(request)
     calls.push(call)
     job = call.result else break
     scan = model.scan_for(job, is_done: Sim.below(4) > 0) else continue
-    calls.push(recorded(device, scan))
+    calls.push(client.recorded(scan))
   }
 
   calls
@@ -676,9 +687,9 @@ fn expect_serial_order(faults: [sim.FaultKind]) {
     // A call with no answer fits any order, so only a fault may cause one.
     if faults.is_empty() { expect calls.all(made => made.all(is_answered)) }
 
-    reconnect_all()
-    afterward = List.filled_by(7, i => recorded("desk", "SHOW T{i}"))
-      + [4, 5].map(i => recorded("desk", "HISTORY T{i}"))
+    var auditor = Client { device: "desk", connection: "auditor" }
+    afterward = List.filled_by(7, i => auditor.recorded("SHOW T{i}"))
+      + [4, 5].map(i => auditor.recorded("HISTORY T{i}"))
     expect afterward.all(is_answered)
     calls.push(afterward)
 
