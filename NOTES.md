@@ -1,9 +1,13 @@
 # Notes
 
 ## Open questions
-- **Does a worker shelve a set that's checked in?** The spec gives workers only fetches and moves. So the counter is told the slot, and the set counts as being there at once.
+- **Does a worker shelve a set that's checked in?** The spec gives workers only fetches and moves. So the counter is told the slot, and the set counts as being there at once. A check-out straight afterward can send a worker to a slot that the set hasn't reached. The alternative is a shelving job that ends in a scan.
 - **Where is a set while it's being carried to another slot?** It counts as being in its old slot until the worker scans it at the new one, and both slots are kept for it. A check-out in that time is accepted, but nobody is sent for the set until the move ends.
-- **Can a set change hands?** The spec doesn't say, so a tag belongs for good to the customer who first checked it in. A set that's sold gets a new tag.
+- **Can a set change hands?** The spec doesn't say, so a tag belongs for good to the customer who first checked it in. A set that's sold gets a new tag. So does one whose customer was mistyped, since its real owner gets `ERR not_yours`. The alternative is a command that corrects the owner.
+- **What if a set is lost, or a slot is broken?** A worker can only leave the job. A fetch is then given out again at once if no other waits, and holds up compaction until it's canceled. A broken slot goes to the next move or check-in. The alternative is commands that write a set off and close a slot.
+- **May devices share a name or a token?** They may. Two scanners with one name are given the same job, and a token that's in both lists works in both roles. Refusing that at startup would catch a slip, but rule out changing a token gradually, or one device doing both jobs.
+- **Can everyone on the shop's network be trusted?** Tokens cross it unencrypted, and guesses from it aren't limited. A short token only gets a warning, and one of four digits falls in seconds. The alternative is TLS, and refusing tokens of under 16 bytes.
+- **May old history ever be dropped?** It's all kept, in memory, and no device has a quota. So a faulty one that keeps repeating a change can stop all changes until the limit is raised. The alternative is a quota, or keeping histories on disk.
 
 ## What must always hold
 1. Two sets never share a slot, and each stored set is in exactly one.
