@@ -1,3 +1,4 @@
+import codec
 import ./model { Model, Setup }
 import ./protocol
 import ./queries
@@ -105,6 +106,55 @@ test "a snapshot that an earlier build saved whole is still loaded" (
   expect not loaded.restore_whole(saved[..saved.size - 1])
   expect loaded.restore_whole(saved)
   expect loaded == pair.real
+}
+
+// A hotel with a set that's away, one that's being fetched and one that's being moved.
+fn hotel_with_jobs() -> Hotel {
+  var pair = new_pair()
+  pair.take_step(:restart(Setup { positions: 1 }))
+  for tag in ["A", "B", "C"] { pair.send("desk", "CHECKIN ann {tag}") }
+  pair.send("desk", "CHECKOUT ann A")
+  for request in ["NEXT", "DONE 1 A R01-L1-P01", "NEXT"] { pair.send("red", request) }
+  pair.send("desk", "CHECKOUT ann B")
+  pair.send("blue", "NEXT")
+  pair.real
+}
+
+// What builds that had no closed slots or lost sets saved of that hotel, in base64.
+const old_rows = """
+  w+gwgv0RPrYAg60XHiKj1gEDAQID,wyTBgdjzQUGB2PNDYW5u4A==,wlzxgdjzQUGkBOQ3UDutQr+Yg8kzRHxF3QEBAcCfHQ
+  CB2PNEZGVza4PJM0R8Rd0BAQHAS/EAgdjzRGRlc2uDyTNEfEXdAQEBwB3HAIHY80NyZWSDyTNEfEXdAQEBwG9OAIHY80NyZW
+  Q=,wyTBgdjzQUKB2PNDYW5uhOQ3MUMrugjyg8kzRHxF3QIBAQIAg1VJdmskfIHY80RibHVlA8CdEg==,wlzxgdjzQUKjBOQ3
+  UDutQr+Yg8kzRHxF3QIBAcCfHQCB2PNEZGVza4PJM0R8Rd0CAQHAS/EAgdjzRGRlc2uDyTNEfEXdAgEBwB3HAIHY80RibHVl
+  ,wyTBgdjzQUOB2PNDYW5uhOQ3MUMrugjyg8kzRHxF3QMBAeAAg1VJdmskfIHY80NyZWQCwV8Yg8kzRHxF3QEBAQ==,wlzxgd
+  jzQUOiBOQ3UDutQr+Yg8kzRHxF3QMBAcCfHQCB2PNEZGVza4PJM0R8Rd0DAQHAVJ0AgdjzQ3JlZA==
+  """
+
+const old_whole = """
+  g/0RtpJVvABmgdjzQUGCs7muy4HY80Nhbm6kBOQ3UDutQr+Yg8kzRHxF3QEBAcCfHQCB2PNEZGVza4PJM0R8Rd0BAQHAS/EA
+  gdjzRGRlc2uDyTNEfEXdAQEBwB3HAIHY80NyZWSDyTNEfEXdAQEBwG9OAIHY80NyZWSB2PNBQoKzua7LgdjzQ2FubqME5DdQ
+  O61Cv5iDyTNEfEXdAgEBwJ8dAIHY80RkZXNrg8kzRHxF3QIBAcBL8QCB2PNEZGVza4PJM0R8Rd0CAQHAHccAgdjzRGJsdWWB
+  2PNBQ4Kzua7LgdjzQ2FubqIE5DdQO61Cv5iDyTNEfEXdAwEBwJ8dAIHY80RkZXNrg8kzRHxF3QMBAcBUnQCB2PNDcmVkhTQR
+  OpngnT62ud5mg8kzRHxF3QMBAYHY80FDg8kzRHxF3QIBAYHY80FCg8kzRHxF3QEBAYHY80FDAwKDrRceIqPWAQMBZIHY80FD
+  hOQ3MUMrugjyg8kzRHxF3QMBAeAAg1VJdmskfIHY80NyZWQCwV8Yg8kzRHxF3QEBAYHY80FChOQ3MUMrugjyg8kzRHxF3QIB
+  AQIAg1VJdmskfIHY80RibHVlA8CdEg==
+  """
+
+fn decoded(base64: Str) -> List<u8> {
+  codec.from_base64(base64.replace("\n", "")) else panic("bad base64")
+}
+
+test "the bytes that earlier builds saved come back as the same hotel" {
+  var from_rows = Hotel.new(settings_for(Setup { racks: 1 }))
+  for row in old_rows.split(',') {
+    from_rows.restore(bytes.try_decode<Row>(decoded(row)) else panic("an old row reads back"))
+  }
+
+  expect from_rows == hotel_with_jobs()
+
+  var from_whole = Hotel.new(settings_for(Setup { racks: 1 }))
+  expect from_whole.restore_whole(decoded(old_whole))
+  expect from_whole == hotel_with_jobs()
 }
 
 test "whatever came before, the work runs out, with every check-out fetched and the racks compact" (
