@@ -9,7 +9,7 @@ Build it with `stet build`. Give each device a name and a random token, such as 
     export SCANNER_TOKENS=red:9d3e5b1a7c0f2468,blue:71a0c4e8f2b6d935
     tmp/main --listen 127.0.0.1:7000 --racks 20 --levels 4 --positions 25
 
-- There can be up to 99 racks, of 9 levels with 99 positions. Rack 3, level 2, position 17 is labeled `R03-L2-P17`. A restart may change the numbers, unless that takes away a slot that's in use.
+- There can be up to 99 racks, of 9 levels with 99 positions. Rack 3, level 2, position 17 is labeled `R03-L2-P17`. A restart may change the numbers, unless that takes away a slot that a set is in or is being moved to.
 - `--data DIR` is where the data is saved, `data` by default. After the first start, set `DATA_THERE=1`. Otherwise a wrong path starts an empty hotel, which gives out slots that are in use.
 - `--settle 10m` is how long compaction leaves a set alone after it's put down, so that one which was just checked in has time to reach its slot.
 - All the data is kept in memory, and takes about 100 bytes an event and 1 KB a set. The limit is `STET_MEMORY`, or else the machine's. Raise it when the log says that 60% is in use, since changes are refused soon after.
@@ -40,8 +40,9 @@ A customer, and the tag on a set, are each 1 to 64 printable ASCII characters wi
 | scanner | `DONE NUMBER TAG LABEL` | Ends a job. Scan the slot that a fetch takes from, or that a move goes to | |
 | scanner | `LEAVE NUMBER TAG LABEL` | Gives a job up, with the set in its old slot | |
 | scanner | `TAKE TAG` | Takes over the set's job from a dead scanner. Find the set first, since it may be in either slot or on a cart | a *job* |
+| both | `CLOSE LABEL`, `OPEN LABEL` | Takes a slot out of use, or puts it back. A closed slot isn't free, even when it's empty | |
 | both | `SHOW TAG` | Finds a set | a *set* |
-| both | `SLOT LABEL` | Finds the set that's in a slot, or is being moved there | a *set*, or `empty` |
+| both | `SLOT LABEL` | Finds the set that's in a slot, or is being moved there | a *set*, or else `empty` or `closed` |
 | both | `SETS CUSTOMER [AFTER_TAG]` | Lists up to 100 of a customer's sets, by tag | a count, then a line for each *set* |
 | both | `HISTORY TAG [SKIP]` | Lists up to 100 events, oldest first | a count, then lines of `TIME EVENT LABEL DEVICE` |
 | both | `LAYOUT` | Gives the warehouse's size | `RACKS LEVELS POSITIONS` |

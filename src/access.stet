@@ -48,9 +48,10 @@ pub fn Keyring.sign_in(self, socket: net.Conn, role: Role, token: Str) -> Caller
   }
 }
 
-pub fn Caller.may_do(self, action: Action) -> Bool { @role == role_for(action) }
-
-table role_for(action: Action) -> Role {
-  :check_in(_, _) or :check_out(_, _) or :cancel(_, _)  => :counter
-  :next_job or :finish(_) or :leave(_) or :take_over(_) => :scanner
+pub fn Caller.may_do(self, action: Action) -> Bool {
+  match action {
+    :check_in(_, _) | :check_out(_, _) | :cancel(_, _) => @role is :counter
+    :next_job | :finish(_) | :leave(_) | :take_over(_) => @role is :scanner
+    :set_closed(_, _) => true
+  }
 }

@@ -55,6 +55,7 @@ pub type Action =
   | finish(Scan)
   | leave(Scan)
   | take_over(Tag)
+  | set_closed(Slot, is_closed: Bool)
 
 // Who asked for an action, and when.
 pub data Stamp { by: Device, at: Moment }
@@ -302,6 +303,7 @@ spec fn subject(action: Action, answer: Answer) -> Tag? {
     :check_in(_, tag) | :check_out(_, tag) | :cancel(_, tag) | :take_over(tag) => tag
     :finish(scan) | :leave(scan) => scan.tag
     :next_job => if answer is :go(told) { told.tag } else { none }
+    :set_closed(_, _) => none
   }
 }
 
@@ -384,6 +386,10 @@ fn Hotel.act(edit self, stamp: Stamp, action: Action) -> Answer {
       @warehouse.take_over(stamp.by, tag)
       @record(stamp, tag, :taken_over, @warehouse.stays[tag].slot)
       :go(@instruction(tag))
+    }
+    :set_closed(slot, is_closed) => {
+      @warehouse.set_closed(slot, is_closed)
+      :done
     }
   }
 }

@@ -157,6 +157,19 @@ test "the bytes that earlier builds saved come back as the same hotel" {
   expect from_whole == hotel_with_jobs()
 }
 
+fn Pair.do_all_work(edit self) {
+  // Each of the eight sets may have to come down three racks, and then be fetched.
+  for _ in 0..8 * 4 {
+    @plain.now += 365 * 24h
+    for scanner in Scanner.all {
+      @take_step(:next(scanner))
+      @take_step(:done(scanner))
+    }
+  }
+
+  expect respond(edit @real, "red", "NEXT", @plain.now + 365 * 24h) fails Refusal.no_work
+}
+
 test "whatever came before, the work runs out, with every check-out fetched and the racks compact" (
   setup: Setup,
   plan: List<Step>,
@@ -164,14 +177,11 @@ test "whatever came before, the work runs out, with every check-out fetched and 
   var pair = pair_in_spring(setup)
   for step in plan { pair.take_step(step) }
 
-  // Each of the eight sets may have to come down three racks, and then be fetched.
-  for _ in 0..8 * 4 {
-    pair.plain.now += 365 * 24h
-    for scanner in Scanner.all {
-      pair.take_step(:next(scanner))
-      pair.take_step(:done(scanner))
-    }
-  }
+  // Closed slots hold nothing up, but they can leave gaps until they're opened.
+  pair.do_all_work()
+  expect pair.real.warehouse.stays.all((_, stay) => stay.turn is none and stay.job is none)
+  for label in model.all_labels { pair.send("desk", "OPEN {label}") }
+  pair.do_all_work()
 
   racks = pair.real.warehouse
   expect racks.stays.all((_, stay) => stay.turn is none and stay.job is none)
@@ -181,6 +191,6 @@ test "whatever came before, the work runs out, with every check-out fetched and 
 
 test "no line makes the hotel panic" (line: Text) {
   var pair = new_pair()
-  verb = each("", "CHECKIN ann ", "DONE 1 T1 ", "HISTORY T1 ", "SLOT ", "SETS ", "TAKE ")
+  verb = each("", "CHECKIN ann ", "DONE 1 T1 ", "HISTORY T1 ", "SLOT ", "SETS ", "TAKE ", "CLOSE ")
   _ = respond(edit pair.real, "desk", verb + line, pair.plain.now) catch _ {}
 }

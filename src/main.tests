@@ -426,6 +426,92 @@ test "a colleague can take over from a dead scanner, whose late scan is then ref
   })
 }
 
+// ## Closing a slot
+
+// Runs `scene` with bob's B, cy's C, dee's D and eve's E in the four middle slots, and no settling
+// time. R01-L1-P01 is free, since ann's A was fetched from it by job 1, and so is R03-L1-P02.
+fn with_four_sets(scene: fn()) {
+  with_server(() => {
+    start(settings() + ["--settle=0s"])
+    reconnect_all()
+    for set in ["ann A", "bob B", "cy C", "dee D", "eve E"] { _ = send("desk", "CHECKIN {set}") }
+    _ = send("desk", "CHECKOUT ann A")
+    _ = send("red", "NEXT")
+    expect send("red", "DONE 1 A R01-L1-P01") == "OK"
+    scene()
+  })
+}
+
+// Stops the server in each of the ways that it can be stopped, and starts it again.
+fn restart_each_way() {
+  match each(0..3) {
+    0 => send_sigterm()
+    1 => kill()
+    else => power_loss()
+  }
+
+  start([])
+  reconnect_all()
+}
+
+test "a closed slot is given to no check-in and no move, until it's opened" {
+  with_four_sets(() => {
+    device = each("desk", "red")
+    for _ in 0..2 { expect send(device, "CLOSE R01-L1-P01") == "OK" }
+    expect send("desk", "SLOT R01-L1-P01") == "OK closed"
+    expect send("red", "NEXT") == "ERR no_work"
+    expect send("desk", "CHECKIN fay F") == "OK R03-L1-P02"
+    expect send("desk", "CHECKIN gus G") == "ERR full"
+
+    for _ in 0..2 { expect send(device, "OPEN R01-L1-P01") == "OK" }
+    expect send("desk", "CHECKIN gus G") == "OK R01-L1-P01"
+  })
+}
+
+test "a move whose target is closed can still be left, done or taken over, after a restart too" {
+  with_four_sets(() => {
+    expect send("red", "NEXT") == "OK move 2 E eve R03-L1-P01 R01-L1-P01"
+    expect send("red", "CLOSE R01-L1-P01") == "OK"
+    if each(false, true) { restart_each_way() }
+    expect send("red", "SLOT R01-L1-P01") == "OK E eve stored R03-L1-P01 moving red R01-L1-P01"
+
+    match each("LEAVE", "DONE", "TAKE") {
+      "LEAVE" => {
+        expect send("red", "LEAVE 2 E R03-L1-P01") == "OK"
+        expect send("red", "NEXT") == "ERR no_work"
+      }
+      "DONE" => {
+        expect send("red", "DONE 2 E R01-L1-P01") == "OK"
+        expect send("desk", "SHOW E") == "OK E eve stored R01-L1-P01"
+      }
+      else => expect send("blue", "TAKE E") == "OK move 3 E eve R03-L1-P01 R01-L1-P01"
+    }
+  })
+}
+
+test "a set in a closed slot is fetched or moved as usual, and the slot stays closed" {
+  with_four_sets(() => {
+    for label in ["R01-L1-P02", "R03-L1-P01"] { expect send("desk", "CLOSE {label}") == "OK" }
+    restart_each_way()
+    expect history("B") == ["checked_in R01-L1-P02 desk"]
+    expect send("desk", "CHECKOUT bob B") == "OK wanted R01-L1-P02"
+    expect send("red", "NEXT") == "OK fetch 2 B bob R01-L1-P02"
+    expect send("red", "DONE 2 B R01-L1-P02") == "OK"
+    expect send("red", "NEXT") == "OK move 3 E eve R03-L1-P01 R01-L1-P01"
+    expect send("red", "DONE 3 E R01-L1-P01") == "OK"
+    for label in ["R01-L1-P02", "R03-L1-P01"] { expect send("desk", "SLOT {label}") == "OK closed" }
+  })
+}
+
+test "only a slot in the layout can be closed or opened" {
+  with_four_sets(() => {
+    verb = each("CLOSE", "OPEN")
+    expect send("red", "{verb} R04-L1-P01") == "ERR missing"
+    expect send("red", "{verb} R1") == "ERR bad"
+    expect send("red", verb) == "ERR bad"
+  })
+}
+
 // ## History
 
 // Returns a set's history, without the times.

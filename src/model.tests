@@ -40,6 +40,7 @@ pub type Model {
   put_down_at: Map<Text, Moment> = Map(),
   owners: Map<Text, Text> = Map(),
   histories: Map<Text, List<Text>> = Map(),
+  closed: List<Text> = [],
   line: List<Text> = [],
   trips: List<Trip> = [],
   trip_count: Int = 0,
@@ -106,6 +107,12 @@ pub fn Model.respond(edit self, device: Str, request: Str) -> Text {
       trip = @trips.remove(at)
       @start(device, tag, trip.to, "taken_over")
     }
+    [verb, slot] if verb is "CLOSE" | "OPEN" => {
+      if not @setup.labels().has(slot) { return "ERR missing" }
+      @closed.retain(other => other != slot)
+      if verb == "CLOSE" { @closed.push(slot) }
+      "OK"
+    }
     else => @look_up(request)
   }
 }
@@ -116,6 +123,7 @@ fn Model.look_up(self, request: Str) -> Text {
     ["SHOW", tag] => if @owners.has(tag) { "OK {@set_line(tag)}" } else { "ERR missing" }
     ["SLOT", slot] => {
       if not @setup.labels().has(slot) { return "ERR missing" }
+      if @holder(slot) is none and @closed.has(slot) { return "OK closed" }
       "OK {@set_line(@holder(slot) else return "OK empty")}"
     }
     ["SETS", customer] => @sets(customer, "")
@@ -156,7 +164,9 @@ fn Model.holder(self, slot: Str) -> Text? {
   none
 }
 
-fn Model.lowest_free(self) -> Text? { @setup.labels().first_where(slot => @holder(slot) is none) }
+fn Model.lowest_free(self) -> Text? {
+  @setup.labels().first_where(slot => @holder(slot) is none and not @closed.has(slot))
+}
 
 // A set that seems to have been put down well into the future has settled too.
 fn Model.is_settling(self, tag: Str) -> Bool {

@@ -30,6 +30,8 @@ pub fn parse(line: [u8]) -> Request fails Refusal {
     ["DONE", job, tag, label] => :action(:finish(read_scan(job, tag, label)))
     ["LEAVE", job, tag, label] => :action(:leave(read_scan(job, tag, label)))
     ["TAKE", tag] => :action(:take_over(read_tag(tag)))
+    ["CLOSE", label] => :action(:set_closed(read_slot(label), true))
+    ["OPEN", label] => :action(:set_closed(read_slot(label), false))
     ["SHOW", tag] => :query(:show(read_tag(tag)))
     ["SLOT", label] => :query(:slot(read_slot(label)))
     ["SETS", customer] => :query(:sets(read_customer(customer), none))
@@ -44,7 +46,7 @@ pub fn parse(line: [u8]) -> Request fails Refusal {
 
 fn is_command(word: Str) -> Bool {
   word is "CHECKIN" | "CHECKOUT" | "CANCEL" | "NEXT" | "DONE" | "LEAVE" | "TAKE" | "SHOW" | "SLOT"
-    | "SETS" | "HISTORY" | "LAYOUT"
+    | "SETS" | "HISTORY" | "LAYOUT" | "CLOSE" | "OPEN"
 }
 
 fn read_customer(word: Str) -> Customer { names.parse_customer(word) else fail Refusal.bad }
@@ -86,6 +88,7 @@ pub fn format_report(report: Report) -> Text {
     :sets(summaries) => format_listing(summaries.map(format_summary))
     :events(events) => format_listing(events.map(format_event))
     :empty_slot => "OK empty"
+    :closed_slot => "OK closed"
     :settings(Settings { layout, .. }) => "OK {layout.racks} {layout.levels} {layout.positions}"
     :refused(reason) => format_refusal(reason)
   }

@@ -22,6 +22,7 @@ pub type Report =
   | set(Summary)
   | sets(List<Summary>)
   | empty_slot
+  | closed_slot
   | events(List<Event>)
   | settings(Settings)
   | refused(Refusal)
@@ -59,7 +60,8 @@ pub fn look_up(state: Hotel, query: Query) -> Report {
     :sets(customer, after) => :sets(sets_of(state, customer, after))
     :slot(slot) => {
       if not state.warehouse.layout.has(slot) { return :refused(:missing) }
-      show(state, state.warehouse.holders.get(slot) else return :empty_slot)
+      if state.warehouse.holders.get(slot) is some(tag) { return show(state, tag) }
+      if state.warehouse.closed.has(slot) { :closed_slot } else { :empty_slot }
     }
     :history(tag, skip) => {
       record = state.records.get(tag) else return :refused(:missing)

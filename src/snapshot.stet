@@ -3,11 +3,13 @@ part of hotel
 
 const events_per_row = 100
 
-// The header comes first, and a set's events come after the set.
+// The header comes first, and a set's events come after the set. Closed slots come last, since a
+// set is only put back in a free slot, and its own may have been closed since it got there.
 pub type Row =
   | header(settings: Settings, turns_given: Int, jobs_given: Int)
   | set(tag: Tag, owner: Customer, stay: Stay?)
   | events(tag: Tag, events: List<Event>)
+  | closed(Slot)
 
 pub Row is Bytes
 
@@ -18,6 +20,8 @@ pub Hotel is state_machine.InRows {
       save(:set(tag, record.owner, @warehouse.stays.get(tag)))
       for events in record.history.chunks(events_per_row) { save(:events(tag, events)) }
     }
+
+    for slot in @warehouse.closed { save(:closed(slot)) }
   }
 
   fn restore(edit self, row: Row) {
@@ -37,6 +41,7 @@ pub Hotel is state_machine.InRows {
         // With any other, the hotel might no longer fit in memory.
         for event in events { record.history.push(event) }
       }
+      :closed(slot) => @warehouse.restore_closed(slot)
     }
   }
 

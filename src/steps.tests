@@ -17,6 +17,8 @@ pub type Step =
   | leave(Scanner)
   | take_over(Scanner, SetNumber)
   | misscan(Scanner, is_done: Bool, SetNumber, SlotNumber)
+  | close(SlotNumber)
+  | open(SlotNumber)
   | move_clock(Hours)
   | restart(Setup)
 
@@ -48,6 +50,8 @@ pub fn Jobs.request_for(self, step: Step) -> (Text, Text)? {
       job = right.words().list()[..2].join(" ")
       (scanner.name, "{job} T{set} {model.all_labels[slot]}")
     }
+    :close(slot) => ("red", "CLOSE {model.all_labels[slot]}")
+    :open(slot) => ("desk", "OPEN {model.all_labels[slot]}")
     :move_clock(_) | :restart(_) => none
   }
 }

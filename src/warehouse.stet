@@ -41,8 +41,10 @@ pub data Scan { job_number: Int, tag: Tag, slot: Slot }
 pub type Warehouse {
   pub readonly layout: Layout,
   pub readonly stays: Map<Tag, Stay> = Map(),
-  // The set that's in each slot, or is being moved there. A slot that isn't here is free.
+  // The set that's in each slot, or is being moved there. A slot that isn't here is empty.
   pub readonly holders: Map<Slot, Tag> = Map(),
+  // The slots that are out of use. One stays here even while the layout lacks it.
+  pub readonly closed: Set<Slot> = Set(),
   pub readonly turns_given: Int = 0,
   pub readonly jobs_given: Int = 0,
 }
@@ -106,6 +108,14 @@ pub fn Warehouse.set_layout(edit self, layout: Layout) fails Refusal {
   @layout = layout
 }
 
+// ## Closing slots
+
+// This only decides whether the slot is given out, so a set that holds it goes on holding it.
+pub fn Warehouse.set_closed(edit self, slot: Slot, is_closed: Bool) fails Refusal {
+  if not @layout.has(slot) { fail Refusal.missing }
+  if is_closed { @closed.add(slot) } else { @closed.swap_remove(slot) }
+}
+
 // ## Checking in
 
 pub fn Warehouse.is_free(self, slot: Slot) -> Bool {
@@ -114,9 +124,9 @@ pub fn Warehouse.is_free(self, slot: Slot) -> Bool {
     and slot.position <= @layout.positions
   spec is_unused = every _, stay in @stays { stay.slot != slot and stay.job?.task != :move(slot) }
 
-  claim result == (exists and is_unused)
+  claim result == (exists and is_unused and not @closed.has(slot))
 
-  @layout.has(slot) and not @holders.has(slot)
+  @layout.has(slot) and not @holders.has(slot) and not @closed.has(slot)
 }
 
 pub spec fn Warehouse.is_lowest_free(self, slot: Slot) -> Bool {
@@ -133,7 +143,7 @@ pub fn Warehouse.lowest_free_slot(self) -> Slot? {
     for level in 1..=@layout.levels {
       for position in 1..=@layout.positions {
         slot = Slot { rack, level, position }
-        if not @holders.has(slot) { return slot }
+        if not @holders.has(slot) and not @closed.has(slot) { return slot }
       }
     }
   }
@@ -287,6 +297,9 @@ pub fn Warehouse.resume(layout: Layout, turns_given: Int, jobs_given: Int) -> Wa
 
   Warehouse { layout, turns_given, jobs_given }
 }
+
+// Closes a slot that was saved as closed, even if the layout lacks it.
+pub fn Warehouse.restore_closed(edit self, slot: Slot) { @closed.add(slot) }
 
 // Puts a saved set back, or panics if that would break one of the warehouse's rules.
 pub fn Warehouse.restore(edit self, tag: Tag, stay: Stay) {
