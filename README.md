@@ -45,6 +45,7 @@ A customer, and the tag on a set, are each 1 to 64 printable ASCII characters wi
 | both | `SLOT LABEL` | Finds the set that's in a slot, or is being moved there | a *set*, or else `empty` or `closed` |
 | both | `SETS CUSTOMER [AFTER_TAG]` | Lists up to 100 of a customer's sets, by tag | a count, then a line for each *set* |
 | both | `HISTORY TAG [SKIP]` | Lists up to 100 events, oldest first | a count, then lines of `TIME EVENT LABEL DEVICE` |
+| both | `CLOSED [AFTER_LABEL]` | Lists up to 100 closed slots, lowest first, whether empty or not | a count, then a line for each label |
 | both | `LAYOUT` | Gives the warehouse's size | `RACKS LEVELS POSITIONS` |
 
 - A *job* is `fetch NUMBER TAG CUSTOMER LABEL` or `move NUMBER TAG CUSTOMER FROM TO`.

@@ -191,6 +191,16 @@ test "whatever came before, the work runs out, with every check-out fetched and 
 
 test "no line makes the hotel panic" (line: Text) {
   var pair = new_pair()
-  verb = each("", "CHECKIN ann ", "DONE 1 T1 ", "HISTORY T1 ", "SLOT ", "SETS ", "TAKE ", "CLOSE ")
+  verb = each(
+    "",
+    "CHECKIN ann ",
+    "DONE 1 T1 ",
+    "HISTORY T1 ",
+    "SLOT ",
+    "SETS ",
+    "TAKE ",
+    "CLOSE ",
+    "CLOSED ",
+  )
   _ = respond(edit pair.real, "desk", verb + line, pair.plain.now) catch _ {}
 }

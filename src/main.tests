@@ -503,6 +503,28 @@ test "a set in a closed slot is fetched or moved as usual, and the slot stays cl
   })
 }
 
+test "closed slots are listed, apart from one that a restart has taken away for the time being" {
+  with_four_sets(() => {
+    _ = send("red", "NEXT")
+    expect send("red", "DONE 2 E R01-L1-P01") == "OK"
+    for label in ["R03-L1-P01", "R01-L1-P02"] { expect send("red", "CLOSE {label}") == "OK" }
+    expect send("red", "CLOSED") == "OK 2\nR01-L1-P02\nR03-L1-P01"
+    expect send("desk", "CLOSED R01-L1-P02") == "OK 1\nR03-L1-P01"
+    expect send("desk", "CLOSED R04-L1-P01") == "OK 0"
+    expect send("desk", "CLOSED R1") == "ERR bad"
+    expect send("desk", "CLOSED R01-L1-P01 R01-L1-P02") == "ERR bad"
+
+    start(settings(racks: 2))
+    restart_each_way()
+    expect send("red", "CLOSED") == "OK 1\nR01-L1-P02"
+    expect send("red", "OPEN R03-L1-P01") == "ERR missing"
+
+    start(settings(racks: 3))
+    reconnect_all()
+    expect send("desk", "CHECKIN fay F") == "OK R03-L1-P02"
+  })
+}
+
 test "only a slot in the layout can be closed or opened" {
   with_four_sets(() => {
     verb = each("CLOSE", "OPEN")

@@ -64,6 +64,7 @@ pub fn spring() -> List<(Text, Text)> {
 // Requests that show all there is to see of ann's and bob's sets T0 to T7.
 pub fn look_ups() -> List<Text> {
   var requests: List<Text> = ["LAYOUT", "SETS ann", "SETS bob", "SETS ann T3"]
+  requests.append(["CLOSED", "CLOSED R01-L1-P02", "CLOSED R02-L2-P01"])
   for set in 0..=7 {
     requests.append(["SHOW T{set}", "HISTORY T{set}", "HISTORY T{set} 2"])
   }
@@ -130,6 +131,8 @@ fn Model.look_up(self, request: Str) -> Text {
     ["SETS", customer, after] => @sets(customer, after)
     ["HISTORY", tag] => @history(tag, 0)
     ["HISTORY", tag, skip] => @history(tag, skip.to_int() else panic("a bad number"))
+    ["CLOSED"] => listing(@setup.labels().filter(slot => @closed.has(slot)))
+    ["CLOSED", after] => listing(@setup.labels().filter(slot => @closed.has(slot) and slot > after))
     ["LAYOUT"] => "OK {@setup.racks} {@setup.levels} {@setup.positions}"
     else => panic("the model has no such command")
   }

@@ -38,6 +38,8 @@ pub fn parse(line: [u8]) -> Request fails Refusal {
     ["SETS", customer, after] => :query(:sets(read_customer(customer), read_tag(after)))
     ["HISTORY", tag] => :query(:history(read_tag(tag), 0))
     ["HISTORY", tag, skip] => :query(:history(read_tag(tag), read_number(skip)))
+    ["CLOSED"] => :query(:closed(none))
+    ["CLOSED", after] => :query(:closed(read_slot(after)))
     ["LAYOUT"] => :query(:settings)
     [word, ..] if is_command(word) => fail Refusal.bad
     else => fail Refusal.unknown
@@ -46,7 +48,7 @@ pub fn parse(line: [u8]) -> Request fails Refusal {
 
 fn is_command(word: Str) -> Bool {
   word is "CHECKIN" | "CHECKOUT" | "CANCEL" | "NEXT" | "DONE" | "LEAVE" | "TAKE" | "SHOW" | "SLOT"
-    | "SETS" | "HISTORY" | "LAYOUT" | "CLOSE" | "OPEN"
+    | "SETS" | "HISTORY" | "LAYOUT" | "CLOSE" | "OPEN" | "CLOSED"
 }
 
 fn read_customer(word: Str) -> Customer { names.parse_customer(word) else fail Refusal.bad }
@@ -87,6 +89,7 @@ pub fn format_report(report: Report) -> Text {
     :set(summary) => "OK {format_summary(summary)}"
     :sets(summaries) => format_listing(summaries.map(format_summary))
     :events(events) => format_listing(events.map(format_event))
+    :slots(listed) => format_listing(listed.map(slot => slot.label()))
     :empty_slot => "OK empty"
     :closed_slot => "OK closed"
     :settings(Settings { layout, .. }) => "OK {layout.racks} {layout.levels} {layout.positions}"

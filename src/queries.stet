@@ -5,7 +5,7 @@ import ./hotel { Event, Hotel, Settings }
 import ./names { Customer, Tag }
 import ./refusal { Refusal }
 import ./slots { Slot }
-import ./warehouse { Stay }
+import ./warehouse { Stay, Warehouse }
 
 const page_size = 100  // The most lines that one listing has.
 
@@ -14,6 +14,7 @@ pub type Query =
   | sets(Customer, after: Tag?)
   | slot(Slot)
   | history(Tag, skip: Size)
+  | closed(after: Slot?)
   | settings
 
 pub data Summary { tag: Tag, owner: Customer, stay: Stay? }
@@ -24,6 +25,7 @@ pub type Report =
   | empty_slot
   | closed_slot
   | events(List<Event>)
+  | slots(List<Slot>)
   | settings(Settings)
   | refused(Refusal)
 
@@ -68,6 +70,7 @@ pub fn look_up(state: Hotel, query: Query) -> Report {
       if skip >= record.history.size { return :events([]) }
       :events(record.history[skip..].first_items(page_size))
     }
+    :closed(after) => :slots(closed_slots(state.warehouse, after))
     :settings => :settings(state.settings())
   }
 }
@@ -100,4 +103,16 @@ fn sets_of(state: Hotel, customer: Customer, after: Tag?) -> List<Summary> {
 
   tags.sort()
   tags.first_items(page_size).map(tag => summary(state, tag, customer))
+}
+
+// Returns a page of the layout's closed slots, from the lowest.
+fn closed_slots(racks: Warehouse, after: Slot?) -> List<Slot> {
+  var found = List<Slot>()
+  for slot in racks.closed {
+    if after is some(last) and slot <= last { continue }
+    if racks.layout.has(slot) { found.push(slot) }
+  }
+
+  found.sort()
+  found.first_items(page_size)
 }

@@ -38,3 +38,13 @@ test "a long history is listed a page at a time" {
   expect look_up(state, :history(tag, 100)) == :events(events[100..])
   expect look_up(state, :history(tag, each(120, 121))) == :events([])
 }
+
+test "closed slots are listed a page at a time" {
+  var state = new_hotel()
+  closed = List.filled_by(150, i => Slot { rack: 1 + i / 99, level: 1, position: 1 + i % 99 })
+  for slot in closed.reversed() { act(edit state, :set_closed(slot, true)) }
+
+  expect look_up(state, :closed(none)) == :slots(closed[..100])
+  expect look_up(state, :closed(closed[99])) == :slots(closed[100..])
+  expect look_up(state, :closed(closed[149])) == :slots([])
+}
