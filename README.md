@@ -13,6 +13,7 @@ Build it with `stet build`. Give each device a name and a random token, such as 
 - `--data DIR` is where the data is saved, `data` by default. After the first start, set `DATA_THERE=1`. Otherwise a wrong path starts an empty hotel, which gives out slots that are in use.
 - `--settle 10m` is how long compaction leaves a set alone after it's put down, so that one which was just checked in has time to reach its slot.
 - All the data is kept in memory, and takes about 100 bytes an event and 1 KB a set. The limit is `STET_MEMORY`, or else the machine's. Raise it when the log says that 60% is in use, since changes are refused soon after.
+- A set can't be written off. One that never turns up keeps its slot, so a restart can't take that slot away.
 - Connections aren't encrypted, so keep the port inside the shop's network. Stop the server with SIGTERM before you upgrade it.
 
 ## The protocol
@@ -40,6 +41,8 @@ A customer, and the tag on a set, are each 1 to 64 printable ASCII characters wi
 | scanner | `DONE NUMBER TAG LABEL` | Ends a job. Scan the slot that a fetch takes from, or that a move goes to | |
 | scanner | `LEAVE NUMBER TAG LABEL` | Gives a job up, with the set in its old slot | |
 | scanner | `TAKE TAG` | Takes over the set's job from a dead scanner. Find the set first, since it may be in either slot or on a cart | a *job* |
+| scanner | `LOST NUMBER TAG LABEL` | Ends a job whose set is missing. Scan the slot where it should be. A move's target is given up, so look there first | |
+| scanner | `FOUND TAG LABEL` | Says that a lost set is back in its own slot, so that it gets jobs again | |
 | both | `CLOSE LABEL`, `OPEN LABEL` | Takes a slot out of use, or puts it back. A closed slot isn't free, even when it's empty | |
 | both | `SHOW TAG` | Finds a set | a *set* |
 | both | `SLOT LABEL` | Finds the set that's in a slot, or is being moved there | a *set*, or else `empty` or `closed` |
@@ -50,8 +53,8 @@ A customer, and the tag on a set, are each 1 to 64 printable ASCII characters wi
 
 - A *job* is `fetch NUMBER TAG CUSTOMER LABEL` or `move NUMBER TAG CUSTOMER FROM TO`.
 - A *set* is `TAG CUSTOMER`, and then `away` or its place.
-- A *place* is `stored LABEL` or `wanted LABEL`. While a worker has the set, `fetching SCANNER` or `moving SCANNER TO` follows.
-- An event is `checked_in`, `checked_out`, `canceled`, `fetch_started`, `fetched`, `move_started`, `moved`, `left` or `taken_over`.
+- A *place* is `stored LABEL` or `wanted LABEL`. While a worker has the set, `fetching SCANNER` or `moving SCANNER TO` follows, and while it's lost, `lost` does.
+- An event is `checked_in`, `checked_out`, `canceled`, `fetch_started`, `fetched`, `move_started`, `moved`, `left`, `taken_over`, `lost` or `found`.
 
 A refusal is `ERR` and a word from [src/refusal.stet](src/refusal.stet), and changes nothing. Nor does `ERR down`, which means that the disk or the memory is full or failing. After `ERR unsure`, or no reply, the change may have been made, so ask `SHOW` or `NEXT`. The server closes the connection after a failed sign-in, an unknown command or a line of over 1,024 bytes.
 

@@ -52,6 +52,7 @@ pub fn Caller.may_do(self, action: Action) -> Bool {
   match action {
     :check_in(_, _) | :check_out(_, _) | :cancel(_, _) => @role is :counter
     :next_job | :finish(_) | :leave(_) | :take_over(_) => @role is :scanner
+    :report_lost(_) | :report_found(_, _) => @role is :scanner
     :set_closed(_, _) => true
   }
 }

@@ -15,7 +15,8 @@ import ./warehouse { Job, Scan, Stay, Warehouse }
 // What's kept about a set, even while it's on its owner's car.
 pub data Record { owner: Customer, history: List<Event> = [] }
 
-// `slot` is where the set was once this had happened, or for :fetched, where it was taken from.
+// `slot` is where the set was once this had happened, or for :fetched, where it was taken from. For
+// a set that's lost, it's where the set should be.
 pub data Event { at: Moment, by: Device, kind: EventKind, slot: Slot }
 
 pub type EventKind =
@@ -28,6 +29,8 @@ pub type EventKind =
   | moved
   | left
   | taken_over
+  | lost
+  | found
 
 // `settle_time` is how long compaction leaves a set alone after it's put down.
 pub data Settings { layout: Layout, settle_time: Duration }
@@ -55,6 +58,8 @@ pub type Action =
   | finish(Scan)
   | leave(Scan)
   | take_over(Tag)
+  | report_lost(Scan)
+  | report_found(Tag, Slot)
   | set_closed(Slot, is_closed: Bool)
 
 // Who asked for an action, and when.
@@ -301,7 +306,8 @@ spec fn is_scan_of(command: Command, tag: Tag, slot: Slot) -> Bool {
 spec fn subject(action: Action, answer: Answer) -> Tag? {
   match action {
     :check_in(_, tag) | :check_out(_, tag) | :cancel(_, tag) | :take_over(tag) => tag
-    :finish(scan) | :leave(scan) => scan.tag
+    :finish(scan) | :leave(scan) | :report_lost(scan) => scan.tag
+    :report_found(tag, _) => tag
     :next_job => if answer is :go(told) { told.tag } else { none }
     :set_closed(_, _) => none
   }
@@ -348,6 +354,8 @@ spec fn describes(event: Event, before: Stay?, after: Stay?) -> Bool {
     :left => was.job is not none and now.job is none and now.slot == was.slot
     :taken_over =>
       was.job is some(first) and now.job is some(second) and first.scanner != second.scanner
+    :lost => not was.is_lost and now.is_lost
+    :found => was.is_lost and not now.is_lost
   }
 }
 
@@ -386,6 +394,17 @@ fn Hotel.act(edit self, stamp: Stamp, action: Action) -> Answer {
       @warehouse.take_over(stamp.by, tag)
       @record(stamp, tag, :taken_over, @warehouse.stays[tag].slot)
       :go(@instruction(tag))
+    }
+    :report_lost(scan) => {
+      @warehouse.report_lost(stamp.by, scan)
+      @record(stamp, scan.tag, :lost, scan.slot)
+      :done
+    }
+    :report_found(tag, slot) => {
+      if not @records.has(tag) { fail Refusal.missing }
+      @warehouse.report_found(tag, slot, stamp.at)
+      @record(stamp, tag, :found, slot)
+      :done
     }
     :set_closed(slot, is_closed) => {
       @warehouse.set_closed(slot, is_closed)

@@ -177,10 +177,12 @@ test "whatever came before, the work runs out, with every check-out fetched and 
   var pair = pair_in_spring(setup)
   for step in plan { pair.take_step(step) }
 
-  // Closed slots hold nothing up, but they can leave gaps until they're opened.
+  // Closed slots and lost sets hold nothing else up, but can leave gaps until they're put right.
   pair.do_all_work()
-  expect pair.real.warehouse.stays.all((_, stay) => stay.turn is none and stay.job is none)
+  left = copy pair.real.warehouse.stays
+  expect left.all((_, stay) => (stay.turn is none or stay.is_lost) and stay.job is none)
   for label in model.all_labels { pair.send("desk", "OPEN {label}") }
+  for tag, stay in left { pair.send("red", "FOUND {tag.text} {stay.slot.label()}") }
   pair.do_all_work()
 
   racks = pair.real.warehouse
@@ -201,6 +203,8 @@ test "no line makes the hotel panic" (line: Text) {
     "TAKE ",
     "CLOSE ",
     "CLOSED ",
+    "LOST 1 T1 ",
+    "FOUND T1 ",
   )
   _ = respond(edit pair.real, "desk", verb + line, pair.plain.now) catch _ {}
 }

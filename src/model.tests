@@ -41,6 +41,7 @@ pub type Model {
   owners: Map<Text, Text> = Map(),
   histories: Map<Text, List<Text>> = Map(),
   closed: List<Text> = [],
+  lost: List<Text> = [],
   line: List<Text> = [],
   trips: List<Trip> = [],
   trip_count: Int = 0,
@@ -84,11 +85,17 @@ pub fn Model.restart(edit self, setup: Setup) -> Bool {
   true
 }
 
+pub type Ending = done | leave | lost
+
 // Returns the request by which a worker ends a job, given the reply that described it.
-pub fn scan_for(job: Str, is_done: Bool) -> Text? {
+pub fn scan_for(job: Str, ending: Ending) -> Text? {
   words = job.words().list()
   ["OK", "fetch" | "move", number, tag, _, from, ..] = words else return none
-  if is_done { "DONE {number} {tag} {try words.last()}" } else { "LEAVE {number} {tag} {from}" }
+  match ending {
+    :done => "DONE {number} {tag} {try words.last()}"
+    :leave => "LEAVE {number} {tag} {from}"
+    :lost => "LOST {number} {tag} {from}"
+  }
 }
 
 pub fn Model.respond(edit self, device: Str, request: Str) -> Text {
@@ -101,7 +108,8 @@ pub fn Model.respond(edit self, device: Str, request: Str) -> Text {
       if verb == "CHECKOUT" { @check_out(device, tag) } else { @cancel(device, tag) }
     }
     ["NEXT"] => @next(device)
-    [verb, number, tag, scanned] => @end_trip(device, verb == "DONE", number, tag, scanned)
+    [verb, number, tag, scanned] => @end_trip(device, verb, number, tag, scanned)
+    ["FOUND", tag, scanned] => @find(device, tag, scanned)
     ["TAKE", tag] => {
       at = @trips.find_where(trip => trip.tag == tag) else return "ERR no_job"
       if @trips.any(trip => trip.scanner == device) { return "ERR busy" }
@@ -180,7 +188,7 @@ fn Model.is_settling(self, tag: Str) -> Bool {
 fn Model.place(self, tag: Str) -> Text {
   slot = @slots.get(tag) else return "away"
   place = "{if @line.has(tag) { "wanted" } else { "stored" }} {slot}"
-  trip = @trip_for(tag) else return place
+  trip = @trip_for(tag) else return if @lost.has(tag) { "{place} lost" } else { place }
   to = trip.to else return "{place} fetching {trip.scanner}"
   "{place} moving {trip.scanner} {to}"
 }
@@ -213,13 +221,14 @@ fn Model.cancel(edit self, device: Str, tag: Str) -> Text {
 
 fn Model.next(edit self, scanner: Str) -> Text {
   if @trips.first_where(trip => trip.scanner == scanner) is some(trip) { return @describe(trip) }
-  if @line.first_where(tag => @trip_for(tag) is none) is some(tag) {
+  if @line.first_where(tag => @trip_for(tag) is none and not @lost.has(tag)) is some(tag) {
     return @start(scanner, tag, none, "fetch_started")
   }
 
   to = @lowest_free() else return "ERR no_work"
   for from in @setup.labels().reversed() {
     tag = @holder(from) else continue
+    if @lost.has(tag) { continue }
     if @trip_for(tag) is none and not @is_settling(tag) and rack_of(to) < rack_of(from) {
       return @start(scanner, tag, to, "move_started")
     }
@@ -242,22 +251,22 @@ fn Model.describe(self, trip: Trip) -> Text {
   if trip.to is some(to) { "OK move {set} {to}" } else { "OK fetch {set}" }
 }
 
-fn Model.end_trip(
-  edit self,
-  scanner: Str,
-  is_done: Bool,
-  number: Str,
-  tag: Str,
-  scanned: Str,
-) -> Text {
+fn Model.end_trip(edit self, scanner: Str, verb: Str, number: Str, tag: Str, scanned: Str) -> Text {
   at = @trips.find_where(trip => trip.scanner == scanner and "{trip.number}" == number)
     else return "ERR no_job"
   trip = @trips[at]
   if trip.tag != tag { return "ERR wrong_set" }
   from = @slots[tag]
+  is_done = verb == "DONE"
   if scanned != (if is_done { trip.to else from } else { from }) { return "ERR wrong_slot" }
 
   _ = @trips.remove(at)
+  if verb == "LOST" {
+    @lost.push(tag)
+    @note(scanner, tag, "lost")
+    return "OK"
+  }
+
   @slots[tag] = scanned
   @put_down_at[tag] = @now
   @note(
@@ -270,5 +279,15 @@ fn Model.end_trip(
     if is_done { _ = @slots.swap_remove(tag) } else { @line.push(tag) }
   }
 
+  "OK"
+}
+
+fn Model.find(edit self, scanner: Str, tag: Str, scanned: Str) -> Text {
+  if not @owners.has(tag) { return "ERR missing" }
+  if not @lost.has(tag) { return "ERR not_lost" }
+  if scanned != @slots[tag] { return "ERR wrong_slot" }
+  @lost.retain(other => other != tag)
+  @put_down_at[tag] = @now
+  @note(scanner, tag, "found")
   "OK"
 }

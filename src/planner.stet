@@ -44,9 +44,9 @@ pub spec fn comes_next(
   }
 }
 
-// No worker has the set, and it wasn't put down within the settling time of now.
+// No worker has the set, it isn't lost, and it wasn't put down within the settling time of now.
 spec fn is_movable(stay: Stay, now: Moment, settle_time: Duration) -> Bool {
-  stay.job is none and (now - stay.put_down_at).abs() >= settle_time
+  stay.job is none and not stay.is_lost and (now - stay.put_down_at).abs() >= settle_time
 }
 
 // A scanner has one job at a time, so one that asks again, as after a lost reply, gets the same
@@ -69,7 +69,7 @@ pub fn plan(racks: Warehouse, scanner: Device, now: Moment, settle_time: Duratio
   if to.rack < racks.stays[tag].slot.rack { :start(tag, :move(to)) } else { none }
 }
 
-// Returns the set that's first in line, of those that no worker has yet.
+// Returns the set that's first in line, of those that a worker may be sent for.
 fn longest_waiting(racks: Warehouse) -> Tag? {
   claim if result is some(tag) { racks.stays.get(tag) is some(stay) and stay.is_waiting() }
   claim every _, stay in racks.stays {
@@ -85,7 +85,7 @@ fn longest_waiting(racks: Warehouse) -> Tag? {
     }
 
     turn = stay.turn else continue
-    if stay.job is none and (first is none or turn < first_turn) {
+    if stay.is_available() and (first is none or turn < first_turn) {
       first = tag
       first_turn = turn
     }
@@ -122,7 +122,7 @@ fn highest_movable(racks: Warehouse, now: Moment, settle_time: Duration) -> Tag?
     }
 
     if highest_slot is some(slot) and stay.slot < slot { continue }
-    if stay.job is none and has_settled(stay, now, settle_time) {
+    if stay.is_available() and has_settled(stay, now, settle_time) {
       highest = tag
       highest_slot = stay.slot
     }

@@ -30,6 +30,8 @@ pub fn parse(line: [u8]) -> Request fails Refusal {
     ["DONE", job, tag, label] => :action(:finish(read_scan(job, tag, label)))
     ["LEAVE", job, tag, label] => :action(:leave(read_scan(job, tag, label)))
     ["TAKE", tag] => :action(:take_over(read_tag(tag)))
+    ["LOST", job, tag, label] => :action(:report_lost(read_scan(job, tag, label)))
+    ["FOUND", tag, label] => :action(:report_found(read_tag(tag), read_slot(label)))
     ["CLOSE", label] => :action(:set_closed(read_slot(label), true))
     ["OPEN", label] => :action(:set_closed(read_slot(label), false))
     ["SHOW", tag] => :query(:show(read_tag(tag)))
@@ -48,7 +50,7 @@ pub fn parse(line: [u8]) -> Request fails Refusal {
 
 fn is_command(word: Str) -> Bool {
   word is "CHECKIN" | "CHECKOUT" | "CANCEL" | "NEXT" | "DONE" | "LEAVE" | "TAKE" | "SHOW" | "SLOT"
-    | "SETS" | "HISTORY" | "LAYOUT" | "CLOSE" | "OPEN" | "CLOSED"
+    | "SETS" | "HISTORY" | "LAYOUT" | "CLOSE" | "OPEN" | "CLOSED" | "LOST" | "FOUND"
 }
 
 fn read_customer(word: Str) -> Customer { names.parse_customer(word) else fail Refusal.bad }
@@ -113,6 +115,7 @@ fn format_summary(summary: Summary) -> Text {
 fn format_stay(stay: Stay) -> Text {
   status = if stay.turn is none { "stored" } else { "wanted" }
   place = "{status} {stay.slot.label()}"
+  if stay.is_lost { return "{place} lost" }
   job = stay.job else return place
   match job.task {
     :fetch => "{place} fetching {job.scanner.text}"

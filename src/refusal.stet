@@ -10,9 +10,10 @@ pub type Refusal =
   | away        // The set isn't in the racks.
   | wanted      // The set has been checked out already, and is yet to be fetched.
   | not_wanted  // The set hasn't been checked out.
+  | not_lost    // The set hasn't been reported lost, or has been found since.
   | busy        // The set is being fetched, or the scanner has a job already.
   | no_work     // There's nothing for the scanner to do just now.
   | no_job      // The job has ended, or isn't this scanner's.
   | wrong_set   // The tag that was scanned isn't the job's.
-  | wrong_slot  // The label that was scanned isn't the job's.
+  | wrong_slot  // The label that was scanned isn't the job's, or the lost set's.
   | full        // No slot is free.

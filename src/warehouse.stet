@@ -12,6 +12,7 @@ pub data Stay {
   put_down_at: Moment,
   turn: Int? = none,  // Its place in the line of check-outs, if its owner has asked for it.
   job: Job? = none,
+  is_lost: Bool = false,  // A worker couldn't find it. It keeps its slot and its turn.
 }
 
 // Returns the slot that the set is being moved to.
@@ -19,10 +20,13 @@ pub fn Stay.target(self) -> Slot? {
   if @job is some(job) and job.task is :move(to) { to } else { none }
 }
 
+// Whether a worker may be sent for the set.
+pub fn Stay.is_available(self) -> Bool { @job is none and not @is_lost }
+
 pub fn Stay.is_being_fetched(self) -> Bool { @job is some(job) and job.task is :fetch }
 
 // The set has been checked out, and only waits for a worker to fetch it.
-pub spec fn Stay.is_waiting(self) -> Bool { @turn is not none and @job is none }
+pub spec fn Stay.is_waiting(self) -> Bool { @turn is not none and @job is none and not @is_lost }
 
 pub spec fn Stay.is_ahead_of(self, other: Stay) -> Bool {
   @turn is some(turn) and other.turn is some(other_turn) and turn < other_turn
@@ -62,6 +66,11 @@ pub type Warehouse {
   // Nobody is sent to fetch a set that hasn't been checked out.
   claim every _, stay in @stays {
     if stay.is_being_fetched() { stay.turn is not none }
+  }
+
+  // Nobody is sent for a lost set.
+  claim every _, stay in @stays {
+    if stay.is_lost { stay.job is none }
   }
 
   // A scanner has one job at a time, and `jobs_given` has counted it.
@@ -213,7 +222,7 @@ pub spec fn Warehouse.has_fetch_for(self, scanner: Device) -> Bool {
 // lower rack.
 pub fn Warehouse.can_start(self, tag: Tag, task: Task) -> Bool {
   stay = @stays.get(tag) else return false
-  if stay.job is not none { return false }
+  if not stay.is_available() { return false }
   match task {
     :fetch => stay.turn is not none
     :move(to) => @is_free(to) and to.rack < stay.slot.rack
@@ -287,6 +296,26 @@ fn Warehouse.scanned_job(self, scanner: Device, scan: Scan) -> Job {
 
 fn Job.matches(self, scanner: Device, scan: Scan) -> Bool {
   @scanner == scanner and @number == scan.job_number
+}
+
+// ## Lost sets
+
+// Ends a job whose set isn't in its slot.
+pub fn Warehouse.report_lost(edit self, scanner: Device, scan: Scan) fails Refusal {
+  job = @scanned_job(scanner, scan)
+  stay = @stays[scan.tag]
+  if scan.slot != stay.slot { fail Refusal.wrong_slot }
+  @stays[scan.tag] = Stay { ..stay, job: none, is_lost: true }
+  if job.task is :move(to) { @holders.swap_remove(to) }
+}
+
+// Records that a lost set is back in its own slot.
+pub fn Warehouse.report_found(edit self, tag: Tag, slot: Slot, now: Moment) fails Refusal {
+  edit stay = @stays.get(tag) else fail Refusal.not_lost
+  if not stay.is_lost { fail Refusal.not_lost }
+  if slot != stay.slot { fail Refusal.wrong_slot }
+  stay.is_lost = false
+  stay.put_down_at = now
 }
 
 // ## Loading a snapshot
