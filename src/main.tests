@@ -871,10 +871,35 @@ fn work_in_racks(device: Str) -> List<Call> {
   calls
 }
 
+fn usual_work(device: Str) -> List<Call> {
+  if counters.has(device) { work_at_counter(device) } else { work_in_racks(device) }
+}
+
+// The counters close the slots that moves are about to get, while the scanners lose and find sets.
+fn troubled_work(device: Str) -> List<Call> {
+  requests: List<Text> = match device {
+    "desk" => ["CLOSE R01-L1-P01", "CHECKOUT ann T5", "OPEN R01-L1-P02", "CANCEL ann T5"]
+    "till" => ["CLOSE R01-L1-P02", "CHECKIN bob T6", "CHECKOUT ann T4", "CLOSED"]
+    "red" => ["NEXT", "FOUND T4 R03-L1-P01", "NEXT"]
+    else => ["NEXT", "FOUND T5 R03-L1-P02", "NEXT"]
+  }
+
+  var client = Client { device, connection: device }, calls = List<Call>()
+  for request in requests {
+    call = client.recorded(request)
+    calls.push(call)
+    reply = call.result else continue
+    scan = model.scan_for(reply, if Sim.below(4) > 0 { :lost } else { :done }) else continue
+    calls.push(client.recorded(scan))
+  }
+
+  calls
+}
+
 // Has every device work at once in half-empty racks, and expects some serial order of their
-// requests to explain every reply, where each set is afterward, and the histories of the two
-// that they compete for.
-fn expect_serial_order(faults: [sim.FaultKind]) {
+// requests to explain every reply, where each set is afterward, the histories of the two that they
+// compete for, and which slots are closed.
+fn expect_serial_order(faults: [sim.FaultKind], work: concurrent fn(Str) -> List<Call>) {
   with_server(() => {
     start(settings() + ["--settle=0s"])
     reconnect_all()
@@ -884,7 +909,7 @@ fn expect_serial_order(faults: [sim.FaultKind]) {
     }
 
     var calls = simulate(only: faults, () => tasks.map_index(4, i => {
-      if i < 2 { work_at_counter(counters[i]) } else { work_in_racks(scanners[i - 2]) }
+      work(if i < 2 { counters[i] } else { scanners[i - 2] })
     }))
 
     // A call with no answer fits any order, so only a fault may cause one.
@@ -893,6 +918,7 @@ fn expect_serial_order(faults: [sim.FaultKind]) {
     var auditor = Client { device: "desk", connection: "auditor" }
     afterward = List.filled_by(7, i => auditor.recorded("SHOW T{i}"))
       + [4, 5].map(i => auditor.recorded("HISTORY T{i}"))
+      + [auditor.recorded("CLOSED")]
     expect afterward.all(is_answered)
     calls.push(afterward)
 
@@ -911,12 +937,21 @@ fn fits(edit plain: Model, call: Call) -> Bool {
 }
 
 test "check-ins, check-outs and moves at the same time match some serial order" {
-  expect_serial_order([])
+  expect_serial_order([], usual_work)
 }
 
 test "they still do when the server crashes, the power fails or the disk does" {
   set_time_limit(120s)
-  expect_serial_order(sim.FaultKind.all)
+  expect_serial_order(sim.FaultKind.all, usual_work)
+}
+
+test "closing slots and losing sets at the same time match some serial order" {
+  expect_serial_order([], troubled_work)
+}
+
+test "closed slots and lost sets still do when the server crashes, or the power or disk fails" {
+  set_time_limit(120s)
+  expect_serial_order(sim.FaultKind.all, troubled_work)
 }
 
 test "on a full disk, changes are refused and sets can still be found" {
@@ -950,6 +985,10 @@ test "when memory is short, only check-ins are refused" {
     expect send("desk", "CHECKOUT ann T4") == "OK wanted R03-L1-P01"
     expect send("red", "NEXT") == "OK fetch 6 T4 ann R03-L1-P01"
     expect send("red", "DONE 6 T4 R03-L1-P01") == "OK"
+    expect send("red", "NEXT") == "OK move 7 T3 ann R02-L1-P02 R01-L1-P01"
+    expect send("red", "LOST 7 T3 R02-L1-P02") == "OK"
+    expect send("red", "FOUND T3 R02-L1-P02") == "OK"
+    for verb in ["CLOSE", "OPEN"] { expect send("red", "{verb} R01-L1-P01") == "OK" }
 
     runtime.simulate_memory_shortage(false)
     expect send("desk", "CHECKIN bob T6") == "OK R01-L1-P01"
