@@ -65,20 +65,29 @@ These hold for the server's records, whatever commands it runs.
 - Each stored set has one slot, and no two sets have the same one. A move's target is in a lower rack, and until the move ends, no other set is in it or is being moved there.
 - A set enters the racks only by its own check-in, which gets the lowest free slot. That's refused only if the tag is another customer's, the set is stored already, or no slot is free.
 - A set changes slot only by a scan at its move's target. It leaves only by a scan at its own slot, after its check-out.
-- New settings change no set, and are refused just when they'd take away a slot that's in use.
+- New settings change no set, and are refused just when they'd take away a slot that a set is in or is being moved to.
 - Every slot's label reads back as that slot, and nothing else does.
+
+**Closed slots**
+- A closed slot isn't free. No check-in, and no move that starts, is given one.
+- Any slot in the layout can be closed or opened, and that changes no other slot, and no set, job or history. Nothing else closes or opens a slot, not even new settings that take it away.
 
 **Check-outs and jobs**
 - A stored set can be checked out once, in its owner's name and no other, even during a move. The check-out stands until the set is fetched or it's canceled in that name, which works unless the set is being fetched.
-- A scanner that asks for work is refused only if it has no job, and no set can be fetched or moved. If it has a job, it's told that one again. Otherwise it gets the waiting fetch that's first in line, or if none waits, a move of the highest set that has settled and has no job to the lowest free slot.
+- A scanner that asks for work is refused only if it has no job, and no set can be fetched or moved. If it has a job, it's told that one again. Otherwise it gets the waiting fetch that's first in line, or if none waits, a move of the highest set that has settled, has no job and isn't lost to the lowest free slot.
 - A check-out goes to the end of the line, as does a fetch that's left, and the others keep their order.
 - Every job that's given out names the set's owner and its present slot. A scanner has one job at a time, and a job's number is never used again.
 - A job ends by its own scanner's scan of the right number, tag and slot, which is always accepted, and by no other scan. It changes hands only by `TAKE`, which any scanner that has no job may do.
 
+**Lost sets**
+- A set is lost only by `LOST`, which is accepted just when `LEAVE` would be. That ends its job, and leaves its slot, its check-out and its place in line as they were.
+- No worker is sent for a lost set, its slot goes to no other set, and it holds up no other fetch or move.
+- It stays lost until a `FOUND` at its own slot, which is always accepted, and starts its settling time.
+
 **History and look-ups**
 - A request changes one set at most, and a refused one changes nothing. A set never changes owner, and its history is only added to.
 - Each change to a set adds exactly one event, with what happened, the slot, and the request's device and time. Nothing else adds one.
-- `SHOW` finds any set that was ever checked in. `SLOT` finds the set that's in a slot or is being moved there, and says `empty` just when it's free. They and `SETS` give each set's own owner and place, and `SETS` lists nobody else's.
+- `SHOW` finds any set that was ever checked in. `SLOT` finds the set that's in a slot or is being moved there, says `empty` just when it's free, and says `closed` just when it's closed, in the layout and has no set. They and `SETS` give each set's own owner and place, and `SETS` lists nobody else's. `CLOSED` lists only closed slots that are in the layout.
 
 **Access**
 - A connection can't look anything up or change anything until the server library has accepted its token, from its role's list. Each change is then made in that token's name, and only if it's that role's work.
@@ -90,13 +99,13 @@ These hold for the server's records, whatever commands it runs.
 - They're about the records, and can't know that a worker put a set where the scan says.
 
 ## What's checked at run time
-- When a snapshot is loaded, it's checked against the rules on slots and on one job for each scanner.
+- When a snapshot is loaded, it's checked against the rules on slots, on one job for each scanner and on no job for a lost set.
 - The counters of jobs and turns are checked for overflow, and a device's name is checked again when it signs in.
 
 ## What's only tested
-- That simultaneous requests match some serial order, that confirmed changes survive crashes, power failures and a bad disk, and that a snapshot brings back the hotel that was saved.
+- That simultaneous requests match some serial order, that confirmed changes survive crashes, power failures and a bad disk, and that a snapshot brings back the hotel that was saved, with its closed slots and lost sets, or the one that an earlier build saved.
 - The reading of requests, the wording of replies and refusals, and that compaction finishes.
-- That `SETS` leaves no set out, that `HISTORY` and `LAYOUT` report what's recorded, and the order and pages of listings.
+- That `SETS` and `CLOSED` leave nothing out, that `HISTORY` and `LAYOUT` report what's recorded, and the order and pages of listings.
 - That a right token signs in and may do its role's work, that guessing is throttled, and that no token reaches a reply, the log or the disk.
 - `ERR down` and `ERR unsure`, that check-ins are the first to be refused when memory is short, and that look-ups go on when it's full.
 

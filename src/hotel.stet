@@ -96,10 +96,30 @@ pub fn Hotel.execute(edit self, command: Command) -> Answer fails Refusal {
 
   // An action changes only the set that it names, or that its answer sends the scanner to. Each
   // change adds its one event to that set's history.
-  claim if succeeds and command is :act(stamp, action) {
+  claim if succeeds and command is :act(stamp, action) and action is not :set_closed(_, _) {
     subject(action, result) is some(tag)
       and @changes_only(before, tag)
       and @records_change(before, stamp, tag)
+  }
+
+  // Any slot in the layout can be closed or opened, which changes no other slot and no set. Nothing
+  // else closes or opens one, not even new settings that take it away.
+  claim if command is :act(_, :set_closed(slot, is_closed)) {
+    succeeds == before.warehouse.layout.has(slot)
+      and (fails or @is_closed(slot) == is_closed)
+      and (every other: Slot {
+        other == slot or @is_closed(other) == before.is_closed(other)
+      })
+      and identical(@records, before.records)
+      and identical(@warehouse.stays, before.warehouse.stays)
+  } else {
+    identical(@warehouse.closed, before.warehouse.closed)
+  }
+
+  // No check-in is given a closed slot, and no set is headed for one unless it already was.
+  claim if succeeds and result is :put_in(slot) { not @is_closed(slot) }
+  claim every tag, stay in @warehouse.stays {
+    if stay.target() is some(to) and @is_closed(to) { before.stay(tag)?.target() == to }
   }
 
   // New settings change no set, and are refused only if they'd take away a slot that's in use.
@@ -189,11 +209,45 @@ pub fn Hotel.execute(edit self, command: Command) -> Answer fails Refusal {
       and (fails or @is_put_down(scan.tag, scan.slot, stamp.at))
   }
 
+  // The same scan can report the set lost instead. That ends the job, and changes nothing else
+  // about the set.
+  claim if command is :act(stamp, :report_lost(scan)) {
+    succeeds == (before.is_own_job(stamp.by, scan) and scan.slot == before.stay(scan.tag)?.slot)
+      and (fails
+        or (before.stay(scan.tag) is some(was)
+          and @stay(scan.tag) == Stay { ..was, job: none, is_lost: true }))
+  }
+
+  // Any scanner can find a lost set, in its own slot and no other.
+  claim if command is :act(stamp, :report_found(tag, slot)) {
+    succeeds == (before.is_lost(tag) and slot == before.stay(tag)?.slot)
+      and (fails or (not @is_lost(tag) and @is_put_down(tag, slot, stamp.at)))
+  }
+
+  // Nothing else makes a set lost, or ends that.
+  claim every tag, stay in @warehouse.stays {
+    if stay.is_lost != before.is_lost(tag) {
+      command is :act(_, action) and match action {
+        :report_lost(scan) => scan.tag == tag
+        :report_found(named, _) => named == tag
+        else => false
+      }
+    }
+  }
+
+  // No worker is sent for a lost set, and its slot goes to no other.
+  claim if succeeds and result is :go(told) { not before.is_lost(told.tag) }
+  claim every tag, was in before.warehouse.stays {
+    if was.is_lost {
+      @stay(tag)?.slot == was.slot and @warehouse.holders.get(was.slot) == tag
+    }
+  }
+
   // Only a scanner that asks is given a job, and only a scan starts the settling time again.
   claim if command is :act(_, :check_out(_, tag) | :cancel(_, tag)) { @job(tag) == before.job(tag) }
   claim every tag, was in before.warehouse.stays {
     if @stay(tag) is some(now) and now.put_down_at != was.put_down_at {
-      command is :act(_, :finish(_) | :leave(_))
+      command is :act(_, :finish(_) | :leave(_) | :report_found(_, _))
     }
   }
 
@@ -209,7 +263,8 @@ pub fn Hotel.execute(edit self, command: Command) -> Answer fails Refusal {
     if was.job is some(job) and @job(tag) != job {
       command is :act(stamp, action) and match action {
         :take_over(named) => named == tag
-        :finish(scan) | :leave(scan) => scan.tag == tag and stamp.by == job.scanner
+        :finish(scan) | :leave(scan) | :report_lost(scan) =>
+          scan.tag == tag and stamp.by == job.scanner
         else => false
       }
     }
@@ -284,6 +339,8 @@ spec fn Hotel.event_count(self, tag: Tag) -> Int { @records.get(tag)?.history.si
 spec fn Hotel.stay(self, tag: Tag) -> Stay? { @warehouse.stays.get(tag) }
 spec fn Hotel.job(self, tag: Tag) -> Job? { @stay(tag)?.job }
 spec fn Hotel.is_wanted(self, tag: Tag) -> Bool { @stay(tag)?.turn is not none }
+spec fn Hotel.is_lost(self, tag: Tag) -> Bool { @stay(tag) is some(stay) and stay.is_lost }
+spec fn Hotel.is_closed(self, slot: Slot) -> Bool { @warehouse.closed.has(slot) }
 
 // Whether the scanned set has a job, which is this scanner's and has the number that it gave.
 spec fn Hotel.is_own_job(self, scanner: Device, scan: Scan) -> Bool {
@@ -351,7 +408,7 @@ spec fn describes(event: Event, before: Stay?, after: Stay?) -> Bool {
     :fetch_started => was.job is none and now.job?.task is some(:fetch)
     :move_started => was.job is none and now.job?.task is some(:move(_))
     :moved => now.slot != was.slot
-    :left => was.job is not none and now.job is none and now.slot == was.slot
+    :left => was.job is not none and now.job is none and now.slot == was.slot and not now.is_lost
     :taken_over =>
       was.job is some(first) and now.job is some(second) and first.scanner != second.scanner
     :lost => not was.is_lost and now.is_lost
@@ -362,11 +419,11 @@ spec fn describes(event: Event, before: Stay?, after: Stay?) -> Bool {
 fn Hotel.act(edit self, stamp: Stamp, action: Action) -> Answer {
   // `execute` claims these too. Proving them here first keeps its search short.
   claim @keeps_records(old self)
-  claim if succeeds {
+  claim if succeeds and action is not :set_closed(_, _) {
     subject(action, result) is some(tag) and @changes_only(old self, tag)
   }
 
-  claim if succeeds {
+  claim if succeeds and action is not :set_closed(_, _) {
     subject(action, result) is some(tag) and @records_change(old self, stamp, tag)
   }
 

@@ -50,6 +50,16 @@ pub fn look_up(state: Hotel, query: Query) -> Report {
     found.stay is some(stay) and is_at(stay, slot)
   }
 
+  // Any other slot in the layout is called closed, and only if it is.
+  claim if query is :slot(slot) {
+    (result is :closed_slot) == (is_listed(state.warehouse, slot, none) and result is not :set(_))
+  }
+
+  // Only the layout's closed slots are listed.
+  claim if query is :closed(after) {
+    result is :slots(page) and every slot in page { is_listed(state.warehouse, slot, after) }
+  }
+
   // Each set that's shown has its own owner and place, and a customer's list has no one else's.
   claim if result is :set(found) { is_true(state, found) }
   claim if query is :sets(customer, _) {
@@ -76,6 +86,10 @@ pub fn look_up(state: Hotel, query: Query) -> Report {
 }
 
 spec fn is_at(stay: Stay, slot: Slot) -> Bool { stay.slot == slot or stay.target() == slot }
+
+spec fn is_listed(racks: Warehouse, slot: Slot, after: Slot?) -> Bool {
+  racks.closed.has(slot) and racks.layout.has(slot) and if after is some(last) { last < slot }
+}
 
 spec fn is_true(state: Hotel, found: Summary) -> Bool {
   state.records.get(found.tag)?.owner == found.owner
@@ -107,6 +121,8 @@ fn sets_of(state: Hotel, customer: Customer, after: Tag?) -> List<Summary> {
 
 // Returns a page of the layout's closed slots, from the lowest.
 fn closed_slots(racks: Warehouse, after: Slot?) -> List<Slot> {
+  claim every slot in result { is_listed(racks, slot, after) }
+
   var found = List<Slot>()
   for slot in racks.closed {
     if after is some(last) and slot <= last { continue }

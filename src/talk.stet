@@ -22,12 +22,14 @@ pub fn handle_connection(edit connection: listener.Connection, keyring: Keyring)
   claim before engine.look_up(_) { Keyring.sign_in returned _ }
 
   // A change is made in the name of the device that signed in, and only if it's that device's work.
+  // Closing and opening slots is both roles' work.
   claim before engine.execute(command) {
     last Keyring.sign_in returned signed_in
       and command is :act(stamp, action)
       and stamp.by == signed_in.device
-      and (signed_in.role is :counter)
-        == (action is :check_in(_, _) | :check_out(_, _) | :cancel(_, _))
+      and (action is :set_closed(_, _)
+        or (signed_in.role is :counter)
+          == (action is :check_in(_, _) | :check_out(_, _) | :cancel(_, _)))
   }
 
   claim never uses engine.Engine except [engine.execute, engine.look_up]
