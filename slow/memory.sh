@@ -11,3 +11,5 @@ for sets in 60 125 400; do
   "$script" 16 $sets 0
   "$script" 32 $sets 0
 done
+"$script" 16 1 64 trouble
+"$script" 32 1 64 trouble

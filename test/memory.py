@@ -3,8 +3,10 @@
 
 The test runner sets PROGRAM and PORT. Arguments, if any, are the limit in megabytes, the number of
 sets that each counter works on, and the least size of a device's name, which every event holds.
+With a fourth, `trouble`, it's closed slots and lost sets that fill the memory, which takes longer.
 """
 import contextlib
+import itertools
 import os
 import socket
 import subprocess
@@ -12,7 +14,7 @@ import sys
 import tempfile
 from concurrent.futures import ThreadPoolExecutor
 
-MEGABYTES, SETS, NAME_SIZE = [int(word) for word in sys.argv[1:]] or [16, 1, 64]
+MEGABYTES, SETS, NAME_SIZE = [int(word) for word in sys.argv[1:4]] or [16, 1, 64]
 PORT = int(os.environ["PORT"])
 LANES = range(16)  # They work at the same time, so that their changes share the disk's syncs.
 
@@ -69,17 +71,19 @@ class Lane:
         self.stored = [f"stored{number}-{i}" for i in range(SETS)]
         self.tags = [f"wanted{number}"] + self.stored
         self.changes = 0
+        self.closed = 0
+        self.racks = range(1 + number, 100, len(LANES))  # the ones whose slots it closes
         for tag in self.tags:
             self.change(self.desk, f"CHECKIN ann {tag}")
         self.change(self.desk, f"CHECKOUT ann wanted{number}")
         self.job = self.change(self.scanners[0], "NEXT")
 
-    def change(self, client, request):
+    def change(self, client, request, events=1):
         reply = client.ask(request)
         if reply == ["ERR", "down"]:
             raise Down
         assert reply[:1] == ["OK"], f"{request} got {reply}"
-        self.changes += 1
+        self.changes += events
         return reply[1:]
 
     def repeat_until_down(self, work):
@@ -103,6 +107,18 @@ class Lane:
         self.change(self.scanners[0], f"LEAVE {number} {tag} {label}")
         self.job = self.change(self.scanners[0], "NEXT")
 
+    def lose_set_and_find_it(self):
+        _, number, tag, _, label = self.job
+        self.change(self.scanners[0], f"LOST {number} {tag} {label}")
+        self.change(self.scanners[1], f"FOUND {tag} {label}")
+        self.job = self.change(self.scanners[0], "NEXT")
+
+    def close_slots(self):
+        for rack, level, position in itertools.product(self.racks, range(1, 10), range(1, 100)):
+            self.change(self.desk, f"CLOSE R{rack:02}-L{level}-P{position:02}", events=0)
+            self.closed += 1
+        raise Down  # This one does run out.
+
     def check_in_another(self):
         tag = f"{self.tags[0]}-{len(self.tags)}-".ljust(64, "x")
         self.change(self.desk, f"CHECKIN ann {tag}")
@@ -125,6 +141,7 @@ def expect_an_event_for_each_change(lanes):
     client = Client("scanner", 0)
     events = sum(count_events(client, tag) for lane in lanes for tag in lane.tags)
     assert events == sum(lane.changes for lane in lanes)
+    assert client.ask("CLOSED") == ["OK", str(min(sum(lane.closed for lane in lanes), 100))]
 
 
 def expect_to_survive(kinds_of_work):
@@ -149,5 +166,10 @@ def expect_to_survive(kinds_of_work):
 
 
 REPEATS = [Lane.check_out_and_cancel, Lane.take_job_over, Lane.leave_job_and_ask_again]
-expect_to_survive(REPEATS + [Lane.check_in_another])  # long histories
-expect_to_survive([Lane.check_in_another] + REPEATS)  # many sets
+TROUBLE = [Lane.close_slots, Lane.lose_set_and_find_it]
+if sys.argv[4:] == ["trouble"]:
+    expect_to_survive(TROUBLE)
+    expect_to_survive([Lane.check_in_another] + TROUBLE)
+else:
+    expect_to_survive(REPEATS + [Lane.check_in_another] + TROUBLE)  # long histories
+    expect_to_survive([Lane.check_in_another] + REPEATS + TROUBLE)  # many sets

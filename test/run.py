@@ -103,6 +103,33 @@ def work(device, is_closing):
         assert client.ask(f"DONE {job} {tag} {labels[-1]}") == ["OK"]
 
 
+def tell(device, requests):
+    client = Client(device)
+    for request in requests:
+        assert client.ask(request) == ["OK"], request
+
+
+def lose_every_job(device):
+    """Reports each set that it's sent for as lost, and returns their tags."""
+    client, lost = Client(device), []
+    while (reply := client.ask("NEXT")) != ["ERR", "no_work"]:
+        _, _, job, tag, _, label = reply
+        assert client.ask(f"LOST {job} {tag} {label}") == ["OK"]
+        lost.append(tag)
+    return lost
+
+
+def list_closed():
+    client, labels = Client(COUNTERS[0]), []
+    while size := int(client.ask(" ".join(["CLOSED"] + labels[-1:]))[1]):
+        labels += [client.stream.readline().strip() for _ in range(size)]
+    return labels
+
+
+def wait_for(futures):
+    return [future.result() for future in futures]
+
+
 def share(pool, task, tags):
     return [pool.submit(task, name, tags[i :: len(COUNTERS)]) for i, name in enumerate(COUNTERS)]
 
@@ -111,6 +138,29 @@ def expect_server_to_match_shelves():
     client = Client(COUNTERS[0])
     for label, tag in shelves.items():
         assert client.ask(f"SLOT {label}") == ["OK", tag, owner(tag), "stored", label]
+
+
+def close_every_slot_and_lose_sets(pool, labels, lost):
+    wait_for(share(pool, tell, [f"CLOSE {label}" for label in labels]))
+    wait_for(share(pool, check_out, lost))
+    reported = wait_for([pool.submit(lose_every_job, name) for name in SCANNERS])
+    assert sorted(tag for tags in reported for tag in tags) == sorted(lost)
+
+
+def expect_nothing_to_be_given_out(labels, lost):
+    client = Client(COUNTERS[0])
+    assert list_closed() == labels
+    assert client.ask("CHECKIN ann one-more") == ["ERR", "full"]
+    assert Client(SCANNERS[0]).ask("NEXT") == ["ERR", "no_work"]
+    for tag, label in lost.items():
+        assert client.ask(f"SHOW {tag}") == ["OK", tag, owner(tag), "wanted", label, "lost"]
+
+
+def find_sets_and_open_every_slot(pool, labels, lost):
+    tell(SCANNERS[0], [f"FOUND {tag} {label}" for tag, label in lost.items()])
+    assert sorted(work(SCANNERS[0], lambda: True)) == sorted(lost)
+    wait_for(share(pool, tell, [f"OPEN {label}" for label in labels]))
+    assert list_closed() == []
 
 
 def main():
@@ -122,6 +172,7 @@ def main():
             for counter in share(pool, check_in, tags):
                 counter.result()
             assert Client(COUNTERS[0]).ask("CHECKIN ann one-more") == ["ERR", "full"]
+            labels = sorted(shelves)
 
             server.kill()
             server.wait()
@@ -141,6 +192,16 @@ def main():
             server.terminate()
             assert server.wait(30) == 0, "the server didn't stop cleanly"
             server = start_server()
+            expect_server_to_match_shelves()
+
+            lost = {shelves[label]: label for label in sorted(shelves)[:500]}
+            close_every_slot_and_lose_sets(pool, labels, list(lost))
+            for stop in [subprocess.Popen.kill, subprocess.Popen.terminate]:
+                stop(server)
+                server.wait(30)
+                server = start_server()
+                expect_nothing_to_be_given_out(labels, lost)
+            find_sets_and_open_every_slot(pool, labels, lost)
             expect_server_to_match_shelves()
         finally:
             server.kill()
