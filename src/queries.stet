@@ -119,16 +119,22 @@ fn sets_of(state: Hotel, customer: Customer, after: Tag?) -> List<Summary> {
   tags.first_items(page_size).map(tag => summary(state, tag, customer))
 }
 
-// Returns a page of the layout's closed slots, from the lowest.
+// Returns a page of the layout's closed slots. Walking the racks finds them in order, and needs no
+// more memory than the page does, so it still works when the memory is full.
 fn closed_slots(racks: Warehouse, after: Slot?) -> List<Slot> {
   claim every slot in result { is_listed(racks, slot, after) }
 
-  var found = List<Slot>()
-  for slot in racks.closed {
-    if after is some(last) and slot <= last { continue }
-    if racks.layout.has(slot) { found.push(slot) }
+  var page = List<Slot>()
+  for rack in 1..=racks.layout.racks {
+    for level in 1..=racks.layout.levels {
+      for position in 1..=racks.layout.positions {
+        slot = Slot { rack, level, position }
+        if after is some(last) and slot <= last { continue }
+        if racks.closed.has(slot) { page.push(slot) }
+        if page.size == page_size { return page }
+      }
+    }
   }
 
-  found.sort()
-  found.first_items(page_size)
+  page
 }
