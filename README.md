@@ -14,7 +14,7 @@ Build it with `stet build`. Give each device a name and a random token, such as 
 - `--settle 10m` is how long compaction leaves a set alone after it's put down, so that one which was just checked in has time to reach its slot.
 - All the data is kept in memory, and takes about 100 bytes an event and 1 KB a set. The limit is `STET_MEMORY`, or else the machine's. Raise it when the log says that 60% is in use, since changes are refused soon after.
 - A set can't be written off. One that never turns up keeps its slot, so a restart can't take that slot away.
-- Connections aren't encrypted, so keep the port inside the shop's network. Stop the server with SIGTERM before you upgrade it.
+- Connections aren't encrypted, so keep the port inside the shop's network. Stop the server with SIGTERM before you upgrade it, and copy the data folder, since an earlier build may refuse what a later one has saved.
 
 ## The protocol
 A request is one line of words. Here are two connections, such as `nc 127.0.0.1 7000` opens:
@@ -109,4 +109,4 @@ These hold for the server's records, whatever commands it runs.
 - That a right token signs in and may do its role's work, that guessing is throttled, and that no token reaches a reply, the log or the disk.
 - `ERR down` and `ERR unsure`, that check-ins are the first to be refused when memory is short, and that look-ups go on when it's full.
 
-Generated requests, clock changes and restarts with other layouts run against both the rules and the whole server, and the replies are compared with a plain model's, in src/model.tests. test/run.py plays a busy spring against the built server, and slow/largest.sh does so with all 88,209 slots. test/memory.py fills its memory and restarts it, and slow/memory.sh does so for hotels of many shapes.
+Generated requests, clock changes and restarts with other layouts run against both the rules and the whole server, and the replies are compared with a plain model's, in src/model.tests. test/run.py plays a busy spring against the built server, and slow/largest.sh does so with all 88,209 slots. Both go on to close every slot and lose sets. test/memory.py fills its memory and restarts it, and slow/memory.sh does so for hotels of many shapes.
