@@ -144,17 +144,39 @@ fn decoded(base64: Str) -> List<u8> {
   codec.from_base64(base64.replace("\n", "")) else panic("bad base64")
 }
 
-test "the bytes that earlier builds saved come back as the same hotel" {
-  var from_rows = Hotel.new(settings_for(Setup { racks: 1 }))
-  for row in old_rows.split(',') {
-    from_rows.restore(bytes.try_decode<Row>(decoded(row)) else panic("an old row reads back"))
+fn from_rows(rows: Str) -> Hotel {
+  var loaded = Hotel.new(settings_for(Setup { racks: 1 }))
+  for row in rows.split(',') {
+    loaded.restore(bytes.try_decode<Row>(decoded(row)) else panic("an old row reads back"))
   }
 
-  expect from_rows == hotel_with_jobs()
+  loaded
+}
+
+test "the bytes that earlier builds saved come back as the same hotel" {
+  expect from_rows(old_rows) == hotel_with_jobs()
 
   var from_whole = Hotel.new(settings_for(Setup { racks: 1 }))
   expect from_whole.restore_whole(decoded(old_whole))
   expect from_whole == hotel_with_jobs()
+}
+
+// What the last build that had no swaps saved of the hotel in the test below.
+const rows_before_swaps = """
+  w+gwgv0RPrYAg60XHiKj1gEDAgEB,wyTBgdjzQUGB2PNDYW5uheQ3MUOveyu6CPKDyTNEfEXdAQEBAQEA4A==,wlzxgdjzQU
+  GkBOQ3UDutQr+Yg8kzRHxF3QEBAcCfHQCB2PNEZGVza4PJM0R8Rd0BAQHAS/EAgdjzRGRlc2uDyTNEfEXdAQEBwB3HAIHY80
+  NyZWSDyTNEfEXdAQEBwA+RAIHY80NyZWQ=,wyTBgdjzQUKB2PNDYW5uheQ3MUOveyu6CPKDyTNEfEXdAQEC4AAA4A==,wlzx
+  gdjzQUKhBOQ3UDutQr+Yg8kzRHxF3QEBAsCfHQCB2PNEZGVzaw==,wSu7g8kzRHxF3QEBAg==,wSu7g8kzRHxF3QMBAQ==
+  """
+
+test "so do the bytes of a lost set and of closed slots" {
+  var pair = new_pair()
+  for request in ["CHECKIN ann A", "CHECKIN ann B", "CHECKOUT ann A"] { pair.send("desk", request) }
+  for request in ["NEXT", "LOST 1 A R01-L1-P01", "CLOSE R01-L1-P02", "CLOSE R03-L1-P01"] {
+    pair.send("red", request)
+  }
+
+  expect from_rows(rows_before_swaps) == pair.real
 }
 
 fn Pair.do_all_work(edit self) {
