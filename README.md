@@ -9,7 +9,7 @@ Build it with `stet build`. Give each device a name and a random token, such as 
     export SCANNER_TOKENS=red:9d3e5b1a7c0f2468,blue:71a0c4e8f2b6d935
     tmp/main --listen 127.0.0.1:7000 --racks 20 --levels 4 --positions 25
 
-- There can be up to 99 racks, of 9 levels with 99 positions. Rack 3, level 2, position 17 is labeled `R03-L2-P17`. A restart may change the numbers, unless that takes away a slot that a set is in or is being moved to.
+- There can be up to 99 racks, of 9 levels with 99 positions. Rack 3, level 2, position 17 is labeled `R03-L2-P17`. A restart may change the numbers, unless that takes away a slot that a set is in, is being moved to or has reserved.
 - `--data DIR` is where the data is saved, `data` by default. After the first start, set `DATA_THERE=1`. Otherwise a wrong path starts an empty hotel, which gives out slots that are in use.
 - `--settle 10m` is how long compaction leaves a set alone after it's put down, so that one which was just checked in has time to reach its slot.
 - All the data is kept in memory, and takes about 100 bytes an event and 1 KB a set. The limit is `STET_MEMORY`, or else the machine's. Raise it when the log says that 60% is in use, since changes are refused soon after.
@@ -34,9 +34,10 @@ A customer, and the tag on a set, are each 1 to 64 printable ASCII characters wi
 | Who | Request | What it does | After `OK` |
 |-|-|-|-|
 | both | `HELLO counter TOKEN`, `HELLO scanner TOKEN` | Signs in, as the first line | the device's name |
-| counter | `CHECKIN CUSTOMER TAG` | Gives the set the lowest free slot | its label |
+| counter | `CHECKIN CUSTOMER TAG` | Gives the set the lowest free slot, counting its own reserved one unless that's closed. Ends its swap | its label |
 | counter | `CHECKOUT CUSTOMER TAG` | Puts the set in line to be fetched | its *place* |
-| counter | `CANCEL CUSTOMER TAG` | Takes it out of line, unless it's being fetched | |
+| counter | `CANCEL CUSTOMER TAG` | Takes it out of line, unless it's being fetched. Ends its swap | |
+| counter | `SWAP CUSTOMER OUT IN` | Checks the set OUT out, if it isn't already. Once it's fetched, its slot is reserved for IN, which is a new tag or a set that's away | OUT's *place* |
 | scanner | `NEXT` | Starts a job, or repeats the one that the scanner has. After `ERR no_work`, ask again in a few seconds | a *job* |
 | scanner | `DONE NUMBER TAG LABEL` | Ends a job. Scan the slot that a fetch takes from, or that a move goes to | |
 | scanner | `LEAVE NUMBER TAG LABEL` | Gives a job up, with the set in its old slot | |
@@ -45,16 +46,16 @@ A customer, and the tag on a set, are each 1 to 64 printable ASCII characters wi
 | scanner | `FOUND TAG LABEL` | Says that a lost set is back in its own slot, so that it gets jobs again | |
 | both | `CLOSE LABEL`, `OPEN LABEL` | Takes a slot out of use, or puts it back. A closed slot isn't free, even when it's empty | |
 | both | `SHOW TAG` | Finds a set | a *set* |
-| both | `SLOT LABEL` | Finds the set that's in a slot, or is being moved there | a *set*, or else `empty` or `closed` |
+| both | `SLOT LABEL` | Finds the set that's in a slot, is being moved there or has it reserved | a *set*, or else `empty` or `closed` |
 | both | `SETS CUSTOMER [AFTER_TAG]` | Lists up to 100 of a customer's sets, by tag | a count, then a line for each *set* |
 | both | `HISTORY TAG [SKIP]` | Lists up to 100 events, oldest first | a count, then lines of `TIME EVENT LABEL DEVICE` |
 | both | `CLOSED [AFTER_LABEL]` | Lists up to 100 closed slots, lowest first, whether empty or not | a count, then a line for each label |
 | both | `LAYOUT` | Gives the warehouse's size | `RACKS LEVELS POSITIONS` |
 
 - A *job* is `fetch NUMBER TAG CUSTOMER LABEL` or `move NUMBER TAG CUSTOMER FROM TO`.
-- A *set* is `TAG CUSTOMER`, and then `away` or its place.
+- A *set* is `TAG CUSTOMER`, and then `away` or its place. A swap's IN has `expected OUT` until OUT is fetched, and then `reserved LABEL`.
 - A *place* is `stored LABEL` or `wanted LABEL`. While a worker has the set, `fetching SCANNER` or `moving SCANNER TO` follows, and while it's lost, `lost` does.
-- An event is `checked_in`, `checked_out`, `canceled`, `fetch_started`, `fetched`, `move_started`, `moved`, `left`, `taken_over`, `lost` or `found`.
+- An event is `checked_in`, `checked_out`, `canceled`, `fetch_started`, `fetched`, `move_started`, `moved`, `left`, `taken_over`, `lost` or `found`, or for a swap's IN, `expected`, `reserved` or `released`.
 
 A refusal is `ERR` and a word from [src/refusal.stet](src/refusal.stet), and changes nothing. Nor does `ERR down`, which means that the disk or the memory is full or failing. After `ERR unsure`, or no reply, the change may have been made, so ask `SHOW` or `NEXT`. The server closes the connection after a failed sign-in, an unknown command or a line of over 1,024 bytes.
 

@@ -15,7 +15,7 @@ pub fn run(folder: Path, settings: Settings, serve: concurrent fn() fails error.
     Engine,
     folder,
     () => Hotel.new(settings),
-    config: state_machine.Config<Command> { may_grow: is_check_in },
+    config: state_machine.Config<Command> { may_grow: may_add_a_set },
     execute: (edit state, command) => state.execute(command),
     look_up: queries.look_up,
     serve: () => {
@@ -32,9 +32,8 @@ pub fn run(folder: Path, settings: Settings, serve: concurrent fn() fails error.
   )
 }
 
-// When memory runs short, check-ins are refused first, so that what's left goes to handing sets
-// back.
-fn is_check_in(command: Command) -> Bool { command is :act(_, :check_in(_, _)) }
+// When memory runs short, these are refused first, so that what's left goes to handing sets back.
+fn may_add_a_set(command: Command) -> Bool { command is :act(_, :check_in(_, _) | :swap(_, _, _)) }
 
 // Writes only if the settings have changed, so that the server can still start on a full disk.
 fn configure(settings: Settings) {
@@ -44,8 +43,8 @@ fn configure(settings: Settings) {
   }
 }
 
-// The engine only ever refuses check-ins, at 70% of the memory limit. But every change adds to a
-// history, so the rest stop here, while there's still room to look sets up and to restart.
+// The engine only ever refuses check-ins and swaps, at 70% of the memory limit. But every change
+// adds to a history, so the rest stop here, while there's room to look sets up and to restart.
 const max_memory_percent = 80
 const spare_pages = 256  // 1 MB, since under a small limit the code takes much of the other 20%.
 

@@ -10,13 +10,14 @@ import ./names { Customer, Device, Tag }
 import ./planner { Plan }
 import ./refusal { Refusal }
 import ./slots { Layout, Slot }
-import ./warehouse { Job, Scan, Stay, Warehouse }
+import ./warehouse { Job, Scan, Stay, Swap, Warehouse }
 
 // What's kept about a set, even while it's on its owner's car.
 pub data Record { owner: Customer, history: List<Event> = [] }
 
 // `slot` is where the set was once this had happened, or for :fetched, where it was taken from. For
-// a set that's lost, it's where the set should be.
+// a set that's lost, it's where the set should be. For a swap's incoming set, it's the slot that's
+// reserved, or until then the outgoing set's.
 pub data Event { at: Moment, by: Device, kind: EventKind, slot: Slot }
 
 pub type EventKind =
@@ -31,6 +32,9 @@ pub type EventKind =
   | taken_over
   | lost
   | found
+  | expected
+  | reserved
+  | released
 
 // `settle_time` is how long compaction leaves a set alone after it's put down.
 pub data Settings { layout: Layout, settle_time: Duration }
@@ -41,6 +45,7 @@ pub type Hotel {
   settle_time: Duration,
 }
   claim every tag, _ in @warehouse.stays { @records.has(tag) }
+  claim every tag, _ in @warehouse.swaps { @records.has(tag) }
 
 pub fn Hotel.new(settings: Settings) -> Hotel {
   Hotel { warehouse: Warehouse.new(settings.layout), settle_time: settings.settle_time }
@@ -61,6 +66,7 @@ pub type Action =
   | report_lost(Scan)
   | report_found(Tag, Slot)
   | set_closed(Slot, is_closed: Bool)
+  | swap(customer: Customer, outgoing: Tag, incoming: Tag)
 
 // Who asked for an action, and when.
 pub data Stamp { by: Device, at: Moment }
@@ -365,6 +371,7 @@ spec fn subject(action: Action, answer: Answer) -> Tag? {
     :check_in(_, tag) | :check_out(_, tag) | :cancel(_, tag) | :take_over(tag) => tag
     :finish(scan) | :leave(scan) | :report_lost(scan) => scan.tag
     :report_found(tag, _) => tag
+    :swap(_, outgoing, _) => outgoing
     :next_job => if answer is :go(told) { told.tag } else { none }
     :set_closed(_, _) => none
   }
@@ -402,7 +409,7 @@ spec fn describes(event: Event, before: Stay?, after: Stay?) -> Bool {
   was = before else return event.kind == :checked_in and event.slot == after?.slot
   now = after else return event.kind == :fetched and event.slot == was.slot
   event.slot == now.slot and match event.kind {
-    :checked_in | :fetched => false
+    :checked_in | :fetched | :expected | :reserved | :released => false
     :checked_out => was.turn is none and now.turn is not none
     :canceled => was.turn is not none and now.turn is none
     :fetch_started => was.job is none and now.job?.task is some(:fetch)
@@ -431,15 +438,13 @@ fn Hotel.act(edit self, stamp: Stamp, action: Action) -> Answer {
     :check_in(customer, tag) => :put_in(@check_in(stamp, customer, tag))
     :check_out(customer, tag) => :requested(@check_out(stamp, customer, tag))
     :cancel(customer, tag) => {
-      @check_owner(customer, tag)
-      @warehouse.cancel_request(tag)
-      @record(stamp, tag, :canceled, @warehouse.stays[tag].slot)
+      @cancel(stamp, customer, tag)
       :done
     }
+    :swap(customer, outgoing, incoming) => :requested(@swap(stamp, customer, outgoing, incoming))
     :next_job => :go(@next_job(stamp))
     :finish(scan) => {
-      task = @warehouse.finish(stamp.by, scan, stamp.at)
-      @record(stamp, scan.tag, if task is :fetch { :fetched } else { :moved }, scan.slot)
+      @finish(stamp, scan)
       :done
     }
     :leave(scan) => {
@@ -477,7 +482,7 @@ fn Hotel.record(edit self, stamp: Stamp, tag: Tag, kind: EventKind, slot: Slot) 
 }
 
 fn Hotel.check_in(edit self, stamp: Stamp, customer: Customer, tag: Tag) -> Slot {
-  if @records.get(tag) is some(record) and record.owner != customer { fail Refusal.not_yours }
+  @check_new_or_own(customer, tag)
   slot = @warehouse.store(tag, stamp.at)
   if not @records.has(tag) { @records[tag] = Record { owner: customer } }
   @record(stamp, tag, :checked_in, slot)
@@ -490,6 +495,39 @@ fn Hotel.check_out(edit self, stamp: Stamp, customer: Customer, tag: Tag) -> Sta
   stay = @warehouse.stays[tag]
   @record(stamp, tag, :checked_out, stay.slot)
   stay
+}
+
+fn Hotel.cancel(edit self, stamp: Stamp, customer: Customer, tag: Tag) {
+  @check_owner(customer, tag)
+  replacement = @warehouse.replacements.get(tag)
+  @warehouse.cancel_request(tag)
+  slot = @warehouse.stays[tag].slot
+  @record(stamp, tag, :canceled, slot)
+  if replacement is some(incoming) { @record(stamp, incoming, :released, slot) }
+}
+
+fn Hotel.swap(edit self, stamp: Stamp, customer: Customer, outgoing: Tag, incoming: Tag) -> Stay {
+  @check_owner(customer, outgoing)
+  was = @warehouse.stays.get(outgoing) else fail Refusal.away
+  @check_new_or_own(customer, incoming)
+  @warehouse.start_swap(outgoing, incoming)
+  if not @records.has(incoming) { @records[incoming] = Record { owner: customer } }
+  if was.turn is none { @record(stamp, outgoing, :checked_out, was.slot) }
+  @record(stamp, incoming, :expected, was.slot)
+  @warehouse.stays[outgoing]
+}
+
+fn Hotel.finish(edit self, stamp: Stamp, scan: Scan) {
+  replacement = @warehouse.replacements.get(scan.tag)
+  task = @warehouse.finish(stamp.by, scan, stamp.at)
+  @record(stamp, scan.tag, if task is :fetch { :fetched } else { :moved }, scan.slot)
+  if task is :fetch and replacement is some(incoming) {
+    @record(stamp, incoming, :reserved, scan.slot)
+  }
+}
+
+fn Hotel.check_new_or_own(self, customer: Customer, tag: Tag) {
+  if @records.get(tag) is some(record) and record.owner != customer { fail Refusal.not_yours }
 }
 
 fn Hotel.check_owner(self, customer: Customer, tag: Tag) {

@@ -58,9 +58,14 @@ fn Pair.take_step(edit self, step: Step) {
   }
 }
 
+// A test that calls this runs both with swaps under way and without.
 fn pair_in_spring(setup: Setup) -> Pair {
   var pair = new_pair()
   for (device, request) in model.spring() { pair.send(device, request) }
+  if each(false, true) {
+    for (device, request) in model.swaps() { pair.send(device, request) }
+  }
+
   pair.take_step(:restart(setup))
   pair
 }
@@ -85,11 +90,11 @@ test "a history that takes several rows comes back whole, and in order" {
   var pair = pair_in_spring(Setup {})
   for _ in 0..events_per_row + 1 {
     pair.take_step(:move_clock(1))
-    pair.send("desk", "CHECKOUT ann T5")
-    pair.send("desk", "CANCEL ann T5")
+    pair.send("desk", "CHECKOUT ann T3")
+    pair.send("desk", "CANCEL ann T3")
   }
 
-  expect pair.real.records[Tag { text: "T5" }].history.size > 2 * events_per_row
+  expect pair.real.records[Tag { text: "T3" }].history.size > 2 * events_per_row
   expect reloaded(pair.real) == pair.real
 }
 
@@ -199,12 +204,20 @@ test "whatever came before, the work runs out, with every check-out fetched and 
   var pair = pair_in_spring(setup)
   for step in plan { pair.take_step(step) }
 
-  // Closed slots and lost sets hold nothing else up, but can leave gaps until they're put right.
+  // Closed slots, lost sets and swaps hold nothing else up, but can leave gaps while they last.
   pair.do_all_work()
   left = copy pair.real.warehouse.stays
   expect left.all((_, stay) => (stay.turn is none or stay.is_lost) and stay.job is none)
   for label in model.all_labels { pair.send("desk", "OPEN {label}") }
   for tag, stay in left { pair.send("red", "FOUND {tag.text} {stay.slot.label()}") }
+  pair.do_all_work()
+
+  // Every swap has its slot by now, so its set gets in however full the racks are.
+  for tag in pair.real.warehouse.swaps.keys() {
+    pair.send("desk", "CHECKIN {pair.real.records[tag].owner.text} {tag.text}")
+    expect pair.real.warehouse.stays.has(tag)
+  }
+
   pair.do_all_work()
 
   racks = pair.real.warehouse
@@ -227,6 +240,7 @@ test "no line makes the hotel panic" (line: Text) {
     "CLOSED ",
     "LOST 1 T1 ",
     "FOUND T1 ",
+    "SWAP ann T1 ",
   )
   _ = respond(edit pair.real, "desk", verb + line, pair.plain.now) catch _ {}
 }

@@ -428,13 +428,20 @@ test "a colleague can take over from a dead scanner, whose late scan is then ref
 
 // ## Closing a slot
 
-// Runs `scene` with bob's B, cy's C, dee's D and eve's E in the four middle slots, and no settling
-// time. R01-L1-P01 is free, since ann's A was fetched from it by job 1, and so is R03-L1-P02.
-fn with_four_sets(scene: fn()) {
+// Runs `scene` with ann's A, bob's B, cy's C, dee's D and eve's E in the five lowest slots, and no
+// settling time. Only R03-L1-P02 is free.
+fn with_five_sets(scene: fn()) {
   with_server(() => {
     start(settings() + ["--settle=0s"])
     reconnect_all()
     for set in ["ann A", "bob B", "cy C", "dee D", "eve E"] { _ = send("desk", "CHECKIN {set}") }
+    scene()
+  })
+}
+
+// The same, but R01-L1-P01 is free too, since A was fetched from it by job 1.
+fn with_four_sets(scene: fn()) {
+  with_five_sets(() => {
     _ = send("desk", "CHECKOUT ann A")
     _ = send("red", "NEXT")
     expect send("red", "DONE 1 A R01-L1-P01") == "OK"
@@ -626,6 +633,139 @@ test "only a scanner can report a set lost, on its job, or found, once it's lost
     expect send("red", request) == refusal
     expect send("desk", request) == "ERR denied"
     for malformed in ["LOST 1 A", "FOUND A"] { expect send("red", malformed) == "ERR bad" }
+  })
+}
+
+// ## Swaps
+
+// Has red ask for work, which has to be this fetch, and do it.
+fn fetch(number: Int, tag: Str) {
+  job = send("red", "NEXT")
+  expect job.starts_with("OK fetch {number} {tag} ")
+  expect send("red", model.scan_for(job, :done) else panic("a fetch is a job")) == "OK"
+}
+
+test "a swap's slot waits for the incoming set, and no move or other set is given it" {
+  with_five_sets(() => {
+    has_restarts = each(false, true)
+    expect send("desk", "SWAP ann A W") == "OK wanted R01-L1-P01"
+    if has_restarts { restart_each_way() }
+    expect send("desk", "SHOW W") == "OK W ann expected A"
+    expect send("desk", "SETS ann") == "OK 2\nA ann wanted R01-L1-P01\nW ann expected A"
+    fetch(1, "A")
+    if has_restarts { restart_each_way() }
+    expect send("desk", "SLOT R01-L1-P01") == "OK W ann reserved R01-L1-P01"
+    expect send("red", "NEXT") == "ERR no_work"
+    expect send("desk", "CHECKIN fay F") == "OK R03-L1-P02"
+    expect send("desk", "CHECKIN ann A") == "ERR full"
+    expect send("desk", "CHECKIN ann W") == "OK R01-L1-P01"
+
+    expect history("W")
+      == ["expected R01-L1-P01 desk", "reserved R01-L1-P01 red", "checked_in R01-L1-P01 desk"]
+    expect history("A") == [
+      "checked_in R01-L1-P01 desk",
+      "checked_out R01-L1-P01 desk",
+      "fetch_started R01-L1-P01 red",
+      "fetched R01-L1-P01 red",
+    ]
+  })
+}
+
+test "a set that's swapped during its move has its new slot reserved" {
+  with_four_sets(() => {
+    expect send("red", "NEXT") == "OK move 2 E eve R03-L1-P01 R01-L1-P01"
+    expect send("desk", "SWAP eve E X") == "OK wanted R03-L1-P01 moving red R01-L1-P01"
+    expect send("red", "DONE 2 E R01-L1-P01") == "OK"
+    fetch(3, "E")
+    expect send("desk", "SHOW X") == "OK X eve reserved R01-L1-P01"
+    expect send("desk", "SLOT R03-L1-P01") == "OK empty"
+    expect history("X") == ["expected R03-L1-P01 desk", "reserved R01-L1-P01 red"]
+  })
+}
+
+test "a reserved slot can't be taken away, even if it's closed, but its set may get a lower one" {
+  with_five_sets(() => {
+    for request in ["SWAP eve E X", "CHECKOUT dee D"] { _ = send("desk", request) }
+    fetch(1, "E")
+    fetch(2, "D")
+    is_closed = each(false, true)
+    if is_closed { expect send("red", "CLOSE R03-L1-P01") == "OK" }
+    send_sigterm()
+    since = checkpoint()
+    start(settings(racks: 2))
+    expect since.exit_codes() == [2]
+
+    start(settings(racks: 3))
+    reconnect_all()
+    expect send("desk", "SHOW X") == "OK X eve reserved R03-L1-P01"
+    expect send("desk", "CHECKIN eve X") == "OK R02-L1-P02"
+    expect send("desk", "SLOT R03-L1-P01") == if is_closed { "OK closed" } else { "OK empty" }
+  })
+}
+
+test "in full racks, an incoming set waits until its slot is emptied and open" {
+  with_five_sets(() => {
+    for request in ["CHECKIN fay F", "SWAP ann A W"] { _ = send("desk", request) }
+    expect send("desk", "CHECKIN ann W") == "ERR full"
+    if each(false, true) { expect send("desk", "CLOSE R01-L1-P01") == "OK" }
+    fetch(1, "A")
+    expect send("desk", "CLOSE R01-L1-P01") == "OK"
+    if each(false, true) { restart_each_way() }
+    expect send("desk", "CHECKIN ann W") == "ERR full"
+    expect send("desk", "SLOT R01-L1-P01") == "OK W ann reserved R01-L1-P01"
+    expect send("desk", "OPEN R01-L1-P01") == "OK"
+    expect send("desk", "CHECKIN ann W") == "OK R01-L1-P01"
+  })
+}
+
+test "an early check-in ends a swap but not its check-out, and a cancellation ends both" {
+  with_five_sets(() => {
+    for request in ["SWAP ann A W", "SWAP bob B X"] { _ = send("desk", request) }
+    expect send("desk", "CHECKIN ann W") == "OK R03-L1-P02"
+    expect send("desk", "CANCEL bob B") == "OK"
+    expect send("desk", "SHOW X") == "OK X bob away"
+    expect history("X") == ["expected R01-L1-P02 desk", "released R01-L1-P02 desk"]
+    fetch(1, "A")
+    expect send("desk", "SLOT R01-L1-P01") == "OK empty"
+  })
+}
+
+test "a set can be swapped during its fetch, and a refused cancellation doesn't end that" {
+  with_five_sets(() => {
+    _ = send("desk", "CHECKOUT ann A")
+    _ = send("red", "NEXT")
+    expect send("desk", "SWAP ann A W") == "OK wanted R01-L1-P01 fetching red"
+    expect history("A").size == 3
+    expect send("desk", "CANCEL ann A") == "ERR busy"
+    expect send("red", "DONE 1 A R01-L1-P01") == "OK"
+
+    // A is in no swap now, so it can come back and start another, but not with W.
+    expect send("desk", "CHECKIN ann A") == "OK R03-L1-P02"
+    expect send("desk", "SWAP ann A W") == "ERR swapping"
+    expect send("desk", "SWAP ann A V") == "OK wanted R03-L1-P02"
+  })
+}
+
+test "only a counter can start a swap, of a customer's stored set for one that isn't stored" {
+  with_five_sets(() => {
+    expect send("desk", "SWAP ann Z W") == "ERR missing"
+    expect send("desk", "SWAP bob A W") == "ERR not_yours"
+    expect send("desk", "SWAP ann A B") == "ERR not_yours"
+    expect send("desk", "SWAP ann A A") == "ERR stored"
+    expect send("desk", "SWAP ann A") == "ERR bad"
+    expect send("desk", "SHOW W") == "ERR missing"
+    expect send("desk", "SHOW A") == "OK A ann stored R01-L1-P01"
+
+    _ = send("desk", "SWAP ann A W")
+    expect send("desk", "SWAP ann A W") == "ERR swapping"
+    expect send("desk", "SWAP ann A V") == "ERR swapping"
+    expect send("desk", "SHOW V") == "ERR missing"
+    expect send("desk", "CHECKIN bob W") == "ERR not_yours"
+    for request in ["CHECKOUT ann W", "CANCEL ann W", "SWAP ann W B"] {
+      expect send("desk", request) == "ERR away"
+    }
+
+    expect send("red", "SWAP ann A W") == "ERR denied"
   })
 }
 
@@ -968,13 +1108,14 @@ test "on a full disk, changes are refused and sets can still be found" {
   })
 }
 
-test "when memory is short, only check-ins are refused" {
+test "when memory is short, only check-ins and new swaps are refused" {
   with_server(() => {
     empty_the_lower_racks()
     wait(10m)
     runtime.simulate_memory_shortage(true)
     expect send("desk", "CHECKIN bob T6") == "ERR down"
     expect send("desk", "CHECKIN ann T0") == "ERR down"
+    expect send("desk", "SWAP ann T3 T6") == "ERR down"
     expect send("desk", "SHOW T6") == "ERR missing"
 
     expect send("red", "NEXT") == "OK move 4 T5 ann R03-L1-P02 R01-L1-P01"

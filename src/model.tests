@@ -33,6 +33,9 @@ pub fn rack_of(label: Str) -> Text { label.first_bytes(3) }
 // A trip with no `to` is a fetch.
 data Trip { number: Int, scanner: Text, tag: Text, to: Text? }
 
+// A swap has `outgoing` until that set has been fetched, and `reserved` from then on.
+data Deal { incoming: Text, outgoing: Text?, reserved: Text? = none }
+
 pub type Model {
   pub readonly setup: Setup = Setup {},
   pub now: Moment = Moment.epoch(),
@@ -42,6 +45,7 @@ pub type Model {
   histories: Map<Text, List<Text>> = Map(),
   closed: List<Text> = [],
   lost: List<Text> = [],
+  deals: List<Deal> = [],
   line: List<Text> = [],
   trips: List<Trip> = [],
   trip_count: Int = 0,
@@ -60,6 +64,16 @@ pub fn spring() -> List<(Text, Text)> {
   }
 
   requests
+}
+
+// Requests that can follow those. They reserve R03-L1-P02 for T0, and leave T6 expecting T4's slot.
+pub fn swaps() -> List<(Text, Text)> {
+  [
+    ("desk", "SWAP ann T5 T0"),
+    ("red", "NEXT"),
+    ("red", "DONE 4 T5 R03-L1-P02"),
+    ("desk", "SWAP ann T4 T6"),
+  ]
 }
 
 // Requests that show all there is to see of ann's and bob's sets T0 to T7.
@@ -107,6 +121,7 @@ pub fn Model.respond(edit self, device: Str, request: Str) -> Text {
       if not @slots.has(tag) { return "ERR away" }
       if verb == "CHECKOUT" { @check_out(device, tag) } else { @cancel(device, tag) }
     }
+    ["SWAP", customer, outgoing, incoming] => @swap(device, customer, outgoing, incoming)
     ["NEXT"] => @next(device)
     [verb, number, tag, scanned] => @end_trip(device, verb, number, tag, scanned)
     ["FOUND", tag, scanned] => @find(device, tag, scanned)
@@ -161,18 +176,26 @@ fn Model.history(self, tag: Str, skip: Int) -> Text {
 }
 
 fn Model.note(edit self, device: Str, tag: Str, event: Str) {
-  @histories.get_or_insert(tag, []).push("{@now} {event} {@slots[tag]} {device}")
+  @note_at(device, tag, event, @slots[tag])
+}
+
+fn Model.note_at(edit self, device: Str, tag: Str, event: Str, slot: Str) {
+  @histories.get_or_insert(tag, []).push("{@now} {event} {slot} {device}")
 }
 
 fn Model.trip_for(self, tag: Str) -> Trip? { @trips.first_where(trip => trip.tag == tag) }
 
-// Returns the set that's in a slot, or is being moved there.
+fn Model.deal_for(self, tag: Str) -> Deal? {
+  @deals.first_where(deal => deal.incoming == tag or deal.outgoing == tag)
+}
+
+// Returns the set that's in a slot, is being moved there or has it reserved.
 fn Model.holder(self, slot: Str) -> Text? {
   for tag, at in @slots {
     if at == slot or @trip_for(tag)?.to == slot { return tag }
   }
 
-  none
+  @deals.first_where(deal => deal.reserved == slot)?.incoming
 }
 
 fn Model.lowest_free(self) -> Text? {
@@ -186,6 +209,11 @@ fn Model.is_settling(self, tag: Str) -> Bool {
 }
 
 fn Model.place(self, tag: Str) -> Text {
+  if @deal_for(tag) is some(deal) and deal.incoming == tag {
+    if deal.outgoing is some(outgoing) { return "expected {outgoing}" }
+    if deal.reserved is some(reserved) { return "reserved {reserved}" }
+  }
+
   slot = @slots.get(tag) else return "away"
   place = "{if @line.has(tag) { "wanted" } else { "stored" }} {slot}"
   trip = @trip_for(tag) else return if @lost.has(tag) { "{place} lost" } else { place }
@@ -196,7 +224,9 @@ fn Model.place(self, tag: Str) -> Text {
 fn Model.check_in(edit self, device: Str, customer: Str, tag: Str) -> Text {
   if @owners.get(tag) is some(owner) and owner != customer { return "ERR not_yours" }
   if @slots.has(tag) { return "ERR stored" }
-  slot = @lowest_free() else return "ERR full"
+  open = @setup.labels().filter(slot => not @closed.has(slot))
+  slot = open.first_where(label => (@holder(label) else tag) == tag) else return "ERR full"
+  @deals.retain(deal => deal.incoming != tag)
   @slots[tag] = slot
   @put_down_at[tag] = @now
   @owners[tag] = customer
@@ -216,7 +246,29 @@ fn Model.cancel(edit self, device: Str, tag: Str) -> Text {
   if @trip_for(tag) is some(trip) and trip.to is none { return "ERR busy" }
   @line.retain(other => other != tag)
   @note(device, tag, "canceled")
+  if @deal_for(tag) is some(deal) { @release(device, deal) }
   "OK"
+}
+
+fn Model.swap(edit self, device: Str, customer: Str, outgoing: Str, incoming: Str) -> Text {
+  if not @owners.has(outgoing) { return "ERR missing" }
+  if @owners[outgoing] != customer { return "ERR not_yours" }
+  if not @slots.has(outgoing) { return "ERR away" }
+  if @owners.has(incoming) and @owners[incoming] != customer { return "ERR not_yours" }
+  if @slots.has(incoming) { return "ERR stored" }
+  if @deal_for(outgoing) is not none or @deal_for(incoming) is not none { return "ERR swapping" }
+
+  _ = @check_out(device, outgoing)
+  @owners[incoming] = customer
+  @deals.push(Deal { incoming, outgoing })
+  @note_at(device, incoming, "expected", @slots[outgoing])
+  "OK {@place(outgoing)}"
+}
+
+fn Model.release(edit self, device: Str, deal: Deal) {
+  slot = deal.reserved else @slots[deal.outgoing else panic("a deal has one or the other")]
+  @note_at(device, deal.incoming, "released", slot)
+  @deals.retain(other => other != deal)
 }
 
 fn Model.next(edit self, scanner: Str) -> Text {
@@ -228,7 +280,7 @@ fn Model.next(edit self, scanner: Str) -> Text {
   to = @lowest_free() else return "ERR no_work"
   for from in @setup.labels().reversed() {
     tag = @holder(from) else continue
-    if @lost.has(tag) { continue }
+    if @lost.has(tag) or not @slots.has(tag) { continue }
     if @trip_for(tag) is none and not @is_settling(tag) and rack_of(to) < rack_of(from) {
       return @start(scanner, tag, to, "move_started")
     }
@@ -277,6 +329,11 @@ fn Model.end_trip(edit self, scanner: Str, verb: Str, number: Str, tag: Str, sca
   if trip.to is none {
     @line.retain(other => other != tag)
     if is_done { _ = @slots.swap_remove(tag) } else { @line.push(tag) }
+    if is_done and @deals.find_where(deal => deal.outgoing == tag) is some(index) {
+      incoming = @deals[index].incoming
+      @deals[index] = Deal { incoming, outgoing: none, reserved: scanned }
+      @note_at(scanner, incoming, "reserved", scanned)
+    }
   }
 
   "OK"

@@ -26,6 +26,8 @@ pub fn parse(line: [u8]) -> Request fails Refusal {
     ["CHECKIN", customer, tag] => :action(:check_in(read_customer(customer), read_tag(tag)))
     ["CHECKOUT", customer, tag] => :action(:check_out(read_customer(customer), read_tag(tag)))
     ["CANCEL", customer, tag] => :action(:cancel(read_customer(customer), read_tag(tag)))
+    ["SWAP", customer, outgoing, incoming] =>
+      :action(:swap(read_customer(customer), read_tag(outgoing), read_tag(incoming)))
     ["NEXT"] => :action(:next_job)
     ["DONE", job, tag, label] => :action(:finish(read_scan(job, tag, label)))
     ["LEAVE", job, tag, label] => :action(:leave(read_scan(job, tag, label)))
@@ -50,7 +52,7 @@ pub fn parse(line: [u8]) -> Request fails Refusal {
 
 fn is_command(word: Str) -> Bool {
   word is "CHECKIN" | "CHECKOUT" | "CANCEL" | "NEXT" | "DONE" | "LEAVE" | "TAKE" | "SHOW" | "SLOT"
-    | "SETS" | "HISTORY" | "LAYOUT" | "CLOSE" | "OPEN" | "CLOSED" | "LOST" | "FOUND"
+    | "SETS" | "HISTORY" | "LAYOUT" | "CLOSE" | "OPEN" | "CLOSED" | "LOST" | "FOUND" | "SWAP"
 }
 
 fn read_customer(word: Str) -> Customer { names.parse_customer(word) else fail Refusal.bad }
@@ -108,7 +110,13 @@ fn format_listing(lines: [Text]) -> Text {
 }
 
 fn format_summary(summary: Summary) -> Text {
-  place = if summary.stay is some(stay) { format_stay(stay) } else { "away" }
+  place = match (summary.stay, summary.swap) {
+    (some(stay), _) => format_stay(stay)
+    (none, some(:expected(outgoing))) => "expected {outgoing.text}"
+    (none, some(:reserved(slot))) => "reserved {slot.label()}"
+    (none, none) => "away"
+  }
+
   "{summary.tag.text} {summary.owner.text} {place}"
 }
 

@@ -5,7 +5,7 @@ import ./hotel { Event, Hotel, Settings }
 import ./names { Customer, Tag }
 import ./refusal { Refusal }
 import ./slots { Slot }
-import ./warehouse { Stay, Warehouse }
+import ./warehouse { Stay, Swap, Warehouse }
 
 const page_size = 100  // The most lines that one listing has.
 
@@ -17,7 +17,7 @@ pub type Query =
   | closed(after: Slot?)
   | settings
 
-pub data Summary { tag: Tag, owner: Customer, stay: Stay? }
+pub data Summary { tag: Tag, owner: Customer, stay: Stay?, swap: Swap? }
 
 pub type Report =
   | set(Summary)
@@ -102,7 +102,7 @@ fn show(state: Hotel, tag: Tag) -> Report {
 }
 
 fn summary(state: Hotel, tag: Tag, owner: Customer) -> Summary {
-  Summary { tag, owner, stay: state.warehouse.stays.get(tag) }
+  Summary { tag, owner, stay: state.warehouse.stays.get(tag), swap: state.warehouse.swaps.get(tag) }
 }
 
 // Returns a page of a customer's sets, in the order of their tags.

@@ -11,6 +11,7 @@ pub type Refusal =
   | wanted      // The set has been checked out already, and is yet to be fetched.
   | not_wanted  // The set hasn't been checked out.
   | not_lost    // The set hasn't been reported lost, or has been found since.
+  | swapping    // One of the two sets is in a swap already.
   | busy        // The set is being fetched, or the scanner has a job already.
   | no_work     // There's nothing for the scanner to do just now.
   | no_job      // The job has ended, or isn't this scanner's.

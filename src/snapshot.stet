@@ -3,13 +3,15 @@ part of hotel
 
 const events_per_row = 100
 
-// The header comes first, and a set's events come after the set. Closed slots come last, since a
-// set is only put back in a free slot, and its own may have been closed since it got there.
+// The header comes first, a set's events come after the set, and swaps come after all the sets.
+// Closed slots come last, since a set or a reservation is only put back in a free slot, and its own
+// may have been closed.
 pub type Row =
   | header(settings: Settings, turns_given: Int, jobs_given: Int)
   | set(tag: Tag, owner: Customer, stay: Stay?)
   | events(tag: Tag, events: List<Event>)
   | closed(Slot)
+  | swap(incoming: Tag, swap: Swap)
 
 pub Row is Bytes
 
@@ -21,6 +23,7 @@ pub Hotel is state_machine.InRows {
       for events in record.history.chunks(events_per_row) { save(:events(tag, events)) }
     }
 
+    for incoming, swap in @warehouse.swaps { save(:swap(incoming, swap)) }
     for slot in @warehouse.closed { save(:closed(slot)) }
   }
 
@@ -41,6 +44,10 @@ pub Hotel is state_machine.InRows {
         // With any other, the hotel might no longer fit in memory.
         for event in events { record.history.push(event) }
       }
+      :swap(incoming, swap) => {
+        if not @records.has(incoming) { panic("a set is saved before its swap") }
+        @warehouse.restore_swap(incoming, swap)
+      }
       :closed(slot) => @warehouse.restore_closed(slot)
     }
   }
@@ -57,5 +64,6 @@ pub Hotel is state_machine.InRows {
 // What earlier builds saved as a snapshot.
 type WholeHotel { warehouse: Warehouse, records: Map<Tag, Record> = Map(), settle_time: Duration }
   claim every tag, _ in @warehouse.stays { @records.has(tag) }
+  claim every tag, _ in @warehouse.swaps { @records.has(tag) }
 
 WholeHotel is Bytes

@@ -13,6 +13,7 @@ pub type Step =
   | check_in(Owner, SetNumber)
   | check_out(Owner, SetNumber)
   | cancel(Owner, SetNumber)
+  | swap(Owner, outgoing: SetNumber, incoming: SetNumber)
   | next(Scanner)
   | done(Scanner)
   | leave(Scanner)
@@ -45,6 +46,7 @@ pub fn Jobs.request_for(self, step: Step) -> (Text, Text)? {
     :check_in(owner, set) => ("desk", "CHECKIN {owner.name} T{set}")
     :check_out(owner, set) => ("desk", "CHECKOUT {owner.name} T{set}")
     :cancel(owner, set) => ("desk", "CANCEL {owner.name} T{set}")
+    :swap(owner, outgoing, incoming) => ("desk", "SWAP {owner.name} T{outgoing} T{incoming}")
     :next(scanner) => (scanner.name, "NEXT")
     :done(scanner) => (scanner.name, @scan(scanner, :done) else "NEXT")
     :leave(scanner) => (scanner.name, @scan(scanner, :leave) else "NEXT")

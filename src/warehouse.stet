@@ -42,13 +42,20 @@ pub type Task = fetch | move(to: Slot)
 // What a worker scanned to end a job: the set's tag, and the label of a slot.
 pub data Scan { job_number: Int, tag: Tag, slot: Slot }
 
+// How far a swap has got, for the set that's coming in. It's expected until the outgoing set has
+// been fetched, and then has the slot that that one was taken from.
+pub type Swap = expected(outgoing: Tag) | reserved(Slot)
+
 pub type Warehouse {
   pub readonly layout: Layout,
   pub readonly stays: Map<Tag, Stay> = Map(),
-  // The set that's in each slot, or is being moved there. A slot that isn't here is empty.
+  // The set that's in each slot, is being moved there or has it reserved. Any other slot is empty.
   pub readonly holders: Map<Slot, Tag> = Map(),
   // The slots that are out of use. One stays here even while the layout lacks it.
   pub readonly closed: Set<Slot> = Set(),
+  pub readonly swaps: Map<Tag, Swap> = Map(),  // by the incoming set's tag
+  // The incoming set of each swap, by the tag of the outgoing one, until that has been fetched.
+  pub readonly replacements: Map<Tag, Tag> = Map(),
   pub readonly turns_given: Int = 0,
   pub readonly jobs_given: Int = 0,
 }
@@ -58,9 +65,23 @@ pub type Warehouse {
     if stay.target() is some(to) { @holders.get(to) == tag and to.rack < stay.slot.rack }
   }
 
+  // An incoming set is away. It holds its reserved slot, or waits for a set that's checked out.
+  claim every tag, swap in @swaps {
+    not @stays.has(tag) and match swap {
+      :expected(outgoing) => @replacements.get(outgoing) == tag
+      :reserved(slot) => @holders.get(slot) == tag
+    }
+  }
+
+  claim every outgoing, tag in @replacements {
+    @swaps.get(tag) == :expected(outgoing) and @stays.get(outgoing)?.turn is not none
+  }
+
   // No other slot is held, so none goes to waste.
   claim every slot, tag in @holders {
-    @layout.has(slot) and @stays.get(tag) is some(stay) and stay.uses_slot(slot)
+    @layout.has(slot)
+      and ((@stays.get(tag) is some(stay) and stay.uses_slot(slot))
+        or @swaps.get(tag) == :reserved(slot))
   }
 
   // Nobody is sent to fetch a set that hasn't been checked out.
@@ -109,7 +130,7 @@ pub spec fn Warehouse.fits(self, layout: Layout) -> Bool {
   }
 }
 
-// Fails if a set is stored in a slot that the new layout lacks, or is being moved to one.
+// Fails if the new layout lacks a slot that a set is in, is being moved to or has reserved.
 pub fn Warehouse.set_layout(edit self, layout: Layout) fails Refusal {
   claim succeeds == (old self).fits(layout)
 
@@ -160,10 +181,18 @@ pub fn Warehouse.lowest_free_slot(self) -> Slot? {
   none
 }
 
-// Gives a set the lowest free slot, and returns that.
+// Returns the lowest free slot, counting the set's own reserved one as free unless it's closed.
+fn Warehouse.lowest_slot_for(self, tag: Tag) -> Slot? {
+  lowest = @lowest_free_slot()
+  some(:reserved(own)) = @swaps.get(tag) else return lowest
+  if @closed.has(own) or (lowest is some(free) and free < own) { lowest } else { own }
+}
+
+// Gives a set the lowest slot that it may have, and returns that. This ends a swap that expects it.
 pub fn Warehouse.store(edit self, tag: Tag, now: Moment) -> Slot fails Refusal {
   if @stays.has(tag) { fail Refusal.stored }
-  slot = @lowest_free_slot() else fail Refusal.full
+  slot = @lowest_slot_for(tag) else fail Refusal.full
+  @end_swap(tag)
   @stays[tag] = Stay { slot, put_down_at: now }
   @holders[slot] = tag
   slot
@@ -185,12 +214,35 @@ pub fn Warehouse.request(edit self, tag: Tag) fails Refusal {
   stay.turn = @turns_given
 }
 
-// Takes a set out of the line. It's too late once a worker has been sent to fetch it.
+// Takes a set out of the line, and ends its swap. It's too late once its fetch has started.
 pub fn Warehouse.cancel_request(edit self, tag: Tag) fails Refusal {
-  edit stay = @stays.get(tag) else fail Refusal.away
+  stay = @stays.get(tag) else fail Refusal.away
   if stay.turn is none { fail Refusal.not_wanted }
   if stay.is_being_fetched() { fail Refusal.busy }
-  stay.turn = none
+  if @replacements.get(tag) is some(incoming) { @end_swap(incoming) }
+  @stays[tag].turn = none
+}
+
+// ## Swaps
+
+// Checks `outgoing` out, unless it's in line already, and expects `incoming` in its place.
+pub fn Warehouse.start_swap(edit self, outgoing: Tag, incoming: Tag) fails Refusal {
+  proved require @stays.has(outgoing)
+
+  if @stays.has(incoming) { fail Refusal.stored }
+  if @replacements.has(outgoing) or @swaps.has(incoming) { fail Refusal.swapping }
+  if @stays[outgoing].turn is none { @request(outgoing) }
+  @swaps[incoming] = :expected(outgoing)
+  @replacements[outgoing] = incoming
+}
+
+// Ends a swap and any reservation, but no check-out.
+fn Warehouse.end_swap(edit self, incoming: Tag) {
+  swap = @swaps.swap_remove(incoming) else return
+  match swap {
+    :expected(outgoing) => _ = @replacements.swap_remove(outgoing)
+    :reserved(slot) => _ = @holders.swap_remove(slot)
+  }
 }
 
 // ## Jobs
@@ -238,7 +290,7 @@ pub fn Warehouse.start(edit self, scanner: Device, tag: Tag, task: Task) {
 }
 
 // Ends a job, and returns what it was. A fetch is scanned at the slot that the set is taken from,
-// and a move at the one that it's put in.
+// and a move at the one that it's put in. A swap's fetch reserves its slot for the incoming set.
 pub fn Warehouse.finish(edit self, scanner: Device, scan: Scan, now: Moment) -> Task fails Refusal {
   job = @scanned_job(scanner, scan)
   stay = @stays[scan.tag]
@@ -253,7 +305,13 @@ pub fn Warehouse.finish(edit self, scanner: Device, scan: Scan, now: Moment) -> 
     }
   }
 
-  @holders.swap_remove(stay.slot)
+  if job.task is :fetch and @replacements.swap_remove(scan.tag) is some(incoming) {
+    @swaps[incoming] = :reserved(stay.slot)
+    @holders[stay.slot] = incoming
+  } else {
+    @holders.swap_remove(stay.slot)
+  }
+
   job.task
 }
 
@@ -322,7 +380,7 @@ pub fn Warehouse.report_found(edit self, tag: Tag, slot: Slot, now: Moment) fail
 
 // Returns empty racks that go on counting turns and jobs from where a saved warehouse had got to.
 pub fn Warehouse.resume(layout: Layout, turns_given: Int, jobs_given: Int) -> Warehouse {
-  claim result.stays.is_empty()
+  claim result.stays.is_empty() and result.swaps.is_empty()
 
   Warehouse { layout, turns_given, jobs_given }
 }
@@ -335,6 +393,7 @@ pub fn Warehouse.restore(edit self, tag: Tag, stay: Stay) {
   claim every other, _ in @stays { other == tag or (old self).stays.has(other) }
 
   if @stays.has(tag) or not @is_free(stay.slot) { panic("a saved set has a slot to itself") }
+  if @swaps.has(tag) { panic("a saved set that's stored isn't an incoming one") }
   if stay.turn is some(turn) and turn > @turns_given { panic("a saved turn has been counted") }
   @stays[tag] = Stay { ..stay, job: none }
   @holders[stay.slot] = tag
@@ -345,4 +404,22 @@ pub fn Warehouse.restore(edit self, tag: Tag, stay: Stay) {
   if not @can_start(tag, job.task) { panic("a saved job is one that could be started") }
   @stays[tag].job = job
   if job.task is :move(to) { @holders[to] = tag }
+}
+
+// Puts a saved swap back, or panics if that would break one of the warehouse's rules.
+pub fn Warehouse.restore_swap(edit self, incoming: Tag, swap: Swap) {
+  if @stays.has(incoming) or @swaps.has(incoming) { panic("a saved incoming set is away") }
+  match swap {
+    :expected(outgoing) => {
+      if @stays.get(outgoing)?.turn is none { panic("a saved outgoing set is checked out") }
+      if @replacements.has(outgoing) { panic("a saved outgoing set is in one swap") }
+      @replacements[outgoing] = incoming
+    }
+    :reserved(slot) => {
+      if not @is_free(slot) { panic("a saved reservation has a slot to itself") }
+      @holders[slot] = incoming
+    }
+  }
+
+  @swaps[incoming] = swap
 }
