@@ -13,6 +13,7 @@ Build it with `stet build`. Give each device a name and a random token, such as 
 - `--data DIR` is where the data is saved, `data` by default. After the first start, set `DATA_THERE=1`. Otherwise a wrong path starts an empty hotel, which gives out slots that are in use.
 - `--settle 10m` is how long compaction leaves a set alone after it's put down, so that one which was just checked in has time to reach its slot.
 - All the data is kept in memory, and takes about 100 bytes an event and 1 KB a set. The limit is `STET_MEMORY`, or else the machine's. Raise it when the log says that 60% is in use, since changes are refused soon after.
+- Reservations never lapse. A swap's slot is kept until its incoming set is checked in or released.
 - A set can't be written off. One that never turns up keeps its slot, so a restart can't take that slot away.
 - Connections aren't encrypted, so keep the port inside the shop's network. Stop the server with SIGTERM before you upgrade it, and copy the data folder, since an earlier build may refuse what a later one has saved.
 
@@ -38,6 +39,7 @@ A customer, and the tag on a set, are each 1 to 64 printable ASCII characters wi
 | counter | `CHECKOUT CUSTOMER TAG` | Puts the set in line to be fetched | its *place* |
 | counter | `CANCEL CUSTOMER TAG` | Takes it out of line, unless it's being fetched. Ends its swap | |
 | counter | `SWAP CUSTOMER OUT IN` | Checks the set OUT out, if it isn't already. Once it's fetched, its slot is reserved for IN, which is a new tag or a set that's away | OUT's *place* |
+| counter | `RELEASE CUSTOMER IN` | Ends a swap and any reservation, but not OUT's check-out | |
 | scanner | `NEXT` | Starts a job, or repeats the one that the scanner has. After `ERR no_work`, ask again in a few seconds | a *job* |
 | scanner | `DONE NUMBER TAG LABEL` | Ends a job. Scan the slot that a fetch takes from, or that a move goes to | |
 | scanner | `LEAVE NUMBER TAG LABEL` | Gives a job up, with the set in its old slot | |

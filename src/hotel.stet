@@ -67,6 +67,7 @@ pub type Action =
   | report_found(Tag, Slot)
   | set_closed(Slot, is_closed: Bool)
   | swap(customer: Customer, outgoing: Tag, incoming: Tag)
+  | release(customer: Customer, incoming: Tag)
 
 // Who asked for an action, and when.
 pub data Stamp { by: Device, at: Moment }
@@ -370,7 +371,7 @@ spec fn subject(action: Action, answer: Answer) -> Tag? {
   match action {
     :check_in(_, tag) | :check_out(_, tag) | :cancel(_, tag) | :take_over(tag) => tag
     :finish(scan) | :leave(scan) | :report_lost(scan) => scan.tag
-    :report_found(tag, _) => tag
+    :report_found(tag, _) | :release(_, tag) => tag
     :swap(_, outgoing, _) => outgoing
     :next_job => if answer is :go(told) { told.tag } else { none }
     :set_closed(_, _) => none
@@ -442,6 +443,12 @@ fn Hotel.act(edit self, stamp: Stamp, action: Action) -> Answer {
       :done
     }
     :swap(customer, outgoing, incoming) => :requested(@swap(stamp, customer, outgoing, incoming))
+    :release(customer, incoming) => {
+      @check_owner(customer, incoming)
+      slot = @warehouse.release(incoming)
+      @record(stamp, incoming, :released, slot)
+      :done
+    }
     :next_job => :go(@next_job(stamp))
     :finish(scan) => {
       @finish(stamp, scan)

@@ -241,6 +241,7 @@ test "no line makes the hotel panic" (line: Text) {
     "LOST 1 T1 ",
     "FOUND T1 ",
     "SWAP ann T1 ",
+    "RELEASE ann ",
   )
   _ = respond(edit pair.real, "desk", verb + line, pair.plain.now) catch _ {}
 }

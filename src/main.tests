@@ -769,6 +769,40 @@ test "only a counter can start a swap, of a customer's stored set for one that i
   })
 }
 
+test "a release ends a swap and frees its slot, but leaves a check-out standing" {
+  with_five_sets(() => {
+    for request in ["CHECKOUT bob B", "SWAP ann A W"] { _ = send("desk", request) }
+    expect send("desk", "SWAP bob B X") == "OK wanted R01-L1-P02"
+    expect send("red", "NEXT") == "OK fetch 1 B bob R01-L1-P02"
+    expect send("red", "LOST 1 B R01-L1-P02") == "OK"
+    fetch(2, "A")
+    restart_each_way()
+
+    for set in ["ann W", "bob X"] { expect send("desk", "RELEASE {set}") == "OK" }
+    if each(false, true) { restart_each_way() }
+    expect send("desk", "SHOW B") == "OK B bob wanted R01-L1-P02 lost"
+    expect send("red", "NEXT") == "OK move 3 E eve R03-L1-P01 R01-L1-P01"
+    expect send("desk", "SHOW W") == "OK W ann away"
+    expect history("W")[2..] == ["released R01-L1-P01 desk"]
+    expect history("X")[1..] == ["released R01-L1-P02 desk"]
+    expect send("desk", "CHECKIN cy X") == "ERR not_yours"
+  })
+}
+
+test "only a counter can release a set, for its owner, while it's expected" {
+  with_five_sets(() => {
+    expect send("desk", "RELEASE ann W") == "ERR missing"
+    _ = send("desk", "SWAP ann A W")
+    expect send("desk", "RELEASE bob W") == "ERR not_yours"
+    expect send("desk", "RELEASE bob A") == "ERR not_yours"
+    expect send("desk", "RELEASE ann A") == "ERR not_expected"
+    expect send("desk", "RELEASE ann") == "ERR bad"
+    expect send("red", "RELEASE ann W") == "ERR denied"
+    expect send("desk", "RELEASE ann W") == "OK"
+    expect send("desk", "RELEASE ann W") == "ERR not_expected"
+  })
+}
+
 // ## History
 
 // Returns a set's history, without the times.
@@ -1133,6 +1167,17 @@ test "when memory is short, only check-ins and new swaps are refused" {
 
     runtime.simulate_memory_shortage(false)
     expect send("desk", "CHECKIN bob T6") == "OK R01-L1-P01"
+  })
+}
+
+test "when memory is short, a swap's slot is still reserved, and can be released" {
+  with_five_sets(() => {
+    _ = send("desk", "SWAP ann A W")
+    runtime.simulate_memory_shortage(true)
+    fetch(1, "A")
+    expect send("desk", "CHECKIN ann W") == "ERR down"
+    expect send("desk", "SHOW W") == "OK W ann reserved R01-L1-P01"
+    expect send("desk", "RELEASE ann W") == "OK"
   })
 }
 

@@ -122,6 +122,13 @@ pub fn Model.respond(edit self, device: Str, request: Str) -> Text {
       if verb == "CHECKOUT" { @check_out(device, tag) } else { @cancel(device, tag) }
     }
     ["SWAP", customer, outgoing, incoming] => @swap(device, customer, outgoing, incoming)
+    ["RELEASE", customer, tag] => {
+      owner = @owners.get(tag) else return "ERR missing"
+      if owner != customer { return "ERR not_yours" }
+      deal = @deals.first_where(other => other.incoming == tag) else return "ERR not_expected"
+      @release(device, deal)
+      "OK"
+    }
     ["NEXT"] => @next(device)
     [verb, number, tag, scanned] => @end_trip(device, verb, number, tag, scanned)
     ["FOUND", tag, scanned] => @find(device, tag, scanned)

@@ -28,6 +28,7 @@ pub fn parse(line: [u8]) -> Request fails Refusal {
     ["CANCEL", customer, tag] => :action(:cancel(read_customer(customer), read_tag(tag)))
     ["SWAP", customer, outgoing, incoming] =>
       :action(:swap(read_customer(customer), read_tag(outgoing), read_tag(incoming)))
+    ["RELEASE", customer, tag] => :action(:release(read_customer(customer), read_tag(tag)))
     ["NEXT"] => :action(:next_job)
     ["DONE", job, tag, label] => :action(:finish(read_scan(job, tag, label)))
     ["LEAVE", job, tag, label] => :action(:leave(read_scan(job, tag, label)))
@@ -53,6 +54,7 @@ pub fn parse(line: [u8]) -> Request fails Refusal {
 fn is_command(word: Str) -> Bool {
   word is "CHECKIN" | "CHECKOUT" | "CANCEL" | "NEXT" | "DONE" | "LEAVE" | "TAKE" | "SHOW" | "SLOT"
     | "SETS" | "HISTORY" | "LAYOUT" | "CLOSE" | "OPEN" | "CLOSED" | "LOST" | "FOUND" | "SWAP"
+    | "RELEASE"
 }
 
 fn read_customer(word: Str) -> Customer { names.parse_customer(word) else fail Refusal.bad }

@@ -14,6 +14,7 @@ pub type Step =
   | check_out(Owner, SetNumber)
   | cancel(Owner, SetNumber)
   | swap(Owner, outgoing: SetNumber, incoming: SetNumber)
+  | release(Owner, SetNumber)
   | next(Scanner)
   | done(Scanner)
   | leave(Scanner)
@@ -47,6 +48,7 @@ pub fn Jobs.request_for(self, step: Step) -> (Text, Text)? {
     :check_out(owner, set) => ("desk", "CHECKOUT {owner.name} T{set}")
     :cancel(owner, set) => ("desk", "CANCEL {owner.name} T{set}")
     :swap(owner, outgoing, incoming) => ("desk", "SWAP {owner.name} T{outgoing} T{incoming}")
+    :release(owner, set) => ("desk", "RELEASE {owner.name} T{set}")
     :next(scanner) => (scanner.name, "NEXT")
     :done(scanner) => (scanner.name, @scan(scanner, :done) else "NEXT")
     :leave(scanner) => (scanner.name, @scan(scanner, :leave) else "NEXT")

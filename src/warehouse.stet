@@ -236,6 +236,18 @@ pub fn Warehouse.start_swap(edit self, outgoing: Tag, incoming: Tag) fails Refus
   @replacements[outgoing] = incoming
 }
 
+// Calls a swap off. Returns the slot that was reserved, or else the outgoing set's.
+pub fn Warehouse.release(edit self, incoming: Tag) -> Slot fails Refusal {
+  swap = @swaps.get(incoming) else fail Refusal.not_expected
+  slot = match swap {
+    :expected(outgoing) => @stays[outgoing].slot
+    :reserved(reserved) => reserved
+  }
+
+  @end_swap(incoming)
+  slot
+}
+
 // Ends a swap and any reservation, but no check-out.
 fn Warehouse.end_swap(edit self, incoming: Tag) {
   swap = @swaps.swap_remove(incoming) else return
