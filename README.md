@@ -13,7 +13,7 @@ Build it with `stet build`. Give each device a name and a random token, such as 
 - `--data DIR` is where the data is saved, `data` by default. After the first start, set `DATA_THERE=1`. Otherwise a wrong path starts an empty hotel, which gives out slots that are in use.
 - `--settle 10m` is how long compaction leaves a set alone after it's put down, so that one which was just checked in has time to reach its slot.
 - All the data is kept in memory, and takes about 100 bytes an event and 1 KB a set. The limit is `STET_MEMORY`, or else the machine's. Raise it when the log says that 60% is in use, since changes are refused soon after.
-- Reservations never lapse. A swap's slot is kept until its incoming set is checked in or released.
+- Reservations never lapse. A swap's slot is kept until its incoming set is checked in or released, so look for forgotten ones with `SWAPS`.
 - A set can't be written off. One that never turns up keeps its slot, so a restart can't take that slot away.
 - Connections aren't encrypted, so keep the port inside the shop's network. Stop the server with SIGTERM before you upgrade it, and copy the data folder, since an earlier build may refuse what a later one has saved.
 
@@ -52,6 +52,7 @@ A customer, and the tag on a set, are each 1 to 64 printable ASCII characters wi
 | both | `SETS CUSTOMER [AFTER_TAG]` | Lists up to 100 of a customer's sets, by tag | a count, then a line for each *set* |
 | both | `HISTORY TAG [SKIP]` | Lists up to 100 events, oldest first | a count, then lines of `TIME EVENT LABEL DEVICE` |
 | both | `CLOSED [AFTER_LABEL]` | Lists up to 100 closed slots, lowest first, whether empty or not | a count, then a line for each label |
+| both | `SWAPS [AFTER_TAG]` | Lists up to 100 of the swaps' incoming sets, by tag | a count, then a line for each *set* |
 | both | `LAYOUT` | Gives the warehouse's size | `RACKS LEVELS POSITIONS` |
 
 - A *job* is `fetch NUMBER TAG CUSTOMER LABEL` or `move NUMBER TAG CUSTOMER FROM TO`.

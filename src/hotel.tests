@@ -242,6 +242,7 @@ test "no line makes the hotel panic" (line: Text) {
     "FOUND T1 ",
     "SWAP ann T1 ",
     "RELEASE ann ",
+    "SWAPS ",
   )
   _ = respond(edit pair.real, "desk", verb + line, pair.plain.now) catch _ {}
 }

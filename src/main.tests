@@ -725,6 +725,7 @@ test "an early check-in ends a swap but not its check-out, and a cancellation en
     expect send("desk", "CANCEL bob B") == "OK"
     expect send("desk", "SHOW X") == "OK X bob away"
     expect history("X") == ["expected R01-L1-P02 desk", "released R01-L1-P02 desk"]
+    expect send("desk", "SWAPS") == "OK 0"
     fetch(1, "A")
     expect send("desk", "SLOT R01-L1-P01") == "OK empty"
   })
@@ -777,6 +778,9 @@ test "a release ends a swap and frees its slot, but leaves a check-out standing"
     expect send("red", "LOST 1 B R01-L1-P02") == "OK"
     fetch(2, "A")
     restart_each_way()
+    expect send("desk", "SWAPS") == "OK 2\nW ann reserved R01-L1-P01\nX bob expected B"
+    expect send("red", "SWAPS W") == "OK 1\nX bob expected B"
+    expect send("red", "SWAPS W X") == "ERR bad"
 
     for set in ["ann W", "bob X"] { expect send("desk", "RELEASE {set}") == "OK" }
     if each(false, true) { restart_each_way() }

@@ -79,7 +79,7 @@ pub fn swaps() -> List<(Text, Text)> {
 // Requests that show all there is to see of ann's and bob's sets T0 to T7.
 pub fn look_ups() -> List<Text> {
   var requests: List<Text> = ["LAYOUT", "SETS ann", "SETS bob", "SETS ann T3"]
-  requests.append(["CLOSED", "CLOSED R01-L1-P02", "CLOSED R02-L2-P01"])
+  requests.append(["CLOSED", "CLOSED R01-L1-P02", "CLOSED R02-L2-P01", "SWAPS", "SWAPS T1"])
   for set in 0..=7 {
     requests.append(["SHOW T{set}", "HISTORY T{set}", "HISTORY T{set} 2"])
   }
@@ -163,6 +163,8 @@ fn Model.look_up(self, request: Str) -> Text {
     ["HISTORY", tag, skip] => @history(tag, skip.to_int() else panic("a bad number"))
     ["CLOSED"] => listing(@setup.labels().filter(slot => @closed.has(slot)))
     ["CLOSED", after] => listing(@setup.labels().filter(slot => @closed.has(slot) and slot > after))
+    ["SWAPS"] => @incoming_sets("")
+    ["SWAPS", after] => @incoming_sets(after)
     ["LAYOUT"] => "OK {@setup.racks} {@setup.levels} {@setup.positions}"
     else => panic("the model has no such command")
   }
@@ -174,6 +176,11 @@ fn Model.set_line(self, tag: Str) -> Text { "{tag} {@owners[tag]} {@place(tag)}"
 
 fn Model.sets(self, customer: Str, after: Str) -> Text {
   tags = @owners.keys().filter(tag => @owners[tag] == customer and tag > after)
+  listing(tags.sorted().map(tag => @set_line(tag)))
+}
+
+fn Model.incoming_sets(self, after: Str) -> Text {
+  tags = @deals.map(deal => deal.incoming).filter(tag => tag > after)
   listing(tags.sorted().map(tag => @set_line(tag)))
 }
 

@@ -45,6 +45,8 @@ pub fn parse(line: [u8]) -> Request fails Refusal {
     ["HISTORY", tag, skip] => :query(:history(read_tag(tag), read_number(skip)))
     ["CLOSED"] => :query(:closed(none))
     ["CLOSED", after] => :query(:closed(read_slot(after)))
+    ["SWAPS"] => :query(:swaps(none))
+    ["SWAPS", after] => :query(:swaps(read_tag(after)))
     ["LAYOUT"] => :query(:settings)
     [word, ..] if is_command(word) => fail Refusal.bad
     else => fail Refusal.unknown
@@ -54,7 +56,7 @@ pub fn parse(line: [u8]) -> Request fails Refusal {
 fn is_command(word: Str) -> Bool {
   word is "CHECKIN" | "CHECKOUT" | "CANCEL" | "NEXT" | "DONE" | "LEAVE" | "TAKE" | "SHOW" | "SLOT"
     | "SETS" | "HISTORY" | "LAYOUT" | "CLOSE" | "OPEN" | "CLOSED" | "LOST" | "FOUND" | "SWAP"
-    | "RELEASE"
+    | "RELEASE" | "SWAPS"
 }
 
 fn read_customer(word: Str) -> Customer { names.parse_customer(word) else fail Refusal.bad }

@@ -15,6 +15,7 @@ pub type Query =
   | slot(Slot)
   | history(Tag, skip: Size)
   | closed(after: Slot?)
+  | swaps(after: Tag?)
   | settings
 
 pub data Summary { tag: Tag, owner: Customer, stay: Stay?, swap: Swap? }
@@ -81,6 +82,7 @@ pub fn look_up(state: Hotel, query: Query) -> Report {
       :events(record.history[skip..].first_items(page_size))
     }
     :closed(after) => :slots(closed_slots(state.warehouse, after))
+    :swaps(after) => :sets(incoming_sets(state, after))
     :settings => :settings(state.settings())
   }
 }
@@ -117,6 +119,20 @@ fn sets_of(state: Hotel, customer: Customer, after: Tag?) -> List<Summary> {
 
   tags.sort()
   tags.first_items(page_size).map(tag => summary(state, tag, customer))
+}
+
+// Returns a page of the swaps' incoming sets, in the order of their tags. There may be one for
+// every slot, so this keeps only a page of tags at a time, and still works when the memory is full.
+fn incoming_sets(state: Hotel, after: Tag?) -> List<Summary> {
+  var tags = List<Tag>()
+  for tag, _ in state.warehouse.swaps {
+    if after is some(last) and tag <= last { continue }
+    if tags.size == page_size and tags[page_size - 1] < tag { continue }
+    tags.insert(tags.partition_point(listed => listed < tag), tag)
+    tags.truncate(page_size)
+  }
+
+  tags.map(tag => summary(state, tag, state.records[tag].owner))
 }
 
 // Returns a page of the layout's closed slots. Walking the racks finds them in order, and needs no

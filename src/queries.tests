@@ -1,3 +1,4 @@
+import random
 import ./hotel { Action, Stamp }
 import ./names { Device }
 import ./slots { Layout }
@@ -47,4 +48,21 @@ test "closed slots are listed a page at a time" {
   expect look_up(state, :closed(none)) == :slots(closed[..100])
   expect look_up(state, :closed(closed[99])) == :slots(closed[100..])
   expect look_up(state, :closed(closed[149])) == :slots([])
+}
+
+test "incoming sets are listed a page at a time, in whatever order their swaps began" {
+  fleet = Customer { text: "fleet" }
+  tags = List.filled_by(150, i => Tag { text: "W{i.zero_pad(3)}" })
+  var state = new_hotel(), shuffled = copy tags, rng = random.new(1)
+  rng.shuffle(edit shuffled)
+  for i, incoming in each(tags, tags.reversed(), shuffled) {
+    outgoing = Tag { text: "S{i}" }
+    act(edit state, :check_in(fleet, outgoing))
+    act(edit state, :swap(fleet, outgoing, incoming))
+  }
+
+  expect incoming_sets(state, none).map(set => set.tag) == tags[..100]
+  expect incoming_sets(state, tags[9]).map(set => set.tag) == tags[10..110]
+  expect incoming_sets(state, tags[99]).map(set => set.tag) == tags[100..]
+  expect incoming_sets(state, tags[149]).is_empty()
 }
