@@ -962,13 +962,19 @@ fn Mirror.restart(edit self, setup: Setup) {
 
 type Steps = List<Step> where it.size <= 24
 
-test "the server agrees with the model, through crashes and changes of layout" (plan: Steps) {
+test "the server agrees with the model, through crashes and changes of layout" (
+  starts_with_swaps: Bool,
+  plan: Steps,
+) {
   with_server(() => {
     start_with(Setup {})
     reconnect_all()
     expect sign_in("green") == "OK green"
     var mirror = Mirror {}
     for (device, request) in model.spring() { mirror.send(device, request) }
+    if starts_with_swaps {
+      for (device, request) in model.swaps() { mirror.send(device, request) }
+    }
 
     for step in plan {
       match step {
@@ -1074,9 +1080,23 @@ fn troubled_work(device: Str) -> List<Call> {
   calls
 }
 
+// The counters compete for T6 as an incoming set, and end swaps in each way while their outgoing
+// sets are being moved and fetched.
+fn swapping_work(device: Str) -> List<Call> {
+  if scanners.has(device) { return work_in_racks(device) }
+  requests = if device == "desk" {
+    ["SWAP ann T5 T6", "SWAP ann T3 T0", "CHECKIN ann T6", "CANCEL ann T3"]
+  } else {
+    ["SWAP ann T4 T6", "CHECKIN ann T1", "SWAPS", "RELEASE ann T6"]
+  }
+
+  var client = Client { device, connection: device }
+  requests.map(request => client.recorded(request))
+}
+
 // Has every device work at once in half-empty racks, and expects some serial order of their
-// requests to explain every reply, where each set is afterward, the histories of the two that they
-// compete for, and which slots are closed.
+// requests to explain every reply, where each set is afterward, the histories of the three that
+// they compete for, and which slots are closed.
 fn expect_serial_order(faults: [sim.FaultKind], work: concurrent fn(Str) -> List<Call>) {
   with_server(() => {
     start(settings() + ["--settle=0s"])
@@ -1095,7 +1115,7 @@ fn expect_serial_order(faults: [sim.FaultKind], work: concurrent fn(Str) -> List
 
     var auditor = Client { device: "desk", connection: "auditor" }
     afterward = List.filled_by(7, i => auditor.recorded("SHOW T{i}"))
-      + [4, 5].map(i => auditor.recorded("HISTORY T{i}"))
+      + [4, 5, 6].map(i => auditor.recorded("HISTORY T{i}"))
       + [auditor.recorded("CLOSED")]
     expect afterward.all(is_answered)
     calls.push(afterward)
@@ -1130,6 +1150,15 @@ test "closing slots and losing sets at the same time match some serial order" {
 test "closed slots and lost sets still do when the server crashes, or the power or disk fails" {
   set_time_limit(120s)
   expect_serial_order(sim.FaultKind.all, troubled_work)
+}
+
+test "swaps that start and end at the same time match some serial order" {
+  expect_serial_order([], swapping_work)
+}
+
+test "swaps are never half made or half ended when the server crashes, or the power or disk fails" {
+  set_time_limit(120s)
+  expect_serial_order(sim.FaultKind.all, swapping_work)
 }
 
 test "on a full disk, changes are refused and sets can still be found" {
