@@ -13,3 +13,7 @@ for sets in 60 125 400; do
 done
 "$script" 16 1 64 trouble
 "$script" 32 1 64 trouble
+for megabytes in 16 20 24 32; do
+  "$script" $megabytes 1 64 swaps
+  "$script" $megabytes 1 0 swaps
+done

@@ -4,6 +4,7 @@
 The test runner sets PROGRAM and PORT. Arguments, if any, are the limit in megabytes, the number of
 sets that each counter works on, and the least size of a device's name, which every event holds.
 With a fourth, `trouble`, it's closed slots and lost sets that fill the memory, which takes longer.
+With `swaps`, it's swaps.
 """
 import contextlib
 import itertools
@@ -72,6 +73,7 @@ class Lane:
         self.tags = [f"wanted{number}"] + self.stored
         self.changes = 0
         self.closed = 0
+        self.swaps = 0
         self.racks = range(1 + number, 100, len(LANES))  # the ones whose slots it closes
         for tag in self.tags:
             self.change(self.desk, f"CHECKIN ann {tag}")
@@ -124,6 +126,21 @@ class Lane:
         self.change(self.desk, f"CHECKIN ann {tag}")
         self.tags.append(tag)
 
+    def start_swap(self, outgoing, events):
+        tag = f"{self.tags[0]}-{len(self.tags)}"
+        self.change(self.desk, f"SWAP ann {outgoing} {tag}", events)
+        self.tags.append(tag)
+        self.swaps += 1
+
+    def swap_for_a_new_tag_and_release(self):
+        self.start_swap(self.tags[0], events=1)  # It's checked out already.
+        self.change(self.desk, f"RELEASE ann {self.tags[-1]}")
+        self.swaps -= 1
+
+    def check_in_another_and_swap_it(self):
+        self.check_in_another()
+        self.start_swap(self.tags[-1], events=2)
+
 
 def count_events(client, tag):
     count = 0
@@ -142,6 +159,8 @@ def expect_an_event_for_each_change(lanes):
     events = sum(count_events(client, tag) for lane in lanes for tag in lane.tags)
     assert events == sum(lane.changes for lane in lanes)
     assert client.ask("CLOSED") == ["OK", str(min(sum(lane.closed for lane in lanes), 100))]
+    client = Client("scanner", 0)  # The other has a page of labels left to read.
+    assert client.ask("SWAPS") == ["OK", str(min(sum(lane.swaps for lane in lanes), 100))]
 
 
 def expect_to_survive(kinds_of_work):
@@ -170,6 +189,9 @@ TROUBLE = [Lane.close_slots, Lane.lose_set_and_find_it]
 if sys.argv[4:] == ["trouble"]:
     expect_to_survive(TROUBLE)
     expect_to_survive([Lane.check_in_another] + TROUBLE)
+elif sys.argv[4:] == ["swaps"]:
+    expect_to_survive([Lane.swap_for_a_new_tag_and_release] + REPEATS)
+    expect_to_survive([Lane.check_in_another_and_swap_it] + REPEATS)
 else:
     expect_to_survive(REPEATS + [Lane.check_in_another] + TROUBLE)  # long histories
     expect_to_survive([Lane.check_in_another] + REPEATS + TROUBLE)  # many sets

@@ -32,6 +32,11 @@ def owner(tag):
     return f"owner-of-{tag}"[:64]
 
 
+def other_set(tag):
+    """The last letter of a tag is too far in to change its owner."""
+    return tag[:-1] + "w"
+
+
 def start_server():
     env = dict(os.environ)
     env["COUNTER_TOKENS"] = ",".join(f"{name}:{token(name)}" for name in COUNTERS)
@@ -163,6 +168,37 @@ def find_sets_and_open_every_slot(pool, labels, lost):
     assert list_closed() == []
 
 
+def start_swaps(device, tags):
+    client = Client(device)
+    for tag in tags:
+        assert client.ask(f"SWAP {owner(tag)} {tag} {other_set(tag)}")[:2] == ["OK", "wanted"]
+
+
+def list_swaps():
+    client, sets = Client(COUNTERS[0]), []
+    while size := int(client.ask(f"SWAPS {sets[-1][0] if sets else ''}")[1]):
+        sets += [client.stream.readline().split() for _ in range(size)]
+    return sets
+
+
+def swap_sets(pool, tags, swapping):
+    """Starts a swap of every set, calls off all but some, and fetches those."""
+    wait_for(share(pool, start_swaps, tags))
+    assert list_swaps() == sorted([other_set(tag), owner(tag), "expected", tag] for tag in tags)
+
+    staying = sorted(set(tags) - set(swapping))
+    wait_for(share(pool, tell, [f"RELEASE {owner(tag)} {other_set(tag)}" for tag in staying[::2]]))
+    wait_for(share(pool, tell, [f"CANCEL {owner(tag)} {tag}" for tag in staying]))
+    wait_for([pool.submit(work, name, lambda: True) for name in SCANNERS])
+
+
+def expect_slots_to_wait(swapping, label_of):
+    reserved = [[other_set(tag), owner(tag), "reserved", label_of[tag]] for tag in swapping]
+    assert list_swaps() == sorted(reserved)
+    assert Client(COUNTERS[0]).ask("CHECKIN ann one-more") == ["ERR", "full"]
+    assert Client(SCANNERS[0]).ask("NEXT") == ["ERR", "no_work"]
+
+
 def main():
     tags = [f"T{i}-".ljust(64, "x") for i in range(RACKS * LEVELS * POSITIONS)]
     leaving = random.Random(1).sample(tags, min(len(tags) * 3 // 4, 5000))
@@ -202,6 +238,18 @@ def main():
                 server = start_server()
                 expect_nothing_to_be_given_out(labels, lost)
             find_sets_and_open_every_slot(pool, labels, lost)
+            expect_server_to_match_shelves()
+
+            wait_for(share(pool, check_in, leaving + list(lost)))  # The racks are full again.
+            label_of = {tag: label for label, tag in shelves.items()}
+            swap_sets(pool, tags, leaving)
+            for stop in [subprocess.Popen.kill, subprocess.Popen.terminate]:
+                stop(server)
+                server.wait(30)
+                server = start_server()
+                expect_slots_to_wait(leaving, label_of)
+            wait_for(share(pool, check_in, [other_set(tag) for tag in leaving]))
+            assert all(shelves[label_of[tag]] == other_set(tag) for tag in leaving)
             expect_server_to_match_shelves()
         finally:
             server.kill()
