@@ -67,14 +67,14 @@ These hold for the server's records, whatever commands it runs.
 
 **Slots**
 - Each stored set has one slot, and no two sets have the same one. A move's target is in a lower rack, and until the move ends, no other set is in it or is being moved there.
-- A set enters the racks only by its own check-in, which gets the lowest free slot. That's refused only if the tag is another customer's, the set is stored already, or no slot is free.
+- A set enters the racks only by its own check-in, which gets the lowest free slot, counting its own reserved one unless that's closed. That's refused only if the tag is another customer's, the set is stored already, or there's no such slot.
 - A set changes slot only by a scan at its move's target. It leaves only by a scan at its own slot, after its check-out.
-- New settings change no set, and are refused just when they'd take away a slot that a set is in or is being moved to.
+- New settings change no set or swap, and are refused just when they'd take away a slot that a set is in, is being moved to or has reserved.
 - Every slot's label reads back as that slot, and nothing else does.
 
 **Closed slots**
 - A closed slot isn't free. No check-in, and no move that starts, is given one.
-- Any slot in the layout can be closed or opened, and that changes no other slot, and no set, job or history. Nothing else closes or opens a slot, not even new settings that take it away.
+- Any slot in the layout can be closed or opened, and that changes no other slot, and no set, job, swap or history. Nothing else closes or opens a slot, not even new settings that take it away.
 
 **Check-outs and jobs**
 - A stored set can be checked out once, in its owner's name and no other, even during a move. The check-out stands until the set is fetched or it's canceled in that name, which works unless the set is being fetched.
@@ -88,10 +88,17 @@ These hold for the server's records, whatever commands it runs.
 - No worker is sent for a lost set, its slot goes to no other set, and it holds up no other fetch or move.
 - It stays lost until a `FOUND` at its own slot, which is always accepted, and starts its settling time.
 
+**Swaps**
+- A swap starts only by `SWAP`, which is accepted just when OUT is the customer's and stored, IN is new or theirs and away, and neither is in a swap. OUT is then checked out, and keeps any place in line that it had. IN is the customer's, and expected.
+- The step that ends OUT's fetch reserves the slot that it was in for IN. Nothing else reserves a slot.
+- A reserved slot holds no set, and no other set is put in it, is sent there or has it reserved.
+- A set whose reserved slot is open is never refused at its owner's check-in.
+- A swap ends just when IN is checked in or released, or OUT's check-out is canceled, so it never lapses. Only the last of those changes OUT. `RELEASE` is accepted just when it names a swap's IN and its owner.
+
 **History and look-ups**
-- A request changes one set at most, and a refused one changes nothing. A set never changes owner, and its history is only added to.
-- Each change to a set adds exactly one event, with what happened, the slot, and the request's device and time. Nothing else adds one.
-- `SHOW` finds any set that was ever checked in. `SLOT` finds the set that's in a slot or is being moved there, says `empty` just when it's free, and says `closed` just when it's closed, in the layout and has no set. They and `SETS` give each set's own owner and place, and `SETS` lists nobody else's. `CLOSED` lists only closed slots that are in the layout.
+- A request changes one set at most, or else the two of one swap, and a refused one changes nothing. A set never changes owner, and its history is only added to.
+- Each change to a set adds exactly one event, with what happened, the slot, and the request's device and time. Nothing else adds one. The start and the end of a swap count as changes to IN, and to OUT only if they check it out or cancel that.
+- `SHOW` finds any set that was ever checked in or expected. `SLOT` finds the set that's in a slot, is being moved there or has it reserved, says `empty` just when it's free, and says `closed` just when it's closed, in the layout and has no set. They, `SETS` and `SWAPS` give each set's own owner, place and swap. `SETS` lists nobody else's sets, `SWAPS` only incoming ones, and `CLOSED` only closed slots that are in the layout.
 
 **Access**
 - A connection can't look anything up or change anything until the server library has accepted its token, from its role's list. Each change is then made in that token's name, and only if it's that role's work.
@@ -103,14 +110,14 @@ These hold for the server's records, whatever commands it runs.
 - They're about the records, and can't know that a worker put a set where the scan says.
 
 ## What's checked at run time
-- When a snapshot is loaded, it's checked against the rules on slots, on one job for each scanner and on no job for a lost set.
+- When a snapshot is loaded, it's checked against the rules on slots and swaps, on one job for each scanner and on no job for a lost set.
 - The counters of jobs and turns are checked for overflow, and a device's name is checked again when it signs in.
 
 ## What's only tested
-- That simultaneous requests match some serial order, that confirmed changes survive crashes, power failures and a bad disk, and that a snapshot brings back the hotel that was saved, with its closed slots and lost sets, or the one that an earlier build saved.
+- That simultaneous requests match some serial order, that confirmed changes survive crashes, power failures and a bad disk, and that a snapshot brings back the hotel that was saved, with its closed slots, lost sets and swaps, or the one that an earlier build saved.
 - The reading of requests, the wording of replies and refusals, and that compaction finishes.
-- That `SETS` and `CLOSED` leave nothing out, that `HISTORY` and `LAYOUT` report what's recorded, and the order and pages of listings.
+- That `SETS`, `SWAPS` and `CLOSED` leave nothing out, that `HISTORY` and `LAYOUT` report what's recorded, and the order and pages of listings.
 - That a right token signs in and may do its role's work, that guessing is throttled, and that no token reaches a reply, the log or the disk.
-- `ERR down` and `ERR unsure`, that check-ins are the first to be refused when memory is short, and that look-ups go on when it's full.
+- `ERR down` and `ERR unsure`, that check-ins and `SWAP` are the first to be refused when memory is short, and that look-ups go on when it's full.
 
-Generated requests, clock changes and restarts with other layouts run against both the rules and the whole server, and the replies are compared with a plain model's, in src/model.tests. test/run.py plays a busy spring against the built server, and slow/largest.sh does so with all 88,209 slots. Both go on to close every slot and lose sets. test/memory.py fills its memory and restarts it, and slow/memory.sh does so for hotels of many shapes.
+Generated requests, clock changes and restarts with other layouts run against both the rules and the whole server, and the replies are compared with a plain model's, in src/model.tests. test/run.py plays a busy spring against the built server, and slow/largest.sh does so with all 88,209 slots. Both go on to close every slot, lose sets, and start a swap of every set in full racks. test/memory.py fills its memory and restarts it, and slow/memory.sh does so for hotels of many shapes.

@@ -101,12 +101,16 @@ pub fn Hotel.execute(edit self, command: Command) -> Answer fails Refusal {
   // A set never changes owner, and its history is only added to.
   claim @keeps_records(before)
 
-  // An action changes only the set that it names, or that its answer sends the scanner to. Each
-  // change adds its one event to that set's history.
+  // An action changes only the set that it names, or that its answer sends the scanner to, and the
+  // incoming set of that one's swap. Each change adds its one event to that set's history.
   claim if succeeds and command is :act(stamp, action) and action is not :set_closed(_, _) {
     subject(action, result) is some(tag)
-      and @changes_only(before, tag)
+      and @changes_only(before, tag, before.partner(action))
       and @records_change(before, stamp, tag)
+  }
+
+  claim if succeeds and command is :act(stamp, action) and before.partner(action) is some(tag) {
+    before.stay(tag) is none and @stay(tag) is none and @records_change(before, stamp, tag)
   }
 
   // Any slot in the layout can be closed or opened, which changes no other slot and no set. Nothing
@@ -119,6 +123,7 @@ pub fn Hotel.execute(edit self, command: Command) -> Answer fails Refusal {
       })
       and identical(@records, before.records)
       and identical(@warehouse.stays, before.warehouse.stays)
+      and identical(@warehouse.swaps, before.warehouse.swaps)
   } else {
     identical(@warehouse.closed, before.warehouse.closed)
   }
@@ -133,6 +138,7 @@ pub fn Hotel.execute(edit self, command: Command) -> Answer fails Refusal {
   claim if command is :configure(settings) {
     identical(@records, before.records)
       and identical(@warehouse.stays, before.warehouse.stays)
+      and identical(@warehouse.swaps, before.warehouse.swaps)
       and succeeds == before.warehouse.fits(settings.layout)
       and (fails or @settings() == settings)
   } else {
@@ -143,13 +149,13 @@ pub fn Hotel.execute(edit self, command: Command) -> Answer fails Refusal {
   claim if fails and command is :act(_, :check_in(customer, tag)) {
     (before.owner(tag) is some(owner) and owner != customer)
       or before.stay(tag) is not none
-      or every slot: Slot { not before.warehouse.is_free(slot) }
+      or every slot: Slot { not before.warehouse.is_free_for(tag, slot) }
   }
 
-  // It's told the lowest slot that was free, which now holds the customer's set.
+  // It's told the lowest slot that was free for it, which now holds the customer's set.
   claim if succeeds and command is :act(stamp, :check_in(customer, tag)) {
     result is :put_in(slot)
-      and before.warehouse.is_lowest_free(slot)
+      and before.warehouse.is_lowest_free_for(tag, slot)
       and @is_put_down(tag, slot, stamp.at)
       and @owner(tag) == customer
   }
@@ -171,14 +177,16 @@ pub fn Hotel.execute(edit self, command: Command) -> Answer fails Refusal {
   }
 
   // The counter is told where the set is, and where it's going if it's being moved.
-  claim if succeeds and command is :act(_, :check_out(_, tag)) {
+  claim if succeeds and command is :act(_, :check_out(_, tag) | :swap(_, tag, _)) {
     result is :requested(stay) and stay == @stay(tag)
   }
 
-  // Nothing else makes a set wanted.
+  // Only that or a swap makes a set wanted.
   claim every tag, _ in @warehouse.stays {
     if @is_wanted(tag) and not before.is_wanted(tag) {
-      command is :act(_, :check_out(customer, named)) and named == tag and @owner(tag) == customer
+      command is :act(_, :check_out(customer, named) | :swap(customer, named, _))
+        and named == tag
+        and @owner(tag) == customer
     }
   }
 
@@ -251,7 +259,10 @@ pub fn Hotel.execute(edit self, command: Command) -> Answer fails Refusal {
   }
 
   // Only a scanner that asks is given a job, and only a scan starts the settling time again.
-  claim if command is :act(_, :check_out(_, tag) | :cancel(_, tag)) { @job(tag) == before.job(tag) }
+  claim if command is :act(_, :check_out(_, tag) | :cancel(_, tag) | :swap(_, tag, _)) {
+    @job(tag) == before.job(tag)
+  }
+
   claim every tag, was in before.warehouse.stays {
     if @stay(tag) is some(now) and now.put_down_at != was.put_down_at {
       command is :act(_, :finish(_) | :leave(_) | :report_found(_, _))
@@ -314,7 +325,9 @@ pub fn Hotel.execute(edit self, command: Command) -> Answer fails Refusal {
 
   // A check-out goes to the end of the line, as does a fetch that's left. No other turn changes.
   claim if succeeds and command is :act(_, action) and subject(action, result) is some(tag) {
-    if action is :check_out(_, _) or (action is :leave(_) and before.job(tag)?.task == :fetch) {
+    if action is :check_out(_, _)
+        or (action is :swap(_, _, _) and not before.is_wanted(tag))
+        or (action is :leave(_) and before.job(tag)?.task == :fetch) {
       @warehouse.is_last_in_line(tag)
     } else {
       not @is_wanted(tag) or @stay(tag)?.turn == before.stay(tag)?.turn
@@ -331,6 +344,59 @@ pub fn Hotel.execute(edit self, command: Command) -> Answer fails Refusal {
       and told.job.scanner == stamp.by
   }
 
+  // A customer can swap a stored set for a new one or for one of theirs that's away, unless either
+  // is in a swap already. The first is then checked out, and the second is expected.
+  claim if command is :act(_, :swap(customer, outgoing, incoming)) {
+    succeeds
+        == (before.owner(outgoing) == customer
+          and before.stay(outgoing) is not none
+          and (before.owner(incoming) is none or before.owner(incoming) == customer)
+          and before.stay(incoming) is none
+          and before.swap_of(incoming) is none
+          and every _, swap in before.warehouse.swaps { swap != :expected(outgoing) })
+      and (fails
+        or (@is_wanted(outgoing)
+          and @swap_of(incoming) == :expected(outgoing)
+          and @owner(incoming) == customer))
+  }
+
+  // Nothing else starts a swap.
+  claim every tag, _ in @warehouse.swaps {
+    if before.swap_of(tag) is none { command is :act(_, :swap(_, _, named)) and named == tag }
+  }
+
+  // The owner of an incoming set can always release it.
+  claim if command is :act(_, :release(customer, tag)) {
+    succeeds == (before.owner(tag) == customer and before.swap_of(tag) is not none)
+  }
+
+  // A swap ends just when its incoming set is checked in or released, or its outgoing one's
+  // check-out is canceled. Until then it changes only in the step that fetches the outgoing set,
+  // which reserves the slot that that was in.
+  claim every tag, was in before.warehouse.swaps {
+    if succeeds and command is :act(_, action) and ends_swap(action, tag, was) {
+      @swap_of(tag) is none
+    } else if was is :expected(outgoing) and @stay(outgoing) is none {
+      before.stay(outgoing) is some(fetched) and @swap_of(tag) == :reserved(fetched.slot)
+    } else {
+      @swap_of(tag) == was
+    }
+  }
+
+  // No other set is put in a reserved slot or is sent there.
+  claim every tag, was in before.warehouse.swaps {
+    if was is :reserved(slot) {
+      every other, stay in @warehouse.stays {
+        other == tag or (stay.slot != slot and stay.target() != slot)
+      }
+    }
+  }
+
+  // A customer whose reserved slot is open is never turned away.
+  claim if command is :act(_, :check_in(customer, tag)) and before.owner(tag) == customer {
+    if before.swap_of(tag) is some(:reserved(slot)) and not before.is_closed(slot) { succeeds }
+  }
+
   match command {
     :act(stamp, action) => @act(stamp, action)
     :configure(settings) => {
@@ -345,6 +411,7 @@ spec fn Hotel.owner(self, tag: Tag) -> Customer? { @records.get(tag)?.owner }
 spec fn Hotel.event_count(self, tag: Tag) -> Int { @records.get(tag)?.history.size else 0 }
 spec fn Hotel.stay(self, tag: Tag) -> Stay? { @warehouse.stays.get(tag) }
 spec fn Hotel.job(self, tag: Tag) -> Job? { @stay(tag)?.job }
+spec fn Hotel.swap_of(self, tag: Tag) -> Swap? { @warehouse.swaps.get(tag) }
 spec fn Hotel.is_wanted(self, tag: Tag) -> Bool { @stay(tag)?.turn is not none }
 spec fn Hotel.is_lost(self, tag: Tag) -> Bool { @stay(tag) is some(stay) and stay.is_lost }
 spec fn Hotel.is_closed(self, slot: Slot) -> Bool { @warehouse.closed.has(slot) }
@@ -378,6 +445,24 @@ spec fn subject(action: Action, answer: Answer) -> Tag? {
   }
 }
 
+// Returns the incoming set that an action may change along with its subject.
+spec fn Hotel.partner(self, action: Action) -> Tag? {
+  match action {
+    :swap(_, _, incoming) => incoming
+    :cancel(_, tag) => @warehouse.replacements.get(tag)
+    :finish(scan) => @warehouse.replacements.get(scan.tag)
+    else => none
+  }
+}
+
+spec fn ends_swap(action: Action, incoming: Tag, swap: Swap) -> Bool {
+  match action {
+    :check_in(_, tag) | :release(_, tag) => tag == incoming
+    :cancel(_, tag) => swap == :expected(tag)
+    else => false
+  }
+}
+
 spec fn Hotel.keeps_records(self, before: Hotel) -> Bool {
   every tag, was in before.records {
     @records.get(tag) is some(now)
@@ -386,21 +471,31 @@ spec fn Hotel.keeps_records(self, before: Hotel) -> Bool {
   }
 }
 
-spec fn Hotel.changes_only(self, before: Hotel, tag: Tag) -> Bool {
+spec fn Hotel.changes_only(self, before: Hotel, tag: Tag, partner: Tag?) -> Bool {
   every other: Tag {
     other == tag
+      or other == partner
       or (identical(@records.get(other), before.records.get(other))
-        and identical(@stay(other), before.stay(other)))
+        and identical(@stay(other), before.stay(other))
+        and @swap_of(other) == before.swap_of(other))
   }
 }
 
 // Whether the set's history has one more event if the set has changed, and no more if it hasn't.
 // That event has to say what happened, where, when and at whose request.
 spec fn Hotel.records_change(self, before: Hotel, stamp: Stamp, tag: Tag) -> Bool {
-  if @stay(tag) == before.stay(tag) { return @event_count(tag) == before.event_count(tag) }
+  has_same_stay = @stay(tag) == before.stay(tag)
+  if has_same_stay and @swap_of(tag) == before.swap_of(tag) {
+    return @event_count(tag) == before.event_count(tag)
+  }
+
   @event_count(tag) == before.event_count(tag) + 1
     and @records.get(tag)?.history.last() is some(event)
-    and describes(event, before.stay(tag), @stay(tag))
+    and (if has_same_stay {
+      before.describes_swap(event, before.swap_of(tag), @swap_of(tag))
+    } else {
+      describes(event, before.stay(tag), @stay(tag))
+    })
     and event.by == stamp.by
     and event.at == stamp.at
 }
@@ -424,15 +519,35 @@ spec fn describes(event: Event, before: Stay?, after: Stay?) -> Bool {
   }
 }
 
+// The same for a change to an incoming set's swap.
+spec fn Hotel.describes_swap(self, event: Event, before: Swap?, after: Swap?) -> Bool {
+  was = before
+    else return event.kind == :expected and after is some(begun) and @is_at(begun, event.slot)
+  now = after else return event.kind == :released and @is_at(was, event.slot)
+  event.kind == :reserved and was is :expected(_) and now == :reserved(event.slot)
+}
+
+spec fn Hotel.is_at(self, swap: Swap, slot: Slot) -> Bool {
+  match swap {
+    :expected(outgoing) => @stay(outgoing)?.slot == slot
+    :reserved(reserved) => reserved == slot
+  }
+}
+
 fn Hotel.act(edit self, stamp: Stamp, action: Action) -> Answer {
   // `execute` claims these too. Proving them here first keeps its search short.
   claim @keeps_records(old self)
   claim if succeeds and action is not :set_closed(_, _) {
-    subject(action, result) is some(tag) and @changes_only(old self, tag)
+    subject(action, result) is some(tag)
+      and @changes_only(old self, tag, (old self).partner(action))
   }
 
   claim if succeeds and action is not :set_closed(_, _) {
     subject(action, result) is some(tag) and @records_change(old self, stamp, tag)
+  }
+
+  claim if succeeds and (old self).partner(action) is some(tag) {
+    @records_change(old self, stamp, tag)
   }
 
   match action {

@@ -31,7 +31,7 @@ pub type Report =
   | refused(Refusal)
 
 pub fn look_up(state: Hotel, query: Query) -> Report {
-  // A set is found by its tag, if it was ever checked in.
+  // A set is found by its tag, if it was ever checked in or expected.
   claim if query is :show(tag) {
     if state.records.has(tag) {
       result is :set(found) and found.tag == tag
@@ -40,15 +40,17 @@ pub fn look_up(state: Hotel, query: Query) -> Report {
     }
   }
 
-  // A slot shows the set that's in it or is being moved there, and is only called empty if it's
-  // free.
+  // A slot shows the set that's in it, is being moved there or has it reserved, and is only called
+  // empty if it's free.
   claim if query is :slot(slot) {
     (result is :empty_slot) == state.warehouse.is_free(slot)
-      and (result is :set(_)) == (any _, stay in state.warehouse.stays { is_at(stay, slot) })
+      and (result is :set(_))
+        == ((any _, stay in state.warehouse.stays { is_at(stay, slot) })
+          or any _, swap in state.warehouse.swaps { swap == :reserved(slot) })
   }
 
   claim if query is :slot(slot) and result is :set(found) {
-    found.stay is some(stay) and is_at(stay, slot)
+    (found.stay is some(stay) and is_at(stay, slot)) or found.swap == :reserved(slot)
   }
 
   // Any other slot in the layout is called closed, and only if it is.
@@ -66,6 +68,12 @@ pub fn look_up(state: Hotel, query: Query) -> Report {
   claim if query is :sets(customer, _) {
     result is :sets(page)
       and every found in page { is_true(state, found) and found.owner == customer }
+  }
+
+  // Only incoming sets are listed as swaps.
+  claim if query is :swaps(_) {
+    result is :sets(page)
+      and every found in page { is_true(state, found) and found.swap is not none }
   }
 
   match query {
@@ -96,6 +104,7 @@ spec fn is_listed(racks: Warehouse, slot: Slot, after: Slot?) -> Bool {
 spec fn is_true(state: Hotel, found: Summary) -> Bool {
   state.records.get(found.tag)?.owner == found.owner
     and state.warehouse.stays.get(found.tag) == found.stay
+    and state.warehouse.swaps.get(found.tag) == found.swap
 }
 
 fn show(state: Hotel, tag: Tag) -> Report {
@@ -124,6 +133,8 @@ fn sets_of(state: Hotel, customer: Customer, after: Tag?) -> List<Summary> {
 // Returns a page of the swaps' incoming sets, in the order of their tags. There may be one for
 // every slot, so this keeps only a page of tags at a time, and still works when the memory is full.
 fn incoming_sets(state: Hotel, after: Tag?) -> List<Summary> {
+  claim every found in result { is_true(state, found) and found.swap is not none }
+
   var tags = List<Tag>()
   for tag, _ in state.warehouse.swaps {
     if after is some(last) and tag <= last { continue }

@@ -29,7 +29,11 @@ pub fn handle_connection(edit connection: listener.Connection, keyring: Keyring)
       and stamp.by == signed_in.device
       and (action is :set_closed(_, _)
         or (signed_in.role is :counter)
-          == (action is :check_in(_, _) | :check_out(_, _) | :cancel(_, _)))
+          == (action is :check_in(_, _)
+            | :check_out(_, _)
+            | :cancel(_, _)
+            | :swap(_, _, _)
+            | :release(_, _)))
   }
 
   claim never uses engine.Engine except [engine.execute, engine.look_up]

@@ -120,14 +120,25 @@ pub proof fn sets_never_share_a_slot(racks: Warehouse, one: Tag, other: Tag) {
   }
 }
 
+pub proof fn a_reserved_slot_is_empty(racks: Warehouse, tag: Tag, slot: Slot) {
+  require racks.swaps.get(tag) == :reserved(slot)
+
+  claim racks.layout.has(slot) and not racks.is_free(slot)
+  claim every _, stay in racks.stays { stay.slot != slot and stay.job?.task != :move(slot) }
+  claim every other, swap in racks.swaps { other == tag or swap != :reserved(slot) }
+}
+
 pub Warehouse is Bytes
 
 pub fn Warehouse.new(layout: Layout) -> Warehouse { Warehouse { layout } }
 
 pub spec fn Warehouse.fits(self, layout: Layout) -> Bool {
-  every _, stay in @stays {
+  (every _, stay in @stays {
     layout.has(stay.slot) and if stay.target() is some(to) { layout.has(to) }
-  }
+  })
+    and every _, swap in @swaps {
+      if swap is :reserved(slot) { layout.has(slot) }
+    }
 }
 
 // Fails if the new layout lacks a slot that a set is in, is being moved to or has reserved.
@@ -153,14 +164,24 @@ pub fn Warehouse.is_free(self, slot: Slot) -> Bool {
     and slot.level <= @layout.levels
     and slot.position <= @layout.positions
   spec is_unused = every _, stay in @stays { stay.slot != slot and stay.job?.task != :move(slot) }
+  spec is_reserved = any _, swap in @swaps { swap == :reserved(slot) }
 
-  claim result == (exists and is_unused and not @closed.has(slot))
+  claim result == (exists and is_unused and not is_reserved and not @closed.has(slot))
 
   @layout.has(slot) and not @holders.has(slot) and not @closed.has(slot)
 }
 
 pub spec fn Warehouse.is_lowest_free(self, slot: Slot) -> Bool {
   @is_free(slot) and every other: Slot { slot <= other or not @is_free(other) }
+}
+
+// Whether a check-in of this set may be given the slot.
+pub spec fn Warehouse.is_free_for(self, tag: Tag, slot: Slot) -> Bool {
+  @is_free(slot) or (@swaps.get(tag) == :reserved(slot) and not @closed.has(slot))
+}
+
+pub spec fn Warehouse.is_lowest_free_for(self, tag: Tag, slot: Slot) -> Bool {
+  @is_free_for(tag, slot) and every other: Slot { slot <= other or not @is_free_for(tag, other) }
 }
 
 pub fn Warehouse.lowest_free_slot(self) -> Slot? {
