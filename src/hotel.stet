@@ -547,7 +547,7 @@ fn Hotel.act(edit self, stamp: Stamp, action: Action) -> Answer {
   }
 
   claim if succeeds and (old self).partner(action) is some(tag) {
-    @records_change(old self, stamp, tag)
+    (old self).stay(tag) is none and @stay(tag) is none and @records_change(old self, stamp, tag)
   }
 
   match action {
