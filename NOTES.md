@@ -1,7 +1,7 @@
 # Notes
 
 ## Open questions
-None.
+- **What should `PUTBACK` do when the set can't have its old slot?** The ticket doesn't say. By then the slot may hold another set, be a move's target, be reserved for another customer, be closed or be outside the layout, and the rules below forbid putting a set there. For now the set gets the slot that `CHECKIN` would give it, or `ERR full`. So staff have to compare the reply's label with the chalked one. The other choice is a refusal of its own, which is harder to overlook but takes a second request.
 
 ## What must always hold
 1. Two sets never share a slot, and each stored set is in exactly one.
@@ -10,12 +10,14 @@ None.
 4. A slot's label and its rack, level and position convert back and forth without loss.
 5. Nothing that the server confirmed is lost in a restart, and a set's history is never rewritten.
 6. Clients that act at the same time get the answers that they'd get by taking turns.
-7. No check-in, and no move that starts, is ever given a closed slot.
+7. No check-in or put-back, and no move that starts, is ever given a closed slot.
 8. No worker is sent for a lost set, and its slot goes to no other set.
 9. Closed slots and lost sets survive a restart or a crash, and data that an earlier build saved still opens.
 10. A reserved slot holds no set, and goes to no set but the one that it's reserved for.
-11. A set whose reserved slot is open never gets `ERR full` at its check-in.
+11. A set whose reserved slot is open never gets `ERR full` at its check-in or put-back.
 12. Swaps survive a restart or a crash, and are never half made or half ended.
+13. A set that's put back is in the slot whose label the counter was told.
+14. A put-back and its release happen together or not at all, even in a crash.
 
 ## Other rules
 - The counter shelves a set that it checks in, and the set counts as being in its slot at once. So a check-out straight afterward can send a worker to a slot that the set hasn't reached.
@@ -38,8 +40,10 @@ None.
 - The slot that OUT is fetched from is reserved for IN, even if it's closed. OUT is then in no swap.
 - IN gains `expected` at OUT's slot, `reserved` in the name of the scanner that fetched OUT, and `released` at its reserved slot or else at OUT's. Its check-in adds only `checked_in`.
 - IN counts as away for `CHECKOUT`, `CANCEL` and a `SWAP` that names it as OUT.
-- A swap ends only by IN's check-in, by `RELEASE`, or by an accepted `CANCEL` of OUT, which releases IN. The first two leave OUT's check-out standing. After `ERR full` the swap goes on.
+- A swap ends only by IN's check-in or put-back, by `RELEASE`, by a put-back that releases IN, or by an accepted `CANCEL` of OUT, which does too. All but the last leave OUT's check-out standing. After `ERR full` the swap goes on.
 - The tag after `SWAPS` only says where the page starts, so it needn't be known or in a swap.
+- `PUTBACK` is a check-in at the slot that the set was last fetched from, however long ago, and even if a lower one is free. It's refused, in order, with `missing`, `not_yours`, `stored`, `not_fetched` and `full`. Nothing keeps the slot for it, so compaction may fill one that isn't reserved straight after the fetch.
+- If a put-back's old slot is reserved for another of the customer's sets, that set is released, whichever swap reserved it. That's so even if the slot is closed and the set goes elsewhere, but not after `ERR full`. Another customer's set is never released.
 - Devices may share a name or a token. Two scanners with one name are given the same job, and a token that's in both lists works in both roles.
 - The shop's network is trusted, so tokens cross it unencrypted, and a short one only gets a warning.
 - Tags and customers are compared exactly, so `ann` and `Ann` are different customers.
@@ -47,4 +51,4 @@ None.
 - A public address that has sent 30 wrong tokens gets `ERR throttled`, and one more try every 2 seconds. A token of 16 bytes or more is always checked, and local and private addresses aren't limited.
 - While a change is waiting for a disk that's failing, look-ups get `ERR down` too.
 - All history is kept, and no device has a quota. So a faulty one that keeps repeating a change can stop all changes until the memory limit is raised.
-- Check-ins and `SWAP`, which can add a set, get `ERR down` once 70% of the memory limit is in use, even if a slot is reserved. All other changes and `NEXT` do from 1 MB short of 80%. Look-ups go on.
+- Check-ins, put-backs and `SWAP` get `ERR down` once 70% of the memory limit is in use, even if a slot is reserved. All other changes and `NEXT` do from 1 MB short of 80%. Look-ups go on.
