@@ -51,7 +51,7 @@ pub fn Keyring.sign_in(self, socket: net.Conn, role: Role, token: Str) -> Caller
 pub fn Caller.may_do(self, action: Action) -> Bool {
   match action {
     :check_in(_, _) | :check_out(_, _) | :cancel(_, _) => @role is :counter
-    :swap(_, _, _) | :release(_, _) => @role is :counter
+    :swap(_, _, _) | :release(_, _) | :put_back(_, _) => @role is :counter
     :next_job | :finish(_) | :leave(_) | :take_over(_) => @role is :scanner
     :report_lost(_) | :report_found(_, _) => @role is :scanner
     :set_closed(_, _) => true

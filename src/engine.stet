@@ -33,7 +33,9 @@ pub fn run(folder: Path, settings: Settings, serve: concurrent fn() fails error.
 }
 
 // When memory runs short, these are refused first, so that what's left goes to handing sets back.
-fn may_add_a_set(command: Command) -> Bool { command is :act(_, :check_in(_, _) | :swap(_, _, _)) }
+fn may_add_a_set(command: Command) -> Bool {
+  command is :act(_, :check_in(_, _) | :put_back(_, _) | :swap(_, _, _))
+}
 
 // Writes only if the settings have changed, so that the server can still start on a full disk.
 fn configure(settings: Settings) {

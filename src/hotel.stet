@@ -15,6 +15,10 @@ import ./warehouse { Job, Scan, Stay, Swap, Warehouse }
 // What's kept about a set, even while it's on its owner's car.
 pub data Record { owner: Customer, history: List<Event> = [] }
 
+fn Record.last_fetched_from(self) -> Slot? {
+  @history.last_where(event => event.kind is :fetched)?.slot
+}
+
 // `slot` is where the set was once this had happened, or for :fetched, where it was taken from. For
 // a set that's lost, it's where the set should be. For a swap's incoming set, it's the slot that's
 // reserved, or until then the outgoing set's.
@@ -68,6 +72,7 @@ pub type Action =
   | set_closed(Slot, is_closed: Bool)
   | swap(customer: Customer, outgoing: Tag, incoming: Tag)
   | release(customer: Customer, incoming: Tag)
+  | put_back(customer: Customer, tag: Tag)
 
 // Who asked for an action, and when.
 pub data Stamp { by: Device, at: Moment }
@@ -438,7 +443,7 @@ spec fn subject(action: Action, answer: Answer) -> Tag? {
   match action {
     :check_in(_, tag) | :check_out(_, tag) | :cancel(_, tag) | :take_over(tag) => tag
     :finish(scan) | :leave(scan) | :report_lost(scan) => scan.tag
-    :report_found(tag, _) | :release(_, tag) => tag
+    :report_found(tag, _) | :release(_, tag) | :put_back(_, tag) => tag
     :swap(_, outgoing, _) => outgoing
     :next_job => if answer is :go(told) { told.tag } else { none }
     :set_closed(_, _) => none
@@ -552,6 +557,7 @@ fn Hotel.act(edit self, stamp: Stamp, action: Action) -> Answer {
 
   match action {
     :check_in(customer, tag) => :put_in(@check_in(stamp, customer, tag))
+    :put_back(customer, tag) => :put_in(@put_back(stamp, customer, tag))
     :check_out(customer, tag) => :requested(@check_out(stamp, customer, tag))
     :cancel(customer, tag) => {
       @cancel(stamp, customer, tag)
@@ -607,6 +613,15 @@ fn Hotel.check_in(edit self, stamp: Stamp, customer: Customer, tag: Tag) -> Slot
   @check_new_or_own(customer, tag)
   slot = @warehouse.store(tag, stamp.at)
   if not @records.has(tag) { @records[tag] = Record { owner: customer } }
+  @record(stamp, tag, :checked_in, slot)
+  slot
+}
+
+fn Hotel.put_back(edit self, stamp: Stamp, customer: Customer, tag: Tag) -> Slot {
+  @check_owner(customer, tag)
+  if @warehouse.stays.has(tag) { fail Refusal.stored }
+  old_slot = @records[tag].last_fetched_from() else fail Refusal.not_fetched
+  slot = @warehouse.put_back(tag, old_slot, stamp.at)
   @record(stamp, tag, :checked_in, slot)
   slot
 }

@@ -166,6 +166,12 @@ test "the bytes that earlier builds saved come back as the same hotel" {
   expect from_whole == hotel_with_jobs()
 }
 
+test "a set that an earlier build fetched can be put back" {
+  var loaded = from_rows(old_rows)
+  expect respond(edit loaded, "red", "LEAVE 2 C R03-L1-P01", Moment.epoch()) == "OK"
+  expect respond(edit loaded, "desk", "PUTBACK ann A", Moment.epoch()) == "OK R01-L1-P01"
+}
+
 // What the last build that had no swaps saved of the hotel in the test below.
 const rows_before_swaps = """
   w+gwgv0RPrYAg60XHiKj1gEDAgEB,wyTBgdjzQUGB2PNDYW5uheQ3MUOveyu6CPKDyTNEfEXdAQEBAQEA4A==,wlzxgdjzQU
@@ -243,6 +249,7 @@ test "no line makes the hotel panic" (line: Text) {
     "SWAP ann T1 ",
     "RELEASE ann ",
     "SWAPS ",
+    "PUTBACK ann ",
   )
   _ = respond(edit pair.real, "desk", verb + line, pair.plain.now) catch _ {}
 }

@@ -41,6 +41,7 @@ pub type Model {
   pub now: Moment = Moment.epoch(),
   slots: Map<Text, Text> = Map(),  // each stored set's slot, by its tag
   put_down_at: Map<Text, Moment> = Map(),
+  chalk: Map<Text, Text> = Map(),  // the slot that each set was last fetched from
   owners: Map<Text, Text> = Map(),
   histories: Map<Text, List<Text>> = Map(),
   closed: List<Text> = [],
@@ -115,6 +116,7 @@ pub fn scan_for(job: Str, ending: Ending) -> Text? {
 pub fn Model.respond(edit self, device: Str, request: Str) -> Text {
   match request.words().list() {
     ["CHECKIN", customer, tag] => @check_in(device, customer, tag)
+    ["PUTBACK", customer, tag] => @put_back(device, customer, tag)
     [verb, customer, tag] if verb is "CHECKOUT" | "CANCEL" => {
       owner = @owners.get(tag) else return "ERR missing"
       if owner != customer { return "ERR not_yours" }
@@ -240,6 +242,23 @@ fn Model.check_in(edit self, device: Str, customer: Str, tag: Str) -> Text {
   if @slots.has(tag) { return "ERR stored" }
   open = @setup.labels().filter(slot => not @closed.has(slot))
   slot = open.first_where(label => (@holder(label) else tag) == tag) else return "ERR full"
+  @shelve(device, customer, tag, slot)
+}
+
+fn Model.put_back(edit self, device: Str, customer: Str, tag: Str) -> Text {
+  if not @owners.has(tag) { return "ERR missing" }
+  if @owners[tag] != customer { return "ERR not_yours" }
+  if @slots.has(tag) { return "ERR stored" }
+  slot = @chalk.get(tag) else return "ERR not_fetched"
+
+  if @setup.labels().has(slot) and not @closed.has(slot) and (@holder(slot) else tag) == tag {
+    @shelve(device, customer, tag, slot)
+  } else {
+    @check_in(device, customer, tag)
+  }
+}
+
+fn Model.shelve(edit self, device: Str, customer: Str, tag: Str, slot: Str) -> Text {
   @deals.retain(deal => deal.incoming != tag)
   @slots[tag] = slot
   @put_down_at[tag] = @now
@@ -343,6 +362,7 @@ fn Model.end_trip(edit self, scanner: Str, verb: Str, number: Str, tag: Str, sca
   if trip.to is none {
     @line.retain(other => other != tag)
     if is_done { _ = @slots.swap_remove(tag) } else { @line.push(tag) }
+    if is_done { @chalk[tag] = scanned }
     if is_done and @deals.find_where(deal => deal.outgoing == tag) is some(index) {
       incoming = @deals[index].incoming
       @deals[index] = Deal { incoming, outgoing: none, reserved: scanned }

@@ -24,6 +24,7 @@ pub fn parse(line: [u8]) -> Request fails Refusal {
   text = line.utf8() else fail Refusal.unknown
   match text.words().list() {
     ["CHECKIN", customer, tag] => :action(:check_in(read_customer(customer), read_tag(tag)))
+    ["PUTBACK", customer, tag] => :action(:put_back(read_customer(customer), read_tag(tag)))
     ["CHECKOUT", customer, tag] => :action(:check_out(read_customer(customer), read_tag(tag)))
     ["CANCEL", customer, tag] => :action(:cancel(read_customer(customer), read_tag(tag)))
     ["SWAP", customer, outgoing, incoming] =>
@@ -56,7 +57,7 @@ pub fn parse(line: [u8]) -> Request fails Refusal {
 fn is_command(word: Str) -> Bool {
   word is "CHECKIN" | "CHECKOUT" | "CANCEL" | "NEXT" | "DONE" | "LEAVE" | "TAKE" | "SHOW" | "SLOT"
     | "SETS" | "HISTORY" | "LAYOUT" | "CLOSE" | "OPEN" | "CLOSED" | "LOST" | "FOUND" | "SWAP"
-    | "RELEASE" | "SWAPS"
+    | "RELEASE" | "SWAPS" | "PUTBACK"
 }
 
 fn read_customer(word: Str) -> Customer { names.parse_customer(word) else fail Refusal.bad }

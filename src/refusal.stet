@@ -11,6 +11,7 @@ pub type Refusal =
   | wanted        // The set has been checked out already, and is yet to be fetched.
   | not_wanted    // The set hasn't been checked out.
   | not_lost      // The set hasn't been reported lost, or has been found since.
+  | not_fetched   // The set has never been fetched, so it has no slot to go back to.
   | swapping      // One of the two sets is in a swap already.
   | not_expected  // The set isn't the incoming one of a swap.
   | busy          // The set is being fetched, or the scanner has a job already.

@@ -11,6 +11,7 @@ type Owner = ann | bob
 // since. `find` scans the set and the slot of the last job that `loser` was given.
 pub type Step =
   | check_in(Owner, SetNumber)
+  | put_back(Owner, SetNumber)
   | check_out(Owner, SetNumber)
   | cancel(Owner, SetNumber)
   | swap(Owner, outgoing: SetNumber, incoming: SetNumber)
@@ -45,6 +46,7 @@ fn Jobs.scan(self, scanner: Scanner, ending: Ending) -> Text? {
 pub fn Jobs.request_for(self, step: Step) -> (Text, Text)? {
   match step {
     :check_in(owner, set) => ("desk", "CHECKIN {owner.name} T{set}")
+    :put_back(owner, set) => ("desk", "PUTBACK {owner.name} T{set}")
     :check_out(owner, set) => ("desk", "CHECKOUT {owner.name} T{set}")
     :cancel(owner, set) => ("desk", "CANCEL {owner.name} T{set}")
     :swap(owner, outgoing, incoming) => ("desk", "SWAP {owner.name} T{outgoing} T{incoming}")

@@ -30,6 +30,7 @@ pub fn handle_connection(edit connection: listener.Connection, keyring: Keyring)
       and (action is :set_closed(_, _)
         or (signed_in.role is :counter)
           == (action is :check_in(_, _)
+            | :put_back(_, _)
             | :check_out(_, _)
             | :cancel(_, _)
             | :swap(_, _, _)

@@ -213,10 +213,28 @@ fn Warehouse.lowest_slot_for(self, tag: Tag) -> Slot? {
 pub fn Warehouse.store(edit self, tag: Tag, now: Moment) -> Slot fails Refusal {
   if @stays.has(tag) { fail Refusal.stored }
   slot = @lowest_slot_for(tag) else fail Refusal.full
+  @shelve(tag, slot, now)
+  slot
+}
+
+// The same, but the set gets `old_slot` if it may have that, even if a lower one is free.
+pub fn Warehouse.put_back(edit self, tag: Tag, old_slot: Slot, now: Moment) -> Slot fails Refusal {
+  proved require not @stays.has(tag)
+
+  holder = @holders.get(old_slot)
+  is_taken = holder is not none and holder != tag
+  is_usable = @layout.has(old_slot) and not @closed.has(old_slot) and not is_taken
+  slot = if is_usable { old_slot } else { @lowest_slot_for(tag) else fail Refusal.full }
+  @shelve(tag, slot, now)
+  slot
+}
+
+fn Warehouse.shelve(edit self, tag: Tag, slot: Slot, now: Moment) {
+  proved require not @stays.has(tag) and @is_free_for(tag, slot)
+
   @end_swap(tag)
   @stays[tag] = Stay { slot, put_down_at: now }
   @holders[slot] = tag
-  slot
 }
 
 // ## Checking out
