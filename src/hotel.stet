@@ -621,9 +621,20 @@ fn Hotel.put_back(edit self, stamp: Stamp, customer: Customer, tag: Tag) -> Slot
   @check_owner(customer, tag)
   if @warehouse.stays.has(tag) { fail Refusal.stored }
   old_slot = @records[tag].last_fetched_from() else fail Refusal.not_fetched
-  slot = @warehouse.put_back(tag, old_slot, stamp.at)
+  called_off = @called_off_by(tag, old_slot)
+  slot = @warehouse.put_back(tag, old_slot, called_off, stamp.at)
+  if called_off is some(incoming) { @record(stamp, incoming, :released, old_slot) }
   @record(stamp, tag, :checked_in, slot)
   slot
+}
+
+// Returns the set that a put-back releases: another of the customer's that has the slot reserved.
+fn Hotel.called_off_by(self, tag: Tag, old_slot: Slot) -> Tag? {
+  proved require @records.has(tag)
+
+  holder = try @warehouse.holders.get(old_slot)
+  is_incoming = holder != tag and @warehouse.swaps.has(holder)
+  if is_incoming and @records[holder].owner == @records[tag].owner { holder } else { none }
 }
 
 fn Hotel.check_out(edit self, stamp: Stamp, customer: Customer, tag: Tag) -> Stay {

@@ -920,6 +920,61 @@ test "so does one whose old slot a restart has taken away" {
   })
 }
 
+test "a put-back releases the customer's other set, which had the slot reserved" {
+  with_five_sets(() => {
+    for request in ["CHECKIN fay F", "SWAP ann A W"] { _ = send("desk", request) }
+    fetch(1, "A")
+    expect send("desk", "CHECKIN ann A") == "ERR full"
+    expect send("desk", "PUTBACK ann A") == "OK R01-L1-P01"
+    restart_each_way()
+    expect send("desk", "SLOT R01-L1-P01") == "OK A ann stored R01-L1-P01"
+    expect send("desk", "SHOW W") == "OK W ann away"
+    expect send("desk", "SWAPS") == "OK 0"
+    expect history("W")
+      == ["expected R01-L1-P01 desk", "reserved R01-L1-P01 red", "released R01-L1-P01 desk"]
+  })
+}
+
+test "if that slot is closed, the set is released only when the put-back finds another" {
+  with_five_sets(() => {
+    for request in ["SWAP ann A W", "CLOSE R01-L1-P01", "CLOSE R03-L1-P02"] {
+      _ = send("desk", request)
+    }
+
+    fetch(1, "A")
+    expect send("desk", "PUTBACK ann A") == "ERR full"
+    expect send("desk", "SHOW W") == "OK W ann reserved R01-L1-P01"
+    expect history("W").size == 2
+
+    expect send("desk", "OPEN R03-L1-P02") == "OK"
+    expect send("desk", "PUTBACK ann A") == "OK R03-L1-P02"
+    expect send("desk", "SLOT R01-L1-P01") == "OK closed"
+    expect history("W")[2..] == ["released R01-L1-P01 desk"]
+  })
+}
+
+test "a put-back can end two swaps, and leaves the check-out of its own standing" {
+  with_five_sets(() => {
+    for request in ["CHECKIN ann V", "SWAP ann A W"] { _ = send("desk", request) }
+    fetch(1, "A")
+    _ = send("desk", "SWAP ann V A")
+    expect send("desk", "PUTBACK ann A") == "OK R01-L1-P01"
+    expect send("desk", "SETS ann")
+      == "OK 3\nA ann stored R01-L1-P01\nV ann wanted R03-L1-P02\nW ann away"
+  })
+}
+
+test "a set isn't released from a reservation of its own, and falls back on one in full racks" {
+  with_four_sets(() => {
+    for set in ["ann V", "ann W"] { _ = send("desk", "CHECKIN {set}") }
+    (outgoing, label) = each(("V", "R01-L1-P01"), ("W", "R03-L1-P02"))
+    _ = send("desk", "SWAP ann {outgoing} A")
+    fetch(2, outgoing)
+    expect send("desk", "PUTBACK ann A") == "OK {label}"
+    expect history("A")[5..] == ["reserved {label} red", "checked_in {label} desk"]
+  })
+}
+
 test "only a counter can put a set back, for its owner, once it has been fetched" {
   with_five_sets(() => {
     expect send("desk", "PUTBACK ann Z") == "ERR missing"

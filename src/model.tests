@@ -251,11 +251,18 @@ fn Model.put_back(edit self, device: Str, customer: Str, tag: Str) -> Text {
   if @slots.has(tag) { return "ERR stored" }
   slot = @chalk.get(tag) else return "ERR not_fetched"
 
-  if @setup.labels().has(slot) and not @closed.has(slot) and (@holder(slot) else tag) == tag {
-    @shelve(device, customer, tag, slot)
-  } else {
-    @check_in(device, customer, tag)
+  before = copy self
+  if @deals.first_where(other => other.reserved == slot) is some(deal) {
+    if deal.incoming != tag and @owners[deal.incoming] == customer { @release(device, deal) }
   }
+
+  if @setup.labels().has(slot) and not @closed.has(slot) and (@holder(slot) else tag) == tag {
+    return @shelve(device, customer, tag, slot)
+  }
+
+  reply = @check_in(device, customer, tag)
+  if reply == "ERR full" { self = before }
+  reply
 }
 
 fn Model.shelve(edit self, device: Str, customer: Str, tag: Str, slot: Str) -> Text {

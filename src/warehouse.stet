@@ -217,14 +217,24 @@ pub fn Warehouse.store(edit self, tag: Tag, now: Moment) -> Slot fails Refusal {
   slot
 }
 
-// The same, but the set gets `old_slot` if it may have that, even if a lower one is free.
-pub fn Warehouse.put_back(edit self, tag: Tag, old_slot: Slot, now: Moment) -> Slot fails Refusal {
+// The same, but the set gets `old_slot` if it may have that, even if a lower one is free. This
+// also ends the swap of `called_off`, which has that slot reserved.
+pub fn Warehouse.put_back(
+  edit self,
+  tag: Tag,
+  old_slot: Slot,
+  called_off: Tag?,
+  now: Moment,
+) -> Slot fails Refusal {
   proved require not @stays.has(tag)
 
   holder = @holders.get(old_slot)
-  is_taken = holder is not none and holder != tag
+  is_taken = holder is not none and holder != tag and holder != called_off
   is_usable = @layout.has(old_slot) and not @closed.has(old_slot) and not is_taken
   slot = if is_usable { old_slot } else { @lowest_slot_for(tag) else fail Refusal.full }
+
+  // Nothing is undone after a refusal, so this has to wait until the set is sure of a slot.
+  if called_off is some(incoming) { @end_swap(incoming) }
   @shelve(tag, slot, now)
   slot
 }
