@@ -1280,15 +1280,33 @@ fn swapping_work(device: Str) -> List<Call> {
   requests.map(request => client.recorded(request))
 }
 
+// This follows `model.swaps`. T5's put-back releases T0, unless T0 is put back first, and T4's
+// releases T6 if it has been fetched. Moves and a check-in compete for T0's and T1's old slots.
+fn no_show_work(device: Str) -> List<Call> {
+  if scanners.has(device) { return work_in_racks(device) }
+  requests = if device == "desk" {
+    ["PUTBACK ann T5", "CHECKIN ann T2", "PUTBACK ann T1", "PUTBACK ann T4"]
+  } else {
+    ["PUTBACK ann T0", "PUTBACK ann T5", "SWAPS", "RELEASE ann T6"]
+  }
+
+  var client = Client { device, connection: device }
+  requests.map(request => client.recorded(request))
+}
+
 // Has every device work at once in half-empty racks, and expects some serial order of their
-// requests to explain every reply, where each set is afterward, the histories of the three that
-// they compete for, and which slots are closed.
-fn expect_serial_order(faults: [sim.FaultKind], work: concurrent fn(Str) -> List<Call>) {
+// requests to explain every reply, where each set is afterward, the histories of the four that
+// they compete for, and which slots are closed. The requests in `earlier` are sent before that.
+fn expect_serial_order(
+  faults: [sim.FaultKind],
+  work: concurrent fn(Str) -> List<Call>,
+  earlier: [(Text, Text)] = [],
+) {
   with_server(() => {
     start(settings() + ["--settle=0s"])
     reconnect_all()
     var first = model.new()
-    for (device, request) in model.spring() {
+    for (device, request) in model.spring() + earlier {
       expect send(device, request) == first.respond(device, request)
     }
 
@@ -1301,7 +1319,7 @@ fn expect_serial_order(faults: [sim.FaultKind], work: concurrent fn(Str) -> List
 
     var auditor = Client { device: "desk", connection: "auditor" }
     afterward = List.filled_by(7, i => auditor.recorded("SHOW T{i}"))
-      + [4, 5, 6].map(i => auditor.recorded("HISTORY T{i}"))
+      + [0, 4, 5, 6].map(i => auditor.recorded("HISTORY T{i}"))
       + [auditor.recorded("CLOSED")]
     expect afterward.all(is_answered)
     calls.push(afterward)
@@ -1345,6 +1363,15 @@ test "swaps that start and end at the same time match some serial order" {
 test "swaps are never half made or half ended when the server crashes, or the power or disk fails" {
   set_time_limit(120s)
   expect_serial_order(sim.FaultKind.all, swapping_work)
+}
+
+test "put-backs that compete with moves, check-ins and releases match some serial order" {
+  expect_serial_order([], no_show_work, earlier: model.swaps())
+}
+
+test "a put-back and its release stay together when the server crashes, or the power or disk fails" {
+  set_time_limit(120s)
+  expect_serial_order(sim.FaultKind.all, no_show_work, earlier: model.swaps())
 }
 
 test "on a full disk, changes are refused and sets can still be found" {
