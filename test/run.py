@@ -199,6 +199,20 @@ def expect_slots_to_wait(swapping, label_of):
     assert Client(SCANNERS[0]).ask("NEXT") == ["ERR", "no_work"]
 
 
+def put_back(device, sets):
+    client = Client(device)
+    for tag, label in sets:
+        assert client.ask(f"PUTBACK {owner(tag)} {tag}") == ["OK", label]
+        put(label, tag)
+
+
+def fetch_no_shows_and_put_them_back(pool, no_shows, label_of):
+    wait_for(share(pool, start_swaps, no_shows))
+    wait_for([pool.submit(work, name, lambda: True) for name in SCANNERS])
+    expect_slots_to_wait(no_shows, label_of)
+    wait_for(share(pool, put_back, [(tag, label_of[tag]) for tag in no_shows]))
+
+
 def main():
     tags = [f"T{i}-".ljust(64, "x") for i in range(RACKS * LEVELS * POSITIONS)]
     leaving = random.Random(1).sample(tags, min(len(tags) * 3 // 4, 5000))
@@ -250,6 +264,14 @@ def main():
                 expect_slots_to_wait(leaving, label_of)
             wait_for(share(pool, check_in, [other_set(tag) for tag in leaving]))
             assert all(shelves[label_of[tag]] == other_set(tag) for tag in leaving)
+            expect_server_to_match_shelves()
+
+            no_shows = sorted(set(tags) - set(leaving))[:5000]
+            fetch_no_shows_and_put_them_back(pool, no_shows, label_of)
+            server.kill()
+            server.wait()
+            server = start_server()
+            assert list_swaps() == []
             expect_server_to_match_shelves()
         finally:
             server.kill()
