@@ -16,6 +16,14 @@ import ./warehouse { Job, Scan, Stay, Swap, Warehouse }
 pub data Record { owner: Customer, history: List<Event> = [] }
 
 fn Record.last_fetched_from(self) -> Slot? {
+  claim (result is none) == every event in @history { event.kind != :fetched }
+  claim every at, event in @history {
+    if event.kind == :fetched
+        and every later in at + 1..@history.size { @history[later].kind != :fetched } {
+      result == event.slot
+    }
+  }
+
   @history.last_where(event => event.kind is :fetched)?.slot
 }
 
@@ -107,7 +115,8 @@ pub fn Hotel.execute(edit self, command: Command) -> Answer fails Refusal {
   claim @keeps_records(before)
 
   // An action changes only the set that it names, or that its answer sends the scanner to, and the
-  // incoming set of that one's swap. Each change adds its one event to that set's history.
+  // incoming set of that one's swap, or the one that a put-back releases. Each change adds its one
+  // event to that set's history.
   claim if succeeds and command is :act(stamp, action) and action is not :set_closed(_, _) {
     subject(action, result) is some(tag)
       and @changes_only(before, tag, before.partner(action))
@@ -165,10 +174,45 @@ pub fn Hotel.execute(edit self, command: Command) -> Answer fails Refusal {
       and @owner(tag) == customer
   }
 
-  // A set enters the racks only by its own check-in, in its owner's name.
+  // The owner of a set that has been fetched can put it back, unless there's no slot for it.
+  claim if fails and command is :act(_, :put_back(customer, tag)) {
+    if before.owner(tag) == customer
+        and before.stay(tag) is none
+        and before.old_slot(tag) is some(old_slot) {
+      not before.may_go_back(tag, old_slot)
+        and every slot: Slot { not before.warehouse.is_free_for(tag, slot) }
+    }
+  }
+
+  // It's then in the slot that the counter is told. That's the one that it was last fetched from if
+  // it may have that, and otherwise the one that a check-in would get.
+  claim if succeeds and command is :act(stamp, :put_back(customer, tag)) {
+    before.owner(tag) == customer
+      and before.stay(tag) is none
+      and result is :put_in(slot)
+      and @is_put_down(tag, slot, stamp.at)
+      and before.old_slot(tag) is some(old_slot)
+      and if before.may_go_back(tag, old_slot) {
+        slot == old_slot
+      } else {
+        before.warehouse.is_lowest_free_for(tag, slot)
+      }
+  }
+
+  // A put-back never disturbs a set that's in the racks, or another customer's swap.
+  claim if command is :act(_, :put_back(customer, _)) {
+    (every tag, was in before.warehouse.stays { @stay(tag) == was })
+      and every tag, was in before.warehouse.swaps {
+        before.owner(tag) == customer or @swap_of(tag) == was
+      }
+  }
+
+  // A set enters the racks only by its own check-in or put-back, in its owner's name.
   claim every tag, _ in @warehouse.stays {
     if before.stay(tag) is none {
-      command is :act(_, :check_in(customer, named)) and named == tag and @owner(tag) == customer
+      command is :act(_, :check_in(customer, named) | :put_back(customer, named))
+        and named == tag
+        and @owner(tag) == customer
     }
   }
 
@@ -375,11 +419,12 @@ pub fn Hotel.execute(edit self, command: Command) -> Answer fails Refusal {
     succeeds == (before.owner(tag) == customer and before.swap_of(tag) is not none)
   }
 
-  // A swap ends just when its incoming set is checked in or released, or its outgoing one's
-  // check-out is canceled. Until then it changes only in the step that fetches the outgoing set,
-  // which reserves the slot that that was in.
+  // A swap ends just when its incoming set is checked in, put back or released, its outgoing one's
+  // check-out is canceled, or its owner puts back a set that was last fetched from its reserved
+  // slot. Until then it changes only in the step that fetches the outgoing set, which reserves the
+  // slot that that was in.
   claim every tag, was in before.warehouse.swaps {
-    if succeeds and command is :act(_, action) and ends_swap(action, tag, was) {
+    if succeeds and command is :act(_, action) and before.ends_swap(action, tag, was) {
       @swap_of(tag) is none
     } else if was is :expected(outgoing) and @stay(outgoing) is none {
       before.stay(outgoing) is some(fetched) and @swap_of(tag) == :reserved(fetched.slot)
@@ -388,9 +433,12 @@ pub fn Hotel.execute(edit self, command: Command) -> Answer fails Refusal {
     }
   }
 
-  // No other set is put in a reserved slot or is sent there.
+  // No other set is put in a reserved slot or is sent there, unless a put-back has released it.
   claim every tag, was in before.warehouse.swaps {
-    if was is :reserved(slot) {
+    is_released = command is :act(_, :put_back(customer, _))
+      and before.owner(tag) == customer
+      and @swap_of(tag) is none
+    if was is :reserved(slot) and not is_released {
       every other, stay in @warehouse.stays {
         other == tag or (stay.slot != slot and stay.target() != slot)
       }
@@ -400,6 +448,12 @@ pub fn Hotel.execute(edit self, command: Command) -> Answer fails Refusal {
   // A customer whose reserved slot is open is never turned away.
   claim if command is :act(_, :check_in(customer, tag)) and before.owner(tag) == customer {
     if before.swap_of(tag) is some(:reserved(slot)) and not before.is_closed(slot) { succeeds }
+  }
+
+  claim if command is :act(_, :put_back(customer, tag)) and before.owner(tag) == customer {
+    if before.swap_of(tag) is some(:reserved(slot)) and not before.is_closed(slot) {
+      succeeds or before.old_slot(tag) is none
+    }
   }
 
   match command {
@@ -420,6 +474,15 @@ spec fn Hotel.swap_of(self, tag: Tag) -> Swap? { @warehouse.swaps.get(tag) }
 spec fn Hotel.is_wanted(self, tag: Tag) -> Bool { @stay(tag)?.turn is not none }
 spec fn Hotel.is_lost(self, tag: Tag) -> Bool { @stay(tag) is some(stay) and stay.is_lost }
 spec fn Hotel.is_closed(self, slot: Slot) -> Bool { @warehouse.closed.has(slot) }
+spec fn Hotel.old_slot(self, tag: Tag) -> Slot? { @records.get(tag)?.last_fetched_from() }
+
+// Whether the slot is free, or is open and reserved for this set or another of its owner's.
+spec fn Hotel.may_go_back(self, tag: Tag, slot: Slot) -> Bool {
+  @warehouse.is_free(slot)
+    or (not @is_closed(slot) and any other, swap in @warehouse.swaps {
+      swap == :reserved(slot) and @owner(other) == @owner(tag)
+    })
+}
 
 // Whether the scanned set has a job, which is this scanner's and has the number that it gave.
 spec fn Hotel.is_own_job(self, scanner: Device, scan: Scan) -> Bool {
@@ -456,14 +519,21 @@ spec fn Hotel.partner(self, action: Action) -> Tag? {
     :swap(_, _, incoming) => incoming
     :cancel(_, tag) => @warehouse.replacements.get(tag)
     :finish(scan) => @warehouse.replacements.get(scan.tag)
+    :put_back(customer, tag) => {
+      holder = try @warehouse.holders.get(try @old_slot(tag))
+      is_released = holder != tag and @stay(holder) is none and @owner(holder) == customer
+      if is_released { holder } else { none }
+    }
     else => none
   }
 }
 
-spec fn ends_swap(action: Action, incoming: Tag, swap: Swap) -> Bool {
+spec fn Hotel.ends_swap(self, action: Action, incoming: Tag, swap: Swap) -> Bool {
   match action {
     :check_in(_, tag) | :release(_, tag) => tag == incoming
     :cancel(_, tag) => swap == :expected(tag)
+    :put_back(customer, tag) => tag == incoming
+      or (@owner(incoming) == customer and swap is :reserved(slot) and @old_slot(tag) == slot)
     else => false
   }
 }

@@ -227,6 +227,7 @@ pub fn Warehouse.put_back(
   now: Moment,
 ) -> Slot fails Refusal {
   proved require not @stays.has(tag)
+  proved require if called_off is some(incoming) { @swaps.get(incoming) == :reserved(old_slot) }
 
   holder = @holders.get(old_slot)
   is_taken = holder is not none and holder != tag and holder != called_off
