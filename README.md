@@ -14,6 +14,7 @@ Build it with `stet build`. Give each device a name and a random token, such as 
 - `--settle 10m` is how long compaction leaves a set alone after it's put down, so that one which was just checked in has time to reach its slot.
 - All the data is kept in memory, and takes about 100 bytes an event and 1 KB a set. The limit is `STET_MEMORY`, or else the machine's. Raise it when the log says that 60% is in use, since changes are refused soon after.
 - Reservations never lapse. A swap's slot is kept until its incoming set is checked in or released, so look for forgotten ones with `SWAPS`.
+- After a check-out that isn't a swap, nothing keeps the set's slot for a `PUTBACK`. The next check-in or move may take it.
 - A set can't be written off. One that never turns up keeps its slot, so a restart can't take that slot away.
 - Connections aren't encrypted, so keep the port inside the shop's network. Stop the server with SIGTERM before you upgrade it, and copy the data folder, since an earlier build may refuse what a later one has saved.
 
@@ -36,6 +37,7 @@ A customer, and the tag on a set, are each 1 to 64 printable ASCII characters wi
 |-|-|-|-|
 | both | `HELLO counter TOKEN`, `HELLO scanner TOKEN` | Signs in, as the first line | the device's name |
 | counter | `CHECKIN CUSTOMER TAG` | Gives the set the lowest free slot, counting its own reserved one unless that's closed. Ends its swap | its label |
+| counter | `PUTBACK CUSTOMER TAG` | Checks the set in at the slot that it was last fetched from, and releases any other of the customer's sets that has that slot reserved. If the slot is otherwise taken, closed or gone, the set gets the one that `CHECKIN` would give it, so compare the label with the chalked one | its label |
 | counter | `CHECKOUT CUSTOMER TAG` | Puts the set in line to be fetched | its *place* |
 | counter | `CANCEL CUSTOMER TAG` | Takes it out of line, unless it's being fetched. Ends its swap | |
 | counter | `SWAP CUSTOMER OUT IN` | Checks the set OUT out, if it isn't already. Once it's fetched, its slot is reserved for IN, which is a new tag or a set that's away | OUT's *place* |
@@ -67,13 +69,13 @@ These hold for the server's records, whatever commands it runs.
 
 **Slots**
 - Each stored set has one slot, and no two sets have the same one. A move's target is in a lower rack, and until the move ends, no other set is in it or is being moved there.
-- A set enters the racks only by its own check-in, which gets the lowest free slot, counting its own reserved one unless that's closed. That's refused only if the tag is another customer's, the set is stored already, or there's no such slot.
+- A set enters the racks only by its own check-in or put-back. A check-in gets the lowest free slot, counting its own reserved one unless that's closed. That's refused only if the tag is another customer's, the set is stored already, or there's no such slot.
 - A set changes slot only by a scan at its move's target. It leaves only by a scan at its own slot, after its check-out.
 - New settings change no set or swap, and are refused just when they'd take away a slot that a set is in, is being moved to or has reserved.
 - Every slot's label reads back as that slot, and nothing else does.
 
 **Closed slots**
-- A closed slot isn't free. No check-in, and no move that starts, is given one.
+- A closed slot isn't free. No check-in or put-back, and no move that starts, is given one.
 - Any slot in the layout can be closed or opened, and that changes no other slot, and no set, job, swap or history. Nothing else closes or opens a slot, not even new settings that take it away.
 
 **Check-outs and jobs**
@@ -92,11 +94,17 @@ These hold for the server's records, whatever commands it runs.
 - A swap starts only by `SWAP`, which is accepted just when OUT is the customer's and stored, IN is new or theirs and away, and neither is in a swap. OUT is then checked out, and keeps any place in line that it had. IN is the customer's, and expected.
 - The step that ends OUT's fetch reserves the slot that it was in for IN. Nothing else reserves a slot.
 - A reserved slot holds no set, and no other set is put in it, is sent there or has it reserved.
-- A set whose reserved slot is open is never refused at its owner's check-in.
-- A swap ends just when IN is checked in or released, or OUT's check-out is canceled, so it never lapses. Only the last of those changes OUT. `RELEASE` is accepted just when it names a swap's IN and its owner.
+- A set whose reserved slot is open is never refused at its owner's check-in, or at a put-back if it has ever been fetched.
+- A swap ends just when IN is checked in, put back or released, or OUT's check-out is canceled, so it never lapses. Only the last of those changes OUT. `RELEASE` is accepted just when it names a swap's IN and its owner.
+
+**Put-backs**
+- `PUTBACK` is accepted just when the set is the customer's, is away, has been fetched, and there's a slot for it. The set is then in the slot that the counter is told, and its settling time starts.
+- That's the slot of the last `fetched` in its history, if that's free, or is open and reserved for one of the customer's sets. Otherwise it's the one that a check-in would get.
+- If the old slot is reserved for another of the customer's sets, that set is released in the same step, and not at all if the put-back is refused.
+- A put-back changes no set that's in the racks, and no other customer's swap.
 
 **History and look-ups**
-- A request changes one set at most, or else the two of one swap, and a refused one changes nothing. A set never changes owner, and its history is only added to.
+- A request changes one set at most, or else the two of one swap, or a set that's put back and the one that it releases, and a refused one changes nothing. A set never changes owner, and its history is only added to.
 - Each change to a set adds exactly one event, with what happened, the slot, and the request's device and time. Nothing else adds one. The start and the end of a swap count as changes to IN, and to OUT only if they check it out or cancel that.
 - `SHOW` finds any set that was ever checked in or expected. `SLOT` finds the set that's in a slot, is being moved there or has it reserved, says `empty` just when it's free, and says `closed` just when it's closed, in the layout and has no set. They, `SETS` and `SWAPS` give each set's own owner, place and swap. `SETS` lists nobody else's sets, `SWAPS` only incoming ones, and `CLOSED` only closed slots that are in the layout.
 
@@ -114,10 +122,10 @@ These hold for the server's records, whatever commands it runs.
 - The counters of jobs and turns are checked for overflow, and a device's name is checked again when it signs in.
 
 ## What's only tested
-- That simultaneous requests match some serial order, that confirmed changes survive crashes, power failures and a bad disk, and that a snapshot brings back the hotel that was saved, with its closed slots, lost sets and swaps, or the one that an earlier build saved.
+- That simultaneous requests match some serial order, that confirmed changes survive crashes, power failures and a bad disk, that a crash never parts a put-back from its release, and that a snapshot brings back the hotel that was saved, with its closed slots, lost sets and swaps, or the one that an earlier build saved.
 - The reading of requests, the wording of replies and refusals, and that compaction finishes.
 - That `SETS`, `SWAPS` and `CLOSED` leave nothing out, that `HISTORY` and `LAYOUT` report what's recorded, and the order and pages of listings.
 - That a right token signs in and may do its role's work, that guessing is throttled, and that no token reaches a reply, the log or the disk.
-- `ERR down` and `ERR unsure`, that check-ins and `SWAP` are the first to be refused when memory is short, and that look-ups go on when it's full.
+- `ERR down` and `ERR unsure`, that check-ins, put-backs and `SWAP` are the first to be refused when memory is short, and that look-ups go on when it's full.
 
-Generated requests, clock changes and restarts with other layouts run against both the rules and the whole server, and the replies are compared with a plain model's, in src/model.tests. test/run.py plays a busy spring against the built server, and slow/largest.sh does so with all 88,209 slots. Both go on to close every slot, lose sets, and start a swap of every set in full racks. test/memory.py fills its memory and restarts it, and slow/memory.sh does so for hotels of many shapes.
+Generated requests, clock changes and restarts with other layouts run against both the rules and the whole server, and the replies are compared with a plain model's, in src/model.tests. test/run.py plays a busy spring against the built server, and slow/largest.sh does so with all 88,209 slots. Both go on to close every slot, lose sets, start a swap of every set in full racks, and put no-shows' sets back. test/memory.py fills its memory and restarts it, and slow/memory.sh does so for hotels of many shapes.

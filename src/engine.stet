@@ -45,8 +45,8 @@ fn configure(settings: Settings) {
   }
 }
 
-// The engine only ever refuses check-ins and swaps, at 70% of the memory limit. But every change
-// adds to a history, so the rest stop here, while there's room to look sets up and to restart.
+// The engine only ever refuses check-ins, put-backs and swaps, at 70% of the memory limit. But each
+// change adds to a history, so the rest stop here, while there's room for look-ups and a restart.
 const max_memory_percent = 80
 const spare_pages = 256  // 1 MB, since under a small limit the code takes much of the other 20%.
 
