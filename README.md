@@ -65,55 +65,62 @@ A customer, and the tag on a set, are each 1 to 64 printable ASCII characters wi
 A refusal is `ERR` and a word from [src/refusal.stet](src/refusal.stet), and changes nothing. Nor does `ERR down`, which means that the disk or the memory is full or failing. After `ERR unsure`, or no reply, the change may have been made, so ask `SHOW` or `NEXT`. The server closes the connection after a failed sign-in, an unknown command or a line of over 1,024 bytes.
 
 ## What's proved
-These hold for the server's records, whatever commands it runs.
+These hold for the server's records, whatever requests it gets while it's running. That a restart or a crash brings the same records back is only tested.
 
 **Slots**
 - Each stored set has one slot, and no two sets have the same one. A move's target is in a lower rack, and until the move ends, no other set is in it or is being moved there.
-- A set enters the racks only by its own check-in or put-back. A check-in gets the lowest free slot, counting its own reserved one unless that's closed. That's refused only if the tag is another customer's, the set is stored already, or there's no such slot.
+- A set enters the racks only by its own check-in or put-back.
+- A check-in gets the lowest free slot, counting its own reserved one unless that's closed. It's refused only if the tag is another customer's, the set is stored already, or there's no such slot.
 - A set changes slot only by a scan at its move's target. It leaves only by a scan at its own slot, after its check-out.
-- New settings change no set or swap, and are refused just when they'd take away a slot that a set is in, is being moved to or has reserved.
+- Changing the layout or the settling time changes no set or swap. It's refused just when it would take away a slot that a set is in, is being moved to or has reserved.
 - Every slot's label reads back as that slot, and nothing else does.
 
 **Closed slots**
 - A closed slot isn't free. No check-in or put-back, and no move that starts, is given one.
-- Any slot in the layout can be closed or opened, and that changes no other slot, and no set, job, swap or history. Nothing else closes or opens a slot, not even new settings that take it away.
+- Any slot in the layout can be closed or opened, and that changes no other slot, and no set, job, swap or history. Nothing else closes or opens a slot, not even a new layout that takes it away.
 
 **Check-outs and jobs**
-- A stored set can be checked out once, in its owner's name and no other, even during a move. The check-out stands until the set is fetched or it's canceled in that name, which works unless the set is being fetched.
-- A scanner that asks for work is refused only if it has no job, and no set can be fetched or moved. If it has a job, it's told that one again. Otherwise it gets the waiting fetch that's first in line, or if none waits, a move of the highest set that has settled, has no job and isn't lost to the lowest free slot.
+- A stored set that isn't checked out yet can be, even during a move, in its owner's name and no other.
+- A check-out stands until the set is fetched, or it's canceled in the owner's name. It can be canceled unless the set is being fetched.
+- A scanner that asks for work is refused only if it has no job, and no set can be fetched or moved. If it has a job, it's told that one again.
+- A scanner that has no job gets the waiting fetch that's first in line. If none waits, it gets a move to the lowest free slot, of the highest set that has settled, has no job and isn't lost.
 - A check-out goes to the end of the line, as does a fetch that's left, and the others keep their order.
 - Every job that's given out names the set's owner and its present slot. A scanner has one job at a time, and a job's number is never used again.
 - A job ends by its own scanner's scan of the right number, tag and slot, which is always accepted, and by no other scan. It changes hands only by `TAKE`, which any scanner that has no job may do.
 
 **Lost sets**
-- A set is lost only by `LOST`, which is accepted just when `LEAVE` would be. That ends its job, and leaves its slot, its check-out and its place in line as they were.
+- A set is lost only by `LOST`, which is accepted just when `LEAVE` would be. That ends its job, and leaves its slot, its check-out and its place in line as they were. A move's target isn't kept for it.
 - No worker is sent for a lost set, its slot goes to no other set, and it holds up no other fetch or move.
 - It stays lost until a `FOUND` at its own slot, which is always accepted, and starts its settling time.
 
 **Swaps**
 - A swap starts only by `SWAP`, which is accepted just when OUT is the customer's and stored, IN is new or theirs and away, and neither is in a swap. OUT is then checked out, and keeps any place in line that it had. IN is the customer's, and expected.
-- The step that ends OUT's fetch reserves the slot that it was in for IN. Nothing else reserves a slot.
+- The `DONE` of OUT's fetch reserves OUT's slot for IN, in the same step. Nothing else reserves a slot.
 - A reserved slot holds no set, and no other set is put in it, is sent there or has it reserved.
-- A set whose reserved slot is open is never refused at its owner's check-in, or at a put-back if it has ever been fetched.
-- A swap ends just when IN is checked in, put back or released, or OUT's check-out is canceled, so it never lapses. Only the last of those changes OUT. `RELEASE` is accepted just when it names a swap's IN and its owner.
+- If a set's reserved slot is open, its owner's check-in is accepted, even in full racks. So is a put-back, if the set has ever been fetched.
+- A swap ends just when IN is checked in, put back or released, or OUT's check-out is canceled, so it never lapses. Only the last of those changes OUT.
+- IN is released by `RELEASE`, which is accepted just when it names a swap's IN and its owner, or by a put-back, as below.
 
 **Put-backs**
 - `PUTBACK` is accepted just when the set is the customer's, is away, has been fetched, and there's a slot for it. The set is then in the slot that the counter is told, and its settling time starts.
-- That's the slot of the last `fetched` in its history, if that's free, or is open and reserved for one of the customer's sets. Otherwise it's the one that a check-in would get.
+- It gets its old slot, the one that it was last fetched from, if that's free, or is open and reserved for one of the customer's sets. Otherwise it gets the slot that a check-in would.
 - If the old slot is reserved for another of the customer's sets, that set is released in the same step, and not at all if the put-back is refused.
 - A put-back changes no set that's in the racks, and no other customer's swap.
 
 **History and look-ups**
-- A request changes one set at most, or else the two of one swap, or a set that's put back and the one that it releases, and a refused one changes nothing. A set never changes owner, and its history is only added to.
+- A refused request changes nothing. Any other changes at most one set, or the two of one swap, or a set that's put back and the one that it releases.
+- A set never changes owner, and its history is only added to.
 - Each change to a set adds exactly one event, with what happened, the slot, and the request's device and time. Nothing else adds one. The start and the end of a swap count as changes to IN, and to OUT only if they check it out or cancel that.
-- `SHOW` finds any set that was ever checked in or expected. `SLOT` finds the set that's in a slot, is being moved there or has it reserved, says `empty` just when it's free, and says `closed` just when it's closed, in the layout and has no set. They, `SETS` and `SWAPS` give each set's own owner, place and swap. `SETS` lists nobody else's sets, `SWAPS` only incoming ones, and `CLOSED` only closed slots that are in the layout.
+- `SHOW` finds any set that was ever checked in or expected. `SLOT` finds the set that's in a slot, is being moved there or has it reserved, says `empty` just when it's free, and says `closed` just when it's closed, in the layout and has no set.
+- `SHOW`, `SLOT`, `SETS` and `SWAPS` give each set's own owner, place and swap. `SETS` lists nobody else's sets, `SWAPS` only incoming ones, and `CLOSED` only closed slots that are in the layout.
 
 **Access**
-- A connection can't look anything up or change anything until the server library has accepted its token, from its role's list. Each change is then made in that token's name, and only if it's that role's work.
+- A connection can't look anything up or change anything until the server library has accepted its token, from its role's list. Each change is then made in that device's name, and only if it's that role's work.
 
 ### Where the proofs stop
-- They start from a request that has been read, and end at an answer that is yet to be written.
-- What they call accepted is accepted by the hotel's rules, which are `Hotel.precheck` and then `Hotel.execute`. The server can still refuse it with `ERR down`. That src/engine.stet runs those two, logs commands and restores them is only tested here.
+- They cover the hotel's rules and who may use them. Reading a request, giving it the time, passing it to the rules, saving it and writing the reply are only tested. So is reading the flags and the lists of tokens.
+- A request that they call accepted can still get `ERR down` when the disk or the memory is full or failing, even a check-in whose slot is reserved.
+- "Its owner's name" is the customer that the counter sends. Any counter can send any name, and `SHOW` gives it, so it's up to staff to know who's asking.
 - They say when a request is refused, but not with which word, apart from `no_work` and `SHOW`'s `missing`.
 - They're about the records, and can't know that a worker put a set where the scan says.
 
