@@ -591,6 +591,56 @@ test "a set that's lost on a move gives up its target, and keeps its owner and i
   })
 }
 
+// The same as `with_four_sets`, but red was sent to move E from R03-L1-P01 to R01-L1-P01, and blue
+// has taken that over and reported E lost.
+fn with_a_set_lost_in_a_move(scene: fn()) {
+  with_four_sets(() => {
+    expect send("red", "NEXT") == "OK move 2 E eve R03-L1-P01 R01-L1-P01"
+    expect send("blue", "TAKE E") == "OK move 3 E eve R03-L1-P01 R01-L1-P01"
+    expect send("blue", "LOST 3 E R03-L1-P01") == "OK"
+    scene()
+  })
+}
+
+test "a set that's lost in a move holds both slots, through a restart, until it's found" {
+  with_a_set_lost_in_a_move(() => {
+    expect send("desk", "CHECKIN fay F") == "OK R03-L1-P02"
+    expect send("red", "NEXT") == "ERR no_work"
+    for request in ["SHOW E", "SLOT R01-L1-P01"] {
+      expect send("desk", request) == "OK E eve stored R03-L1-P01 lost R01-L1-P01"
+    }
+
+    restart_each_way()
+    expect send("desk", "PUTBACK ann A") == "ERR full"
+    expect send("red", "FOUND E R02-L1-P01") == "ERR wrong_slot"
+    expect send("red", "FOUND E R01-L1-P01") == "OK"
+    expect send("desk", "SHOW E") == "OK E eve stored R01-L1-P01"
+    expect send("desk", "CHECKIN gus G") == "OK R03-L1-P01"
+    expect history("E").last_items(2) == ["lost R03-L1-P01 blue", "found R01-L1-P01 red"]
+  })
+}
+
+test "one that's found in its old slot gives up the target" {
+  with_a_set_lost_in_a_move(() => {
+    expect send("red", "NEXT") == "ERR no_work"
+    expect send("red", "FOUND E R03-L1-P01") == "OK"
+    expect send("red", "SLOT R01-L1-P01") == "OK empty"
+    expect send("red", "NEXT") == "OK move 4 E eve R03-L1-P01 R01-L1-P01"
+  })
+}
+
+test "one that's found at its target, even a closed one, is fetched from there" {
+  with_a_set_lost_in_a_move(() => {
+    expect send("desk", "SWAP eve E W") == "OK wanted R03-L1-P01 lost R01-L1-P01"
+    expect send("desk", "CLOSE R01-L1-P01") == "OK"
+    if each(false, true) { restart_each_way() }
+    expect send("red", "FOUND E R01-L1-P01") == "OK"
+    expect send("red", "NEXT") == "OK fetch 4 E eve R01-L1-P01"
+    expect send("red", "DONE 4 E R01-L1-P01") == "OK"
+    expect send("desk", "SHOW W") == "OK W eve reserved R01-L1-P01"
+  })
+}
+
 test "a lost set's slot can't be taken away" {
   with_four_sets(() => {
     _ = send("red", "NEXT")
