@@ -190,6 +190,28 @@ test "so do the bytes of a lost set and of closed slots" {
   expect from_rows(rows_before_swaps) == pair.real
 }
 
+// What the last build whose LOST gave a move's target up saved, once E was lost on its way from
+// R03-L1-P01 to R01-L1-P01.
+const rows_before_kept_targets = """
+  w+gwgv0RPrYAg60XHiKj1gEDAgED,wyTBgdjzQUGB2PNDYW5u4A==,wlzxgdjzQUGkBOQ3UDutQr+Yg8kzRHxF3QEBAcCfHQ
+  CB2PNEZGVza4PJM0R8Rd0BAQHAS/EAgdjzRGRlc2uDyTNEfEXdAQEBwB3HAIHY80NyZWSDyTNEfEXdAQEBwG9OAIHY80NyZW
+  Q=,wyTBgdjzQUKB2PNDYm9iheQ3MUOveyu6CPKDyTNEfEXdAQEC4AAA4A==,wlzxgdjzQUKhBOQ3UDutQr+Yg8kzRHxF3QEB
+  AsCfHQCB2PNEZGVzaw==,wyTBgdjzQUOB2PNCY3mF5DcxQ697K7oI8oPJM0R8Rd0CAQHgAADg,wlzxgdjzQUOhBOQ3UDutQr
+  +Yg8kzRHxF3QIBAcCfHQCB2PNEZGVzaw==,wyTBgdjzQUSB2PNDZGVlheQ3MUOveyu6CPKDyTNEfEXdAgEC4AAA4A==,wlzx
+  gdjzQUShBOQ3UDutQr+Yg8kzRHxF3QIBAsCfHQCB2PNEZGVzaw==,wyTBgdjzQUWB2PNDZXZlheQ3MUOveyu6CPKDyTNEfEX
+  dAwEB4AEA4A==,wlzxgdjzQUWkBOQ3UDutQr+Yg8kzRHxF3QMBAcCfHQCB2PNEZGVza4PJM0R8Rd0DAQHAVJ0AgdjzQ3JlZI
+  PJM0R8Rd0DAQHA/QcAgdjzRGJsdWWDyTNEfEXdAwEBwA+RAIHY80RibHVl
+  """
+
+test "a set that an earlier build lost in a move holds only its old slot" {
+  var loaded = from_rows(rows_before_kept_targets)
+  now = Moment.epoch()
+  expect respond(edit loaded, "desk", "SHOW E", now) == "OK E eve stored R03-L1-P01 lost"
+  expect respond(edit loaded, "desk", "SLOT R01-L1-P01", now) == "OK empty"
+  expect respond(edit loaded, "red", "FOUND E R01-L1-P01", now) fails Refusal.wrong_slot
+  expect respond(edit loaded, "red", "FOUND E R03-L1-P01", now) == "OK"
+}
+
 fn Pair.do_all_work(edit self) {
   // Each of the eight sets may have to come down three racks, and then be fetched.
   for _ in 0..8 * 4 {
