@@ -307,6 +307,11 @@ pub fn Hotel.execute(edit self, command: Command) -> Answer fails Refusal {
     }
   }
 
+  // A lost set may be in any slot that it held, so it gives none up, and no other set gets one.
+  claim every slot, tag in before.warehouse.holders {
+    if @is_lost(tag) { @warehouse.holders.get(slot) == tag }
+  }
+
   // Only a scanner that asks is given a job, and only a scan starts the settling time again.
   claim if command is :act(_, :check_out(_, tag) | :cancel(_, tag) | :swap(_, tag, _)) {
     @job(tag) == before.job(tag)
