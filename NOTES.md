@@ -1,7 +1,7 @@
 # Notes
 
 ## Open questions
-- **What should `PUTBACK` do when the set can't have its old slot?** The ticket doesn't say. By then the slot may hold another set, be a move's target, be reserved for another customer, be closed or be outside the layout, and the rules below forbid putting a set there. For now the set gets the slot that `CHECKIN` would give it, or `ERR full`. So staff have to compare the reply's label with the chalked one. The other choice is a refusal of its own, which is harder to overlook but takes a second request.
+None.
 
 ## What must always hold
 1. Two sets never share a slot, and each stored set is in exactly one.
@@ -11,7 +11,7 @@
 5. Nothing that the server confirmed is lost in a restart, and a set's history is never rewritten.
 6. Clients that act at the same time get the answers that they'd get by taking turns.
 7. No check-in or put-back, and no move that starts, is ever given a closed slot.
-8. No worker is sent for a lost set, and its slot goes to no other set.
+8. No worker is sent for a lost set, and no other set is sent to a slot where it may be, even after a crash.
 9. Closed slots and lost sets survive a restart or a crash, and data that an earlier build saved still opens.
 10. A reserved slot holds no set, and goes to no set but the one that it's reserved for.
 11. A set whose reserved slot is open never gets `ERR full` at its check-in or put-back.
@@ -32,8 +32,10 @@
 - Closing or opening a slot changes no set, job, reservation or history, and is accepted even if the slot was that way already. A set in a closed slot is fetched or moved as usual, and a move that's already heading there can still be done, left or taken over.
 - A restart may take away an empty closed slot, unless it's reserved. While it's gone it isn't listed, and `CLOSE` and `OPEN` get `ERR missing`, as for any slot outside the layout. It's still closed if it comes back.
 - The label after `CLOSED` only says where the page starts, so it needn't be closed or in the layout.
-- `LOST` is refused just when `LEAVE` would be, with the same word. Otherwise it ends the job, and gives up a move's target.
-- A lost set keeps its owner, its slot, any check-out and its place in line. It holds up no other fetch or move, and `CHECKOUT` and `CANCEL` work on it as on any stored set.
+- `LOST` is refused just when `LEAVE` would be, with the same word. Otherwise it ends the job.
+- A set that's lost in a move holds both slots, and counts as being in the old one until it's found. One that's lost in a fetch holds one slot, as does one that was lost under a build that gave the target up.
+- `FOUND` is accepted at either of a lost set's slots, even a closed one. Its `found` event names that slot, and no `moved` is added.
+- A lost set keeps its owner, its slots, any check-out and its place in line. It holds up no other fetch or move, and `CHECKOUT` and `CANCEL` work on it as on any stored set.
 - Any scanner, with a job or without, may send `FOUND`. Its refusals, in order, are `missing` for an unknown tag, `not_lost` for any other set that isn't lost, and `wrong_slot`.
 - `SWAP` is refused, in order, with `missing`, `not_yours` or `away` for OUT, `not_yours` or `stored` for IN, and `swapping` if either is in a swap already. `RELEASE` is refused with `missing`, `not_yours`, and `not_expected` for a set that isn't a swap's IN.
 - A swap's OUT that's checked out already keeps its place in line and gains no event, even if it's being fetched. It's moved, fetched, lost and found as usual, and none of that ends the swap.

@@ -9,13 +9,13 @@ Build it with `stet build`. Give each device a name and a random token, such as 
     export SCANNER_TOKENS=red:9d3e5b1a7c0f2468,blue:71a0c4e8f2b6d935
     tmp/main --listen 127.0.0.1:7000 --racks 20 --levels 4 --positions 25
 
-- There can be up to 99 racks, of 9 levels with 99 positions. Rack 3, level 2, position 17 is labeled `R03-L2-P17`. A restart may change the numbers, unless that takes away a slot that a set is in, is being moved to or has reserved.
+- There can be up to 99 racks, of 9 levels with 99 positions. Rack 3, level 2, position 17 is labeled `R03-L2-P17`. A restart may change the numbers, unless that takes away a slot that a set *holds*. A set holds the slot that it's in, is being moved to or has reserved, and one that's lost in a move holds both slots until it's found.
 - `--data DIR` is where the data is saved, `data` by default. After the first start, set `DATA_THERE=1`. Otherwise a wrong path starts an empty hotel, which gives out slots that are in use.
 - `--settle 10m` is how long compaction leaves a set alone after it's put down, so that one which was just checked in has time to reach its slot.
 - All the data is kept in memory, and takes about 100 bytes an event and 1 KB a set. The limit is `STET_MEMORY`, or else the machine's. Raise it when the log says that 60% is in use, since changes are refused soon after.
 - Reservations never lapse. A swap's slot is kept until its incoming set is checked in or released, so look for forgotten ones with `SWAPS`.
 - After a check-out that isn't a swap, nothing keeps the set's slot for a `PUTBACK`. The next check-in or move may take it.
-- A set can't be written off. One that never turns up keeps its slot, so a restart can't take that slot away.
+- A set can't be written off. One that never turns up keeps its slot, or both if it was lost in a move, so a restart can't take them away.
 - Connections aren't encrypted, so keep the port inside the shop's network. Stop the server with SIGTERM before you upgrade it, and copy the data folder, since an earlier build may refuse what a later one has saved.
 
 ## The protocol
@@ -46,11 +46,11 @@ A customer, and the tag on a set, are each 1 to 64 printable ASCII characters wi
 | scanner | `DONE NUMBER TAG LABEL` | Ends a job. Scan the slot that a fetch takes from, or that a move goes to | |
 | scanner | `LEAVE NUMBER TAG LABEL` | Gives a job up, with the set in its old slot | |
 | scanner | `TAKE TAG` | Takes over the set's job from a dead scanner. Find the set first, since it may be in either slot or on a cart | a *job* |
-| scanner | `LOST NUMBER TAG LABEL` | Ends a job whose set is missing. Scan the slot where it should be. A move's target is given up, so look there first | |
-| scanner | `FOUND TAG LABEL` | Says that a lost set is back in its own slot, so that it gets jobs again | |
+| scanner | `LOST NUMBER TAG LABEL` | Ends a job whose set is missing. Scan the slot where it should be. The set keeps a move's target too, since it may be there | |
+| scanner | `FOUND TAG LABEL` | Says that a lost set is in a slot that it holds, so that it gets jobs again. It gives up any other | |
 | both | `CLOSE LABEL`, `OPEN LABEL` | Takes a slot out of use, or puts it back. A closed slot isn't free, even when it's empty | |
 | both | `SHOW TAG` | Finds a set | a *set* |
-| both | `SLOT LABEL` | Finds the set that's in a slot, is being moved there or has it reserved | a *set*, or else `empty` or `closed` |
+| both | `SLOT LABEL` | Finds the set that holds a slot | a *set*, or else `empty` or `closed` |
 | both | `SETS CUSTOMER [AFTER_TAG]` | Lists up to 100 of a customer's sets, by tag | a count, then a line for each *set* |
 | both | `HISTORY TAG [SKIP]` | Lists up to 100 events, oldest first | a count, then lines of `TIME EVENT LABEL DEVICE` |
 | both | `CLOSED [AFTER_LABEL]` | Lists up to 100 closed slots, lowest first, whether empty or not | a count, then a line for each label |
@@ -59,7 +59,7 @@ A customer, and the tag on a set, are each 1 to 64 printable ASCII characters wi
 
 - A *job* is `fetch NUMBER TAG CUSTOMER LABEL` or `move NUMBER TAG CUSTOMER FROM TO`.
 - A *set* is `TAG CUSTOMER`, and then `away` or its place. A swap's IN has `expected OUT` until OUT is fetched, and then `reserved LABEL`.
-- A *place* is `stored LABEL` or `wanted LABEL`. While a worker has the set, `fetching SCANNER` or `moving SCANNER TO` follows, and while it's lost, `lost` does.
+- A *place* is `stored LABEL` or `wanted LABEL`. While a worker has the set, `fetching SCANNER` or `moving SCANNER TO` follows, and while it's lost, `lost` does, or `lost TO` if that was in a move.
 - An event is `checked_in`, `checked_out`, `canceled`, `fetch_started`, `fetched`, `move_started`, `moved`, `left`, `taken_over`, `lost` or `found`, or for a swap's IN, `expected`, `reserved` or `released`.
 
 A refusal is `ERR` and a word from [src/refusal.stet](src/refusal.stet), and changes nothing. Nor does `ERR down`, which means that the disk or the memory is full or failing. After `ERR unsure`, or no reply, the change may have been made, so ask `SHOW` or `NEXT`. The server closes the connection after a failed sign-in, an unknown command or a line of over 1,024 bytes.
@@ -71,8 +71,8 @@ These hold for the server's records, whatever requests it gets while it's runnin
 - Each stored set has one slot, and no two sets have the same one. A move's target is in a lower rack, and until the move ends, no other set is in it or is being moved there.
 - A set enters the racks only by its own check-in or put-back.
 - A check-in gets the lowest free slot, counting its own reserved one unless that's closed. It's refused only if the tag is another customer's, the set is stored already, or there's no such slot.
-- A set changes slot only by a scan at its move's target. It leaves only by a scan at its own slot, after its check-out.
-- Changing the layout or the settling time changes no set or swap. It's refused just when it would take away a slot that a set is in, is being moved to or has reserved.
+- A set changes slot only by a scan at its move's target, which ends the move or finds the set there. It leaves only by a scan at its own slot, after its check-out.
+- Changing the layout or the settling time changes no set or swap. It's refused just when it would take away a slot that a set holds.
 - Every slot's label reads back as that slot, and nothing else does.
 
 **Closed slots**
@@ -89,9 +89,9 @@ These hold for the server's records, whatever requests it gets while it's runnin
 - A job ends by its own scanner's scan of the right number, tag and slot, which is always accepted, and by no other scan. It changes hands only by `TAKE`, which any scanner that has no job may do.
 
 **Lost sets**
-- A set is lost only by `LOST`, which is accepted just when `LEAVE` would be. That ends its job, and leaves its slot, its check-out and its place in line as they were. A move's target isn't kept for it.
-- No worker is sent for a lost set, its slot goes to no other set, and it holds up no other fetch or move.
-- It stays lost until a `FOUND` at its own slot, which is always accepted, and starts its settling time.
+- A set is lost only by `LOST`, which is accepted just when `LEAVE` would be. That ends its job, and leaves its slot, its check-out and its place in line as they were. It keeps a move's target too.
+- No worker is sent for a lost set, and it holds up no other fetch or move. While it's lost it gives up no slot, and no other set is put in one of them, is sent there or has it reserved.
+- It stays lost until a `FOUND` at a slot that it holds, which is always accepted. It's then in that slot, holds no other, and starts its settling time.
 
 **Swaps**
 - A swap starts only by `SWAP`, which is accepted just when OUT is the customer's and stored, IN is new or theirs and away, and neither is in a swap. OUT is then checked out, and keeps any place in line that it had. IN is the customer's, and expected.
@@ -111,7 +111,7 @@ These hold for the server's records, whatever requests it gets while it's runnin
 - A refused request changes nothing. Any other changes at most one set, or the two of one swap, or a set that's put back and the one that it releases.
 - A set never changes owner, and its history is only added to.
 - Each change to a set adds exactly one event, with what happened, the slot, and the request's device and time. Nothing else adds one. The start and the end of a swap count as changes to IN, and to OUT only if they check it out or cancel that.
-- `SHOW` finds any set that was ever checked in or expected. `SLOT` finds the set that's in a slot, is being moved there or has it reserved, says `empty` just when it's free, and says `closed` just when it's closed, in the layout and has no set.
+- `SHOW` finds any set that was ever checked in or expected. `SLOT` finds the set that holds a slot, says `empty` just when it's free, and says `closed` just when it's closed, in the layout and has no set.
 - `SHOW`, `SLOT`, `SETS` and `SWAPS` give each set's own owner, place and swap. `SETS` lists nobody else's sets, `SWAPS` only incoming ones, and `CLOSED` only closed slots that are in the layout.
 
 **Access**
@@ -125,7 +125,7 @@ These hold for the server's records, whatever requests it gets while it's runnin
 - They're about the records, and can't know that a worker put a set where the scan says.
 
 ## What's checked at run time
-- When a snapshot is loaded, it's checked against the rules on slots and swaps, on one job for each scanner and on no job for a lost set.
+- When a snapshot is loaded, it's checked against the rules on slots and swaps, on one job for each scanner and on lost sets.
 - The counters of jobs and turns are checked for overflow, and a device's name is checked again when it signs in.
 
 ## What's only tested

@@ -273,19 +273,23 @@ pub fn Hotel.execute(edit self, command: Command) -> Answer fails Refusal {
       and (fails or @is_put_down(scan.tag, scan.slot, stamp.at))
   }
 
-  // The same scan can report the set lost instead. That ends the job, and changes nothing else
-  // about the set.
+  // The same scan can report the set lost instead. That ends the job, but the set keeps a move's
+  // target, and nothing else about it changes.
   claim if command is :act(stamp, :report_lost(scan)) {
     succeeds == (before.is_own_job(stamp.by, scan) and scan.slot == before.stay(scan.tag)?.slot)
       and (fails
         or (before.stay(scan.tag) is some(was)
-          and @stay(scan.tag) == Stay { ..was, job: none, is_lost: true }))
+          and @stay(scan.tag)
+            == Stay { ..was, job: none, is_lost: true, lost_target: was.target() }))
   }
 
-  // Any scanner can find a lost set, in its own slot and no other.
+  // Any scanner can find a lost set, in a slot that it holds and no other. It then has just that.
   claim if command is :act(stamp, :report_found(tag, slot)) {
-    succeeds == (before.is_lost(tag) and slot == before.stay(tag)?.slot)
-      and (fails or (not @is_lost(tag) and @is_put_down(tag, slot, stamp.at)))
+    succeeds == (before.is_lost(tag) and before.warehouse.holders.get(slot) == tag)
+      and (fails
+        or (not @is_lost(tag)
+          and @is_put_down(tag, slot, stamp.at)
+          and @stay(tag)?.target() is none))
   }
 
   // Nothing else makes a set lost, or ends that.
@@ -299,10 +303,10 @@ pub fn Hotel.execute(edit self, command: Command) -> Answer fails Refusal {
     }
   }
 
-  // No worker is sent for a lost set, and its slot goes to no other.
+  // No worker is sent for a lost set, and its slot goes to no other until it's found elsewhere.
   claim if succeeds and result is :go(told) { not before.is_lost(told.tag) }
   claim every tag, was in before.warehouse.stays {
-    if was.is_lost {
+    if was.is_lost and not (was.lost_target is some(to) and is_find_of(command, tag, to)) {
       @stay(tag)?.slot == was.slot and @warehouse.holders.get(was.slot) == tag
     }
   }
@@ -348,11 +352,13 @@ pub fn Hotel.execute(edit self, command: Command) -> Answer fails Refusal {
     if stay.job is some(job) and before.job(tag) != job { job.number > before.warehouse.jobs_given }
   }
 
-  // A set's slot changes only by a scan at the end of its move, and it leaves the racks only by a
-  // scan at its slot, after its check-out.
+  // A set's slot changes only by a scan at its move's target, which ends the move or finds the set.
+  // It leaves the racks only by a scan at its slot, after its check-out.
   claim every tag, was in before.warehouse.stays {
     if @stay(tag) is some(now) {
-      now.slot == was.slot or (was.target() == now.slot and is_scan_of(command, tag, now.slot))
+      now.slot == was.slot
+        or (was.job?.task == :move(now.slot) and is_scan_of(command, tag, now.slot))
+        or (was.lost_target == now.slot and is_find_of(command, tag, now.slot))
     } else {
       before.is_wanted(tag) and was.is_being_fetched() and is_scan_of(command, tag, was.slot)
     }
@@ -507,6 +513,10 @@ spec fn is_scan_of(command: Command, tag: Tag, slot: Slot) -> Bool {
   command is :act(_, :finish(scan)) and scan.tag == tag and scan.slot == slot
 }
 
+spec fn is_find_of(command: Command, tag: Tag, slot: Slot) -> Bool {
+  command is :act(_, :report_found(named, scanned)) and named == tag and scanned == slot
+}
+
 spec fn subject(action: Action, answer: Answer) -> Tag? {
   match action {
     :check_in(_, tag) | :check_out(_, tag) | :cancel(_, tag) | :take_over(tag) => tag
@@ -590,7 +600,7 @@ spec fn describes(event: Event, before: Stay?, after: Stay?) -> Bool {
     :canceled => was.turn is not none and now.turn is none
     :fetch_started => was.job is none and now.job?.task is some(:fetch)
     :move_started => was.job is none and now.job?.task is some(:move(_))
-    :moved => now.slot != was.slot
+    :moved => now.slot != was.slot and not was.is_lost
     :left => was.job is not none and now.job is none and now.slot == was.slot and not now.is_lost
     :taken_over =>
       was.job is some(first) and now.job is some(second) and first.scanner != second.scanner

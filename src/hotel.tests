@@ -237,7 +237,12 @@ test "whatever came before, the work runs out, with every check-out fetched and 
   left = copy pair.real.warehouse.stays
   expect left.all((_, stay) => (stay.turn is none or stay.is_lost) and stay.job is none)
   for label in model.all_labels { pair.send("desk", "OPEN {label}") }
-  for tag, stay in left { pair.send("red", "FOUND {tag.text} {stay.slot.label()}") }
+  is_at_target = each(false, true)
+  for tag, stay in left {
+    slot = if is_at_target { stay.target() else stay.slot } else { stay.slot }
+    pair.send("red", "FOUND {tag.text} {slot.label()}")
+  }
+
   pair.do_all_work()
 
   // Every swap has its slot by now, so its set gets in however full the racks are.

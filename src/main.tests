@@ -572,20 +572,22 @@ test "a lost set holds up no other work, and keeps its place in line until it's 
   })
 }
 
-test "a set that's lost on a move gives up its target, and keeps its owner and its slot" {
+test "a set that's lost on a move keeps its owner and its slots, and holds up no other move" {
   with_four_sets(() => {
     expect send("red", "NEXT") == "OK move 2 E eve R03-L1-P01 R01-L1-P01"
     expect send("red", "LOST 2 E R01-L1-P01") == "ERR wrong_slot"
     expect send("red", "LOST 2 D R02-L1-P02") == "ERR wrong_set"
     expect send("blue", "LOST 2 E R03-L1-P01") == "ERR no_job"
     expect send("red", "LOST 2 E R03-L1-P01") == "OK"
-    expect send("red", "NEXT") == "OK move 3 D dee R02-L1-P02 R01-L1-P01"
+    _ = send("desk", "CHECKOUT bob B")
+    fetch(3, "B")
+    expect send("red", "NEXT") == "OK move 4 D dee R02-L1-P02 R01-L1-P02"
     expect send("desk", "CHECKIN eve E") == "ERR stored"
-    expect send("desk", "CHECKOUT eve E") == "OK wanted R03-L1-P01 lost"
+    expect send("desk", "CHECKOUT eve E") == "OK wanted R03-L1-P01 lost R01-L1-P01"
     expect send("desk", "CANCEL eve E") == "OK"
 
     restart_each_way()
-    expect send("desk", "SHOW E") == "OK E eve stored R03-L1-P01 lost"
+    expect send("desk", "SHOW E") == "OK E eve stored R03-L1-P01 lost R01-L1-P01"
     expect send("desk", "CHECKIN fay F") == "OK R03-L1-P02"
     expect send("desk", "CHECKIN gus G") == "ERR full"
   })
@@ -652,19 +654,32 @@ test "a lost set's slot can't be taken away" {
   })
 }
 
+test "nor can its target, even if the layout would still have its old slot" {
+  with_four_sets(() => {
+    start(settings(levels: 2) + ["--settle=0s"])
+    reconnect_all()
+    for request in ["CLOSE R01-L1-P01", "NEXT", "LOST 2 E R03-L1-P01"] { _ = send("red", request) }
+    expect send("desk", "SHOW E") == "OK E eve stored R03-L1-P01 lost R01-L2-P01"
+    if each(false, true) { kill() } else { send_sigterm() }
+    since = checkpoint()
+    start(settings(levels: 1))
+    expect since.exit_codes() == [2]
+  })
+}
+
 test "a scanner that has another job can find a set, which then has to settle before it's moved" {
   with_server(() => {
     empty_the_lower_racks()
     wait(10m)
     _ = send("red", "NEXT")
     expect send("red", "LOST 4 T5 R03-L1-P02") == "OK"
-    expect send("blue", "NEXT") == "OK move 5 T4 ann R03-L1-P01 R01-L1-P01"
-    expect send("red", "NEXT") == "OK move 6 T3 ann R02-L1-P02 R01-L1-P02"
-    expect send("red", "DONE 6 T3 R01-L1-P02") == "OK"
+    expect send("blue", "NEXT") == "OK move 5 T4 ann R03-L1-P01 R01-L1-P02"
 
     wait(1h)
     expect send("blue", "FOUND T5 R03-L1-P02") == "OK"
-    expect send("blue", "NEXT") == "OK move 5 T4 ann R03-L1-P01 R01-L1-P01"
+    expect send("blue", "NEXT") == "OK move 5 T4 ann R03-L1-P01 R01-L1-P02"
+    expect send("red", "NEXT") == "OK move 6 T3 ann R02-L1-P02 R01-L1-P01"
+    expect send("red", "DONE 6 T3 R01-L1-P01") == "OK"
     wait(9m)
     expect send("red", "NEXT") == "ERR no_work"
     wait(1m)
@@ -1296,12 +1311,13 @@ fn usual_work(device: Str) -> List<Call> {
 }
 
 // The counters close the slots that moves are about to get, while the scanners lose and find sets.
+// T5 is looked for at the first move's target, and then in its old slot.
 fn troubled_work(device: Str) -> List<Call> {
   requests: List<Text> = match device {
     "desk" => ["CLOSE R01-L1-P01", "CHECKOUT ann T5", "OPEN R01-L1-P02", "CANCEL ann T5"]
     "till" => ["CLOSE R01-L1-P02", "CHECKIN bob T6", "CHECKOUT ann T4", "CLOSED"]
     "red" => ["NEXT", "FOUND T4 R03-L1-P01", "NEXT"]
-    else => ["NEXT", "FOUND T5 R03-L1-P02", "NEXT"]
+    else => ["NEXT", "FOUND T5 R01-L1-P01", "FOUND T5 R03-L1-P02", "NEXT"]
   }
 
   var client = Client { device, connection: device }, calls = List<Call>()

@@ -46,6 +46,7 @@ pub type Model {
   histories: Map<Text, List<Text>> = Map(),
   closed: List<Text> = [],
   lost: List<Text> = [],
+  may_be_at: Map<Text, Text> = Map(),  // the target of each set that was lost in a move
   deals: List<Deal> = [],
   line: List<Text> = [],
   trips: List<Trip> = [],
@@ -205,10 +206,10 @@ fn Model.deal_for(self, tag: Str) -> Deal? {
   @deals.first_where(deal => deal.incoming == tag or deal.outgoing == tag)
 }
 
-// Returns the set that's in a slot, is being moved there or has it reserved.
+// Returns the set that's in a slot, is being moved there, may be there or has it reserved.
 fn Model.holder(self, slot: Str) -> Text? {
   for tag, at in @slots {
-    if at == slot or @trip_for(tag)?.to == slot { return tag }
+    if at == slot or @trip_for(tag)?.to == slot or @may_be_at.get(tag) == slot { return tag }
   }
 
   @deals.first_where(deal => deal.reserved == slot)?.incoming
@@ -232,6 +233,7 @@ fn Model.place(self, tag: Str) -> Text {
 
   slot = @slots.get(tag) else return "away"
   place = "{if @line.has(tag) { "wanted" } else { "stored" }} {slot}"
+  if @may_be_at.get(tag) is some(target) { return "{place} lost {target}" }
   trip = @trip_for(tag) else return if @lost.has(tag) { "{place} lost" } else { place }
   to = trip.to else return "{place} fetching {trip.scanner}"
   "{place} moving {trip.scanner} {to}"
@@ -355,6 +357,7 @@ fn Model.end_trip(edit self, scanner: Str, verb: Str, number: Str, tag: Str, sca
   _ = @trips.remove(at)
   if verb == "LOST" {
     @lost.push(tag)
+    if trip.to is some(target) { @may_be_at[tag] = target }
     @note(scanner, tag, "lost")
     return "OK"
   }
@@ -383,7 +386,9 @@ fn Model.end_trip(edit self, scanner: Str, verb: Str, number: Str, tag: Str, sca
 fn Model.find(edit self, scanner: Str, tag: Str, scanned: Str) -> Text {
   if not @owners.has(tag) { return "ERR missing" }
   if not @lost.has(tag) { return "ERR not_lost" }
-  if scanned != @slots[tag] { return "ERR wrong_slot" }
+  if @holder(scanned) != tag { return "ERR wrong_slot" }
+  _ = @may_be_at.swap_remove(tag)
+  @slots[tag] = scanned
   @lost.retain(other => other != tag)
   @put_down_at[tag] = @now
   @note(scanner, tag, "found")

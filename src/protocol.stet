@@ -128,6 +128,7 @@ fn format_summary(summary: Summary) -> Text {
 fn format_stay(stay: Stay) -> Text {
   status = if stay.turn is none { "stored" } else { "wanted" }
   place = "{status} {stay.slot.label()}"
+  if stay.lost_target is some(to) { return "{place} lost {to.label()}" }
   if stay.is_lost { return "{place} lost" }
   job = stay.job else return place
   match job.task {

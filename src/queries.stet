@@ -40,7 +40,7 @@ pub fn look_up(state: Hotel, query: Query) -> Report {
     }
   }
 
-  // A slot shows the set that's in it, is being moved there or has it reserved, and is only called
+  // A slot shows the set that's in it, has it as its target or has it reserved, and is only called
   // empty if it's free.
   claim if query is :slot(slot) {
     (result is :empty_slot) == state.warehouse.is_free(slot)

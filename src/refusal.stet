@@ -18,5 +18,5 @@ pub type Refusal =
   | no_work       // There's nothing for the scanner to do just now.
   | no_job        // The job has ended, or isn't this scanner's.
   | wrong_set     // The tag that was scanned isn't the job's.
-  | wrong_slot    // The label that was scanned isn't the job's, or the lost set's.
+  | wrong_slot    // The label that was scanned isn't the job's, or one of the lost set's.
   | full          // No slot is free.

@@ -8,7 +8,8 @@ pub type Scanner = red | blue | green
 type Owner = ann | bob
 
 // `done`, `leave` and `lose` scan the last job that the scanner was given, even if it has ended
-// since. `find` scans the set and the slot of the last job that `loser` was given.
+// since. `find` scans the set and the slot of the last job that `loser` was given, and
+// `find_moved` scans that job's target instead, if it has one.
 pub type Step =
   | check_in(Owner, SetNumber)
   | put_back(Owner, SetNumber)
@@ -21,6 +22,7 @@ pub type Step =
   | leave(Scanner)
   | lose(Scanner)
   | find(Scanner, loser: Scanner)
+  | find_moved(Scanner, loser: Scanner)
   | take_over(Scanner, SetNumber)
   | misscan(Scanner, Ending, SetNumber, SlotNumber)
   | find_at(Scanner, SetNumber, SlotNumber)
@@ -55,8 +57,8 @@ pub fn Jobs.request_for(self, step: Step) -> (Text, Text)? {
     :done(scanner) => (scanner.name, @scan(scanner, :done) else "NEXT")
     :leave(scanner) => (scanner.name, @scan(scanner, :leave) else "NEXT")
     :lose(scanner) => (scanner.name, @scan(scanner, :lost) else "NEXT")
-    :find(scanner, loser) => {
-      report = try @scan(loser, :lost)
+    :find(scanner, loser) | :find_moved(scanner, loser) => {
+      report = try @scan(loser, if step is :find(_, _) { :lost } else { :done })
       (scanner.name, "FOUND {report.words().list()[2..].join(" ")}")
     }
     :take_over(scanner, set) => (scanner.name, "TAKE T{set}")

@@ -12,12 +12,13 @@ pub data Stay {
   put_down_at: Moment,
   turn: Int? = none,  // Its place in the line of check-outs, if its owner has asked for it.
   job: Job? = none,
-  is_lost: Bool = false,  // A worker couldn't find it. It keeps its slot and its turn.
+  is_lost: Bool = false,      // A worker couldn't find it. It keeps its slot and its turn.
+  lost_target: Slot? = none,  // If it was lost in a move, it may be at that move's target.
 }
 
-// Returns the slot that the set is being moved to.
+// Returns the slot that the set is being moved to, or was when it was lost.
 pub fn Stay.target(self) -> Slot? {
-  if @job is some(job) and job.task is :move(to) { to } else { none }
+  if @job is some(job) and job.task is :move(to) { to } else { @lost_target }
 }
 
 // Whether a worker may be sent for the set.
@@ -49,7 +50,7 @@ pub type Swap = expected(outgoing: Tag) | reserved(Slot)
 pub type Warehouse {
   pub readonly layout: Layout,
   pub readonly stays: Map<Tag, Stay> = Map(),
-  // The set that's in each slot, is being moved there or has it reserved. Any other slot is empty.
+  // The set that's in each slot, has it as its target or has it reserved. Any other slot is empty.
   pub readonly holders: Map<Slot, Tag> = Map(),
   // The slots that are out of use. One stays here even while the layout lacks it.
   pub readonly closed: Set<Slot> = Set(),
@@ -59,7 +60,7 @@ pub type Warehouse {
   pub readonly turns_given: Int = 0,
   pub readonly jobs_given: Int = 0,
 }
-  // Each set holds its slot, and the one in a lower rack that it's being moved to.
+  // Each set holds its slot, and any target, which is in a lower rack.
   claim every tag, stay in @stays { @holders.get(stay.slot) == tag }
   claim every tag, stay in @stays {
     if stay.target() is some(to) { @holders.get(to) == tag and to.rack < stay.slot.rack }
@@ -89,9 +90,9 @@ pub type Warehouse {
     if stay.is_being_fetched() { stay.turn is not none }
   }
 
-  // Nobody is sent for a lost set.
+  // Nobody is sent for a lost set, and no other set keeps the target of a move that has ended.
   claim every _, stay in @stays {
-    if stay.is_lost { stay.job is none }
+    if stay.is_lost { stay.job is none } else { stay.lost_target is none }
   }
 
   // A scanner has one job at a time, and `jobs_given` has counted it.
@@ -118,13 +119,20 @@ pub proof fn sets_never_share_a_slot(racks: Warehouse, one: Tag, other: Tag) {
   claim if a.job is some(job) and job.task is :move(to) {
     to.rack < a.slot.rack and to != b.slot and b.job?.task != :move(to)
   }
+
+  claim if a.lost_target is some(to) {
+    to != b.slot and b.job?.task != :move(to) and b.lost_target != to
+  }
 }
 
 pub proof fn a_reserved_slot_is_empty(racks: Warehouse, tag: Tag, slot: Slot) {
   require racks.swaps.get(tag) == :reserved(slot)
 
   claim racks.layout.has(slot) and not racks.is_free(slot)
-  claim every _, stay in racks.stays { stay.slot != slot and stay.job?.task != :move(slot) }
+  claim every _, stay in racks.stays {
+    stay.slot != slot and stay.job?.task != :move(slot) and stay.lost_target != slot
+  }
+
   claim every other, swap in racks.swaps { other == tag or swap != :reserved(slot) }
 }
 
@@ -141,7 +149,7 @@ pub spec fn Warehouse.fits(self, layout: Layout) -> Bool {
     }
 }
 
-// Fails if the new layout lacks a slot that a set is in, is being moved to or has reserved.
+// Fails if the new layout lacks a slot that a set is in, has as its target or has reserved.
 pub fn Warehouse.set_layout(edit self, layout: Layout) fails Refusal {
   claim succeeds == (old self).fits(layout)
 
@@ -163,7 +171,10 @@ pub fn Warehouse.is_free(self, slot: Slot) -> Bool {
   spec exists = slot.rack <= @layout.racks
     and slot.level <= @layout.levels
     and slot.position <= @layout.positions
-  spec is_unused = every _, stay in @stays { stay.slot != slot and stay.job?.task != :move(slot) }
+  spec is_unused = every _, stay in @stays {
+    stay.slot != slot and stay.job?.task != :move(slot) and stay.lost_target != slot
+  }
+
   spec is_reserved = any _, swap in @swaps { swap == :reserved(slot) }
 
   claim result == (exists and is_unused and not is_reserved and not @closed.has(slot))
@@ -420,22 +431,24 @@ fn Job.matches(self, scanner: Device, scan: Scan) -> Bool {
 
 // ## Lost sets
 
-// Ends a job whose set isn't in its slot.
+// Ends a job whose set isn't in its slot. A move's target stays held, since the set may be there.
 pub fn Warehouse.report_lost(edit self, scanner: Device, scan: Scan) fails Refusal {
-  job = @scanned_job(scanner, scan)
+  _ = @scanned_job(scanner, scan)
   stay = @stays[scan.tag]
   if scan.slot != stay.slot { fail Refusal.wrong_slot }
-  @stays[scan.tag] = Stay { ..stay, job: none, is_lost: true }
-  if job.task is :move(to) { @holders.swap_remove(to) }
+  @stays[scan.tag] = Stay { ..stay, job: none, is_lost: true, lost_target: stay.target() }
 }
 
-// Records that a lost set is back in its own slot.
+// Records that a lost set is in one of the slots that it holds, and gives up any other.
 pub fn Warehouse.report_found(edit self, tag: Tag, slot: Slot, now: Moment) fails Refusal {
-  edit stay = @stays.get(tag) else fail Refusal.not_lost
+  stay = @stays.get(tag) else fail Refusal.not_lost
   if not stay.is_lost { fail Refusal.not_lost }
-  if slot != stay.slot { fail Refusal.wrong_slot }
-  stay.is_lost = false
-  stay.put_down_at = now
+  if slot != stay.slot and slot != stay.lost_target { fail Refusal.wrong_slot }
+  if stay.lost_target is some(to) {
+    @holders.swap_remove(if slot == to { stay.slot } else { to })
+  }
+
+  @stays[tag] = Stay { slot, put_down_at: now, turn: stay.turn }
 }
 
 // ## Loading a snapshot
@@ -457,6 +470,14 @@ pub fn Warehouse.restore(edit self, tag: Tag, stay: Stay) {
   if @stays.has(tag) or not @is_free(stay.slot) { panic("a saved set has a slot to itself") }
   if @swaps.has(tag) { panic("a saved set that's stored isn't an incoming one") }
   if stay.turn is some(turn) and turn > @turns_given { panic("a saved turn has been counted") }
+  if stay.lost_target is some(to) {
+    if not stay.is_lost or not @is_free(to) or to.rack >= stay.slot.rack {
+      panic("a saved target is a lost set's, and one that it could have been moved to")
+    }
+
+    @holders[to] = tag
+  }
+
   @stays[tag] = Stay { ..stay, job: none }
   @holders[stay.slot] = tag
 
