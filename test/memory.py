@@ -8,55 +8,19 @@ With `swaps`, it's swaps.
 """
 import contextlib
 import itertools
-import os
-import socket
-import subprocess
 import sys
 import tempfile
 from concurrent.futures import ThreadPoolExecutor
 
+import harness
+from harness import Client
+
 MEGABYTES, SETS, NAME_SIZE = [int(word) for word in sys.argv[1:4]] or [16, 1, 64]
-PORT = int(os.environ["PORT"])
 LANES = range(16)  # They work at the same time, so that their changes share the disk's syncs.
 
 
-def device(role, number):
-    return f"{role}{number}".ljust(NAME_SIZE, "x")
-
-
-def token(role, number):
-    return f"{role}{number}-0123456789abcdef"
-
-
-def token_list(role, count):
-    return ",".join(f"{device(role, i)}:{token(role, i)}" for i in range(count))
-
-
-@contextlib.contextmanager
 def running_server(folder, log=None):
-    env = dict(os.environ, STET_MEMORY=f"{MEGABYTES}M")
-    env["COUNTER_TOKENS"] = token_list("counter", len(LANES))
-    env["SCANNER_TOKENS"] = token_list("scanner", 2 * len(LANES))
-    flags = ["--racks=99", "--levels=9", "--positions=99", f"--data={folder}"]
-    command = [os.environ["PROGRAM"], f"--listen=127.0.0.1:{PORT}", *flags]
-    process = subprocess.Popen(command, env=env, stdout=subprocess.PIPE, stderr=log)
-    try:
-        assert process.stdout.readline().startswith(b"listening"), "the server didn't start"
-        yield process
-    finally:
-        process.kill()
-        process.wait()
-
-
-class Client:
-    def __init__(self, role, number):
-        self.stream = socket.create_connection(("127.0.0.1", PORT), timeout=60).makefile("rw")
-        assert self.ask(f"HELLO {role} {token(role, number)}") == ["OK", device(role, number)]
-
-    def ask(self, request):
-        self.stream.write(request + "\n")
-        self.stream.flush()
-        return self.stream.readline().split()
+    return harness.running_server(folder, f"{MEGABYTES}M", name_size=NAME_SIZE, log=log)
 
 
 class Down(Exception):
@@ -175,8 +139,7 @@ def expect_to_survive(kinds_of_work):
     # Another build only starts on data that ends in a snapshot.
     with tempfile.TemporaryFile("w+") as log, running_server(folder, log) as server:
         expect_an_event_for_each_change(lanes)
-        server.terminate()
-        assert server.wait(60) == 0, "the server didn't stop cleanly"
+        harness.stop(server)
         log.seek(0)
         assert "couldn't save a last snapshot" not in log.read()
 
