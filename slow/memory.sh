@@ -1,6 +1,6 @@
 #!/bin/sh
-# Runs test/memory.py on hotels of many shapes, since how much room a history takes depends on its
-# length. Set PROGRAM to the built server's full path, and PORT to a free port.
+# Runs the scripts on memory with hotels of many shapes, since how much room a history takes depends
+# on its length. Set PROGRAM to the built server's full path, and PORT to a free port.
 set -e
 script=$(cd "$(dirname "$0")/../test" && pwd)/memory.py
 folder=$(mktemp -d)
@@ -17,3 +17,4 @@ for megabytes in 16 20 24 32; do
   "$script" $megabytes 1 64 swaps
   "$script" $megabytes 1 0 swaps
 done
+"$(dirname "$script")/seasons.py" more

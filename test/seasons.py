@@ -1,11 +1,16 @@
 #!/usr/bin/env python3
 """Plays ordinary seasons until the built server's memory is short, and expects it to stop taking
 sets in before it stops handing them back.
+
+With the argument `more`, it also plays the larger and slower ones.
 """
+import contextlib
+import random
+import sys
 import tempfile
 from concurrent.futures import ThreadPoolExecutor
 
-from harness import Client, running_server
+from harness import Client, running_server, stop
 
 pool = ThreadPoolExecutor(16)
 
@@ -63,6 +68,55 @@ def swap_until_refused(memory):
         return season
 
 
-for memory, earliest in [("20M", 10), ("44M", 21), ("48M", 21)]:
+def hand_back_whatever_came_in(seed):
+    """Draws a shop and its seasons. Even once it's refused a set, it hands back all that it has."""
+    draw = random.Random(seed)
+    memory, name_size = f"{draw.randint(16, 24)}M", draw.choice([0, 64])
+    customers = list(range(draw.choice([1000, 2100, 4200, 8300, 17000, 33000])))
+    swapping_share, settle = draw.choice([0, 0.5, 1]), draw.choice(["0s", "10m"])
+    print(f"seed {seed}: {memory}, {len(customers)} customers", file=sys.stderr)
+    folder, server = tempfile.mkdtemp(dir="."), contextlib.ExitStack()
+    tags = {c: [f"{kind}{c}-".ljust(name_size, "x") for kind in "WS"] for c in customers}
+
+    def start():
+        options = dict(name_size=name_size, settle=settle)
+        return server.enter_context(running_server(folder, memory, **options)), Shop()
+
+    def check_out(leaving):
+        replies = shop.ask_all({c: f"CHECKOUT c{c} {tags[c][0]}" for c in leaving})
+        assert all(reply[:2] == ["OK", "wanted"] for reply in replies.values())
+
+    with server:
+        process, shop = start()
+        while True:
+            draw.shuffle(customers)
+            stored = shop.take_in({c: f"CHECKIN c{c} {tags[c][0]}" for c in customers})
+            draw.shuffle(stored)
+            asking = stored[: int(len(stored) * swapping_share)]
+            swapped = shop.take_in({c: f"SWAP c{c} {tags[c][0]} {tags[c][1]}" for c in asking})
+            is_last = len(stored) < len(customers) or swapped != asking
+            if is_last and draw.random() < 0.5:
+                if draw.random() < 0.5:
+                    stop(process)
+                server.close()
+                process, shop = start()
+
+            # The rest come in two waves. With no settling time, compaction runs in between.
+            rest = sorted(set(stored) - set(swapped), key=lambda _: draw.random())
+            for wave in [rest[::2], rest[1::2]]:
+                check_out(wave)
+                shop.do_jobs()
+            shop.expect_away({c: tags[c][0] for c in stored})
+            if is_last:
+                return
+            for pair in tags.values():
+                pair.reverse()
+
+
+has_more = sys.argv[1:] == ["more"]
+for seed in range(40) if has_more else [2, 3, 5, 11]:
+    hand_back_whatever_came_in(seed)
+
+for memory, earliest in [("20M", 10), ("44M", 21)] + [("48M", 21)] * has_more:
     season = swap_until_refused(memory)
     assert season >= earliest, f"at {memory}, sets were refused in season {season}"
