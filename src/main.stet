@@ -11,14 +11,18 @@ import server/state_machine
 import ./access { Keyring }
 import ./engine { Engine }
 import ./hotel { Settings }
-import ./slots { Layout, Level, Position, Rack }
+import ./slots { Layout }
 import ./talk
+
+// If the flags were read as bytes, `--racks 300` would be told that it has to be from 0 to 255.
+type UpTo9 = Int where 1 <= it <= 9
+type UpTo99 = Int where 1 <= it <= 99
 
 data Options is cli.Cli {
   listen: net.Address,     // where counter terminals and scanners connect
-  racks: Rack,             // how many racks there are
-  levels: Level,           // how many levels each rack has
-  positions: Position,     // how many slots each level has
+  racks: UpTo99,           // how many racks there are
+  levels: UpTo9,           // how many levels each rack has
+  positions: UpTo99,       // how many slots each level has
   settle: Duration = 10m,  // how long compaction leaves a set alone after it's put down
   data: cli.File?,         // the folder that the data is saved in (data by default)
 }
@@ -47,7 +51,12 @@ fn main() {
   system.private_file_modes()  // so that this machine's other users can't read what it saves
   options = cli.read<Options>("tire-hotel")
   keyring = access.read_keyring()
-  layout = Layout { racks: options.racks, levels: options.levels, positions: options.positions }
+  layout = Layout {
+    racks: u8(options.racks),
+    levels: u8(options.levels),
+    positions: u8(options.positions),
+  }
+
   settings = Settings { layout, settle_time: options.settle }
   folder: Path = options.data?.path() else "data"
   with Engine = state_machine.new() {

@@ -1,8 +1,8 @@
 // A slow, plain tire hotel, written from the protocol's description. It calls none of the real
 // code. A slot is just its label, and labels sort as slots do.
 
-type RackCount = Int where 1 <= it <= 4
-type OneOrTwo = Int where 1 <= it <= 2
+type RackCount = u8 where 1 <= it <= 4
+type OneOrTwo = u8 where 1 <= it <= 2
 type SettleHours = Int where it is 0 | 10
 
 // The flags that a server is started with.

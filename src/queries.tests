@@ -42,7 +42,10 @@ test "a long history is listed a page at a time" {
 
 test "closed slots are listed a page at a time" {
   var state = new_hotel()
-  closed = List.filled_by(150, i => Slot { rack: 1 + i / 99, level: 1, position: 1 + i % 99 })
+  closed = List.filled_by(150, i => {
+    Slot { rack: u8(1 + i / 99), level: 1, position: u8(1 + i % 99) }
+  })
+
   for slot in closed.reversed() { act(edit state, :set_closed(slot, true)) }
 
   expect look_up(state, :closed(none)) == :slots(closed[..100])

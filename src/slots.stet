@@ -1,9 +1,10 @@
 // The rack slots, and the labels that are stuck on them.
 import bytes { Bytes }
 
-pub type Rack = Int where 1 <= it <= 99
-pub type Level = Int where 1 <= it <= 9
-pub type Position = Int where 1 <= it <= 99
+// These are bytes because every event in a history holds a slot.
+pub type Rack = u8 where 1 <= it <= 99
+pub type Level = u8 where 1 <= it <= 9
+pub type Position = u8 where 1 <= it <= 99
 
 // Slots are ordered by rack, then by level, and then by position.
 pub data Slot { rack: Rack, level: Level, position: Position }
