@@ -12,8 +12,22 @@ import ./refusal { Refusal }
 import ./slots { Layout, Slot }
 import ./warehouse { Job, Scan, Stay, Swap, Warehouse }
 
-// What's kept about a set, even while it's on its owner's car.
-pub data Record { owner: Customer, history: List<Event> = [] }
+// What's kept about a set, even while it's on its owner's car. The events are boxed, since all the
+// histories are about as long, and their lists double in the same season.
+pub data Record { owner: Customer, history: List<Box<Event>> = [] }
+
+// A list grows when its set is taken in, which can be refused, and not when one is handed back.
+fn Record.add(edit self, take event: Event) {
+  events_to_come = match event.kind {
+    :checked_in => 5   // two for a move, and then the check-out and two for the fetch
+    :checked_out => 2  // in case more moves have used that room up
+    :expected => 1     // the outgoing set's fetch reserves the slot
+    else => 0
+  }
+
+  @history.push(Box.of(event))
+  @history.reserve(events_to_come)
+}
 
 fn Record.last_fetched_from(self) -> Slot? {
   claim (result is none) == every event in @history { event.kind != :fetched }
@@ -691,7 +705,7 @@ fn Hotel.act(edit self, stamp: Stamp, action: Action) -> Answer {
 fn Hotel.record(edit self, stamp: Stamp, tag: Tag, kind: EventKind, slot: Slot) {
   proved require @records.has(tag)
 
-  @records[tag].history.push(Event { at: stamp.at, by: stamp.by, kind, slot })
+  @records[tag].add(Event { at: stamp.at, by: stamp.by, kind, slot })
 }
 
 fn Hotel.check_in(edit self, stamp: Stamp, customer: Customer, tag: Tag) -> Slot {

@@ -104,7 +104,13 @@ test "a snapshot that an earlier build saved whole is still loaded" (
 ) {
   var pair = pair_in_spring(setup)
   for step in plan { pair.take_step(step) }
-  Hotel { warehouse, records, settle_time } = pair.real
+  Hotel { warehouse, settle_time, .. } = pair.real
+  var records = Map<Tag, WholeRecord>()
+  for tag, record in pair.real.records {
+    history = record.history.map(event => event.value)
+    records[tag] = WholeRecord { owner: record.owner, history }
+  }
+
   saved = bytes.encode(WholeHotel { warehouse, records, settle_time })
 
   var loaded = Hotel.new(settings_for(Setup { racks: 1 }))

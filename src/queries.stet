@@ -87,7 +87,7 @@ pub fn look_up(state: Hotel, query: Query) -> Report {
     :history(tag, skip) => {
       record = state.records.get(tag) else return :refused(:missing)
       if skip >= record.history.size { return :events([]) }
-      :events(record.history[skip..].first_items(page_size))
+      :events(record.history[skip..].first_items(page_size).map(event => event.value))
     }
     :closed(after) => :slots(closed_slots(state.warehouse, after))
     :swaps(after) => :sets(incoming_sets(state, after))

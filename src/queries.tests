@@ -33,7 +33,7 @@ test "a long history is listed a page at a time" {
     act(edit state, :finish(Scan { job_number, tag, slot: state.warehouse.stays[tag].slot }))
   }
 
-  events = state.records[tag].history
+  events = state.records[tag].history.map(event => event.value)
   expect events.size == 120
   expect look_up(state, :history(tag, 0)) == :events(events[..100])
   expect look_up(state, :history(tag, 100)) == :events(events[100..])

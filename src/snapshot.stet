@@ -20,7 +20,9 @@ pub Hotel is state_machine.InRows {
     save(:header(@settings(), @warehouse.turns_given, @warehouse.jobs_given))
     for tag, record in @records {
       save(:set(tag, record.owner, @warehouse.stays.get(tag)))
-      for events in record.history.chunks(events_per_row) { save(:events(tag, events)) }
+      for events in record.history.chunks(events_per_row) {
+        save(:events(tag, events.map(event => event.value)))
+      }
     }
 
     for incoming, swap in @warehouse.swaps { save(:swap(incoming, swap)) }
@@ -40,9 +42,9 @@ pub Hotel is state_machine.InRows {
       :events(tag, events) => {
         edit record = @records.get(tag) else panic("a set is saved before its events")
 
-        // Pushed one at a time, a history gets just the spare room that it had before the restart.
+        // Added one at a time, a history gets just the spare room that it had before the restart.
         // With any other, the hotel might no longer fit in memory.
-        for event in events { record.history.push(event) }
+        for event in events { record.add(event) }
       }
       :swap(incoming, swap) => {
         if not @records.has(incoming) { panic("a set is saved before its swap") }
@@ -55,15 +57,28 @@ pub Hotel is state_machine.InRows {
   fn restore_whole(edit self, saved: [u8]) -> Bool {
     WholeHotel { warehouse, records, settle_time } =
       bytes.try_decode<WholeHotel>(saved) else return false
-    whole = Hotel { warehouse, records, settle_time }
-    whole.each_row(row => @restore(row))
+    settings = Settings { layout: warehouse.layout, settle_time }
+    @restore(:header(settings, warehouse.turns_given, warehouse.jobs_given))
+    for tag, record in records {
+      @restore(:set(tag, record.owner, warehouse.stays.get(tag)))
+      @restore(:events(tag, record.history))
+    }
+
+    for incoming, swap in warehouse.swaps { @restore(:swap(incoming, swap)) }
+    for slot in warehouse.closed { @restore(:closed(slot)) }
     true
   }
 }
 
 // What earlier builds saved as a snapshot.
-type WholeHotel { warehouse: Warehouse, records: Map<Tag, Record> = Map(), settle_time: Duration }
+type WholeHotel {
+  warehouse: Warehouse,
+  records: Map<Tag, WholeRecord> = Map(),
+  settle_time: Duration,
+}
   claim every tag, _ in @warehouse.stays { @records.has(tag) }
   claim every tag, _ in @warehouse.swaps { @records.has(tag) }
+
+data WholeRecord { owner: Customer, history: List<Event> = [] }
 
 WholeHotel is Bytes
