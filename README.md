@@ -12,11 +12,15 @@ Build it with `stet build`. Give each device a name and a random token, such as 
 - There can be up to 99 racks, of 9 levels with 99 positions. Rack 3, level 2, position 17 is labeled `R03-L2-P17`. A restart may change the numbers, unless that takes away a slot that a set *holds*. A set holds the slot that it's in, is being moved to or has reserved, and one that's lost in a move holds both slots until it's found.
 - `--data DIR` is where the data is saved, `data` by default. After the first start, set `DATA_THERE=1`. Otherwise a wrong path starts an empty hotel, which gives out slots that are in use.
 - `--settle 10m` is how long compaction leaves a set alone after it's put down, so that one which was just checked in has time to reach its slot.
-- All the data is kept in memory, and takes about 100 bytes an event and 1 KB a set. The limit is `STET_MEMORY`, or else the machine's. Raise it when the log says that 60% is in use, since changes are refused soon after.
 - Reservations never lapse. A swap's slot is kept until its incoming set is checked in or released, so look for forgotten ones with `SWAPS`.
 - After a check-out that isn't a swap, nothing keeps the set's slot for a `PUTBACK`. The next check-in or move may take it.
 - A set can't be written off. One that never turns up keeps its slot, or both if it was lost in a move, so a restart can't take them away.
 - Connections aren't encrypted, so keep the port inside the shop's network. Stop the server with SIGTERM before you upgrade it, and copy the data folder, since an earlier build may refuse what a later one has saved.
+
+### Memory
+All the data is kept in memory, and takes about 100 bytes an event and 1 KB a set. The limit is `STET_MEMORY`, or else the machine's. As it fills:
+1. `CHECKIN`, `PUTBACK` and `SWAP` get `ERR down`, while there's still room to hand back every set in the racks. So in ordinary seasons, every swap that was accepted is fetched, and every stored set can be checked out and fetched. Raise the limit when the log says that 60% is in use, or at the first `ERR down`, which comes sooner if the racks hold many sets.
+2. That room is enough for a check-out, a fetch and about one move of each set. The promise stops when something else uses it up: a device that keeps repeating changes, jobs that are left or lost again and again, thousands of slots being closed, many more connections, or a restart under a lower limit. Every change and `NEXT` then gets `ERR down`. Data that an earlier build filled the memory with may not have that room either.
 
 ## The protocol
 A request is one line of words. Here are two connections, such as `nc 127.0.0.1 7000` opens:
@@ -133,6 +137,6 @@ These hold for the server's records, whatever requests it gets while it's runnin
 - The reading of requests, the wording of replies and refusals, and that compaction finishes.
 - That `SETS`, `SWAPS` and `CLOSED` leave nothing out, that `HISTORY` and `LAYOUT` report what's recorded, and the order and pages of listings.
 - That a right token signs in and may do its role's work, that guessing is throttled, and that no token reaches a reply, the log or the disk.
-- `ERR down` and `ERR unsure`, that check-ins, put-backs and `SWAP` are the first to be refused when memory is short, and that look-ups go on when it's full.
+- `ERR down` and `ERR unsure`, that check-ins, put-backs and `SWAP` are the first to be refused when memory is short, that the stored sets can then be handed back, and that look-ups go on when it's full.
 
-Generated requests, clock changes and restarts with other layouts run against both the rules and the whole server, and the replies are compared with a plain model's, in src/model.tests. test/run.py plays a busy spring against the built server, and slow/largest.sh does so with all 88,209 slots. Both go on to close every slot, lose sets, start a swap of every set in full racks, and put no-shows' sets back. test/memory.py fills its memory and restarts it, and slow/memory.sh does so for hotels of many shapes.
+Generated requests, clock changes and restarts with other layouts run against both the rules and the whole server, and the replies are compared with a plain model's, in src/model.tests. test/run.py plays a busy spring against the built server, and slow/largest.sh does so with all 88,209 slots. Both go on to close every slot, lose sets, start a swap of every set in full racks, and put no-shows' sets back. test/memory.py fills its memory and restarts it, and test/seasons.py fills it with ordinary seasons. slow/memory.sh runs both for hotels of many shapes.

@@ -7,7 +7,20 @@ import ./hotel { Answer, Command, Hotel, Settings }
 import ./queries { Query, Report }
 import ./refusal { Refusal }
 
-pub shared port Engine = state_machine.Machine<Hotel, Command, Query, Answer, Refusal, Report>
+pub shared port Engine = state_machine.Machine<Hotel, Command, Question, Answer, Refusal, Finding>
+
+// The engine answers clients' look-ups, and tells this module what it needs to know.
+pub type Question = client(Query) | status
+pub type Finding = report(Report) | status(Status)
+pub data Status { settings: Settings, sets_stored: Size }
+
+fn find(state: Hotel, question: Question) -> Finding {
+  match question {
+    :client(query) => :report(queries.look_up(state, query))
+    :status =>
+      :status(Status { settings: state.settings(), sets_stored: state.warehouse.stays.size })
+  }
+}
 
 // Loads the hotel from `folder`, and keeps it open while `serve` runs.
 pub fn run(folder: Path, settings: Settings, serve: concurrent fn() fails error.Error) {
@@ -17,7 +30,7 @@ pub fn run(folder: Path, settings: Settings, serve: concurrent fn() fails error.
     () => Hotel.new(settings),
     config: state_machine.Config<Command> { may_grow: may_add_a_set },
     execute: (edit state, command) => state.execute(command),
-    look_up: queries.look_up,
+    look_up: find,
     serve: () => {
       {
         configure(settings)
@@ -39,7 +52,7 @@ fn may_add_a_set(command: Command) -> Bool {
 
 // Writes only if the settings have changed, so that the server can still start on a full disk.
 fn configure(settings: Settings) {
-  if look_up(:settings) == :settings(settings) { return }
+  if status().settings == settings { return }
   _ = state_machine.execute(Engine, :configure(settings)) catch Refusal(_) {
     fail config.exit_error(2, "a slot that's in use is outside --racks, --levels or --positions")
   }
@@ -52,7 +65,31 @@ const spare_pages = 256  // 1 MB, since under a small limit the code takes much 
 
 pub fn execute(command: Command) -> Answer {
   if serving.lasts_past(max_memory_percent, spare_pages) { fail error.new(507, "memory is full") }
+  if may_add_a_set(command) and not has_room_to_hand_back() {
+    fail error.new(507, "the memory that's left is kept for handing sets back")
+  }
+
   state_machine.execute(Engine, command)
 }
 
-pub fn look_up(query: Query) -> Report { state_machine.look_up(Engine, query) }
+// Handing a set back takes three more events, of up to 112 bytes each. The rest is for a move, and
+// for the set's share of a map that the next check-in or swap may double.
+const bytes_kept_per_set = 512
+const max_sets_stored = 99 * 9 * 99
+
+// Whether memory would be under the engine's 70% even after every stored set had been handed back.
+fn has_room_to_hand_back() -> Bool {
+  // Asking how many there are waits for the disk, so it's skipped while any number would fit.
+  config.has_memory_for_growth(max_sets_stored * bytes_kept_per_set)
+    or config.has_memory_for_growth(status().sets_stored * bytes_kept_per_set)
+}
+
+pub fn look_up(query: Query) -> Report {
+  :report(report) = state_machine.look_up(Engine, :client(query)) else panic("`find` gives one")
+  report
+}
+
+fn status() -> Status {
+  :status(found) = state_machine.look_up(Engine, :status) else panic("`find` gives one")
+  found
+}

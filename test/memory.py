@@ -71,9 +71,12 @@ class Lane:
     def leave_job_and_ask_again(self):
         _, number, tag, _, label = self.job
         self.change(self.scanners[0], f"LEAVE {number} {tag} {label}")
+        self.job = None
         self.job = self.change(self.scanners[0], "NEXT")
 
     def lose_set_and_find_it(self):
+        # Memory in use can dip, so this may run after a LEAVE whose NEXT was refused.
+        self.job = self.job or self.change(self.scanners[0], "NEXT")
         _, number, tag, _, label = self.job
         self.change(self.scanners[0], f"LOST {number} {tag} {label}")
         self.change(self.scanners[1], f"FOUND {tag} {label}")

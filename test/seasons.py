@@ -114,9 +114,9 @@ def hand_back_whatever_came_in(seed):
 
 
 has_more = sys.argv[1:] == ["more"]
-for seed in range(40) if has_more else [2, 3, 5, 11]:
+for seed in range(40) if has_more else [2, 3, 5, 10]:
     hand_back_whatever_came_in(seed)
 
-for memory, earliest in [("20M", 10), ("44M", 21)] + [("48M", 21)] * has_more:
+for memory, earliest in [("20M", 10)] + [("44M", 21), ("48M", 21)] * has_more:
     season = swap_until_refused(memory)
     assert season >= earliest, f"at {memory}, sets were refused in season {season}"
