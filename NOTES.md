@@ -54,4 +54,4 @@ None.
 - A public address that has sent 30 wrong tokens gets `ERR throttled`, and one more try every 2 seconds. A token of 16 bytes or more is always checked, and local and private addresses aren't limited.
 - While a change is waiting for a disk that's failing, look-ups get `ERR down` too.
 - All history is kept, and no device has a quota. So a faulty one that keeps repeating a change can stop all changes until the memory limit is raised.
-- Check-ins, put-backs and `SWAP` get `ERR down` once 70% of the memory limit is in use, counting 512 bytes that are kept for handing each stored set back. That's so even if a slot is reserved. All other changes and `NEXT` do from 1 MB short of 80%. Look-ups go on.
+- Check-ins, put-backs and `SWAP` get `ERR down` once 70% of the memory limit is in use, counting 512 bytes that are kept for handing each stored set back, and 32 for each known tag. That's so even if a slot is reserved. All other changes and `NEXT` do from 1 MB short of 80%. Look-ups go on.

@@ -12,13 +12,16 @@ pub shared port Engine = state_machine.Machine<Hotel, Command, Question, Answer,
 // The engine answers clients' look-ups, and tells this module what it needs to know.
 pub type Question = client(Query) | status
 pub type Finding = report(Report) | status(Status)
-pub data Status { settings: Settings, sets_stored: Size }
+pub data Status { settings: Settings, sets_known: Size, sets_stored: Size }
 
 fn find(state: Hotel, question: Question) -> Finding {
   match question {
     :client(query) => :report(queries.look_up(state, query))
-    :status =>
-      :status(Status { settings: state.settings(), sets_stored: state.warehouse.stays.size })
+    :status => :status(Status {
+      settings: state.settings(),
+      sets_known: state.records.size,
+      sets_stored: state.warehouse.stays.size,
+    })
   }
 }
 
@@ -74,14 +77,17 @@ pub fn execute(command: Command) -> Answer {
 
 // Handing a set back takes three more events, of up to 112 bytes each. The rest is for a move, and
 // for the set's share of a map that the next check-in or swap may double.
-const bytes_kept_per_set = 512
-const max_sets_stored = 99 * 9 * 99
+const bytes_per_stored_set = 512
+const bytes_per_known_set = 32  // A new tag may make the map of all records grow by this for each.
 
 // Whether memory would be under the engine's 70% even after every stored set had been handed back.
 fn has_room_to_hand_back() -> Bool {
-  // Asking how many there are waits for the disk, so it's skipped while any number would fit.
-  config.has_memory_for_growth(max_sets_stored * bytes_kept_per_set)
-    or config.has_memory_for_growth(status().sets_stored * bytes_kept_per_set)
+  // Counting the sets waits for the disk, so it's skipped while even the largest racks would fit.
+  if not serving.lasts_past(50, 99 * 9 * 99 * bytes_per_stored_set / 4_096) { return true }
+
+  Status { sets_known, sets_stored, .. } = status()
+  room = sets_stored * bytes_per_stored_set + sets_known * bytes_per_known_set
+  config.has_memory_for_growth(room)
 }
 
 pub fn look_up(query: Query) -> Report {

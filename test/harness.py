@@ -6,6 +6,7 @@ import contextlib
 import os
 import socket
 import subprocess
+from concurrent.futures import ThreadPoolExecutor
 
 PORT = int(os.environ["PORT"])
 DEVICES = {"counter": 16, "scanner": 32}
@@ -59,3 +60,32 @@ class Client:
         self.stream.write(request + "\n")
         self.stream.flush()
         return self.stream.readline().split()
+
+    def page(self, request):
+        """Returns the words of each line of a listing."""
+        reply = self.ask(request)
+        assert reply[:1] == ["OK"], f"{request} got {reply}"
+        return [self.stream.readline().split() for _ in range(int(reply[1]))]
+
+    def change(self, request):
+        """Returns False if the change was refused for lack of memory."""
+        reply = self.ask(request)
+        assert reply[:1] == ["OK"] or reply == ["ERR", "down"], f"{request} got {reply}"
+        return reply[0] == "OK"
+
+
+def fill_with_new_tags():
+    """Gives ann new sets by swaps that are released, until that's refused. Returns their tags."""
+
+    def fill(lane):
+        desk, tags = Client("counter", lane), [f"out{lane}"]
+        assert desk.change(f"CHECKIN ann out{lane}")
+        while True:
+            tag = f"{lane}-{len(tags)}".ljust(64, "x")
+            if not desk.change(f"SWAP ann out{lane} {tag}"):
+                return tags
+            tags.append(tag)
+            assert desk.change(f"RELEASE ann {tag}"), "a swap left no room for other changes"
+
+    with ThreadPoolExecutor(16) as pool:
+        return [tag for tags in pool.map(fill, range(16)) for tag in tags]
