@@ -18,3 +18,4 @@ for megabytes in 16 20 24 32; do
   "$script" $megabytes 1 0 swaps
 done
 "$(dirname "$script")/seasons.py" more
+"$(dirname "$script")/look_ups.py" 17M 18M 20M 22M 24M 32M

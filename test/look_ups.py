@@ -1,6 +1,10 @@
 #!/usr/bin/env python3
-"""Expects the built server to answer look-ups when its memory is full."""
+"""Expects the built server to answer look-ups when its memory is full.
+
+Arguments, if any, are the limits to try, such as 16M.
+"""
 import itertools
+import sys
 import tempfile
 from concurrent.futures import ThreadPoolExecutor
 
@@ -33,4 +37,37 @@ def list_a_huge_customers_sets():
             assert [line[0] for line in page] == tags[:100]
 
 
+def set_up_longest_pages(desk, fleet):
+    for i in range(100):
+        outgoing, incoming = (f"{kind}{i}-".ljust(64, "x") for kind in ["out", "in"])
+        assert desk.change(f"CHECKIN {fleet} {outgoing}")
+        assert desk.change(f"SWAP {fleet} {outgoing} {incoming}")
+        assert desk.change(f"CLOSE R99-L{1 + i // 99}-P{1 + i % 99:02}")
+
+
+def ask_everything_at_once(memory, sets):
+    """Has 49 connections ask for the longest reply of each kind, with the longest names."""
+    with running_server(tempfile.mkdtemp(dir="."), memory, name_size=64):
+        desks, fleet = [Client("counter", i) for i in range(16)], "fleet".ljust(64, "x")
+        clients = desks + [Client("scanner", i % 32) for i in range(33)]
+        tags = [f"{i}-".ljust(64, "x") for i in range(sets)]
+        set_up_longest_pages(desks[0], fleet)
+        for tag in tags:
+            assert desks[0].change(f"CHECKIN ann {tag}")
+        for _ in range(50):
+            assert all(desks[0].change(f"{verb} ann {tags[0]}") for verb in ["CHECKOUT", "CANCEL"])
+        fill_with_events(desks, tags)
+
+        def look_up(client):
+            for request in [f"HISTORY {tags[0]}", f"SETS {fleet}", "SWAPS", "CLOSED"] * 5:
+                assert len(client.page(request)) == 100
+            for request in [f"SHOW {tags[0]}", "SLOT R01-L1-P01", "LAYOUT"]:
+                assert client.ask(request)[:1] == ["OK"]
+
+        list(pool.map(look_up, clients))
+
+
 list_a_huge_customers_sets()
+for memory in sys.argv[1:] or ["16M"]:
+    for sets in [16, 976]:
+        ask_everything_at_once(memory, sets)
