@@ -123,27 +123,33 @@ fn sets_of(state: Hotel, customer: Customer, after: Tag?) -> List<Summary> {
   var tags = List<Tag>()
   for tag, record in state.records {
     if after is some(last) and tag <= last { continue }
-    if record.owner == customer { tags.push(tag) }
+    if record.owner == customer { add_to_page(edit tags, tag) }
   }
 
-  tags.sort()
-  tags.first_items(page_size).map(tag => summary(state, tag, customer))
+  tags.map(tag => summary(state, tag, customer))
 }
 
-// Returns a page of the swaps' incoming sets, in the order of their tags. There may be one for
-// every slot, so this keeps only a page of tags at a time, and still works when the memory is full.
+// Returns a page of the swaps' incoming sets, in the order of their tags.
 fn incoming_sets(state: Hotel, after: Tag?) -> List<Summary> {
   claim every found in result { is_true(state, found) and found.swap is not none }
 
   var tags = List<Tag>()
   for tag, _ in state.warehouse.swaps {
     if after is some(last) and tag <= last { continue }
-    if tags.size == page_size and tags[page_size - 1] < tag { continue }
-    tags.insert(tags.partition_point(listed => listed < tag), tag)
-    tags.truncate(page_size)
+    add_to_page(edit tags, tag)
   }
 
   tags.map(tag => summary(state, tag, state.records[tag].owner))
+}
+
+// Keeps the lowest tags, in order. It holds only a page of them however many there are, so that a
+// listing still works when the memory is full.
+fn add_to_page(edit page: List<Tag>, tag: Tag) {
+  claim every listed in page { listed == tag or (old page).has(listed) }
+
+  if page.size == page_size and page[page_size - 1] < tag { return }
+  page.insert(page.partition_point(listed => listed < tag), tag)
+  page.truncate(page_size)
 }
 
 // Returns a page of the layout's closed slots. Walking the racks finds them in order, and needs no
