@@ -4,19 +4,22 @@ import serving
 import server/config
 import server/state_machine
 import ./hotel { Answer, Command, Hotel, Settings }
-import ./queries { Query, Report }
+import ./protocol
+import ./queries { Query }
 import ./refusal { Refusal }
 
 pub shared port Engine = state_machine.Machine<Hotel, Command, Question, Answer, Refusal, Finding>
 
 // The engine answers clients' look-ups, and tells this module what it needs to know.
 pub type Question = client(Query) | status
-pub type Finding = report(Report) | status(Status)
+pub type Finding = reply(Text) | status(Status)
 pub data Status { settings: Settings, sets_known: Size, sets_stored: Size }
 
+// A reply is worded here, one at a time, so that a connection holds only its text. When memory is
+// short, the runtime stops a connection that takes more than 64 KB, as wording a full page can.
 fn find(state: Hotel, question: Question) -> Finding {
   match question {
-    :client(query) => :report(queries.look_up(state, query))
+    :client(query) => :reply(protocol.format_report(queries.look_up(state, query)))
     :status => :status(Status {
       settings: state.settings(),
       sets_known: state.records.size,
@@ -90,9 +93,10 @@ fn has_room_to_hand_back() -> Bool {
   config.has_memory_for_growth(room)
 }
 
-pub fn look_up(query: Query) -> Report {
-  :report(report) = state_machine.look_up(Engine, :client(query)) else panic("`find` gives one")
-  report
+// Returns the reply to send.
+pub fn look_up(query: Query) -> Text {
+  :reply(reply) = state_machine.look_up(Engine, :client(query)) else panic("`find` gives one")
+  reply
 }
 
 fn status() -> Status {

@@ -80,7 +80,7 @@ fn respond(caller: Caller, line: [u8]) -> Text {
       stamp = Stamp { by: caller.device, at: Clock.now() }
       protocol.format_answer(engine.execute(:act(stamp, action)))
     }
-    :query(query) => protocol.format_report(engine.look_up(query))
+    :query(query) => engine.look_up(query)
   }
 }
 
