@@ -19,6 +19,7 @@ None.
 13. A set that's put back is in the slot whose label the counter was told.
 14. A put-back and its release happen together or not at all, even in a crash.
 15. When ordinary seasons fill the memory, the server stops taking sets in before it stops handing them back.
+16. A server that says `listening` answers look-ups, even when its memory is full.
 
 ## Other rules
 - The counter shelves a set that it checks in, and the set counts as being in its slot at once. So a check-out straight afterward can send a worker to a slot that the set hasn't reached.
@@ -54,4 +55,4 @@ None.
 - A public address that has sent 30 wrong tokens gets `ERR throttled`, and one more try every 2 seconds. A token of 16 bytes or more is always checked, and local and private addresses aren't limited.
 - While a change is waiting for a disk that's failing, look-ups get `ERR down` too.
 - All history is kept, and no device has a quota. So a faulty one that keeps repeating a change can stop all changes until the memory limit is raised.
-- Check-ins, put-backs and `SWAP` get `ERR down` once 70% of the memory limit is in use, counting 512 bytes that are kept for handing each stored set back, and 32 for each known tag. That's so even if a slot is reserved. All other changes and `NEXT` do from 1 MB short of 80%. Look-ups go on.
+- Check-ins, put-backs and `SWAP` get `ERR down` once 70% of the memory limit is in use, counting 512 bytes that are kept for handing each stored set back, and 32 for each known tag. That's so even if a slot is reserved. All other changes and `NEXT` do from 1 MB short of 80%. Under a small limit they stop sooner, when 6.25 MB and 5.5 MB of it are left. Look-ups go on.

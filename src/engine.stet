@@ -1,9 +1,9 @@
 // Runs the hotel's commands one at a time, and logs each to disk before it's answered.
 import error
-import serving
 import server/config
 import server/state_machine
 import ./hotel { Answer, Command, Hotel, Settings }
+import ./memory
 import ./protocol
 import ./queries { Query }
 import ./refusal { Refusal }
@@ -64,33 +64,19 @@ fn configure(settings: Settings) {
   }
 }
 
-// The engine only ever refuses check-ins, put-backs and swaps, at 70% of the memory limit. But each
-// change adds to a history, so the rest stop here, while there's room for look-ups and a restart.
-const max_memory_percent = 80
-const spare_pages = 256  // 1 MB, since under a small limit the code takes much of the other 20%.
-
 pub fn execute(command: Command) -> Answer {
-  if serving.lasts_past(max_memory_percent, spare_pages) { fail error.new(507, "memory is full") }
-  if may_add_a_set(command) and not has_room_to_hand_back() {
+  if not memory.has_room_for_changes() { fail error.new(507, "memory is full") }
+  if may_add_a_set(command) and not has_room_for_new_sets() {
     fail error.new(507, "the memory that's left is kept for handing sets back")
   }
 
   state_machine.execute(Engine, command)
 }
 
-// Handing a set back takes three more events, of up to 112 bytes each. The rest is for a move, and
-// for the set's share of a map that the next check-in or swap may double.
-const bytes_per_stored_set = 512
-const bytes_per_known_set = 32  // A new tag may make the map of all records grow by this for each.
-
-// Whether memory would be under the engine's 70% even after every stored set had been handed back.
-fn has_room_to_hand_back() -> Bool {
-  // Counting the sets waits for the disk, so it's skipped while even the largest racks would fit.
-  if not serving.lasts_past(50, 99 * 9 * 99 * bytes_per_stored_set / 4_096) { return true }
-
+fn has_room_for_new_sets() -> Bool {
+  if memory.is_plentiful() { return true }  // Counting the sets would wait for the disk.
   Status { sets_known, sets_stored, .. } = status()
-  room = sets_stored * bytes_per_stored_set + sets_known * bytes_per_known_set
-  config.has_memory_for_growth(room)
+  memory.has_room_for_new_sets(sets_known, sets_stored)
 }
 
 // Returns the reply to send.

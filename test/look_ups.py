@@ -29,7 +29,7 @@ def list_a_huge_customers_sets():
     with running_server(tempfile.mkdtemp(dir="."), "16M"):
         desks = [Client("counter", i) for i in range(16)]
         tags = sorted(fill_with_new_tags())
-        assert len(tags) > 25_000
+        assert len(tags) > 20_000
         assert [line[0] for line in Client("counter", 0).page("SETS ann")] == tags[:100]
 
         fill_with_events(desks, [f"out{i}" for i in range(16)])
