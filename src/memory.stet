@@ -19,6 +19,8 @@ fn fits(more_bytes: Int, percent: Int, leaving: Int) -> Bool {
     and not serving.lasts_past(100, (more_bytes + leaving) / page)
 }
 
+pub fn is_half_used() -> Bool { not fits(0, 50, leaving: 0) }
+
 // Whether there's room for new sets in any hotel, so that its sets needn't be counted.
 pub fn is_plentiful() -> Bool {
   fits(most_sets_stored * bytes_per_stored_set, 50, leaving: 0)

@@ -5,6 +5,7 @@ import server/listener
 import ./access { Caller, Keyring }
 import ./engine
 import ./hotel { Stamp }
+import ./memory
 import ./protocol
 import ./refusal { Refusal }
 
@@ -65,6 +66,9 @@ pub fn handle_connection(edit connection: listener.Connection, keyring: Keyring)
     }
 
     connection.send("{reply}\n")
+
+    // Replies to requests that came together are held back, which takes memory that may run out.
+    if memory.is_half_used() { connection.flush() }
   }
 }
 

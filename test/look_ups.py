@@ -64,6 +64,12 @@ def ask_everything_at_once(memory, sets):
             for request in [f"SHOW {tags[0]}", "SLOT R01-L1-P01", "LAYOUT"]:
                 assert client.ask(request)[:1] == ["OK"]
 
+        def look_up_without_waiting(client):
+            client.stream.write("SWAPS\n" * 50)
+            client.stream.flush()
+            assert all(client.stream.readline() for _ in range(50 * 101))
+
+        list(pool.map(look_up_without_waiting, clients))
         list(pool.map(look_up, clients))
 
 
