@@ -12,13 +12,16 @@ def in_lanes(work):
     return list(pool.map(lambda lane: work(Client("counter", lane), lane), range(16)))
 
 
+def look_up(desk):
+    return [desk.ask("SHOW T1"), desk.page("SETS ann"), desk.page("HISTORY T1")]
+
+
 def answers_or_exits(folder, memory, replies):
     """Expects a start to give these replies, or to say that it can't. Returns whether it served."""
     with tempfile.TemporaryFile("w+") as log, launch(folder, memory, log=log) as process:
         if said := process.stdout.readline():
             assert said.startswith(b"listening")
-            for request, reply in replies.items():
-                assert Client("counter", 0).ask(request) == reply
+            assert in_lanes(lambda desk, _: look_up(desk)) == [replies] * 16
             return True
 
         assert process.wait(60) == 1
@@ -28,18 +31,35 @@ def answers_or_exits(folder, memory, replies):
 
 
 def check_in_many_sets(desk, lane):
-    return {f"T{i}": desk.ask(f"CHECKIN ann T{i}")[1] for i in range(lane, 40_000, 16)}
+    for i in range(lane, 40_000, 16):
+        assert desk.change(f"CHECKIN ann T{i}")
 
 
-def restart_with_many_sets():
+def write_long_histories(desk, lane):
+    assert desk.change(f"CHECKIN ann T{lane}")
+    for _ in range(4_000):
+        assert desk.change(f"CHECKOUT ann T{lane}") and desk.change(f"CANCEL ann T{lane}")
+
+
+def restart_under_each_limit(work, name_size, is_killed):
+    """Closes in on the smallest limit that the server starts under, where it has least to spare."""
     folder = tempfile.mkdtemp(dir=".")
-    with running_server(folder, "512M") as process:
-        label = in_lanes(check_in_many_sets)[1]["T1"]
-        stop(process)
+    with running_server(folder, "512M", name_size=name_size) as process:
+        in_lanes(work)
+        replies = look_up(Client("counter", 0))
+        if not is_killed:
+            stop(process)
 
-    replies = {"SHOW T1": ["OK", "T1", "ann", "stored", label]}
-    assert not answers_or_exits(folder, "16M", replies)
-    assert answers_or_exits(folder, "24M", replies)
+    too_small, enough = 16 << 10, 24 << 10
+    assert not answers_or_exits(folder, f"{too_small}K", replies)
+    assert answers_or_exits(folder, f"{enough}K", replies)
+    while enough - too_small > 32:
+        middle = (too_small + enough) // 2
+        if answers_or_exits(folder, f"{middle}K", replies):
+            enough = middle
+        else:
+            too_small = middle
 
 
-restart_with_many_sets()
+restart_under_each_limit(check_in_many_sets, name_size=0, is_killed=False)
+restart_under_each_limit(write_long_histories, name_size=64, is_killed=True)
