@@ -20,6 +20,7 @@ None.
 14. A put-back and its release happen together or not at all, even in a crash.
 15. When ordinary seasons fill the memory, the server stops taking sets in before it stops handing them back.
 16. A server that says `listening` answers look-ups, even when its memory is full.
+17. A server that filled its memory starts again under the same limit.
 
 ## Other rules
 - The counter shelves a set that it checks in, and the set counts as being in its slot at once. So a check-out straight afterward can send a worker to a slot that the set hasn't reached.
@@ -56,3 +57,4 @@ None.
 - While a change is waiting for a disk that's failing, look-ups get `ERR down` too.
 - All history is kept, and no device has a quota. So a faulty one that keeps repeating a change can stop all changes until the memory limit is raised.
 - Check-ins, put-backs and `SWAP` get `ERR down` once 70% of the memory limit is in use, counting 512 bytes that are kept for handing each stored set back, and 32 for each known tag. That's so even if a slot is reserved. All other changes and `NEXT` do from 1 MB short of 80%. Under a small limit they stop sooner, when 6.25 MB and 5.5 MB of it are left. Look-ups go on.
+- A start exits with 1 if the loaded data takes over 90% of the memory limit, or leaves less than 4.25 MB of it. New flags aren't saved then.

@@ -23,6 +23,8 @@ All the data is kept in memory, and takes about 100 bytes an event and 1 KB a se
 2. That room is enough for a check-out, a fetch and about one move of each set. The promise stops when something else uses it up: a device that keeps repeating changes, jobs that are left or lost again and again, thousands of slots being closed, many more connections, or a restart under a lower limit. Every change and `NEXT` then gets `ERR down`. Data that an earlier build filled the memory with may not have that room either.
 3. Look-ups go on, under any limit from 16M, which is the smallest that's allowed. That's tested with 49 connections all asking at once.
 
+If the limit is too small for the data that's saved, the server doesn't say `listening`, but exits with status 1 and leaves the data as it was. One that filled its memory still starts under the same limit.
+
 The server takes about 25 open connections for each MB of the limit, and three quarters of its limit on open files at most. Beyond that, a new one is closed with no reply, so a device that keeps leaving connections open can lock the others out. Fewer fit when the memory is full, about 200 at 16M and 500 at 64M, and connections are reset beyond that.
 
 ## The protocol
@@ -140,6 +142,6 @@ These hold for the server's records, whatever requests it gets while it's runnin
 - The reading of requests, the wording of replies and refusals, and that compaction finishes.
 - That `SETS`, `SWAPS` and `CLOSED` leave nothing out, that `HISTORY` and `LAYOUT` report what's recorded, and the order and pages of listings.
 - That a right token signs in and may do its role's work, that guessing is throttled, and that no token reaches a reply, the log or the disk.
-- `ERR down` and `ERR unsure`, that check-ins, put-backs and `SWAP` are the first to be refused when memory is short, that the stored sets can then be handed back, and that look-ups go on when it's full.
+- `ERR down` and `ERR unsure`, that check-ins, put-backs and `SWAP` are the first to be refused when memory is short, that the stored sets can then be handed back, that look-ups go on when it's full, and that a server with too small a limit exits.
 
-Generated requests, clock changes and restarts with other layouts run against both the rules and the whole server, and the replies are compared with a plain model's, in src/model.tests. test/run.py plays a busy spring against the built server, and slow/largest.sh does so with all 88,209 slots. Both go on to close every slot, lose sets, start a swap of every set in full racks, and put no-shows' sets back. test/memory.py fills its memory and restarts it, test/seasons.py fills it with ordinary seasons, and test/look_ups.py asks for the longest replies once it's full. slow/memory.sh runs them for hotels of many shapes.
+Generated requests, clock changes and restarts with other layouts run against both the rules and the whole server, and the replies are compared with a plain model's, in src/model.tests. test/run.py plays a busy spring against the built server, and slow/largest.sh does so with all 88,209 slots. Both go on to close every slot, lose sets, start a swap of every set in full racks, and put no-shows' sets back. test/memory.py fills its memory and restarts it, test/seasons.py fills it with ordinary seasons, and test/look_ups.py asks for the longest replies once it's full. slow/memory.sh runs them for hotels of many shapes. test/small_limits.py restarts it under limits that are barely enough, or too small.

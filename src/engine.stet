@@ -39,6 +39,7 @@ pub fn run(folder: Path, settings: Settings, serve: concurrent fn() fails error.
     look_up: find,
     serve: () => {
       {
+        check_that_data_fits()
         configure(settings)
         serve()
       } catch failure {
@@ -54,6 +55,14 @@ pub fn run(folder: Path, settings: Settings, serve: concurrent fn() fails error.
 // When memory runs short, these are refused first, so that what's left goes to handing sets back.
 fn may_add_a_set(command: Command) -> Bool {
   command is :act(_, :check_in(_, _) | :put_back(_, _) | :swap(_, _, _))
+}
+
+// Nothing stops the data from being loaded past the limit, but no client could then be answered.
+fn check_that_data_fits() {
+  _ = status()  // This waits until it's loaded.
+  if not memory.has_room_to_serve() {
+    fail config.exit_error(1, "the data doesn't fit in the memory limit, so raise STET_MEMORY")
+  }
 }
 
 // Writes only if the settings have changed, so that the server can still start on a full disk.

@@ -34,3 +34,6 @@ pub fn has_room_for_new_sets(sets_known: Size, sets_stored: Size) -> Bool {
 
 // Each change adds to a history, so they all stop while there's room for look-ups and a restart.
 pub fn has_room_for_changes() -> Bool { fits(megabyte, 80, leaving: 9 * megabyte / 2) }
+
+// This allows more than changes can fill, since the same data may take a little more once loaded.
+pub fn has_room_to_serve() -> Bool { fits(0, 90, leaving: 17 * megabyte / 4) }
