@@ -116,6 +116,18 @@ test "the server doesn't start with a device's name that isn't a word" {
   })
 }
 
+test "the server doesn't start with a space or a semicolon between its tokens" {
+  with_server(() => {
+    (list, devices) = each(("COUNTER_TOKENS", counters), ("SCANNER_TOKENS", scanners))
+    send_sigterm()
+    since = checkpoint()
+    start(["{list}={token_list(devices).replace(",", each(" ", ";"))}"])
+    expect since.exit_codes() == [2]
+    expect since.was_logged(list)
+    for device in devices { expect since.places_reached(token(device)) == [] }
+  })
+}
+
 test "bytes that aren't text, or an endless line, close the connection" {
   with_server(() => {
     expect write_bytes("stranger", [0xff, '\n'], 1s).bytes() == "ERR denied\n"
