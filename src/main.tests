@@ -1,6 +1,7 @@
 // These tests run the real main on a simulated network, disk and clock.
 import concurrency_check
 import fake_net
+import json
 import net
 import runtime
 import sim
@@ -125,6 +126,24 @@ test "the server doesn't start with a space or a semicolon between its tokens" {
     expect since.exit_codes() == [2]
     expect since.was_logged(list)
     for device in devices { expect since.places_reached(token(device)) == [] }
+  })
+}
+
+test "whatever is typed into a token, the server either stops or lets it sign in" {
+  with_server(() => {
+    stray = u8(each(1..128))
+    typed = "0123456789{Char(stray)}abcdef"
+    as_json = "\{ {json.encode(typed)}: \"desk\" }"
+    send_sigterm()
+    since = checkpoint()
+    start(["COUNTER_TOKENS={each("desk:{typed}", as_json)}"])
+    if since.exit_codes() == [] {
+      expect stray != ';'
+      expect send("new", "HELLO counter {typed}") == "OK desk"
+    } else {
+      expect since.exit_codes() == [2] and not stray.is_letter()
+      expect since.was_logged("COUNTER_TOKENS") and since.places_reached("0123456789") == []
+    }
   })
 }
 
