@@ -9,6 +9,7 @@ Build it with `stet build`. Give each device a name and a random token, such as 
     export SCANNER_TOKENS=red:9d3e5b1a7c0f2468,blue:71a0c4e8f2b6d935
     tmp/main --listen 127.0.0.1:7000 --racks 20 --levels 4 --positions 25
 
+- Put commas between the tokens. One that has a space or a semicolon in it stops the start, with status 2.
 - There can be up to 99 racks, of 9 levels with 99 positions. Rack 3, level 2, position 17 is labeled `R03-L2-P17`. A restart may change the numbers, unless that takes away a slot that a set *holds*. A set holds the slot that it's in, is being moved to or has reserved, and one that's lost in a move holds both slots until it's found.
 - `--data DIR` is where the data is saved, `data` by default. After the first start, set `DATA_THERE=1`. Otherwise a wrong path starts an empty hotel, which gives out slots that are in use.
 - `--settle 10m` is how long compaction leaves a set alone after it's put down, so that one which was just checked in has time to reach its slot.

@@ -1,5 +1,7 @@
 // Who is connected, and what they may do. Each terminal and each scanner has a token of its own.
+import json
 import net
+import settings
 import server/auth_throttle
 import server/config
 import ./hotel { Action }
@@ -13,13 +15,30 @@ pub type Caller { pub readonly device: Device, pub readonly role: Role }
 pub type Keyring { counters: config.Tokens, scanners: config.Tokens }
 
 pub fn read_keyring() -> Keyring {
-  counters = config.tokens_from_env("COUNTER_TOKENS")
-  scanners = config.tokens_from_env("SCANNER_TOKENS")
+  counters = read_tokens("COUNTER_TOKENS")
+  scanners = read_tokens("SCANNER_TOKENS")
   if (counters.names() + scanners.names()).any(name => names.parse_device(name) is none) {
     fail config.exit_error(2, "a token's name has to be one word, of up to 64 ASCII characters")
   }
 
   Keyring { counters, scanners }
+}
+
+// The library takes a space or a semicolon that was typed for a comma as part of a token.
+fn read_tokens(list: Literal) -> config.Tokens {
+  tokens = config.tokens_from_env(list)
+  written = settings.secret(list) else panic("the library refuses a list that isn't set")
+  if tokens_in(written.expose()).any(token => token.has(' ') or token.has(';')) {
+    fail config.invalid(list, "a token has a space or a semicolon in it. Put commas between them")
+  }
+
+  tokens
+}
+
+// A list is name:token pairs, or a JSON object that maps each token to a name.
+fn tokens_in(list: Str) -> List<Text> {
+  if json.try_decode<Map<Text, Text>>(list) is some(by_token) { return by_token.keys() }
+  list.split(',').filter_map(pair => pair.cut(':').1)
 }
 
 pub fn Keyring.sign_in(self, socket: net.Conn, role: Role, token: Str) -> Caller fails Refusal {
