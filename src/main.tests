@@ -23,12 +23,12 @@ fn token(device: Str) -> Text { "{device}-0123456789abcdef" }
 
 fn token_list(devices: [Str]) -> Text { devices.map(name => "{name}:{token(name)}").join(",") }
 
-fn settings(racks: Int = 3, levels: Int = 1, port: Int = 8090) -> List<Text> {
+fn settings(racks: Int = 3, levels: Int = 1, positions: Int = 2, port: Int = 8090) -> List<Text> {
   [
     "--listen=127.0.0.1:{port}",
     "--racks={racks}",
     "--levels={levels}",
-    "--positions=2",
+    "--positions={positions}",
     "COUNTER_TOKENS={token_list(counters)}",
     "SCANNER_TOKENS={token_list(scanners)}",
   ]
@@ -147,6 +147,31 @@ test "whatever is typed into a token, the server either stops or lets it sign in
   })
 }
 
+test "a device may have two tokens, and a token that's in both lists works in both roles" {
+  with_five_sets(() => {
+    start(["SCANNER_TOKENS={token_list(scanners)},red:{token("desk")}"])
+    reconnect_all()
+    expect send("desk", "CHECKOUT ann A") == "OK wanted R01-L1-P01"
+    expect send("red", "NEXT") == "OK fetch 1 A ann R01-L1-P01"
+
+    expect send("second red", "HELLO scanner {token("desk")}") == "OK red"
+    expect send("second red", "CHECKOUT bob B") == "ERR denied"
+    expect send("second red", "NEXT") == "OK fetch 1 A ann R01-L1-P01"
+    expect send("second red", "DONE 1 A R01-L1-P01") == "OK"
+    expect send("red", "DONE 1 A R01-L1-P01") == "ERR no_job"
+  })
+}
+
+test "a token list may be JSON, and an empty one lets nobody sign in to its role" {
+  scenarios.run(main, autostart: false, () => {
+    lists: List<Text> = [`COUNTER_TOKENS={"desk-0123456789abcdef":"desk"}`, `SCANNER_TOKENS={}`]
+    start(settings() + ["--settle=0s"] + lists)
+    expect sign_in("desk") == "OK desk"
+    expect send("desk", "CHECKIN ann A") == "OK R01-L1-P01"
+    expect sign_in("red") == "ERR denied"
+  })
+}
+
 test "bytes that aren't text, or an endless line, close the connection" {
   with_server(() => {
     expect write_bytes("stranger", [0xff, '\n'], 1s).bytes() == "ERR denied\n"
@@ -233,6 +258,50 @@ test "a bad argument is refused, and a line that isn't a command closes the conn
     expect reply.bytes() == "ERR unknown\n"
     expect reply.is_closed()
     expect send("till", "CHECKIN ann T1") == "OK R01-L1-P01"
+  })
+}
+
+test "every command refuses too many arguments, from either role, and keeps the connection open" {
+  with_server(() => {
+    verbs = """
+      CHECKIN PUTBACK CHECKOUT CANCEL SWAP RELEASE NEXT DONE LEAVE TAKE LOST FOUND CLOSE OPEN
+      SHOW SLOT SETS HISTORY CLOSED SWAPS LAYOUT
+      """
+    device = each("desk", "red")
+    for verb in verbs.words() {
+      expect send(device, "{verb} a b c d") == "ERR bad"
+      expect send(device, "LAYOUT") == "OK 3 1 2"
+    }
+  })
+}
+
+test "a line may have blanks around it, and up to 1,024 bytes" {
+  with_server(() => {
+    expect send("desk", " LAYOUT\t\r") == "OK 3 1 2"
+    expect send("desk", "LAYOUT".pad_end(1_024)) == "OK 3 1 2"
+
+    reply = write_bytes("desk", "LAYOUT".pad_end(1_025) + "\n", 5s)
+    expect reply.bytes().is_empty() and reply.is_closed()
+  })
+}
+
+test "an empty line, or a command that isn't in capitals, closes the connection" {
+  with_server(() => {
+    reply = write_bytes("desk", each("\n", "layout\n", "Layout\n"), 1s)
+    expect reply.bytes() == "ERR unknown\n" and reply.is_closed()
+  })
+}
+
+test "tags and customers are compared exactly, and sets are listed in the order of their bytes" {
+  with_server(() => {
+    labels = Setup {}.labels()
+    for i, set in ["ann t1", "ann T2", "ann T10", "Ann T1"] {
+      expect send("desk", "CHECKIN {set}") == "OK {labels[i]}"
+    }
+
+    expect send("desk", "CHECKOUT Ann t1") == "ERR not_yours"
+    expect send("desk", "SETS ann")
+      == "OK 3\nT10 ann stored R02-L1-P01\nT2 ann stored R01-L1-P02\nt1 ann stored R01-L1-P01"
   })
 }
 
@@ -674,6 +743,23 @@ test "one that's found at its target, even a closed one, is fetched from there" 
   })
 }
 
+test "a set that's found at its move's target, and lost again in a fetch, holds only that slot" {
+  with_four_sets(() => {
+    expect send("red", "NEXT") == "OK move 2 E eve R03-L1-P01 R01-L1-P01"
+    expect send("red", "LOST 2 E R03-L1-P01") == "OK"
+    expect send("desk", "SWAP eve E W") == "OK wanted R03-L1-P01 lost R01-L1-P01"
+    expect send("blue", "FOUND E R01-L1-P01") == "OK"
+    expect send("red", "NEXT") == "OK fetch 3 E eve R01-L1-P01"
+    expect send("red", "LOST 3 E R01-L1-P01") == "OK"
+
+    restart_each_way()
+    expect send("desk", "SHOW E") == "OK E eve wanted R01-L1-P01 lost"
+    expect send("red", "FOUND E R03-L1-P01") == "ERR wrong_slot"
+    expect send("desk", "CANCEL eve E") == "OK"
+    expect history("W") == ["expected R03-L1-P01 desk", "released R01-L1-P01 desk"]
+  })
+}
+
 test "a lost set's slot can't be taken away" {
   with_four_sets(() => {
     _ = send("red", "NEXT")
@@ -1049,6 +1135,17 @@ test "if that slot is closed, the set is released only when the put-back finds a
   })
 }
 
+test "a put-back releases the customer's incoming set, whichever of their swaps reserved the slot" {
+  with_four_sets(() => {
+    expect send("desk", "CHECKIN ann X") == "OK R01-L1-P01"
+    expect send("desk", "SWAP ann X Y") == "OK wanted R01-L1-P01"
+    fetch(2, "X")
+    expect send("desk", "PUTBACK ann A") == "OK R01-L1-P01"
+    expect send("desk", "SHOW Y") == "OK Y ann away"
+    expect send("desk", "PUTBACK ann X") == "OK R03-L1-P02"
+  })
+}
+
 test "a put-back can end two swaps, and leaves the check-out of its own standing" {
   with_five_sets(() => {
     for request in ["CHECKIN ann V", "SWAP ann A W"] { _ = send("desk", request) }
@@ -1135,6 +1232,22 @@ test "an event keeps its time when the log is run again" {
 }
 
 // ## Changing the racks
+
+test "the server doesn't start with a size that's out of range, and says what the range is" {
+  scenarios.run(main, autostart: false, () => {
+    (flags, message) = each(
+      (settings(racks: 100), "--racks must be 1 to 99"),
+      (settings(racks: 300), "--racks must be 1 to 99"),
+      (settings(levels: 10), "--levels must be 1 to 9"),
+      (settings(positions: 100), "--positions must be 1 to 99"),
+    )
+
+    since = checkpoint()
+    start(flags)
+    expect since.exit_codes() == [2]
+    expect since.log_lines().any(line => line.ends_with(message))
+  })
+}
 
 test "racks can be added, and the sets keep their labels" {
   with_server(() => {
