@@ -12,67 +12,14 @@ import server/scenarios {
   set_disk_fault, start, start_build, wait, write_bytes,
 }
 import ./model { Model, Setup }
+import ./scenes/helpers {
+  Stop, connect_all, counters, empty_the_lower_racks, fetch, hello, history, reconnect_all, restart,
+  restart_each_way, scanners, send, settings, sign_in, stop, token, token_list,
+  with_a_set_lost_in_a_move, with_five_sets, with_four_sets, with_machine, with_server,
+}
 import ./steps { Jobs, Step }
 
 with scenarios
-
-const counters = ["desk", "till"]
-const scanners = ["red", "blue"]
-
-fn token(device: Str) -> Text { "{device}-0123456789abcdef" }
-
-fn token_list(devices: [Str]) -> Text { devices.map(name => "{name}:{token(name)}").join(",") }
-
-fn settings(racks: Int = 3, levels: Int = 1, positions: Int = 2, port: Int = 8090) -> List<Text> {
-  [
-    "--listen=127.0.0.1:{port}",
-    "--racks={racks}",
-    "--levels={levels}",
-    "--positions={positions}",
-    "COUNTER_TOKENS={token_list(counters)}",
-    "SCANNER_TOKENS={token_list(scanners)}",
-  ]
-}
-
-// Runs `scene` against a server with three racks of two slots each. Every device has signed in, on
-// a connection that's named after it.
-fn with_server(scene: fn()) {
-  scenarios.run(main, autostart: false, () => {
-    start(settings())
-    connect_all()
-    scene()
-  })
-}
-
-fn hello(device: Str) -> Text {
-  role = if counters.has(device) { "counter" } else { "scanner" }
-  "HELLO {role} {token(device)}"
-}
-
-fn sign_in(device: Str) -> Text { send(device, hello(device)) }
-
-fn connect_all() {
-  for device in counters { expect sign_in(device) == "OK {device}" }
-  for device in scanners { expect sign_in(device) == "OK {device}" }
-}
-
-fn reconnect_all() {
-  for device in counters { close(device) }
-  for device in scanners { close(device) }
-  connect_all()
-}
-
-fn restart_after_power_loss() {
-  power_loss()
-  start([])
-  reconnect_all()
-}
-
-// Sends a request on the named connection, which stays open. Returns the reply, which is empty if
-// there wasn't one.
-fn send(client: Str, request: Str) -> Text {
-  write_bytes(client, "{request}\n", 10s).bytes().utf8_lossy().trim_end()
-}
 
 // ## Signing in
 
@@ -149,8 +96,7 @@ test "whatever is typed into a token, the server either stops or lets it sign in
 
 test "a device may have two tokens, and a token that's in both lists works in both roles" {
   with_five_sets(() => {
-    start(["SCANNER_TOKENS={token_list(scanners)},red:{token("desk")}"])
-    reconnect_all()
+    restart(:sigterm, ["SCANNER_TOKENS={token_list(scanners)},red:{token("desk")}"])
     expect send("desk", "CHECKOUT ann A") == "OK wanted R01-L1-P01"
     expect send("red", "NEXT") == "OK fetch 1 A ann R01-L1-P01"
 
@@ -163,7 +109,7 @@ test "a device may have two tokens, and a token that's in both lists works in bo
 }
 
 test "a token list may be JSON, and an empty one lets nobody sign in to its role" {
-  scenarios.run(main, autostart: false, () => {
+  with_machine(() => {
     lists: List<Text> = [`COUNTER_TOKENS={"desk-0123456789abcdef":"desk"}`, `SCANNER_TOKENS={}`]
     start(settings() + ["--settle=0s"] + lists)
     expect sign_in("desk") == "OK desk"
@@ -242,7 +188,7 @@ test "check-ins fill the racks from the lowest slot, until they're full" {
 test "a set can't be checked in twice, even after a power failure" {
   with_server(() => {
     expect send("desk", "CHECKIN ann T1") == "OK R01-L1-P01"
-    restart_after_power_loss()
+    restart(:power_loss)
     expect send("till", "CHECKIN ann T1") == "ERR stored"
     expect send("till", "CHECKIN bob T1") == "ERR not_yours"
     expect send("till", "CHECKIN bob T2") == "OK R01-L1-P02"
@@ -380,24 +326,13 @@ test "sets are fetched in the order of their check-outs, and a job outlasts a re
     for tag in ["T2", "T1"] { _ = send("desk", "CHECKOUT ann {tag}") }
     expect send("red", "NEXT") == "OK fetch 1 T2 ann R01-L1-P02"
 
-    restart_after_power_loss()
+    restart(:power_loss)
     expect send("red", "NEXT") == "OK fetch 1 T2 ann R01-L1-P02"
     expect send("blue", "NEXT") == "OK fetch 2 T1 ann R01-L1-P01"
   })
 }
 
 // ## Compaction
-
-// Fills the racks with ann's T0 to T5, and hands out T0 to T2 by jobs 1 to 3. That leaves T3 in
-// R02-L1-P02, and T4 and T5 in rack 3.
-fn empty_the_lower_racks() {
-  for i in 0..6 { _ = send("desk", "CHECKIN ann T{i}") }
-  for i, label in ["R01-L1-P01", "R01-L1-P02", "R02-L1-P01"] {
-    _ = send("desk", "CHECKOUT ann T{i}")
-    _ = send("red", "NEXT")
-    expect send("red", "DONE {i + 1} T{i} {label}") == "OK"
-  }
-}
 
 test "compaction brings the highest sets down, and stops when no lower rack has room" {
   with_server(() => {
@@ -422,8 +357,7 @@ test "a set isn't moved until it has had time to reach its slot" {
     wait(9m)
     expect send("red", "NEXT") == "ERR no_work"
 
-    start(settings() + ["--settle=5m"])
-    reconnect_all()
+    restart(:sigterm, settings() + ["--settle=5m"])
     expect send("red", "NEXT") == "OK move 4 T5 ann R03-L1-P02 R01-L1-P01"
   })
 }
@@ -442,7 +376,7 @@ test "both of a move's slots are kept for its set, through a restart too" {
     empty_the_lower_racks()
     wait(10m)
     _ = send("red", "NEXT")
-    restart_after_power_loss()
+    restart(:power_loss)
 
     expect send("desk", "SLOT R01-L1-P01") == "OK T5 ann stored R03-L1-P02 moving red R01-L1-P01"
     expect send("desk", "CHECKIN bob T6") == "OK R01-L1-P02"
@@ -528,39 +462,6 @@ test "a colleague can take over from a dead scanner, whose late scan is then ref
 
 // ## Closing a slot
 
-// Runs `scene` with ann's A, bob's B, cy's C, dee's D and eve's E in the five lowest slots, and no
-// settling time. Only R03-L1-P02 is free.
-fn with_five_sets(scene: fn()) {
-  with_server(() => {
-    start(settings() + ["--settle=0s"])
-    reconnect_all()
-    for set in ["ann A", "bob B", "cy C", "dee D", "eve E"] { _ = send("desk", "CHECKIN {set}") }
-    scene()
-  })
-}
-
-// The same, but R01-L1-P01 is free too, since A was fetched from it by job 1.
-fn with_four_sets(scene: fn()) {
-  with_five_sets(() => {
-    _ = send("desk", "CHECKOUT ann A")
-    _ = send("red", "NEXT")
-    expect send("red", "DONE 1 A R01-L1-P01") == "OK"
-    scene()
-  })
-}
-
-// Stops the server in each of the ways that it can be stopped, and starts it again.
-fn restart_each_way() {
-  match each(0..3) {
-    0 => send_sigterm()
-    1 => kill()
-    else => power_loss()
-  }
-
-  start([])
-  reconnect_all()
-}
-
 test "a closed slot is given to no check-in and no move, until it's opened" {
   with_four_sets(() => {
     device = each("desk", "red")
@@ -626,8 +527,7 @@ test "closed slots are listed, apart from one that a restart has taken away for 
     expect send("red", "CLOSED") == "OK 1\nR01-L1-P02"
     expect send("red", "OPEN R03-L1-P01") == "ERR missing"
 
-    start(settings(racks: 3))
-    reconnect_all()
+    restart(:sigterm, settings(racks: 3))
     expect send("desk", "CHECKIN fay F") == "OK R03-L1-P02"
   })
 }
@@ -690,17 +590,6 @@ test "a set that's lost on a move keeps its owner and its slots, and holds up no
     expect send("desk", "SHOW E") == "OK E eve stored R03-L1-P01 lost R01-L1-P01"
     expect send("desk", "CHECKIN fay F") == "OK R03-L1-P02"
     expect send("desk", "CHECKIN gus G") == "ERR full"
-  })
-}
-
-// The same as `with_four_sets`, but red was sent to move E from R03-L1-P01 to R01-L1-P01, and blue
-// has taken that over and reported E lost.
-fn with_a_set_lost_in_a_move(scene: fn()) {
-  with_four_sets(() => {
-    expect send("red", "NEXT") == "OK move 2 E eve R03-L1-P01 R01-L1-P01"
-    expect send("blue", "TAKE E") == "OK move 3 E eve R03-L1-P01 R01-L1-P01"
-    expect send("blue", "LOST 3 E R03-L1-P01") == "OK"
-    scene()
   })
 }
 
@@ -773,8 +662,7 @@ test "a lost set's slot can't be taken away" {
 
 test "nor can its target, even if the layout would still have its old slot" {
   with_four_sets(() => {
-    start(settings(levels: 2) + ["--settle=0s"])
-    reconnect_all()
+    restart(:sigterm, settings(levels: 2) + ["--settle=0s"])
     for request in ["CLOSE R01-L1-P01", "NEXT", "LOST 2 E R03-L1-P01"] { _ = send("red", request) }
     expect send("desk", "SHOW E") == "OK E eve stored R03-L1-P01 lost R01-L2-P01"
     if each(false, true) { kill() } else { send_sigterm() }
@@ -819,13 +707,6 @@ test "only a scanner can report a set lost, on its job, or found, once it's lost
 }
 
 // ## Swaps
-
-// Has red ask for work, which has to be this fetch, and do it.
-fn fetch(number: Int, tag: Str) {
-  job = send("red", "NEXT")
-  expect job.starts_with("OK fetch {number} {tag} ")
-  expect send("red", model.scan_for(job, :done) else panic("a fetch is a job")) == "OK"
-}
 
 test "a swap's slot waits for the incoming set, and no move or other set is given it" {
   with_five_sets(() => {
@@ -1096,8 +977,7 @@ test "so does one whose old slot a restart has taken away" {
   with_four_sets(() => {
     _ = send("desk", "CHECKOUT eve E")
     fetch(2, "E")
-    start(settings(racks: 2))
-    reconnect_all()
+    restart(:sigterm, settings(racks: 2))
     expect send("desk", "PUTBACK eve E") == "OK R01-L1-P01"
   })
 }
@@ -1188,21 +1068,14 @@ test "only a counter can put a set back, for its owner, once it has been fetched
 
 // ## History
 
-// Returns a set's history, without the times.
-fn history(tag: Str) -> List<Text> {
-  send("desk", "HISTORY {tag}").lines()[1..].map(line => line.words().list()[1..].join(" "))
-}
-
 test "a set's history runs on through seasons and restarts" {
   with_server(() => {
     for request in ["CHECKIN ann T1", "CHECKOUT bob T1"] { _ = send("desk", request) }
     _ = send("till", "CHECKOUT ann T1")
-    send_sigterm()
-    start([])
-    reconnect_all()
+    restart(:sigterm)
 
     for request in ["NEXT", "NEXT", "DONE 1 T1 R01-L1-P01"] { _ = send("red", request) }
-    restart_after_power_loss()
+    restart(:power_loss)
 
     for set in ["bob T2", "ann T1"] { _ = send("desk", "CHECKIN {set}") }
     expect history("T1") == [
@@ -1226,7 +1099,7 @@ test "an event keeps its time when the log is run again" {
     expect Clock.now() - 1s < at <= Clock.now()
 
     move_clock(24h)
-    restart_after_power_loss()
+    restart(:power_loss)
     expect send("desk", "HISTORY T1") == before
   })
 }
@@ -1234,7 +1107,7 @@ test "an event keeps its time when the log is run again" {
 // ## Changing the racks
 
 test "the server doesn't start with a size that's out of range, and says what the range is" {
-  scenarios.run(main, autostart: false, () => {
+  with_machine(() => {
     (flags, message) = each(
       (settings(racks: 100), "--racks must be 1 to 99"),
       (settings(racks: 300), "--racks must be 1 to 99"),
@@ -1252,9 +1125,7 @@ test "the server doesn't start with a size that's out of range, and says what th
 test "racks can be added, and the sets keep their labels" {
   with_server(() => {
     for i in 0..6 { _ = send("desk", "CHECKIN ann T{i}") }
-    send_sigterm()
-    start(settings(levels: 2))
-    reconnect_all()
+    restart(:sigterm, settings(levels: 2))
 
     expect send("desk", "LAYOUT") == "OK 3 2 2"
     expect send("desk", "SHOW T2") == "OK T2 ann stored R02-L1-P01"
@@ -1312,17 +1183,11 @@ fn without_times(reply: Str) -> Text {
   lines.join("\n")
 }
 
-// Starts the server with a third scanner. The model's clock moves by whole hours, so the settling
-// time is half an hour short, to keep the time that requests take from making a difference.
-fn start_with(setup: Setup) {
-  start([
-    "--listen=127.0.0.1:8090",
-    "--racks={setup.racks}",
-    "--levels={setup.levels}",
-    "--positions={setup.positions}",
-    "--settle={max(60 * setup.settle_hours - 30, 0)}m",
-    "SCANNER_TOKENS={token_list(["red", "blue", "green"])}",
-  ])
+// The model's clock moves by whole hours, so the settling time is half an hour short, to keep the
+// time that requests take from making a difference.
+fn flags_for(setup: Setup) -> List<Text> {
+  settings(setup.racks, setup.levels, setup.positions)
+    + ["--settle={max(60 * setup.settle_hours - 30, 0)}m"]
 }
 
 // What the server should hold, and the jobs that it has given out.
@@ -1335,24 +1200,17 @@ fn Mirror.send(edit self, device: Str, request: Str) {
 }
 
 fn Mirror.restart(edit self, setup: Setup) {
-  match Sim.below(3) {
-    0 => send_sigterm()
-    1 => kill()
-    else => power_loss()
-  }
-
+  stop(Stop.all[Sim.below(Stop.all.size)])
   since = checkpoint()
-  start_with(setup)
+  start(flags_for(setup))
   if @plain.restart(setup) {
     expect since.exit_codes() == []
   } else {
     expect since.exit_codes() == [2]
-    start_with(@plain.setup)
+    start(flags_for(@plain.setup))
   }
 
   reconnect_all()
-  close("green")
-  expect sign_in("green") == "OK green"
 }
 
 type Steps = List<Step> where it.size <= 24
@@ -1362,9 +1220,7 @@ test "the server agrees with the model, through crashes and changes of layout" (
   plan: Steps,
 ) {
   with_server(() => {
-    start_with(Setup {})
-    reconnect_all()
-    expect sign_in("green") == "OK green"
+    restart(:sigterm, flags_for(Setup {}))
     var mirror = Mirror {}
     for (device, request) in model.spring() { mirror.send(device, request) }
     if starts_with_swaps {
@@ -1512,9 +1368,9 @@ fn expect_serial_order(
   work: concurrent fn(Str) -> List<Call>,
   earlier: [(Text, Text)] = [],
 ) {
-  with_server(() => {
+  with_machine(() => {
     start(settings() + ["--settle=0s"])
-    reconnect_all()
+    connect_all()
     var first = model.new()
     for (device, request) in model.spring() + earlier {
       expect send(device, request) == first.respond(device, request)
@@ -1651,7 +1507,7 @@ test "a change that the disk may not have kept is answered with ERR unsure" {
     set_disk_fault(:ok)
     wait(1m)
     expect send("desk", "SETS bob") == "OK 1\nT2 bob stored R01-L1-P02"
-    restart_after_power_loss()
+    restart(:power_loss)
     expect send("desk", "SETS bob") == "OK 1\nT2 bob stored R01-L1-P02"
   })
 }
