@@ -1281,13 +1281,7 @@ fn Client.recorded(edit self, request: Str) -> Call {
   call
 }
 
-fn work_at_counter(device: Str) -> List<Call> {
-  requests = if device == "desk" {
-    ["CHECKOUT ann T5", "CHECKIN bob T6", "CANCEL ann T5", "SHOW T4"]
-  } else {
-    ["CHECKIN cy T6", "CHECKOUT ann T4", "CHECKIN ann T0", "CHECKOUT ann T5"]
-  }
-
+fn work_at_counter(device: Str, requests: [Str]) -> List<Call> {
   var client = Client { device, connection: device }
   requests.map(request => client.recorded(request))
 }
@@ -1306,8 +1300,21 @@ fn work_in_racks(device: Str) -> List<Call> {
   calls
 }
 
+// Each counter sends its own requests, and a scanner does the jobs that it's given.
+fn work_shift(device: Str, desk: [Str], till: [Str]) -> List<Call> {
+  match device {
+    "desk" => work_at_counter(device, desk)
+    "till" => work_at_counter(device, till)
+    else => work_in_racks(device)
+  }
+}
+
 fn usual_work(device: Str) -> List<Call> {
-  if counters.has(device) { work_at_counter(device) } else { work_in_racks(device) }
+  work_shift(
+    device,
+    desk: ["CHECKOUT ann T5", "CHECKIN bob T6", "CANCEL ann T5", "SHOW T4"],
+    till: ["CHECKIN cy T6", "CHECKOUT ann T4", "CHECKIN ann T0", "CHECKOUT ann T5"],
+  )
 }
 
 // The counters close the slots that moves are about to get, while the scanners lose and find sets.
@@ -1335,29 +1342,21 @@ fn troubled_work(device: Str) -> List<Call> {
 // The counters compete for T6 as an incoming set, and end swaps in each way while their outgoing
 // sets are being moved and fetched.
 fn swapping_work(device: Str) -> List<Call> {
-  if scanners.has(device) { return work_in_racks(device) }
-  requests = if device == "desk" {
-    ["SWAP ann T5 T6", "SWAP ann T3 T0", "CHECKIN ann T6", "CANCEL ann T3"]
-  } else {
-    ["SWAP ann T4 T6", "CHECKIN ann T1", "SWAPS", "RELEASE ann T6"]
-  }
-
-  var client = Client { device, connection: device }
-  requests.map(request => client.recorded(request))
+  work_shift(
+    device,
+    desk: ["SWAP ann T5 T6", "SWAP ann T3 T0", "CHECKIN ann T6", "CANCEL ann T3"],
+    till: ["SWAP ann T4 T6", "CHECKIN ann T1", "SWAPS", "RELEASE ann T6"],
+  )
 }
 
 // This follows `model.swaps`. T5's put-back releases T0, unless T0 is put back first, and T4's
 // releases T6 if it has been fetched. Moves and a check-in compete for T0's and T1's old slots.
 fn no_show_work(device: Str) -> List<Call> {
-  if scanners.has(device) { return work_in_racks(device) }
-  requests = if device == "desk" {
-    ["PUTBACK ann T5", "CHECKIN ann T2", "PUTBACK ann T1", "PUTBACK ann T4"]
-  } else {
-    ["PUTBACK ann T0", "PUTBACK ann T5", "SWAPS", "RELEASE ann T6"]
-  }
-
-  var client = Client { device, connection: device }
-  requests.map(request => client.recorded(request))
+  work_shift(
+    device,
+    desk: ["PUTBACK ann T5", "CHECKIN ann T2", "PUTBACK ann T1", "PUTBACK ann T4"],
+    till: ["PUTBACK ann T0", "PUTBACK ann T5", "SWAPS", "RELEASE ann T6"],
+  )
 }
 
 // Has every device work at once in half-empty racks, and expects some serial order of their
