@@ -186,7 +186,7 @@ const rows_before_swaps = """
   gdjzQUKhBOQ3UDutQr+Yg8kzRHxF3QEBAsCfHQCB2PNEZGVzaw==,wSu7g8kzRHxF3QEBAg==,wSu7g8kzRHxF3QMBAQ==
   """
 
-test "so do the bytes of a lost set and of closed slots" {
+test "a lost set and closed slots that an earlier build saved come back as they were" {
   var pair = new_pair()
   for request in ["CHECKIN ann A", "CHECKIN ann B", "CHECKOUT ann A"] { pair.send("desk", request) }
   for request in ["NEXT", "LOST 1 A R01-L1-P01", "CLOSE R01-L1-P02", "CLOSE R03-L1-P01"] {

@@ -611,7 +611,7 @@ test "a set that's lost in a move holds both slots, through a restart, until it'
   })
 }
 
-test "one that's found in its old slot gives up the target" {
+test "a set that's lost in a move, and found in its old slot, gives up the target" {
   with_a_set_lost_in_a_move(() => {
     expect send("red", "NEXT") == "ERR no_work"
     expect send("red", "FOUND E R03-L1-P01") == "OK"
@@ -620,7 +620,7 @@ test "one that's found in its old slot gives up the target" {
   })
 }
 
-test "one that's found at its target, even a closed one, is fetched from there" {
+test "a lost set that's found at its move's target, even a closed one, is fetched from there" {
   with_a_set_lost_in_a_move(() => {
     expect send("desk", "SWAP eve E W") == "OK wanted R03-L1-P01 lost R01-L1-P01"
     expect send("desk", "CLOSE R01-L1-P01") == "OK"
@@ -660,7 +660,7 @@ test "a lost set's slot can't be taken away" {
   })
 }
 
-test "nor can its target, even if the layout would still have its old slot" {
+test "a lost set's target can't be taken away, even if the layout would still have its old slot" {
   with_four_sets(() => {
     restart(:sigterm, settings(levels: 2) + ["--settle=0s"])
     for request in ["CLOSE R01-L1-P01", "NEXT", "LOST 2 E R03-L1-P01"] { _ = send("red", request) }
@@ -949,7 +949,7 @@ test "a set that's put back has to settle before it's moved" {
   })
 }
 
-test "a set whose old slot is taken or closed gets the one that a check-in would, or ERR full" {
+test "a put-back whose old slot is taken or closed gets the one that a check-in would, or ERR full" {
   with_four_sets(() => {
     match each("stored", "move", "reserved", "closed") {
       "stored" => expect send("desk", "CHECKIN ann F") == "OK R01-L1-P01"
@@ -973,7 +973,7 @@ test "a set whose old slot is taken or closed gets the one that a check-in would
   })
 }
 
-test "so does one whose old slot a restart has taken away" {
+test "a set whose old slot a restart has taken away is put back where a check-in would go" {
   with_four_sets(() => {
     _ = send("desk", "CHECKOUT eve E")
     fetch(2, "E")
@@ -997,7 +997,7 @@ test "a put-back releases the customer's other set, which had the slot reserved"
   })
 }
 
-test "if that slot is closed, the set is released only when the put-back finds another" {
+test "a put-back releases a closed slot's reservation only if it finds another slot" {
   with_five_sets(() => {
     for request in ["SWAP ann A W", "CLOSE R01-L1-P01", "CLOSE R03-L1-P02"] {
       _ = send("desk", request)
@@ -1037,7 +1037,7 @@ test "a put-back can end two swaps, and leaves the check-out of its own standing
   })
 }
 
-test "a set isn't released from a reservation of its own, and falls back on one in full racks" {
+test "a put-back doesn't release its own set, and falls back on its reservation in full racks" {
   with_four_sets(() => {
     for set in ["ann V", "ann W"] { _ = send("desk", "CHECKIN {set}") }
     (outgoing, label) = each(("V", "R01-L1-P01"), ("W", "R03-L1-P02"))
@@ -1407,7 +1407,7 @@ test "check-ins, check-outs and moves at the same time match some serial order" 
   expect_serial_order([], usual_work)
 }
 
-test "they still do when the server crashes, the power fails or the disk does" {
+test "check-ins, check-outs and moves match a serial order through crashes and power or disk faults" {
   set_time_limit(120s)
   expect_serial_order(sim.FaultKind.all, usual_work)
 }
@@ -1416,7 +1416,7 @@ test "closing slots and losing sets at the same time match some serial order" {
   expect_serial_order([], troubled_work)
 }
 
-test "closed slots and lost sets still do when the server crashes, or the power or disk fails" {
+test "closing slots and losing sets match a serial order through crashes and power or disk faults" {
   set_time_limit(120s)
   expect_serial_order(sim.FaultKind.all, troubled_work)
 }
