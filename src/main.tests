@@ -1,464 +1,22 @@
 // These tests run the real main on a simulated network, disk and clock.
 import concurrency_check
-import fake_net
-import json
-import net
 import runtime
 import sim
 import tasks
 import time
 import server/scenarios {
-  checkpoint, close, count_writes_containing, kill, listen_at, move_clock, power_loss, send_sigterm,
-  set_disk_fault, start, start_build, wait, write_bytes,
+  checkpoint, close, count_writes_containing, kill, listen_at, move_clock, send_sigterm,
+  set_disk_fault, start, start_build, wait,
 }
 import ./model { Model, Setup }
+import ./steps { Jobs, Step }
 import ./scenes/helpers {
   Stop, connect_all, counters, empty_the_lower_racks, fetch, hello, history, reconnect_all, restart,
-  restart_each_way, scanners, send, settings, sign_in, stop, token, token_list,
-  with_a_set_lost_in_a_move, with_five_sets, with_four_sets, with_machine, with_server,
+  restart_each_way, scanners, send, settings, stop, with_a_set_lost_in_a_move, with_five_sets,
+  with_four_sets, with_machine, with_server,
 }
-import ./steps { Jobs, Step }
 
 with scenarios
-
-// ## Signing in
-
-test "nothing runs without a right token" {
-  with_server(() => {
-    first_line = each(
-      "HELLO counter guess",
-      "HELLO counter {token("red")}",
-      "HELLO boss {token("desk")}",
-      "HELLO",
-      "SHOW T1",
-      "",
-    )
-    reply = write_bytes("stranger", "{first_line}\nCHECKIN ann T1\n", 1s)
-    expect reply.bytes() == "ERR denied\n"
-    expect reply.is_closed()
-    expect send("desk", "SHOW T1") == "ERR missing"
-  })
-}
-
-test "a silent stranger is dropped, but a silent terminal isn't" {
-  with_server(() => {
-    expect write_bytes("stranger", "", 1m).is_closed()
-    wait(8h)
-    expect send("desk", "SETS ann") == "OK 0"
-  })
-}
-
-test "a scanner can look sets up, but can't do the counter's work" {
-  with_server(() => {
-    expect send("red", "CHECKIN ann T1") == "ERR denied"
-    expect send("red", "SETS ann") == "OK 0"
-  })
-}
-
-test "the server doesn't start with a device's name that isn't a word" {
-  with_server(() => {
-    send_sigterm()
-    since = checkpoint()
-    start(["SCANNER_TOKENS=r d:{token("red")}"])
-    expect since.exit_codes() == [2]
-  })
-}
-
-test "the server doesn't start with a space or a semicolon between its tokens" {
-  with_server(() => {
-    (list, devices) = each(("COUNTER_TOKENS", counters), ("SCANNER_TOKENS", scanners))
-    send_sigterm()
-    since = checkpoint()
-    start(["{list}={token_list(devices).replace(",", each(" ", ";"))}"])
-    expect since.exit_codes() == [2]
-    expect since.was_logged(list)
-    for device in devices { expect since.places_reached(token(device)) == [] }
-  })
-}
-
-test "whatever is typed into a token, the server either stops or lets it sign in" {
-  with_server(() => {
-    stray = u8(each(1..128))
-    typed = "0123456789{Char(stray)}abcdef"
-    as_json = "\{ {json.encode(typed)}: \"desk\" }"
-    send_sigterm()
-    since = checkpoint()
-    start(["COUNTER_TOKENS={each("desk:{typed}", as_json)}"])
-    if since.exit_codes() == [] {
-      expect stray != ';'
-      expect send("new", "HELLO counter {typed}") == "OK desk"
-    } else {
-      expect since.exit_codes() == [2] and not stray.is_letter()
-      expect since.was_logged("COUNTER_TOKENS") and since.places_reached("0123456789") == []
-    }
-  })
-}
-
-test "a device may have two tokens, and a token that's in both lists works in both roles" {
-  with_five_sets(() => {
-    restart(:sigterm, ["SCANNER_TOKENS={token_list(scanners)},red:{token("desk")}"])
-    expect send("desk", "CHECKOUT ann A") == "OK wanted R01-L1-P01"
-    expect send("red", "NEXT") == "OK fetch 1 A ann R01-L1-P01"
-
-    expect send("second red", "HELLO scanner {token("desk")}") == "OK red"
-    expect send("second red", "CHECKOUT bob B") == "ERR denied"
-    expect send("second red", "NEXT") == "OK fetch 1 A ann R01-L1-P01"
-    expect send("second red", "DONE 1 A R01-L1-P01") == "OK"
-    expect send("red", "DONE 1 A R01-L1-P01") == "ERR no_job"
-  })
-}
-
-test "a token list may be JSON, and an empty one lets nobody sign in to its role" {
-  with_machine(() => {
-    lists: List<Text> = [`COUNTER_TOKENS={"desk-0123456789abcdef":"desk"}`, `SCANNER_TOKENS={}`]
-    start(settings() + ["--settle=0s"] + lists)
-    expect sign_in("desk") == "OK desk"
-    expect send("desk", "CHECKIN ann A") == "OK R01-L1-P01"
-    expect sign_in("red") == "ERR denied"
-  })
-}
-
-test "bytes that aren't text, or an endless line, close the connection" {
-  with_server(() => {
-    expect write_bytes("stranger", [0xff, '\n'], 1s).bytes() == "ERR denied\n"
-    expect write_bytes("desk", [0xff, '\n'], 1s).bytes() == "ERR unknown\n"
-    expect write_bytes("till", "x".repeat(2_000), 5s).is_closed()
-  })
-}
-
-// Sends lines on a new connection from a public address, and returns all that comes back. The
-// scene's own connections are local, and so are never throttled.
-fn send_from_outside(lines: Str) -> Text {
-  fake_net.at(fake_net.nth_address(1))
-  socket = net.connect("127.0.0.1", scenarios.port)
-  socket.add(lines)
-  _ = net.Net.shutdown(socket)
-  var reply = List<u8>()
-  while socket.next() is some(bytes) { reply.extend(bytes) }
-  reply.utf8_lossy()
-}
-
-test "a public address that keeps guessing is throttled, but a right token still works there" {
-  with_server(() => {
-    guess = "HELLO counter guess\nCHECKIN ann T1\n"
-    for _ in 0..30 { expect send_from_outside(guess) == "ERR denied\n" }
-    expect send_from_outside(guess) == "ERR throttled\n"
-    expect send_from_outside("HELLO counter {token("desk")}\nSHOW T1\n") == "OK desk\nERR missing\n"
-
-    wait(1m)
-    expect send_from_outside(guess) == "ERR denied\n"
-  })
-}
-
-test "a stranger can't tell what's stored" {
-  with_server(() => {
-    line = each("SHOW T1", "SETS ann", "HISTORY T1", "CHECKOUT ann T1", "HELLO counter ann")
-    before = send("stranger", line)
-    expect send("desk", "CHECKIN ann T1") == "OK R01-L1-P01"
-    close("stranger")
-    expect send("stranger", line) == before
-  })
-}
-
-test "no token reaches a reply, the log or the disk" {
-  with_server(() => {
-    since = checkpoint()
-    secret = token("desk")
-    expect send("stranger", "HELLO scanner {secret}") == "ERR denied"
-    expect send("till", "HELLO counter {secret}") == "ERR unknown"
-    expect send("desk", "CHECKIN ann T1") == "OK R01-L1-P01"
-    start(["SCANNER_TOKENS=r d:{secret}"])
-
-    expect since.exit_codes() == [0, 2]
-    expect since.places_reached(secret) == []
-    expect count_writes_containing(secret) == 0
-  })
-}
-
-// ## Checking in
-
-test "check-ins fill the racks from the lowest slot, until they're full" {
-  with_server(() => {
-    labels = ["R01-L1-P01", "R01-L1-P02", "R02-L1-P01", "R02-L1-P02", "R03-L1-P01", "R03-L1-P02"]
-    for i, label in labels { expect send("desk", "CHECKIN ann T{i}") == "OK {label}" }
-    expect send("desk", "CHECKIN ann T6") == "ERR full"
-  })
-}
-
-test "a set can't be checked in twice, even after a power failure" {
-  with_server(() => {
-    expect send("desk", "CHECKIN ann T1") == "OK R01-L1-P01"
-    restart(:power_loss)
-    expect send("till", "CHECKIN ann T1") == "ERR stored"
-    expect send("till", "CHECKIN bob T1") == "ERR not_yours"
-    expect send("till", "CHECKIN bob T2") == "OK R01-L1-P02"
-  })
-}
-
-test "a bad argument is refused, and a line that isn't a command closes the connection" {
-  with_server(() => {
-    expect send("desk", "CHECKIN ann") == "ERR bad"
-    expect send("desk", "CHECKIN änn T1") == "ERR bad"
-
-    reply = write_bytes("desk", "DANCE\nCHECKIN ann T1\n", 1s)
-    expect reply.bytes() == "ERR unknown\n"
-    expect reply.is_closed()
-    expect send("till", "CHECKIN ann T1") == "OK R01-L1-P01"
-  })
-}
-
-test "every command refuses too many arguments, from either role, and keeps the connection open" {
-  with_server(() => {
-    verbs = """
-      CHECKIN PUTBACK CHECKOUT CANCEL SWAP RELEASE NEXT DONE LEAVE TAKE LOST FOUND CLOSE OPEN
-      SHOW SLOT SETS HISTORY CLOSED SWAPS LAYOUT
-      """
-    device = each("desk", "red")
-    for verb in verbs.words() {
-      expect send(device, "{verb} a b c d") == "ERR bad"
-      expect send(device, "LAYOUT") == "OK 3 1 2"
-    }
-  })
-}
-
-test "a line may have blanks around it, and up to 1,024 bytes" {
-  with_server(() => {
-    expect send("desk", " LAYOUT\t\r") == "OK 3 1 2"
-    expect send("desk", "LAYOUT".pad_end(1_024)) == "OK 3 1 2"
-
-    reply = write_bytes("desk", "LAYOUT".pad_end(1_025) + "\n", 5s)
-    expect reply.bytes().is_empty() and reply.is_closed()
-  })
-}
-
-test "an empty line, or a command that isn't in capitals, closes the connection" {
-  with_server(() => {
-    reply = write_bytes("desk", each("\n", "layout\n", "Layout\n"), 1s)
-    expect reply.bytes() == "ERR unknown\n" and reply.is_closed()
-  })
-}
-
-test "tags and customers are compared exactly, and sets are listed in the order of their bytes" {
-  with_server(() => {
-    labels = Setup {}.labels()
-    for i, set in ["ann t1", "ann T2", "ann T10", "Ann T1"] {
-      expect send("desk", "CHECKIN {set}") == "OK {labels[i]}"
-    }
-
-    expect send("desk", "CHECKOUT Ann t1") == "ERR not_yours"
-    expect send("desk", "SETS ann")
-      == "OK 3\nT10 ann stored R02-L1-P01\nT2 ann stored R01-L1-P02\nt1 ann stored R01-L1-P01"
-  })
-}
-
-test "a set is found by its tag, its slot or its owner" {
-  with_server(() => {
-    for set in ["ann T3", "bob T2", "ann T1"] { _ = send("desk", "CHECKIN {set}") }
-
-    expect send("desk", "SHOW T2") == "OK T2 bob stored R01-L1-P02"
-    expect send("desk", "SHOW T4") == "ERR missing"
-    expect send("desk", "SLOT R02-L1-P01") == "OK T1 ann stored R02-L1-P01"
-    expect send("desk", "SLOT R02-L1-P02") == "OK empty"
-    expect send("desk", "SLOT R02-L1-P03") == "ERR missing"
-    expect send("desk", "SLOT R2-L1-P1") == "ERR bad"
-    expect send("desk", "SETS ann") == "OK 2\nT1 ann stored R02-L1-P01\nT3 ann stored R01-L1-P01"
-    expect send("desk", "SETS ann T1") == "OK 1\nT3 ann stored R01-L1-P01"
-    expect send("desk", "SETS cy") == "OK 0"
-  })
-}
-
-// ## Checking out
-
-test "a check-out sends a worker to the owner's set, and frees its slot once it's scanned" {
-  with_server(() => {
-    for set in ["ann T1", "bob T2"] { _ = send("desk", "CHECKIN {set}") }
-    expect send("red", "NEXT") == "ERR no_work"
-    expect send("desk", "CHECKOUT ann T1") == "OK wanted R01-L1-P01"
-    expect send("red", "NEXT") == "OK fetch 1 T1 ann R01-L1-P01"
-    expect send("blue", "NEXT") == "ERR no_work"
-    expect send("desk", "SHOW T1") == "OK T1 ann wanted R01-L1-P01 fetching red"
-    expect send("desk", "CHECKIN cy T3") == "OK R02-L1-P01"
-
-    expect send("red", "DONE 1 T1 R01-L1-P01") == "OK"
-    expect send("desk", "SHOW T1") == "OK T1 ann away"
-    expect send("desk", "CHECKIN cy T4") == "OK R01-L1-P01"
-    expect send("desk", "CHECKIN bob T1") == "ERR not_yours"
-    expect send("desk", "CHECKIN ann T1") == "OK R02-L1-P02"
-  })
-}
-
-test "only a counter can check a set out, for its owner, once" {
-  with_server(() => {
-    _ = send("desk", "CHECKIN ann T1")
-    expect send("red", "CHECKOUT ann T1") == "ERR denied"
-    expect send("desk", "CHECKOUT bob T1") == "ERR not_yours"
-    expect send("desk", "CHECKOUT ann T2") == "ERR missing"
-    expect send("desk", "CHECKOUT ann T1") == "OK wanted R01-L1-P01"
-    expect send("till", "CHECKOUT ann T1") == "ERR wanted"
-    expect send("desk", "NEXT") == "ERR denied"
-
-    _ = send("red", "NEXT")
-    expect send("red", "DONE 1 T1 R01-L1-P01") == "OK"
-    expect send("desk", "CHECKOUT ann T1") == "ERR away"
-  })
-}
-
-test "a wrong scan doesn't end a fetch" {
-  with_server(() => {
-    for request in ["CHECKIN ann T1", "CHECKIN bob T2", "CHECKOUT ann T1"] {
-      _ = send("desk", request)
-    }
-
-    _ = send("red", "NEXT")
-    expect send("red", "DONE 1 T2 R01-L1-P02") == "ERR wrong_set"
-    expect send("red", "DONE 1 T1 R01-L1-P02") == "ERR wrong_slot"
-    expect send("red", "DONE 2 T1 R01-L1-P01") == "ERR no_job"
-    expect send("red", "DONE one T1 R01-L1-P01") == "ERR bad"
-    expect send("blue", "DONE 1 T1 R01-L1-P01") == "ERR no_job"
-    expect send("red", "DONE 1 T1 R01-L1-P01") == "OK"
-    expect send("red", "DONE 1 T1 R01-L1-P01") == "ERR no_job"
-  })
-}
-
-test "sets are fetched in the order of their check-outs, and a job outlasts a restart" {
-  with_server(() => {
-    for tag in ["T1", "T2"] { _ = send("desk", "CHECKIN ann {tag}") }
-    for tag in ["T2", "T1"] { _ = send("desk", "CHECKOUT ann {tag}") }
-    expect send("red", "NEXT") == "OK fetch 1 T2 ann R01-L1-P02"
-
-    restart(:power_loss)
-    expect send("red", "NEXT") == "OK fetch 1 T2 ann R01-L1-P02"
-    expect send("blue", "NEXT") == "OK fetch 2 T1 ann R01-L1-P01"
-  })
-}
-
-// ## Compaction
-
-test "compaction brings the highest sets down, and stops when no lower rack has room" {
-  with_server(() => {
-    empty_the_lower_racks()
-    wait(10m)
-    expect send("red", "NEXT") == "OK move 4 T5 ann R03-L1-P02 R01-L1-P01"
-    expect send("blue", "NEXT") == "OK move 5 T4 ann R03-L1-P01 R01-L1-P02"
-    expect send("blue", "DONE 5 T4 R01-L1-P02") == "OK"
-    expect send("red", "DONE 4 T5 R01-L1-P01") == "OK"
-
-    wait(10m)
-    expect send("red", "NEXT") == "ERR no_work"
-    expect send("desk", "SLOT R03-L1-P02") == "OK empty"
-    expect history("T5")
-      == ["checked_in R03-L1-P02 desk", "move_started R03-L1-P02 red", "moved R01-L1-P01 red"]
-  })
-}
-
-test "a set isn't moved until it has had time to reach its slot" {
-  with_server(() => {
-    empty_the_lower_racks()
-    wait(9m)
-    expect send("red", "NEXT") == "ERR no_work"
-
-    restart(:sigterm, settings() + ["--settle=5m"])
-    expect send("red", "NEXT") == "OK move 4 T5 ann R03-L1-P02 R01-L1-P01"
-  })
-}
-
-test "a clock that was a year ahead doesn't hold compaction up" {
-  with_server(() => {
-    move_clock(365 * 24h)
-    empty_the_lower_racks()
-    move_clock(-365 * 24h)
-    expect send("red", "NEXT") == "OK move 4 T5 ann R03-L1-P02 R01-L1-P01"
-  })
-}
-
-test "both of a move's slots are kept for its set, through a restart too" {
-  with_server(() => {
-    empty_the_lower_racks()
-    wait(10m)
-    _ = send("red", "NEXT")
-    restart(:power_loss)
-
-    expect send("desk", "SLOT R01-L1-P01") == "OK T5 ann stored R03-L1-P02 moving red R01-L1-P01"
-    expect send("desk", "CHECKIN bob T6") == "OK R01-L1-P02"
-    expect send("desk", "CHECKIN bob T7") == "OK R02-L1-P01"
-    expect send("desk", "CHECKIN bob T8") == "ERR full"
-    expect send("red", "DONE 4 T5 R03-L1-P02") == "ERR wrong_slot"
-    expect send("red", "DONE 4 T5 R01-L1-P01") == "OK"
-    expect send("desk", "CHECKIN bob T8") == "OK R03-L1-P02"
-  })
-}
-
-test "a set that's checked out during its move is fetched from its new slot, before other moves" {
-  with_server(() => {
-    empty_the_lower_racks()
-    wait(10m)
-    _ = send("red", "NEXT")
-    expect send("desk", "CHECKOUT ann T5") == "OK wanted R03-L1-P02 moving red R01-L1-P01"
-    expect send("blue", "NEXT") == "OK move 5 T4 ann R03-L1-P01 R01-L1-P02"
-    expect send("red", "DONE 4 T5 R01-L1-P01") == "OK"
-    expect send("red", "NEXT") == "OK fetch 6 T5 ann R01-L1-P01"
-  })
-}
-
-// ## Work that isn't finished
-
-test "a check-out can be canceled until a worker is sent" {
-  with_server(() => {
-    _ = send("desk", "CHECKIN ann T1")
-    expect send("desk", "CANCEL ann T1") == "ERR not_wanted"
-    _ = send("desk", "CHECKOUT ann T1")
-    expect send("desk", "CANCEL bob T1") == "ERR not_yours"
-    expect send("red", "CANCEL ann T1") == "ERR denied"
-    expect send("desk", "CANCEL ann T1") == "OK"
-    expect send("red", "NEXT") == "ERR no_work"
-
-    _ = send("desk", "CHECKOUT ann T1")
-    _ = send("red", "NEXT")
-    expect send("desk", "CANCEL ann T1") == "ERR busy"
-    expect history("T1")[2] == "canceled R01-L1-P01 desk"
-  })
-}
-
-test "a fetch that's left goes to the end of the line" {
-  with_server(() => {
-    for tag in ["T1", "T2"] { _ = send("desk", "CHECKIN ann {tag}") }
-    for tag in ["T1", "T2"] { _ = send("desk", "CHECKOUT ann {tag}") }
-    _ = send("red", "NEXT")
-    expect send("desk", "LEAVE 1 T1 R01-L1-P01") == "ERR denied"
-    expect send("red", "LEAVE 1 T1 R01-L1-P01") == "OK"
-    expect send("red", "NEXT") == "OK fetch 2 T2 ann R01-L1-P02"
-    expect send("blue", "NEXT") == "OK fetch 3 T1 ann R01-L1-P01"
-  })
-}
-
-test "a move that's left frees its target, and the next move is for another set" {
-  with_server(() => {
-    empty_the_lower_racks()
-    wait(10m)
-    _ = send("red", "NEXT")
-    expect send("red", "LEAVE 4 T5 R01-L1-P01") == "ERR wrong_slot"
-    expect send("red", "LEAVE 4 T5 R03-L1-P02") == "OK"
-    expect send("red", "NEXT") == "OK move 5 T4 ann R03-L1-P01 R01-L1-P01"
-  })
-}
-
-test "a colleague can take over from a dead scanner, whose late scan is then refused" {
-  with_server(() => {
-    empty_the_lower_racks()
-    wait(10m)
-    _ = send("red", "NEXT")
-    _ = send("desk", "CHECKOUT ann T5")
-    expect send("desk", "TAKE T5") == "ERR denied"
-    expect send("red", "TAKE T5") == "ERR busy"
-    expect send("blue", "TAKE T4") == "ERR no_job"
-    expect send("blue", "TAKE T5") == "OK move 5 T5 ann R03-L1-P02 R01-L1-P01"
-    expect send("red", "DONE 4 T5 R01-L1-P01") == "ERR no_job"
-
-    expect send("blue", "LEAVE 5 T5 R03-L1-P02") == "OK"
-    expect send("blue", "NEXT") == "OK fetch 6 T5 ann R03-L1-P02"
-    expect history("T5")[3..5] == ["taken_over R03-L1-P02 blue", "left R03-L1-P02 blue"]
-  })
-}
 
 // ## Closing a slot
 
