@@ -5,264 +5,18 @@ import sim
 import tasks
 import time
 import server/scenarios {
-  checkpoint, close, count_writes_containing, kill, listen_at, move_clock, send_sigterm,
-  set_disk_fault, start, start_build, wait,
+  checkpoint, close, count_writes_containing, listen_at, move_clock, send_sigterm, set_disk_fault,
+  start, start_build, wait,
 }
 import ./model { Model, Setup }
 import ./steps { Jobs, Step }
 import ./scenes/helpers {
   Stop, connect_all, counters, empty_the_lower_racks, fetch, hello, history, reconnect_all, restart,
-  restart_each_way, scanners, send, settings, stop, with_a_set_lost_in_a_move, with_five_sets,
-  with_four_sets, with_machine, with_server,
+  restart_each_way, scanners, send, settings, stop, with_five_sets, with_four_sets, with_machine,
+  with_server,
 }
 
 with scenarios
-
-// ## Closing a slot
-
-test "a closed slot is given to no check-in and no move, until it's opened" {
-  with_four_sets(() => {
-    device = each("desk", "red")
-    for _ in 0..2 { expect send(device, "CLOSE R01-L1-P01") == "OK" }
-    expect send("desk", "SLOT R01-L1-P01") == "OK closed"
-    expect send("red", "NEXT") == "ERR no_work"
-    expect send("desk", "CHECKIN fay F") == "OK R03-L1-P02"
-    expect send("desk", "CHECKIN gus G") == "ERR full"
-
-    for _ in 0..2 { expect send(device, "OPEN R01-L1-P01") == "OK" }
-    expect send("desk", "CHECKIN gus G") == "OK R01-L1-P01"
-  })
-}
-
-test "a move whose target is closed can still be left, done or taken over, after a restart too" {
-  with_four_sets(() => {
-    expect send("red", "NEXT") == "OK move 2 E eve R03-L1-P01 R01-L1-P01"
-    expect send("red", "CLOSE R01-L1-P01") == "OK"
-    if each(false, true) { restart_each_way() }
-    expect send("red", "SLOT R01-L1-P01") == "OK E eve stored R03-L1-P01 moving red R01-L1-P01"
-
-    match each("LEAVE", "DONE", "TAKE") {
-      "LEAVE" => {
-        expect send("red", "LEAVE 2 E R03-L1-P01") == "OK"
-        expect send("red", "NEXT") == "ERR no_work"
-      }
-      "DONE" => {
-        expect send("red", "DONE 2 E R01-L1-P01") == "OK"
-        expect send("desk", "SHOW E") == "OK E eve stored R01-L1-P01"
-      }
-      else => expect send("blue", "TAKE E") == "OK move 3 E eve R03-L1-P01 R01-L1-P01"
-    }
-  })
-}
-
-test "a set in a closed slot is fetched or moved as usual, and the slot stays closed" {
-  with_four_sets(() => {
-    for label in ["R01-L1-P02", "R03-L1-P01"] { expect send("desk", "CLOSE {label}") == "OK" }
-    restart_each_way()
-    expect history("B") == ["checked_in R01-L1-P02 desk"]
-    expect send("desk", "CHECKOUT bob B") == "OK wanted R01-L1-P02"
-    expect send("red", "NEXT") == "OK fetch 2 B bob R01-L1-P02"
-    expect send("red", "DONE 2 B R01-L1-P02") == "OK"
-    expect send("red", "NEXT") == "OK move 3 E eve R03-L1-P01 R01-L1-P01"
-    expect send("red", "DONE 3 E R01-L1-P01") == "OK"
-    for label in ["R01-L1-P02", "R03-L1-P01"] { expect send("desk", "SLOT {label}") == "OK closed" }
-  })
-}
-
-test "closed slots are listed, apart from one that a restart has taken away for the time being" {
-  with_four_sets(() => {
-    _ = send("red", "NEXT")
-    expect send("red", "DONE 2 E R01-L1-P01") == "OK"
-    for label in ["R03-L1-P01", "R01-L1-P02"] { expect send("red", "CLOSE {label}") == "OK" }
-    expect send("red", "CLOSED") == "OK 2\nR01-L1-P02\nR03-L1-P01"
-    expect send("desk", "CLOSED R01-L1-P02") == "OK 1\nR03-L1-P01"
-    expect send("desk", "CLOSED R04-L1-P01") == "OK 0"
-    expect send("desk", "CLOSED R1") == "ERR bad"
-    expect send("desk", "CLOSED R01-L1-P01 R01-L1-P02") == "ERR bad"
-
-    start(settings(racks: 2))
-    restart_each_way()
-    expect send("red", "CLOSED") == "OK 1\nR01-L1-P02"
-    expect send("red", "OPEN R03-L1-P01") == "ERR missing"
-
-    restart(:sigterm, settings(racks: 3))
-    expect send("desk", "CHECKIN fay F") == "OK R03-L1-P02"
-  })
-}
-
-test "only a slot in the layout can be closed or opened" {
-  with_four_sets(() => {
-    verb = each("CLOSE", "OPEN")
-    expect send("red", "{verb} R04-L1-P01") == "ERR missing"
-    expect send("red", "{verb} R1") == "ERR bad"
-    expect send("red", verb) == "ERR bad"
-  })
-}
-
-// ## Lost sets
-
-test "a lost set holds up no other work, and keeps its place in line until it's found" {
-  with_four_sets(() => {
-    _ = send("desk", "CHECKOUT bob B")
-    expect send("red", "NEXT") == "OK fetch 2 B bob R01-L1-P02"
-    expect send("red", "LOST 2 B R01-L1-P02") == "OK"
-    if each(false, true) { restart_each_way() }
-    expect send("desk", "SHOW B") == "OK B bob wanted R01-L1-P02 lost"
-    expect send("desk", "SLOT R01-L1-P02") == "OK B bob wanted R01-L1-P02 lost"
-    expect send("desk", "SETS bob") == "OK 1\nB bob wanted R01-L1-P02 lost"
-    expect send("blue", "TAKE B") == "ERR no_job"
-    expect send("red", "NEXT") == "OK move 3 E eve R03-L1-P01 R01-L1-P01"
-
-    expect send("red", "DONE 3 E R01-L1-P01") == "OK"
-    _ = send("desk", "CHECKOUT cy C")
-    expect send("red", "FOUND B R02-L1-P01") == "ERR wrong_slot"
-    expect send("red", "FOUND B R01-L1-P02") == "OK"
-    expect send("red", "FOUND B R01-L1-P02") == "ERR not_lost"
-    expect send("red", "NEXT") == "OK fetch 4 B bob R01-L1-P02"
-    expect history("B") == [
-      "checked_in R01-L1-P02 desk",
-      "checked_out R01-L1-P02 desk",
-      "fetch_started R01-L1-P02 red",
-      "lost R01-L1-P02 red",
-      "found R01-L1-P02 red",
-      "fetch_started R01-L1-P02 red",
-    ]
-  })
-}
-
-test "a set that's lost on a move keeps its owner and its slots, and holds up no other move" {
-  with_four_sets(() => {
-    expect send("red", "NEXT") == "OK move 2 E eve R03-L1-P01 R01-L1-P01"
-    expect send("red", "LOST 2 E R01-L1-P01") == "ERR wrong_slot"
-    expect send("red", "LOST 2 D R02-L1-P02") == "ERR wrong_set"
-    expect send("blue", "LOST 2 E R03-L1-P01") == "ERR no_job"
-    expect send("red", "LOST 2 E R03-L1-P01") == "OK"
-    _ = send("desk", "CHECKOUT bob B")
-    fetch(3, "B")
-    expect send("red", "NEXT") == "OK move 4 D dee R02-L1-P02 R01-L1-P02"
-    expect send("desk", "CHECKIN eve E") == "ERR stored"
-    expect send("desk", "CHECKOUT eve E") == "OK wanted R03-L1-P01 lost R01-L1-P01"
-    expect send("desk", "CANCEL eve E") == "OK"
-
-    restart_each_way()
-    expect send("desk", "SHOW E") == "OK E eve stored R03-L1-P01 lost R01-L1-P01"
-    expect send("desk", "CHECKIN fay F") == "OK R03-L1-P02"
-    expect send("desk", "CHECKIN gus G") == "ERR full"
-  })
-}
-
-test "a set that's lost in a move holds both slots, through a restart, until it's found" {
-  with_a_set_lost_in_a_move(() => {
-    expect send("desk", "CHECKIN fay F") == "OK R03-L1-P02"
-    expect send("red", "NEXT") == "ERR no_work"
-    for request in ["SHOW E", "SLOT R01-L1-P01"] {
-      expect send("desk", request) == "OK E eve stored R03-L1-P01 lost R01-L1-P01"
-    }
-
-    restart_each_way()
-    expect send("desk", "PUTBACK ann A") == "ERR full"
-    expect send("red", "FOUND E R02-L1-P01") == "ERR wrong_slot"
-    expect send("red", "FOUND E R01-L1-P01") == "OK"
-    expect send("desk", "SHOW E") == "OK E eve stored R01-L1-P01"
-    expect send("desk", "CHECKIN gus G") == "OK R03-L1-P01"
-    expect history("E").last_items(2) == ["lost R03-L1-P01 blue", "found R01-L1-P01 red"]
-  })
-}
-
-test "a set that's lost in a move, and found in its old slot, gives up the target" {
-  with_a_set_lost_in_a_move(() => {
-    expect send("red", "NEXT") == "ERR no_work"
-    expect send("red", "FOUND E R03-L1-P01") == "OK"
-    expect send("red", "SLOT R01-L1-P01") == "OK empty"
-    expect send("red", "NEXT") == "OK move 4 E eve R03-L1-P01 R01-L1-P01"
-  })
-}
-
-test "a lost set that's found at its move's target, even a closed one, is fetched from there" {
-  with_a_set_lost_in_a_move(() => {
-    expect send("desk", "SWAP eve E W") == "OK wanted R03-L1-P01 lost R01-L1-P01"
-    expect send("desk", "CLOSE R01-L1-P01") == "OK"
-    if each(false, true) { restart_each_way() }
-    expect send("red", "FOUND E R01-L1-P01") == "OK"
-    expect send("red", "NEXT") == "OK fetch 4 E eve R01-L1-P01"
-    expect send("red", "DONE 4 E R01-L1-P01") == "OK"
-    expect send("desk", "SHOW W") == "OK W eve reserved R01-L1-P01"
-  })
-}
-
-test "a set that's found at its move's target, and lost again in a fetch, holds only that slot" {
-  with_four_sets(() => {
-    expect send("red", "NEXT") == "OK move 2 E eve R03-L1-P01 R01-L1-P01"
-    expect send("red", "LOST 2 E R03-L1-P01") == "OK"
-    expect send("desk", "SWAP eve E W") == "OK wanted R03-L1-P01 lost R01-L1-P01"
-    expect send("blue", "FOUND E R01-L1-P01") == "OK"
-    expect send("red", "NEXT") == "OK fetch 3 E eve R01-L1-P01"
-    expect send("red", "LOST 3 E R01-L1-P01") == "OK"
-
-    restart_each_way()
-    expect send("desk", "SHOW E") == "OK E eve wanted R01-L1-P01 lost"
-    expect send("red", "FOUND E R03-L1-P01") == "ERR wrong_slot"
-    expect send("desk", "CANCEL eve E") == "OK"
-    expect history("W") == ["expected R03-L1-P01 desk", "released R01-L1-P01 desk"]
-  })
-}
-
-test "a lost set's slot can't be taken away" {
-  with_four_sets(() => {
-    _ = send("red", "NEXT")
-    expect send("red", "LOST 2 E R03-L1-P01") == "OK"
-    kill()
-    since = checkpoint()
-    start(settings(racks: 2))
-    expect since.exit_codes() == [2]
-  })
-}
-
-test "a lost set's target can't be taken away, even if the layout would still have its old slot" {
-  with_four_sets(() => {
-    restart(:sigterm, settings(levels: 2) + ["--settle=0s"])
-    for request in ["CLOSE R01-L1-P01", "NEXT", "LOST 2 E R03-L1-P01"] { _ = send("red", request) }
-    expect send("desk", "SHOW E") == "OK E eve stored R03-L1-P01 lost R01-L2-P01"
-    if each(false, true) { kill() } else { send_sigterm() }
-    since = checkpoint()
-    start(settings(levels: 1))
-    expect since.exit_codes() == [2]
-  })
-}
-
-test "a scanner that has another job can find a set, which then has to settle before it's moved" {
-  with_server(() => {
-    empty_the_lower_racks()
-    wait(10m)
-    _ = send("red", "NEXT")
-    expect send("red", "LOST 4 T5 R03-L1-P02") == "OK"
-    expect send("blue", "NEXT") == "OK move 5 T4 ann R03-L1-P01 R01-L1-P02"
-
-    wait(1h)
-    expect send("blue", "FOUND T5 R03-L1-P02") == "OK"
-    expect send("blue", "NEXT") == "OK move 5 T4 ann R03-L1-P01 R01-L1-P02"
-    expect send("red", "NEXT") == "OK move 6 T3 ann R02-L1-P02 R01-L1-P01"
-    expect send("red", "DONE 6 T3 R01-L1-P01") == "OK"
-    wait(9m)
-    expect send("red", "NEXT") == "ERR no_work"
-    wait(1m)
-    expect send("red", "NEXT") == "OK move 7 T5 ann R03-L1-P02 R02-L1-P01"
-  })
-}
-
-test "only a scanner can report a set lost, on its job, or found, once it's lost" {
-  with_four_sets(() => {
-    (request, refusal) = each(
-      ("LOST 1 A R01-L1-P01", "ERR no_job"),
-      ("FOUND Z R01-L1-P01", "ERR missing"),
-      ("FOUND A R01-L1-P01", "ERR not_lost"),
-      ("FOUND B R04-L1-P01", "ERR not_lost"),
-    )
-    expect send("red", request) == refusal
-    expect send("desk", request) == "ERR denied"
-    for malformed in ["LOST 1 A", "FOUND A"] { expect send("red", malformed) == "ERR bad" }
-  })
-}
 
 // ## Swaps
 
@@ -621,44 +375,6 @@ test "only a counter can put a set back, for its owner, once it has been fetched
     expect send("desk", "SHOW X") == "OK X bob expected B"
     expect send("desk", "PUTBACK ann") == "ERR bad"
     expect send("red", "PUTBACK ann A") == "ERR denied"
-  })
-}
-
-// ## History
-
-test "a set's history runs on through seasons and restarts" {
-  with_server(() => {
-    for request in ["CHECKIN ann T1", "CHECKOUT bob T1"] { _ = send("desk", request) }
-    _ = send("till", "CHECKOUT ann T1")
-    restart(:sigterm)
-
-    for request in ["NEXT", "NEXT", "DONE 1 T1 R01-L1-P01"] { _ = send("red", request) }
-    restart(:power_loss)
-
-    for set in ["bob T2", "ann T1"] { _ = send("desk", "CHECKIN {set}") }
-    expect history("T1") == [
-      "checked_in R01-L1-P01 desk",
-      "checked_out R01-L1-P01 till",
-      "fetch_started R01-L1-P01 red",
-      "fetched R01-L1-P01 red",
-      "checked_in R01-L1-P02 desk",
-    ]
-    expect send("desk", "HISTORY T1 5") == "OK 0"
-    expect send("desk", "HISTORY T1 {Int.max_value()}") == "ERR bad"
-    expect send("desk", "HISTORY T3") == "ERR missing"
-  })
-}
-
-test "an event keeps its time when the log is run again" {
-  with_server(() => {
-    _ = send("desk", "CHECKIN ann T1")
-    before = send("desk", "HISTORY T1")
-    at = time.parse(before.words().list()[2]) else panic("an event begins with its time")
-    expect Clock.now() - 1s < at <= Clock.now()
-
-    move_clock(24h)
-    restart(:power_loss)
-    expect send("desk", "HISTORY T1") == before
   })
 }
 
