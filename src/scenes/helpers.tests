@@ -1,5 +1,6 @@
 // What the scenes in this folder share. A scene runs the real main on a simulated network, disk and
 // clock.
+import time
 import server/scenarios { close, kill, power_loss, send_sigterm, start, write_bytes }
 import ../main
 import ../model
@@ -37,6 +38,16 @@ pub fn reconnect_all() {
 // there wasn't one.
 pub fn send(client: Str, request: Str) -> Text {
   write_bytes(client, "{request}\n", 10s).bytes().utf8_lossy().trim_end()
+}
+
+// The model's clock doesn't count the time that requests take, so events' times are left out.
+pub fn without_times(reply: Str) -> Text {
+  lines = reply.lines().map(line => {
+    (first, rest) = line.cut(' ')
+    if time.parse(first) is none { line } else { rest else "" }
+  })
+
+  lines.join("\n")
 }
 
 // Returns a set's history, without the times.
