@@ -105,7 +105,7 @@ pub Command is Bytes
 // What a scanner is told: go to `slot` for the set with this tag.
 pub data Instruction { job: Job, tag: Tag, owner: Customer, slot: Slot }
 
-pub type Answer = put_in(Slot) | requested(Stay) | go(Instruction) | done
+pub type Answer = put_in(Slot) | checked_out(Stay) | go(Instruction) | done
 
 // Scanners keep asking while there's no work. What's refused here isn't logged.
 pub fn Hotel.precheck(self, command: Command) fails Refusal {
@@ -133,11 +133,11 @@ pub fn Hotel.execute(edit self, command: Command) -> Answer fails Refusal {
   // event to that set's history.
   claim if succeeds and command is :act(stamp, action) and action is not :set_closed(_, _) {
     subject(action, result) is some(tag)
-      and @changes_only(before, tag, before.partner(action))
+      and @changes_only(before, tag, before.incoming_of(action))
       and @records_change(before, stamp, tag)
   }
 
-  claim if succeeds and command is :act(stamp, action) and before.partner(action) is some(tag) {
+  claim if succeeds and command is :act(stamp, action) and before.incoming_of(action) is some(tag) {
     before.stay(tag) is none and @stay(tag) is none and @records_change(before, stamp, tag)
   }
 
@@ -241,7 +241,7 @@ pub fn Hotel.execute(edit self, command: Command) -> Answer fails Refusal {
 
   // The counter is told where the set is, and where it's going if it's being moved.
   claim if succeeds and command is :act(_, :check_out(_, tag) | :swap(_, tag, _)) {
-    result is :requested(stay) and stay == @stay(tag)
+    result is :checked_out(stay) and stay == @stay(tag)
   }
 
   // Only that or a swap makes a set wanted.
@@ -543,11 +543,11 @@ spec fn subject(action: Action, answer: Answer) -> Tag? {
 }
 
 // Returns the incoming set that an action may change along with its subject.
-spec fn Hotel.partner(self, action: Action) -> Tag? {
+spec fn Hotel.incoming_of(self, action: Action) -> Tag? {
   match action {
     :swap(_, _, incoming) => incoming
-    :cancel(_, tag) => @warehouse.replacements.get(tag)
-    :finish(scan) => @warehouse.replacements.get(scan.tag)
+    :cancel(_, tag) => @warehouse.incoming_for.get(tag)
+    :finish(scan) => @warehouse.incoming_for.get(scan.tag)
     :put_back(customer, tag) => {
       holder = try @warehouse.holders.get(try @old_slot(tag))
       is_released = holder != tag and @stay(holder) is none and @owner(holder) == customer
@@ -575,10 +575,10 @@ spec fn Hotel.keeps_records(self, before: Hotel) -> Bool {
   }
 }
 
-spec fn Hotel.changes_only(self, before: Hotel, tag: Tag, partner: Tag?) -> Bool {
+spec fn Hotel.changes_only(self, before: Hotel, tag: Tag, incoming: Tag?) -> Bool {
   every other: Tag {
     other == tag
-      or other == partner
+      or other == incoming
       or (identical(@records.get(other), before.records.get(other))
         and identical(@stay(other), before.stay(other))
         and @swap_of(other) == before.swap_of(other))
@@ -643,26 +643,26 @@ fn Hotel.act(edit self, stamp: Stamp, action: Action) -> Answer {
   claim @keeps_records(old self)
   claim if succeeds and action is not :set_closed(_, _) {
     subject(action, result) is some(tag)
-      and @changes_only(old self, tag, (old self).partner(action))
+      and @changes_only(old self, tag, (old self).incoming_of(action))
   }
 
   claim if succeeds and action is not :set_closed(_, _) {
     subject(action, result) is some(tag) and @records_change(old self, stamp, tag)
   }
 
-  claim if succeeds and (old self).partner(action) is some(tag) {
+  claim if succeeds and (old self).incoming_of(action) is some(tag) {
     (old self).stay(tag) is none and @stay(tag) is none and @records_change(old self, stamp, tag)
   }
 
   match action {
     :check_in(customer, tag) => :put_in(@check_in(stamp, customer, tag))
     :put_back(customer, tag) => :put_in(@put_back(stamp, customer, tag))
-    :check_out(customer, tag) => :requested(@check_out(stamp, customer, tag))
+    :check_out(customer, tag) => :checked_out(@check_out(stamp, customer, tag))
     :cancel(customer, tag) => {
       @cancel(stamp, customer, tag)
       :done
     }
-    :swap(customer, outgoing, incoming) => :requested(@swap(stamp, customer, outgoing, incoming))
+    :swap(customer, outgoing, incoming) => :checked_out(@swap(stamp, customer, outgoing, incoming))
     :release(customer, incoming) => {
       @check_owner(customer, incoming)
       slot = @warehouse.release(incoming)
@@ -710,7 +710,7 @@ fn Hotel.record(edit self, stamp: Stamp, tag: Tag, kind: EventKind, slot: Slot) 
 
 fn Hotel.check_in(edit self, stamp: Stamp, customer: Customer, tag: Tag) -> Slot {
   @check_new_or_own(customer, tag)
-  slot = @warehouse.store(tag, stamp.at)
+  slot = @warehouse.check_in(tag, stamp.at)
   if not @records.has(tag) { @records[tag] = Record { owner: customer } }
   @record(stamp, tag, :checked_in, slot)
   slot
@@ -720,15 +720,15 @@ fn Hotel.put_back(edit self, stamp: Stamp, customer: Customer, tag: Tag) -> Slot
   @check_owner(customer, tag)
   if @warehouse.stays.has(tag) { fail Refusal.stored }
   old_slot = @records[tag].last_fetched_from() else fail Refusal.not_fetched
-  called_off = @called_off_by(tag, old_slot)
-  slot = @warehouse.put_back(tag, old_slot, called_off, stamp.at)
-  if called_off is some(incoming) { @record(stamp, incoming, :released, old_slot) }
+  released = @released_by_put_back(tag, old_slot)
+  slot = @warehouse.put_back(tag, old_slot, released, stamp.at)
+  if released is some(incoming) { @record(stamp, incoming, :released, old_slot) }
   @record(stamp, tag, :checked_in, slot)
   slot
 }
 
 // Returns the set that a put-back releases: another of the customer's that has the slot reserved.
-fn Hotel.called_off_by(self, tag: Tag, old_slot: Slot) -> Tag? {
+fn Hotel.released_by_put_back(self, tag: Tag, old_slot: Slot) -> Tag? {
   proved require @records.has(tag)
 
   holder = try @warehouse.holders.get(old_slot)
@@ -738,7 +738,7 @@ fn Hotel.called_off_by(self, tag: Tag, old_slot: Slot) -> Tag? {
 
 fn Hotel.check_out(edit self, stamp: Stamp, customer: Customer, tag: Tag) -> Stay {
   @check_owner(customer, tag)
-  @warehouse.request(tag)
+  @warehouse.check_out(tag)
   stay = @warehouse.stays[tag]
   @record(stamp, tag, :checked_out, stay.slot)
   stay
@@ -746,11 +746,11 @@ fn Hotel.check_out(edit self, stamp: Stamp, customer: Customer, tag: Tag) -> Sta
 
 fn Hotel.cancel(edit self, stamp: Stamp, customer: Customer, tag: Tag) {
   @check_owner(customer, tag)
-  replacement = @warehouse.replacements.get(tag)
-  @warehouse.cancel_request(tag)
+  incoming = @warehouse.incoming_for.get(tag)
+  @warehouse.cancel(tag)
   slot = @warehouse.stays[tag].slot
   @record(stamp, tag, :canceled, slot)
-  if replacement is some(incoming) { @record(stamp, incoming, :released, slot) }
+  if incoming is some(released) { @record(stamp, released, :released, slot) }
 }
 
 fn Hotel.swap(edit self, stamp: Stamp, customer: Customer, outgoing: Tag, incoming: Tag) -> Stay {
@@ -765,12 +765,10 @@ fn Hotel.swap(edit self, stamp: Stamp, customer: Customer, outgoing: Tag, incomi
 }
 
 fn Hotel.finish(edit self, stamp: Stamp, scan: Scan) {
-  replacement = @warehouse.replacements.get(scan.tag)
+  incoming = @warehouse.incoming_for.get(scan.tag)
   task = @warehouse.finish(stamp.by, scan, stamp.at)
   @record(stamp, scan.tag, if task is :fetch { :fetched } else { :moved }, scan.slot)
-  if task is :fetch and replacement is some(incoming) {
-    @record(stamp, incoming, :reserved, scan.slot)
-  }
+  if task is :fetch and incoming is some(tag) { @record(stamp, tag, :reserved, scan.slot) }
 }
 
 fn Hotel.check_new_or_own(self, customer: Customer, tag: Tag) {

@@ -61,7 +61,7 @@ pub fn plan(racks: Warehouse, scanner: Device, now: Moment, settle_time: Duratio
   claim if result is some(:resume(tag)) { racks.stays.get(tag)?.job?.scanner == scanner }
   claim if racks.has_fetch_for(scanner) { result is some(:start(_, :fetch)) }
 
-  if racks.set_handled_by(scanner) is some(tag) { return :resume(tag) }
+  if racks.tag_handled_by(scanner) is some(tag) { return :resume(tag) }
   if longest_waiting(racks) is some(tag) { return :start(tag, :fetch) }
 
   tag = try highest_movable(racks, now, settle_time)

@@ -78,7 +78,7 @@ fn read_scan(job: Str, tag: Str, label: Str) -> Scan {
 pub fn format_answer(answer: Answer) -> Text {
   match answer {
     :put_in(slot) => "OK {slot.label()}"
-    :requested(stay) => "OK {format_stay(stay)}"
+    :checked_out(stay) => "OK {format_stay(stay)}"
     :go(instruction) => "OK {format_instruction(instruction)}"
     :done => "OK"
   }

@@ -10,7 +10,7 @@ import ./slots { Layout, Slot }
 pub data Stay {
   slot: Slot,  // During a move, this is the slot that it's coming from.
   put_down_at: Moment,
-  turn: Int? = none,  // Its place in the line of check-outs, if its owner has asked for it.
+  turn: Int? = none,  // Its place in the line of check-outs, if it has been checked out.
   job: Job? = none,
   is_lost: Bool = false,      // A worker couldn't find it. It keeps its slot and its turn.
   lost_target: Slot? = none,  // If it was lost in a move, it may be at that move's target.
@@ -56,7 +56,7 @@ pub type Warehouse {
   pub readonly closed: Set<Slot> = Set(),
   pub readonly swaps: Map<Tag, Swap> = Map(),  // by the incoming set's tag
   // The incoming set of each swap, by the tag of the outgoing one, until that has been fetched.
-  pub readonly replacements: Map<Tag, Tag> = Map(),
+  pub readonly incoming_for: Map<Tag, Tag> = Map(),
   pub readonly turns_given: Int = 0,
   pub readonly jobs_given: Int = 0,
 }
@@ -69,12 +69,12 @@ pub type Warehouse {
   // An incoming set is away. It holds its reserved slot, or waits for a set that's checked out.
   claim every tag, swap in @swaps {
     not @stays.has(tag) and match swap {
-      :expected(outgoing) => @replacements.get(outgoing) == tag
+      :expected(outgoing) => @incoming_for.get(outgoing) == tag
       :reserved(slot) => @holders.get(slot) == tag
     }
   }
 
-  claim every outgoing, tag in @replacements {
+  claim every outgoing, tag in @incoming_for {
     @swaps.get(tag) == :expected(outgoing) and @stays.get(outgoing)?.turn is not none
   }
 
@@ -136,7 +136,7 @@ pub proof fn a_reserved_slot_is_empty(racks: Warehouse, tag: Tag, slot: Slot) {
   claim every other, swap in racks.swaps { other == tag or swap != :reserved(slot) }
 }
 
-pub Warehouse is Bytes
+pub Warehouse is Bytes { incoming_for as "replacements" }
 
 pub fn Warehouse.new(layout: Layout) -> Warehouse { Warehouse { layout } }
 
@@ -221,7 +221,7 @@ fn Warehouse.lowest_slot_for(self, tag: Tag) -> Slot? {
 }
 
 // Gives a set the lowest slot that it may have, and returns that. This ends a swap that expects it.
-pub fn Warehouse.store(edit self, tag: Tag, now: Moment) -> Slot fails Refusal {
+pub fn Warehouse.check_in(edit self, tag: Tag, now: Moment) -> Slot fails Refusal {
   if @stays.has(tag) { fail Refusal.stored }
   slot = @lowest_slot_for(tag) else fail Refusal.full
   @shelve(tag, slot, now)
@@ -229,24 +229,19 @@ pub fn Warehouse.store(edit self, tag: Tag, now: Moment) -> Slot fails Refusal {
 }
 
 // The same, but the set gets `old_slot` if it may have that, even if a lower one is free. This
-// also ends the swap of `called_off`, which has that slot reserved.
-pub fn Warehouse.put_back(
-  edit self,
-  tag: Tag,
-  old_slot: Slot,
-  called_off: Tag?,
-  now: Moment,
-) -> Slot fails Refusal {
+// also ends the swap of `released`, which has that slot reserved.
+pub fn Warehouse.put_back(edit self, tag: Tag, old_slot: Slot, released: Tag?, now: Moment) -> Slot
+    fails Refusal {
   proved require not @stays.has(tag)
-  proved require if called_off is some(incoming) { @swaps.get(incoming) == :reserved(old_slot) }
+  proved require if released is some(incoming) { @swaps.get(incoming) == :reserved(old_slot) }
 
   holder = @holders.get(old_slot)
-  is_taken = holder is not none and holder != tag and holder != called_off
+  is_taken = holder is not none and holder != tag and holder != released
   is_usable = @layout.has(old_slot) and not @closed.has(old_slot) and not is_taken
   slot = if is_usable { old_slot } else { @lowest_slot_for(tag) else fail Refusal.full }
 
   // Nothing is undone after a refusal, so this has to wait until the set is sure of a slot.
-  if called_off is some(incoming) { @end_swap(incoming) }
+  if released is some(incoming) { @end_swap(incoming) }
   @shelve(tag, slot, now)
   slot
 }
@@ -268,7 +263,7 @@ pub spec fn Warehouse.is_last_in_line(self, tag: Tag) -> Bool {
 }
 
 // Puts a set at the end of the line of check-outs.
-pub fn Warehouse.request(edit self, tag: Tag) fails Refusal {
+pub fn Warehouse.check_out(edit self, tag: Tag) fails Refusal {
   edit stay = @stays.get(tag) else fail Refusal.away
   if stay.turn is not none { fail Refusal.wanted }
   @turns_given += 1
@@ -276,11 +271,11 @@ pub fn Warehouse.request(edit self, tag: Tag) fails Refusal {
 }
 
 // Takes a set out of the line, and ends its swap. It's too late once its fetch has started.
-pub fn Warehouse.cancel_request(edit self, tag: Tag) fails Refusal {
+pub fn Warehouse.cancel(edit self, tag: Tag) fails Refusal {
   stay = @stays.get(tag) else fail Refusal.away
   if stay.turn is none { fail Refusal.not_wanted }
   if stay.is_being_fetched() { fail Refusal.busy }
-  if @replacements.get(tag) is some(incoming) { @end_swap(incoming) }
+  if @incoming_for.get(tag) is some(incoming) { @end_swap(incoming) }
   @stays[tag].turn = none
 }
 
@@ -291,13 +286,13 @@ pub fn Warehouse.start_swap(edit self, outgoing: Tag, incoming: Tag) fails Refus
   proved require @stays.has(outgoing)
 
   if @stays.has(incoming) { fail Refusal.stored }
-  if @replacements.has(outgoing) or @swaps.has(incoming) { fail Refusal.swapping }
-  if @stays[outgoing].turn is none { @request(outgoing) }
+  if @incoming_for.has(outgoing) or @swaps.has(incoming) { fail Refusal.swapping }
+  if @stays[outgoing].turn is none { @check_out(outgoing) }
   @swaps[incoming] = :expected(outgoing)
-  @replacements[outgoing] = incoming
+  @incoming_for[outgoing] = incoming
 }
 
-// Calls a swap off. Returns the slot that was reserved, or else the outgoing set's.
+// Ends the incoming set's swap. Returns the slot that was reserved, or else the outgoing set's.
 pub fn Warehouse.release(edit self, incoming: Tag) -> Slot fails Refusal {
   swap = @swaps.get(incoming) else fail Refusal.not_expected
   slot = match swap {
@@ -313,14 +308,15 @@ pub fn Warehouse.release(edit self, incoming: Tag) -> Slot fails Refusal {
 fn Warehouse.end_swap(edit self, incoming: Tag) {
   swap = @swaps.swap_remove(incoming) else return
   match swap {
-    :expected(outgoing) => _ = @replacements.swap_remove(outgoing)
+    :expected(outgoing) => _ = @incoming_for.swap_remove(outgoing)
     :reserved(slot) => _ = @holders.swap_remove(slot)
   }
 }
 
 // ## Jobs
 
-pub fn Warehouse.set_handled_by(self, scanner: Device) -> Tag? {
+// Returns the set that the scanner's job is for, if it has one.
+pub fn Warehouse.tag_handled_by(self, scanner: Device) -> Tag? {
   claim if result is some(tag) {
     @stays.get(tag)?.job?.scanner == scanner
   } else {
@@ -343,7 +339,7 @@ pub spec fn Warehouse.has_fetch_for(self, scanner: Device) -> Bool {
   @is_idle(scanner) and any _, stay in @stays { stay.is_waiting() }
 }
 
-// A fetch is only for a set that its owner has asked for, and a move is only to a free slot in a
+// A fetch is only for a set that has been checked out, and a move is only to a free slot in a
 // lower rack.
 pub fn Warehouse.can_start(self, tag: Tag, task: Task) -> Bool {
   stay = @stays.get(tag) else return false
@@ -378,7 +374,7 @@ pub fn Warehouse.finish(edit self, scanner: Device, scan: Scan, now: Moment) -> 
     }
   }
 
-  if job.task is :fetch and @replacements.swap_remove(scan.tag) is some(incoming) {
+  if job.task is :fetch and @incoming_for.swap_remove(scan.tag) is some(incoming) {
     @swaps[incoming] = :reserved(stay.slot)
     @holders[stay.slot] = incoming
   } else {
@@ -410,7 +406,7 @@ pub fn Warehouse.leave(edit self, scanner: Device, scan: Scan, now: Moment) fail
 // can tell how far the first worker got.
 pub fn Warehouse.take_over(edit self, scanner: Device, tag: Tag) fails Refusal {
   job = @stays.get(tag)?.job else fail Refusal.no_job
-  if @set_handled_by(scanner) is not none { fail Refusal.busy }
+  if @tag_handled_by(scanner) is not none { fail Refusal.busy }
   @jobs_given += 1
   @stays[tag].job = Job { number: @jobs_given, scanner, task: job.task }
 }
@@ -483,7 +479,7 @@ pub fn Warehouse.restore(edit self, tag: Tag, stay: Stay) {
 
   job = stay.job else return
   if job.number > @jobs_given { panic("a saved job has been counted") }
-  if @set_handled_by(job.scanner) is not none { panic("a scanner has one saved job at most") }
+  if @tag_handled_by(job.scanner) is not none { panic("a scanner has one saved job at most") }
   if not @can_start(tag, job.task) { panic("a saved job is one that could be started") }
   @stays[tag].job = job
   if job.task is :move(to) { @holders[to] = tag }
@@ -495,8 +491,8 @@ pub fn Warehouse.restore_swap(edit self, incoming: Tag, swap: Swap) {
   match swap {
     :expected(outgoing) => {
       if @stays.get(outgoing)?.turn is none { panic("a saved outgoing set is checked out") }
-      if @replacements.has(outgoing) { panic("a saved outgoing set is in one swap") }
-      @replacements[outgoing] = incoming
+      if @incoming_for.has(outgoing) { panic("a saved outgoing set is in one swap") }
+      @incoming_for[outgoing] = incoming
     }
     :reserved(slot) => {
       if not @is_free(slot) { panic("a saved reservation has a slot to itself") }
