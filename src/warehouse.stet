@@ -26,6 +26,12 @@ pub fn Stay.is_available(self) -> Bool { @job is none and not @is_lost }
 
 pub fn Stay.is_being_fetched(self) -> Bool { @job is some(job) and job.task is :fetch }
 
+// Returns the stay of this set once a worker has put it in `slot`. It keeps its turn, has no job,
+// isn't lost, and starts its settling time.
+fn Stay.put_down_in(self, slot: Slot, now: Moment) -> Stay {
+  Stay { slot, put_down_at: now, turn: @turn }
+}
+
 // The set has been checked out, and only waits for a worker to fetch it.
 pub spec fn Stay.is_waiting(self) -> Bool { @turn is not none and @job is none and not @is_lost }
 
@@ -370,7 +376,7 @@ pub fn Warehouse.finish(edit self, scanner: Device, scan: Scan, now: Moment) -> 
     }
     :move(to) => {
       if scan.slot != to { fail Refusal.wrong_slot }
-      @stays[scan.tag] = Stay { slot: to, put_down_at: now, turn: stay.turn }
+      @stays[scan.tag] = stay.put_down_in(to, now)
     }
   }
 
@@ -390,16 +396,16 @@ pub fn Warehouse.leave(edit self, scanner: Device, scan: Scan, now: Moment) fail
   job = @scanned_job(scanner, scan)
   stay = @stays[scan.tag]
   if scan.slot != stay.slot { fail Refusal.wrong_slot }
+  var left = stay.put_down_in(stay.slot, now)
   match job.task {
     :fetch => {
       @turns_given += 1
-      @stays[scan.tag] = Stay { slot: stay.slot, put_down_at: now, turn: @turns_given }
+      left.turn = @turns_given
     }
-    :move(to) => {
-      @stays[scan.tag] = Stay { slot: stay.slot, put_down_at: now, turn: stay.turn }
-      @holders.swap_remove(to)
-    }
+    :move(to) => _ = @holders.swap_remove(to)
   }
+
+  @stays[scan.tag] = left
 }
 
 // Hands a job to another scanner. Jobs don't time out, because only someone who looks at the racks
@@ -444,7 +450,7 @@ pub fn Warehouse.report_found(edit self, tag: Tag, slot: Slot, now: Moment) fail
     @holders.swap_remove(if slot == to { stay.slot } else { to })
   }
 
-  @stays[tag] = Stay { slot, put_down_at: now, turn: stay.turn }
+  @stays[tag] = stay.put_down_in(slot, now)
 }
 
 // ## Loading a snapshot
