@@ -345,14 +345,16 @@ pub spec fn Warehouse.has_fetch_for(self, scanner: Device) -> Bool {
   @is_idle(scanner) and any _, stay in @stays { stay.is_waiting() }
 }
 
-// A fetch is only for a set that has been checked out, and a move is only to a free slot in a
-// lower rack.
+// A move is only to a free slot in a lower rack.
+fn Warehouse.can_move(self, from: Slot, to: Slot) -> Bool { @is_free(to) and to.rack < from.rack }
+
+// A fetch is only for a set that has been checked out.
 pub fn Warehouse.can_start(self, tag: Tag, task: Task) -> Bool {
   stay = @stays.get(tag) else return false
   if not stay.is_available() { return false }
   match task {
     :fetch => stay.turn is not none
-    :move(to) => @is_free(to) and to.rack < stay.slot.rack
+    :move(to) => @can_move(stay.slot, to)
   }
 }
 
@@ -472,23 +474,24 @@ pub fn Warehouse.restore(edit self, tag: Tag, stay: Stay) {
   if @stays.has(tag) or not @is_free(stay.slot) { panic("a saved set has a slot to itself") }
   if @swaps.has(tag) { panic("a saved set that's stored isn't an incoming one") }
   if stay.turn is some(turn) and turn > @turns_given { panic("a saved turn has been counted") }
-  if stay.lost_target is some(to) {
-    if not stay.is_lost or not @is_free(to) or to.rack >= stay.slot.rack {
-      panic("a saved target is a lost set's, and one that it could have been moved to")
-    }
-
-    @holders[to] = tag
+  if stay.lost_target is not none and not stay.is_lost {
+    panic("a saved set keeps an ended move's target only if it's lost")
   }
 
-  @stays[tag] = Stay { ..stay, job: none }
-  @holders[stay.slot] = tag
+  if stay.target() is some(to) and not @can_move(stay.slot, to) {
+    panic("a saved target is a free slot in a lower rack")
+  }
 
-  job = stay.job else return
-  if job.number > @jobs_given { panic("a saved job has been counted") }
-  if @tag_handled_by(job.scanner) is not none { panic("a scanner has one saved job at most") }
-  if not @can_start(tag, job.task) { panic("a saved job is one that could be started") }
-  @stays[tag].job = job
-  if job.task is :move(to) { @holders[to] = tag }
+  if stay.job is some(job) {
+    if stay.is_lost { panic("a saved set that's lost has no job") }
+    if job.task is :fetch and stay.turn is none { panic("a saved fetch follows a check-out") }
+    if job.number > @jobs_given { panic("a saved job has been counted") }
+    if @tag_handled_by(job.scanner) is not none { panic("a scanner has one saved job at most") }
+  }
+
+  @stays[tag] = stay
+  @holders[stay.slot] = tag
+  if stay.target() is some(to) { @holders[to] = tag }
 }
 
 // Puts a saved swap back, or panics if that would break one of the warehouse's rules.
