@@ -4,19 +4,10 @@ part of hotel
 // Each action has a method of the same name, which checks whose set it is, has the warehouse make
 // the change, adds the events and returns the answer.
 fn Hotel.act(edit self, stamp: Stamp, action: Action) -> Answer {
-  // `execute` claims these too. Proving them here first keeps its search short.
-  claim @keeps_records(old self)
+  // Each method claims its own case of this, which keeps the proofs about history short.
   claim if succeeds and action is not :set_closed(_, _) {
     subject(action, result) is some(tag)
-      and @changes_only(old self, tag, (old self).incoming_of(action))
-  }
-
-  claim if succeeds and action is not :set_closed(_, _) {
-    subject(action, result) is some(tag) and @records_change(old self, stamp, tag)
-  }
-
-  claim if succeeds and (old self).incoming_of(action) is some(tag) {
-    (old self).stay(tag) is none and @stay(tag) is none and @records_change(old self, stamp, tag)
+      and @records_action(old self, stamp, tag, (old self).incoming_of(action))
   }
 
   match action {
@@ -45,6 +36,8 @@ fn Hotel.add_event(edit self, stamp: Stamp, tag: Tag, kind: EventKind, slot: Slo
 // ## The counter's work
 
 fn Hotel.check_in(edit self, stamp: Stamp, customer: Customer, tag: Tag) -> Answer {
+  claim if succeeds { @records_action(old self, stamp, tag, none) }
+
   @check_new_or_own(customer, tag)
   slot = @warehouse.check_in(tag, stamp.at)
   if not @records.has(tag) { @records[tag] = Record { owner: customer } }
@@ -53,6 +46,10 @@ fn Hotel.check_in(edit self, stamp: Stamp, customer: Customer, tag: Tag) -> Answ
 }
 
 fn Hotel.put_back(edit self, stamp: Stamp, customer: Customer, tag: Tag) -> Answer {
+  claim if succeeds {
+    @records_action(old self, stamp, tag, (old self).incoming_of(:put_back(customer, tag)))
+  }
+
   @check_owner(customer, tag)
   if @warehouse.stays.has(tag) { fail Refusal.stored }
   old_slot = @records[tag].last_fetched_from() else fail Refusal.not_fetched
@@ -73,6 +70,8 @@ fn Hotel.released_by_put_back(self, tag: Tag, old_slot: Slot) -> Tag? {
 }
 
 fn Hotel.check_out(edit self, stamp: Stamp, customer: Customer, tag: Tag) -> Answer {
+  claim if succeeds { @records_action(old self, stamp, tag, none) }
+
   @check_owner(customer, tag)
   @warehouse.check_out(tag)
   stay = @warehouse.stays[tag]
@@ -81,6 +80,10 @@ fn Hotel.check_out(edit self, stamp: Stamp, customer: Customer, tag: Tag) -> Ans
 }
 
 fn Hotel.cancel(edit self, stamp: Stamp, customer: Customer, tag: Tag) -> Answer {
+  claim if succeeds {
+    @records_action(old self, stamp, tag, (old self).incoming_of(:cancel(customer, tag)))
+  }
+
   @check_owner(customer, tag)
   incoming = @warehouse.incoming_for.get(tag)
   @warehouse.cancel(tag)
@@ -91,6 +94,8 @@ fn Hotel.cancel(edit self, stamp: Stamp, customer: Customer, tag: Tag) -> Answer
 }
 
 fn Hotel.swap(edit self, stamp: Stamp, customer: Customer, outgoing: Tag, incoming: Tag) -> Answer {
+  claim if succeeds { @records_action(old self, stamp, outgoing, incoming) }
+
   @check_owner(customer, outgoing)
   was = @warehouse.stays.get(outgoing) else fail Refusal.away
   @check_new_or_own(customer, incoming)
@@ -102,6 +107,8 @@ fn Hotel.swap(edit self, stamp: Stamp, customer: Customer, outgoing: Tag, incomi
 }
 
 fn Hotel.release(edit self, stamp: Stamp, customer: Customer, incoming: Tag) -> Answer {
+  claim if succeeds { @records_action(old self, stamp, incoming, none) }
+
   @check_owner(customer, incoming)
   slot = @warehouse.release(incoming)
   @add_event(stamp, incoming, :released, slot)
@@ -120,6 +127,10 @@ fn Hotel.check_owner(self, customer: Customer, tag: Tag) {
 // ## The scanners' work
 
 fn Hotel.next_job(edit self, stamp: Stamp) -> Answer {
+  claim if succeeds {
+    result is :go(told) and @records_action(old self, stamp, told.tag, none)
+  }
+
   plan = @plan(stamp) else fail Refusal.no_work
   match plan {
     :resume(tag) => :go(@instruction(tag))
@@ -133,6 +144,10 @@ fn Hotel.next_job(edit self, stamp: Stamp) -> Answer {
 }
 
 fn Hotel.finish(edit self, stamp: Stamp, scan: Scan) -> Answer {
+  claim if succeeds {
+    @records_action(old self, stamp, scan.tag, (old self).incoming_of(:finish(scan)))
+  }
+
   incoming = @warehouse.incoming_for.get(scan.tag)
   task = @warehouse.finish(stamp.by, scan, stamp.at)
   @add_event(stamp, scan.tag, if task is :fetch { :fetched } else { :moved }, scan.slot)
@@ -141,24 +156,32 @@ fn Hotel.finish(edit self, stamp: Stamp, scan: Scan) -> Answer {
 }
 
 fn Hotel.leave(edit self, stamp: Stamp, scan: Scan) -> Answer {
+  claim if succeeds { @records_action(old self, stamp, scan.tag, none) }
+
   @warehouse.leave(stamp.by, scan, stamp.at)
   @add_event(stamp, scan.tag, :left, scan.slot)
   :done
 }
 
 fn Hotel.take_over(edit self, stamp: Stamp, tag: Tag) -> Answer {
+  claim if succeeds { @records_action(old self, stamp, tag, none) }
+
   @warehouse.take_over(stamp.by, tag)
   @add_event(stamp, tag, :taken_over, @warehouse.stays[tag].slot)
   :go(@instruction(tag))
 }
 
 fn Hotel.report_lost(edit self, stamp: Stamp, scan: Scan) -> Answer {
+  claim if succeeds { @records_action(old self, stamp, scan.tag, none) }
+
   @warehouse.report_lost(stamp.by, scan)
   @add_event(stamp, scan.tag, :lost, scan.slot)
   :done
 }
 
 fn Hotel.report_found(edit self, stamp: Stamp, tag: Tag, slot: Slot) -> Answer {
+  claim if succeeds { @records_action(old self, stamp, tag, none) }
+
   if not @records.has(tag) { fail Refusal.missing }
   @warehouse.report_found(tag, slot, stamp.at)
   @add_event(stamp, tag, :found, slot)

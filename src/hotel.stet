@@ -567,6 +567,16 @@ spec fn Hotel.ends_swap(self, action: Action, incoming: Tag, swap: Swap) -> Bool
   }
 }
 
+// Whether no set but these has changed, and each that has gained its event and lost none.
+spec fn Hotel.records_action(self, before: Hotel, stamp: Stamp, tag: Tag, incoming: Tag?) -> Bool {
+  @keeps_records(before)
+    and @changes_only(before, tag, incoming)
+    and @records_change(before, stamp, tag)
+    and if incoming is some(other) {
+      before.stay(other) is none and @stay(other) is none and @records_change(before, stamp, other)
+    }
+}
+
 spec fn Hotel.keeps_records(self, before: Hotel) -> Bool {
   every tag, was in before.records {
     @records.get(tag) is some(now)
