@@ -122,6 +122,8 @@ pub fn Hotel.precheck(self, command: Command) fails Refusal {
 pub fn Hotel.execute(edit self, command: Command) -> Answer fails Refusal {
   spec before = old self
 
+  // ## History and look-ups
+
   // The engine undoes nothing when a command is refused.
   claim if fails { identical(self, before) }
 
@@ -137,9 +139,61 @@ pub fn Hotel.execute(edit self, command: Command) -> Answer fails Refusal {
       and @records_change(before, stamp, tag)
   }
 
+  // An incoming set that changes along with another is away, and gains its own event.
   claim if succeeds and command is :act(stamp, action) and before.incoming_of(action) is some(tag) {
     before.stay(tag) is none and @stay(tag) is none and @records_change(before, stamp, tag)
   }
+
+  // ## Slots
+
+  // A set enters the racks only by its own check-in or put-back, in its owner's name.
+  claim every tag, _ in @warehouse.stays {
+    if before.stay(tag) is none {
+      command is :act(_, :check_in(customer, named) | :put_back(customer, named))
+        and named == tag
+        and @owner(tag) == customer
+    }
+  }
+
+  // A check-in is refused only for another customer's tag, a stored set or full racks.
+  claim if fails and command is :act(_, :check_in(customer, tag)) {
+    (before.owner(tag) is some(owner) and owner != customer)
+      or before.stay(tag) is not none
+      or every slot: Slot { not before.warehouse.is_free_for(tag, slot) }
+  }
+
+  // A check-in is told the lowest slot that was free for it, which now holds the customer's set.
+  claim if succeeds and command is :act(stamp, :check_in(customer, tag)) {
+    result is :put_in(slot)
+      and before.warehouse.is_lowest_free_for(tag, slot)
+      and @is_put_down(tag, slot, stamp.at)
+      and @owner(tag) == customer
+  }
+
+  // A set's slot changes only by a scan at its move's target, which ends the move or finds the set.
+  // It leaves the racks only by a scan at its slot, after its check-out.
+  claim every tag, was in before.warehouse.stays {
+    if @stay(tag) is some(now) {
+      now.slot == was.slot
+        or (was.job?.task == :move(now.slot) and is_scan_of(command, tag, now.slot))
+        or (was.lost_target == now.slot and is_find_of(command, tag, now.slot))
+    } else {
+      before.is_wanted(tag) and was.is_being_fetched() and is_scan_of(command, tag, was.slot)
+    }
+  }
+
+  // New settings change no set, and are refused only if they'd take away a slot that's in use.
+  claim if command is :configure(settings) {
+    identical(@records, before.records)
+      and identical(@warehouse.stays, before.warehouse.stays)
+      and identical(@warehouse.swaps, before.warehouse.swaps)
+      and succeeds == before.warehouse.fits(settings.layout)
+      and (fails or @settings() == settings)
+  } else {
+    @settings() == before.settings()
+  }
+
+  // ## Closed slots
 
   // Any slot in the layout can be closed or opened, which changes no other slot and no set. Nothing
   // else closes or opens one, not even new settings that take it away.
@@ -156,79 +210,15 @@ pub fn Hotel.execute(edit self, command: Command) -> Answer fails Refusal {
     identical(@warehouse.closed, before.warehouse.closed)
   }
 
-  // No check-in is given a closed slot, and no set is headed for one unless it already was.
+  // No check-in or put-back is given a closed slot.
   claim if succeeds and result is :put_in(slot) { not @is_closed(slot) }
+
+  // No set is headed for a closed slot unless it already was.
   claim every tag, stay in @warehouse.stays {
     if stay.target() is some(to) and @is_closed(to) { before.stay(tag)?.target() == to }
   }
 
-  // New settings change no set, and are refused only if they'd take away a slot that's in use.
-  claim if command is :configure(settings) {
-    identical(@records, before.records)
-      and identical(@warehouse.stays, before.warehouse.stays)
-      and identical(@warehouse.swaps, before.warehouse.swaps)
-      and succeeds == before.warehouse.fits(settings.layout)
-      and (fails or @settings() == settings)
-  } else {
-    @settings() == before.settings()
-  }
-
-  // A check-in is refused only for another customer's tag, a stored set or full racks.
-  claim if fails and command is :act(_, :check_in(customer, tag)) {
-    (before.owner(tag) is some(owner) and owner != customer)
-      or before.stay(tag) is not none
-      or every slot: Slot { not before.warehouse.is_free_for(tag, slot) }
-  }
-
-  // It's told the lowest slot that was free for it, which now holds the customer's set.
-  claim if succeeds and command is :act(stamp, :check_in(customer, tag)) {
-    result is :put_in(slot)
-      and before.warehouse.is_lowest_free_for(tag, slot)
-      and @is_put_down(tag, slot, stamp.at)
-      and @owner(tag) == customer
-  }
-
-  // The owner of a set that has been fetched can put it back, unless there's no slot for it.
-  claim if fails and command is :act(_, :put_back(customer, tag)) {
-    if before.owner(tag) == customer
-        and before.stay(tag) is none
-        and before.old_slot(tag) is some(old_slot) {
-      not before.may_go_back(tag, old_slot)
-        and every slot: Slot { not before.warehouse.is_free_for(tag, slot) }
-    }
-  }
-
-  // It's then in the slot that the counter is told. That's the one that it was last fetched from if
-  // it may have that, and otherwise the one that a check-in would get.
-  claim if succeeds and command is :act(stamp, :put_back(customer, tag)) {
-    before.owner(tag) == customer
-      and before.stay(tag) is none
-      and result is :put_in(slot)
-      and @is_put_down(tag, slot, stamp.at)
-      and before.old_slot(tag) is some(old_slot)
-      and if before.may_go_back(tag, old_slot) {
-        slot == old_slot
-      } else {
-        before.warehouse.is_lowest_free_for(tag, slot)
-      }
-  }
-
-  // A put-back never disturbs a set that's in the racks, or another customer's swap.
-  claim if command is :act(_, :put_back(customer, _)) {
-    (every tag, was in before.warehouse.stays { @stay(tag) == was })
-      and every tag, was in before.warehouse.swaps {
-        before.owner(tag) == customer or @swap_of(tag) == was
-      }
-  }
-
-  // A set enters the racks only by its own check-in or put-back, in its owner's name.
-  claim every tag, _ in @warehouse.stays {
-    if before.stay(tag) is none {
-      command is :act(_, :check_in(customer, named) | :put_back(customer, named))
-        and named == tag
-        and @owner(tag) == customer
-    }
-  }
+  // ## Check-outs and jobs
 
   // The owner of a stored set can always check it out.
   claim if command is :act(_, :check_out(customer, tag)) {
@@ -244,7 +234,7 @@ pub fn Hotel.execute(edit self, command: Command) -> Answer fails Refusal {
     result is :checked_out(stay) and stay == @stay(tag)
   }
 
-  // Only that or a swap makes a set wanted.
+  // Only a check-out or a swap makes a set wanted.
   claim every tag, _ in @warehouse.stays {
     if @is_wanted(tag) and not before.is_wanted(tag) {
       command is :act(_, :check_out(customer, named) | :swap(customer, named, _))
@@ -269,134 +259,6 @@ pub fn Hotel.execute(edit self, command: Command) -> Answer fails Refusal {
       and (fails or not @is_wanted(tag))
   }
 
-  // A job is finished by its own scanner's right scan, and by no other. A fetch then takes the set
-  // out of the racks, and a move leaves it in the slot that was scanned.
-  claim if command is :act(stamp, :finish(scan)) {
-    if not before.is_own_job(stamp.by, scan) {
-      fails
-    } else if before.job(scan.tag)?.task is some(:move(to)) {
-      succeeds == (scan.slot == to) and (fails or @is_put_down(scan.tag, to, stamp.at))
-    } else {
-      succeeds == (scan.slot == before.stay(scan.tag)?.slot) and (fails or @stay(scan.tag) is none)
-    }
-  }
-
-  // It's left by a scan at the set's old slot, where the set then stays.
-  claim if command is :act(stamp, :leave(scan)) {
-    succeeds == (before.is_own_job(stamp.by, scan) and scan.slot == before.stay(scan.tag)?.slot)
-      and (fails or @is_put_down(scan.tag, scan.slot, stamp.at))
-  }
-
-  // The same scan can report the set lost instead. That ends the job, but the set keeps a move's
-  // target, and nothing else about it changes.
-  claim if command is :act(stamp, :report_lost(scan)) {
-    succeeds == (before.is_own_job(stamp.by, scan) and scan.slot == before.stay(scan.tag)?.slot)
-      and (fails
-        or (before.stay(scan.tag) is some(was)
-          and @stay(scan.tag)
-            == Stay { ..was, job: none, is_lost: true, lost_target: was.target() }))
-  }
-
-  // Any scanner can find a lost set, in a slot that it holds and no other. It then has just that.
-  claim if command is :act(stamp, :report_found(tag, slot)) {
-    succeeds == (before.is_lost(tag) and before.warehouse.holders.get(slot) == tag)
-      and (fails
-        or (not @is_lost(tag)
-          and @is_put_down(tag, slot, stamp.at)
-          and @stay(tag)?.target() is none))
-  }
-
-  // Nothing else makes a set lost, or ends that.
-  claim every tag, stay in @warehouse.stays {
-    if stay.is_lost != before.is_lost(tag) {
-      command is :act(_, action) and match action {
-        :report_lost(scan) => scan.tag == tag
-        :report_found(named, _) => named == tag
-        else => false
-      }
-    }
-  }
-
-  // No worker is sent for a lost set, and its slot goes to no other until it's found elsewhere.
-  claim if succeeds and result is :go(told) { not before.is_lost(told.tag) }
-  claim every tag, was in before.warehouse.stays {
-    if was.is_lost and not (was.lost_target is some(to) and is_find_of(command, tag, to)) {
-      @stay(tag)?.slot == was.slot and @warehouse.holders.get(was.slot) == tag
-    }
-  }
-
-  // A lost set may be in any slot that it held, so it gives none up, and no other set gets one.
-  claim every slot, tag in before.warehouse.holders {
-    if @is_lost(tag) { @warehouse.holders.get(slot) == tag }
-  }
-
-  // Only a scanner that asks is given a job, and only a scan starts the settling time again.
-  claim if command is :act(_, :check_out(_, tag) | :cancel(_, tag) | :swap(_, tag, _)) {
-    @job(tag) == before.job(tag)
-  }
-
-  claim every tag, was in before.warehouse.stays {
-    if @stay(tag) is some(now) and now.put_down_at != was.put_down_at {
-      command is :act(_, :finish(_) | :leave(_) | :report_found(_, _))
-    }
-  }
-
-  // A scanner that has no job can take over any other's, and the task stays the same.
-  claim if command is :act(stamp, :take_over(tag)) {
-    succeeds == (before.job(tag) is not none and before.warehouse.is_idle(stamp.by))
-      and (fails
-        or (result is :go(told) and told.tag == tag and told.job.task == before.job(tag)?.task))
-  }
-
-  // Otherwise a job stays with its scanner until that one scans it.
-  claim every tag, was in before.warehouse.stays {
-    if was.job is some(job) and @job(tag) != job {
-      command is :act(stamp, action) and match action {
-        :take_over(named) => named == tag
-        :finish(scan) | :leave(scan) | :report_lost(scan) =>
-          scan.tag == tag and stamp.by == job.scanner
-        else => false
-      }
-    }
-  }
-
-  // A job's number is never used again, so a late scan can't end a newer job.
-  claim @warehouse.jobs_given >= before.warehouse.jobs_given
-  claim every tag, stay in @warehouse.stays {
-    if stay.job is some(job) and before.job(tag) != job { job.number > before.warehouse.jobs_given }
-  }
-
-  // A set's slot changes only by a scan at its move's target, which ends the move or finds the set.
-  // It leaves the racks only by a scan at its slot, after its check-out.
-  claim every tag, was in before.warehouse.stays {
-    if @stay(tag) is some(now) {
-      now.slot == was.slot
-        or (was.job?.task == :move(now.slot) and is_scan_of(command, tag, now.slot))
-        or (was.lost_target == now.slot and is_find_of(command, tag, now.slot))
-    } else {
-      before.is_wanted(tag) and was.is_being_fetched() and is_scan_of(command, tag, was.slot)
-    }
-  }
-
-  // A scanner that asks for a job is refused only if there's no work for it.
-  claim if command is :act(stamp, :next_job) {
-    if before.has_work(stamp) { succeeds and result is :go(_) } else { fails Refusal.no_work }
-  }
-
-  // While a set waits to be fetched, a scanner that has no job and asks for one is given a fetch.
-  claim if command is :act(stamp, :next_job) and before.warehouse.has_fetch_for(stamp.by) {
-    succeeds and result is :go(told) and told.job.task is :fetch
-  }
-
-  // A scanner that has a job is told it again, and any other starts the one that comes next.
-  claim if succeeds and command is :act(stamp, :next_job) and result is :go(told) {
-    if before.warehouse.is_idle(stamp.by) {
-      planner.comes_next(before.warehouse, told.tag, told.job.task, stamp.at, before.settle_time)
-    } else {
-      identical(self, before)
-    }
-  }
-
   // A check-out goes to the end of the line, as does a fetch that's left. No other turn changes.
   claim if succeeds and command is :act(_, action) and subject(action, result) is some(tag) {
     if action is :check_out(_, _)
@@ -418,6 +280,175 @@ pub fn Hotel.execute(edit self, command: Command) -> Answer fails Refusal {
       and told.job.scanner == stamp.by
   }
 
+  // Only a scanner that asks is given a job.
+  claim if command is :act(_, :check_out(_, tag) | :cancel(_, tag) | :swap(_, tag, _)) {
+    @job(tag) == before.job(tag)
+  }
+
+  // Only a scan starts the settling time again.
+  claim every tag, was in before.warehouse.stays {
+    if @stay(tag) is some(now) and now.put_down_at != was.put_down_at {
+      command is :act(_, :finish(_) | :leave(_) | :report_found(_, _))
+    }
+  }
+
+  // The count of jobs never goes back.
+  claim @warehouse.jobs_given >= before.warehouse.jobs_given
+
+  // A job's number is never used again, so a late scan can't end a newer job.
+  claim every tag, stay in @warehouse.stays {
+    if stay.job is some(job) and before.job(tag) != job { job.number > before.warehouse.jobs_given }
+  }
+
+  // A job is finished by its own scanner's right scan, and by no other. A fetch then takes the set
+  // out of the racks, and a move leaves it in the slot that was scanned.
+  claim if command is :act(stamp, :finish(scan)) {
+    if not before.is_own_job(stamp.by, scan) {
+      fails
+    } else if before.job(scan.tag)?.task is some(:move(to)) {
+      succeeds == (scan.slot == to) and (fails or @is_put_down(scan.tag, to, stamp.at))
+    } else {
+      succeeds == (scan.slot == before.stay(scan.tag)?.slot) and (fails or @stay(scan.tag) is none)
+    }
+  }
+
+  // A job is left by a scan at the set's old slot, where the set then stays.
+  claim if command is :act(stamp, :leave(scan)) {
+    succeeds == (before.is_own_job(stamp.by, scan) and scan.slot == before.stay(scan.tag)?.slot)
+      and (fails or @is_put_down(scan.tag, scan.slot, stamp.at))
+  }
+
+  // A scanner that has no job can take over any other's, and the task stays the same.
+  claim if command is :act(stamp, :take_over(tag)) {
+    succeeds == (before.job(tag) is not none and before.warehouse.is_idle(stamp.by))
+      and (fails
+        or (result is :go(told) and told.tag == tag and told.job.task == before.job(tag)?.task))
+  }
+
+  // A job stays with its scanner until that one scans it, or another takes it over.
+  claim every tag, was in before.warehouse.stays {
+    if was.job is some(job) and @job(tag) != job {
+      command is :act(stamp, action) and match action {
+        :take_over(named) => named == tag
+        :finish(scan) | :leave(scan) | :report_lost(scan) =>
+          scan.tag == tag and stamp.by == job.scanner
+        else => false
+      }
+    }
+  }
+
+  // A scanner that asks for a job is refused only if there's no work for it.
+  claim if command is :act(stamp, :next_job) {
+    if before.has_work(stamp) { succeeds and result is :go(_) } else { fails Refusal.no_work }
+  }
+
+  // A scanner that has a job is told it again, and any other starts the one that comes next.
+  claim if succeeds and command is :act(stamp, :next_job) and result is :go(told) {
+    if before.warehouse.is_idle(stamp.by) {
+      planner.comes_next(before.warehouse, told.tag, told.job.task, stamp.at, before.settle_time)
+    } else {
+      identical(self, before)
+    }
+  }
+
+  // While a set waits to be fetched, a scanner that has no job and asks for one is given a fetch.
+  // The two claims above imply this. It's repeated on purpose, without `has_work` and `comes_next`,
+  // so that a slip in one of those can't leave a customer waiting.
+  claim if command is :act(stamp, :next_job) and before.warehouse.has_fetch_for(stamp.by) {
+    succeeds and result is :go(told) and told.job.task is :fetch
+  }
+
+  // ## Lost sets
+
+  // A scan that could leave a job can report its set lost instead. That ends the job, but the set
+  // keeps a move's target, and nothing else about it changes.
+  claim if command is :act(stamp, :report_lost(scan)) {
+    succeeds == (before.is_own_job(stamp.by, scan) and scan.slot == before.stay(scan.tag)?.slot)
+      and (fails
+        or (before.stay(scan.tag) is some(was)
+          and @stay(scan.tag)
+            == Stay { ..was, job: none, is_lost: true, lost_target: was.target() }))
+  }
+
+  // No worker is sent for a lost set.
+  claim if succeeds and result is :go(told) { not before.is_lost(told.tag) }
+
+  // A lost set's slot goes to no other until the set is found elsewhere.
+  claim every tag, was in before.warehouse.stays {
+    if was.is_lost and not (was.lost_target is some(to) and is_find_of(command, tag, to)) {
+      @stay(tag)?.slot == was.slot and @warehouse.holders.get(was.slot) == tag
+    }
+  }
+
+  // A lost set may be in any slot that it held, so it gives none up, and no other set gets one.
+  claim every slot, tag in before.warehouse.holders {
+    if @is_lost(tag) { @warehouse.holders.get(slot) == tag }
+  }
+
+  // Any scanner can find a lost set, in a slot that it holds and no other. It then has just that.
+  claim if command is :act(stamp, :report_found(tag, slot)) {
+    succeeds == (before.is_lost(tag) and before.warehouse.holders.get(slot) == tag)
+      and (fails
+        or (not @is_lost(tag)
+          and @is_put_down(tag, slot, stamp.at)
+          and @stay(tag)?.target() is none))
+  }
+
+  // Only LOST makes a set lost, and only FOUND ends that.
+  claim every tag, stay in @warehouse.stays {
+    if stay.is_lost != before.is_lost(tag) {
+      command is :act(_, action) and match action {
+        :report_lost(scan) => scan.tag == tag
+        :report_found(named, _) => named == tag
+        else => false
+      }
+    }
+  }
+
+  // ## Put-backs
+
+  // The owner of a set that has been fetched can put it back, unless there's no slot for it.
+  claim if fails and command is :act(_, :put_back(customer, tag)) {
+    if before.owner(tag) == customer
+        and before.stay(tag) is none
+        and before.old_slot(tag) is some(old_slot) {
+      not before.may_go_back(tag, old_slot)
+        and every slot: Slot { not before.warehouse.is_free_for(tag, slot) }
+    }
+  }
+
+  // A set whose reserved slot is open is never turned away, if it has ever been fetched.
+  claim if command is :act(_, :put_back(customer, tag)) and before.owner(tag) == customer {
+    if before.swap_of(tag) is some(:reserved(slot)) and not before.is_closed(slot) {
+      succeeds or before.old_slot(tag) is none
+    }
+  }
+
+  // A set that's put back is in the slot that the counter is told. That's the one that it was last
+  // fetched from if it may have that, and otherwise the one that a check-in would get.
+  claim if succeeds and command is :act(stamp, :put_back(customer, tag)) {
+    before.owner(tag) == customer
+      and before.stay(tag) is none
+      and result is :put_in(slot)
+      and @is_put_down(tag, slot, stamp.at)
+      and before.old_slot(tag) is some(old_slot)
+      and if before.may_go_back(tag, old_slot) {
+        slot == old_slot
+      } else {
+        before.warehouse.is_lowest_free_for(tag, slot)
+      }
+  }
+
+  // A put-back never disturbs a set that's in the racks, or another customer's swap.
+  claim if command is :act(_, :put_back(customer, _)) {
+    (every tag, was in before.warehouse.stays { @stay(tag) == was })
+      and every tag, was in before.warehouse.swaps {
+        before.owner(tag) == customer or @swap_of(tag) == was
+      }
+  }
+
+  // ## Swaps
+
   // A customer can swap a stored set for a new one or for one of theirs that's away, unless either
   // is in a swap already. The first is then checked out, and the second is expected.
   claim if command is :act(_, :swap(customer, outgoing, incoming)) {
@@ -434,7 +465,7 @@ pub fn Hotel.execute(edit self, command: Command) -> Answer fails Refusal {
           and @owner(incoming) == customer))
   }
 
-  // Nothing else starts a swap.
+  // Only SWAP starts a swap.
   claim every tag, _ in @warehouse.swaps {
     if before.swap_of(tag) is none { command is :act(_, :swap(_, _, named)) and named == tag }
   }
@@ -473,12 +504,6 @@ pub fn Hotel.execute(edit self, command: Command) -> Answer fails Refusal {
   // A customer whose reserved slot is open is never turned away.
   claim if command is :act(_, :check_in(customer, tag)) and before.owner(tag) == customer {
     if before.swap_of(tag) is some(:reserved(slot)) and not before.is_closed(slot) { succeeds }
-  }
-
-  claim if command is :act(_, :put_back(customer, tag)) and before.owner(tag) == customer {
-    if before.swap_of(tag) is some(:reserved(slot)) and not before.is_closed(slot) {
-      succeeds or before.old_slot(tag) is none
-    }
   }
 
   match command {
