@@ -3,6 +3,7 @@
 must only panic explicitly
 
 part actions, snapshot
+part claims/history, claims/slots, claims/closed_slots
 
 import bytes { Bytes }
 import server/state_machine
@@ -119,6 +120,7 @@ pub fn Hotel.precheck(self, command: Command) fails Refusal {
   if command is :act(stamp, :next_job) and @plan(stamp) is none { fail Refusal.no_work }
 }
 
+// The headings here are README.md's, and each has a file in claims/ that spells its claims out.
 pub fn Hotel.execute(edit self, command: Command) -> Answer fails Refusal {
   spec before = old self
 
@@ -130,93 +132,22 @@ pub fn Hotel.execute(edit self, command: Command) -> Answer fails Refusal {
   // A set never changes owner, and its history is only added to.
   claim @keeps_records(before)
 
-  // An action changes only the set that it names, or that its answer sends the scanner to, and the
-  // incoming set of that one's swap, or the one that a put-back releases. Each change adds its one
-  // event to that set's history.
-  claim if succeeds and command is :act(stamp, action) and action is not :set_closed(_, _) {
-    subject(action, result) is some(tag)
-      and @changes_only(before, tag, before.incoming_of(action))
-      and @records_change(before, stamp, tag)
-  }
-
-  // An incoming set that changes along with another is away, and gains its own event.
-  claim if succeeds and command is :act(stamp, action) and before.incoming_of(action) is some(tag) {
-    before.stay(tag) is none and @stay(tag) is none and @records_change(before, stamp, tag)
-  }
+  claim if succeeds { @records_subject(before, command, result) }
+  claim @records_incoming(before, command, succeeds)
 
   // ## Slots
 
-  // A set enters the racks only by its own check-in or put-back, in its owner's name.
-  claim every tag, _ in @warehouse.stays {
-    if before.stay(tag) is none {
-      command is :act(_, :check_in(customer, named) | :put_back(customer, named))
-        and named == tag
-        and @owner(tag) == customer
-    }
-  }
-
-  // A check-in is refused only for another customer's tag, a stored set or full racks.
-  claim if fails and command is :act(_, :check_in(customer, tag)) {
-    (before.owner(tag) is some(owner) and owner != customer)
-      or before.stay(tag) is not none
-      or every slot: Slot { not before.warehouse.is_free_for(tag, slot) }
-  }
-
-  // A check-in is told the lowest slot that was free for it, which now holds the customer's set.
-  claim if succeeds and command is :act(stamp, :check_in(customer, tag)) {
-    result is :put_in(slot)
-      and before.warehouse.is_lowest_free_for(tag, slot)
-      and @is_put_down(tag, slot, stamp.at)
-      and @owner(tag) == customer
-  }
-
-  // A set's slot changes only by a scan at its move's target, which ends the move or finds the set.
-  // It leaves the racks only by a scan at its slot, after its check-out.
-  claim every tag, was in before.warehouse.stays {
-    if @stay(tag) is some(now) {
-      now.slot == was.slot
-        or (was.job?.task == :move(now.slot) and is_scan_of(command, tag, now.slot))
-        or (was.lost_target == now.slot and is_find_of(command, tag, now.slot))
-    } else {
-      before.is_wanted(tag) and was.is_being_fetched() and is_scan_of(command, tag, was.slot)
-    }
-  }
-
-  // New settings change no set, and are refused only if they'd take away a slot that's in use.
-  claim if command is :configure(settings) {
-    identical(@records, before.records)
-      and identical(@warehouse.stays, before.warehouse.stays)
-      and identical(@warehouse.swaps, before.warehouse.swaps)
-      and succeeds == before.warehouse.fits(settings.layout)
-      and (fails or @settings() == settings)
-  } else {
-    @settings() == before.settings()
-  }
+  claim @enters_only_by_check_in_or_put_back(before, command)
+  claim accepts_check_in(before, command, succeeds)
+  claim if succeeds { @checks_in_at_lowest_slot(before, command, result) }
+  claim @moves_or_leaves_only_by_scan(before, command)
+  claim @changes_settings_safely(before, command, succeeds)
 
   // ## Closed slots
 
-  // Any slot in the layout can be closed or opened, which changes no other slot and no set. Nothing
-  // else closes or opens one, not even new settings that take it away.
-  claim if command is :act(_, :set_closed(slot, is_closed)) {
-    succeeds == before.warehouse.layout.has(slot)
-      and (fails or @is_closed(slot) == is_closed)
-      and (every other: Slot {
-        other == slot or @is_closed(other) == before.is_closed(other)
-      })
-      and identical(@records, before.records)
-      and identical(@warehouse.stays, before.warehouse.stays)
-      and identical(@warehouse.swaps, before.warehouse.swaps)
-  } else {
-    identical(@warehouse.closed, before.warehouse.closed)
-  }
-
-  // No check-in or put-back is given a closed slot.
-  claim if succeeds and result is :put_in(slot) { not @is_closed(slot) }
-
-  // No set is headed for a closed slot unless it already was.
-  claim every tag, stay in @warehouse.stays {
-    if stay.target() is some(to) and @is_closed(to) { before.stay(tag)?.target() == to }
-  }
+  claim @closes_or_opens_one_slot(before, command, succeeds)
+  claim if succeeds { @gives_no_closed_slot(result) }
+  claim @starts_no_move_to_closed_slot(before)
 
   // ## Check-outs and jobs
 
@@ -548,10 +479,6 @@ spec fn Hotel.has_work(self, stamp: Stamp) -> Bool {
   planner.has_work(@warehouse, stamp.by, stamp.at, @settle_time)
 }
 
-spec fn is_scan_of(command: Command, tag: Tag, slot: Slot) -> Bool {
-  command is :act(_, :finish(scan)) and scan.tag == tag and scan.slot == slot
-}
-
 spec fn is_find_of(command: Command, tag: Tag, slot: Slot) -> Bool {
   command is :act(_, :report_found(named, scanned)) and named == tag and scanned == slot
 }
@@ -567,21 +494,6 @@ spec fn subject(action: Action, answer: Answer) -> Tag? {
   }
 }
 
-// Returns the incoming set that an action may change along with its subject.
-spec fn Hotel.incoming_of(self, action: Action) -> Tag? {
-  match action {
-    :swap(_, _, incoming) => incoming
-    :cancel(_, tag) => @warehouse.incoming_for.get(tag)
-    :finish(scan) => @warehouse.incoming_for.get(scan.tag)
-    :put_back(customer, tag) => {
-      holder = try @warehouse.holders.get(try @old_slot(tag))
-      is_released = holder != tag and @stay(holder) is none and @owner(holder) == customer
-      if is_released { holder } else { none }
-    }
-    else => none
-  }
-}
-
 spec fn Hotel.ends_swap(self, action: Action, incoming: Tag, swap: Swap) -> Bool {
   match action {
     :check_in(_, tag) | :release(_, tag) => tag == incoming
@@ -589,86 +501,5 @@ spec fn Hotel.ends_swap(self, action: Action, incoming: Tag, swap: Swap) -> Bool
     :put_back(customer, tag) => tag == incoming
       or (@owner(incoming) == customer and swap is :reserved(slot) and @old_slot(tag) == slot)
     else => false
-  }
-}
-
-// Whether no set but these has changed, and each that has gained its event and lost none.
-spec fn Hotel.records_action(self, before: Hotel, stamp: Stamp, tag: Tag, incoming: Tag?) -> Bool {
-  @keeps_records(before)
-    and @changes_only(before, tag, incoming)
-    and @records_change(before, stamp, tag)
-    and if incoming is some(other) {
-      before.stay(other) is none and @stay(other) is none and @records_change(before, stamp, other)
-    }
-}
-
-spec fn Hotel.keeps_records(self, before: Hotel) -> Bool {
-  every tag, was in before.records {
-    @records.get(tag) is some(now)
-      and now.owner == was.owner
-      and was.history.is_prefix_of(now.history)
-  }
-}
-
-spec fn Hotel.changes_only(self, before: Hotel, tag: Tag, incoming: Tag?) -> Bool {
-  every other: Tag {
-    other == tag
-      or other == incoming
-      or (identical(@records.get(other), before.records.get(other))
-        and identical(@stay(other), before.stay(other))
-        and @swap_of(other) == before.swap_of(other))
-  }
-}
-
-// Whether the set's history has one more event if the set has changed, and no more if it hasn't.
-// That event has to say what happened, where, when and at whose request.
-spec fn Hotel.records_change(self, before: Hotel, stamp: Stamp, tag: Tag) -> Bool {
-  has_same_stay = @stay(tag) == before.stay(tag)
-  if has_same_stay and @swap_of(tag) == before.swap_of(tag) {
-    return @event_count(tag) == before.event_count(tag)
-  }
-
-  @event_count(tag) == before.event_count(tag) + 1
-    and @records.get(tag)?.history.last() is some(event)
-    and (if has_same_stay {
-      before.describes_swap(event, before.swap_of(tag), @swap_of(tag))
-    } else {
-      describes(event, before.stay(tag), @stay(tag))
-    })
-    and event.by == stamp.by
-    and event.at == stamp.at
-}
-
-// Whether the event is a true account of how a set changed, whichever command changed it.
-spec fn describes(event: Event, before: Stay?, after: Stay?) -> Bool {
-  was = before else return event.kind == :checked_in and event.slot == after?.slot
-  now = after else return event.kind == :fetched and event.slot == was.slot
-  event.slot == now.slot and match event.kind {
-    :checked_in | :fetched | :expected | :reserved | :released => false
-    :checked_out => was.turn is none and now.turn is not none
-    :canceled => was.turn is not none and now.turn is none
-    :fetch_started => was.job is none and now.job?.task is some(:fetch)
-    :move_started => was.job is none and now.job?.task is some(:move(_))
-    :moved => now.slot != was.slot and not was.is_lost
-    :left => was.job is not none and now.job is none and now.slot == was.slot and not now.is_lost
-    :taken_over =>
-      was.job is some(first) and now.job is some(second) and first.scanner != second.scanner
-    :lost => not was.is_lost and now.is_lost
-    :found => was.is_lost and not now.is_lost
-  }
-}
-
-// The same for a change to an incoming set's swap.
-spec fn Hotel.describes_swap(self, event: Event, before: Swap?, after: Swap?) -> Bool {
-  was = before
-    else return event.kind == :expected and after is some(begun) and @is_at(begun, event.slot)
-  now = after else return event.kind == :released and @is_at(was, event.slot)
-  event.kind == :reserved and was is :expected(_) and now == :reserved(event.slot)
-}
-
-spec fn Hotel.is_at(self, swap: Swap, slot: Slot) -> Bool {
-  match swap {
-    :expected(outgoing) => @stay(outgoing)?.slot == slot
-    :reserved(reserved) => reserved == slot
   }
 }
