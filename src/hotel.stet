@@ -3,7 +3,7 @@
 must only panic explicitly
 
 part actions, snapshot
-part claims/history, claims/slots, claims/closed_slots
+part claims/history, claims/slots, claims/closed_slots, claims/jobs
 
 import bytes { Bytes }
 import server/state_machine
@@ -151,136 +151,29 @@ pub fn Hotel.execute(edit self, command: Command) -> Answer fails Refusal {
 
   // ## Check-outs and jobs
 
-  // The owner of a stored set can always check it out.
-  claim if command is :act(_, :check_out(customer, tag)) {
-    succeeds
-        == (before.owner(tag) == customer
-          and before.stay(tag) is not none
-          and not before.is_wanted(tag))
-      and (fails or @is_wanted(tag))
-  }
-
-  // The counter is told where the set is, and where it's going if it's being moved.
-  claim if succeeds and command is :act(_, :check_out(_, tag) | :swap(_, tag, _)) {
-    result is :checked_out(stay) and stay == @stay(tag)
-  }
-
-  // Only a check-out or a swap makes a set wanted.
-  claim every tag, _ in @warehouse.stays {
-    if @is_wanted(tag) and not before.is_wanted(tag) {
-      command is :act(_, :check_out(customer, named) | :swap(customer, named, _))
-        and named == tag
-        and @owner(tag) == customer
-    }
-  }
-
-  // A check-out stands until its set is fetched or its owner cancels it, whatever compaction does.
-  claim every tag, _ in @warehouse.stays {
-    if before.is_wanted(tag) and not @is_wanted(tag) {
-      command is :act(_, :cancel(customer, named)) and named == tag and @owner(tag) == customer
-    }
-  }
-
-  // The owner can cancel a check-out until a worker is sent for the set.
-  claim if command is :act(_, :cancel(customer, tag)) {
-    succeeds
-        == (before.owner(tag) == customer
-          and before.is_wanted(tag)
-          and before.job(tag)?.task != :fetch)
-      and (fails or not @is_wanted(tag))
-  }
-
-  // A check-out goes to the end of the line, as does a fetch that's left. No other turn changes.
-  claim if succeeds and command is :act(_, action) and subject(action, result) is some(tag) {
-    if action is :check_out(_, _)
-        or (action is :swap(_, _, _) and not before.is_wanted(tag))
-        or (action is :leave(_) and before.job(tag)?.task == :fetch) {
-      @warehouse.is_last_in_line(tag)
-    } else {
-      not @is_wanted(tag) or @stay(tag)?.turn == before.stay(tag)?.turn
-    }
-  }
-
-  // A scanner is sent to the slot that holds the set, and is the one that has the job.
-  claim if succeeds and result is :go(told) {
-    @stay(told.tag) is some(stay)
-      and stay.slot == told.slot
-      and stay.job == told.job
-      and @owner(told.tag) == told.owner
-      and command is :act(stamp, _)
-      and told.job.scanner == stamp.by
-  }
-
-  // Only a scanner that asks is given a job.
-  claim if command is :act(_, :check_out(_, tag) | :cancel(_, tag) | :swap(_, tag, _)) {
-    @job(tag) == before.job(tag)
-  }
-
-  // Only a scan starts the settling time again.
-  claim every tag, was in before.warehouse.stays {
-    if @stay(tag) is some(now) and now.put_down_at != was.put_down_at {
-      command is :act(_, :finish(_) | :leave(_) | :report_found(_, _))
-    }
-  }
-
-  // The count of jobs never goes back.
-  claim @warehouse.jobs_given >= before.warehouse.jobs_given
-
-  // A job's number is never used again, so a late scan can't end a newer job.
-  claim every tag, stay in @warehouse.stays {
-    if stay.job is some(job) and before.job(tag) != job { job.number > before.warehouse.jobs_given }
-  }
-
-  // A job is finished by its own scanner's right scan, and by no other. A fetch then takes the set
-  // out of the racks, and a move leaves it in the slot that was scanned.
-  claim if command is :act(stamp, :finish(scan)) {
-    if not before.is_own_job(stamp.by, scan) {
-      fails
-    } else if before.job(scan.tag)?.task is some(:move(to)) {
-      succeeds == (scan.slot == to) and (fails or @is_put_down(scan.tag, to, stamp.at))
-    } else {
-      succeeds == (scan.slot == before.stay(scan.tag)?.slot) and (fails or @stay(scan.tag) is none)
-    }
-  }
-
-  // A job is left by a scan at the set's old slot, where the set then stays.
-  claim if command is :act(stamp, :leave(scan)) {
-    succeeds == (before.is_own_job(stamp.by, scan) and scan.slot == before.stay(scan.tag)?.slot)
-      and (fails or @is_put_down(scan.tag, scan.slot, stamp.at))
-  }
-
-  // A scanner that has no job can take over any other's, and the task stays the same.
-  claim if command is :act(stamp, :take_over(tag)) {
-    succeeds == (before.job(tag) is not none and before.warehouse.is_idle(stamp.by))
-      and (fails
-        or (result is :go(told) and told.tag == tag and told.job.task == before.job(tag)?.task))
-  }
-
-  // A job stays with its scanner until that one scans it, or another takes it over.
-  claim every tag, was in before.warehouse.stays {
-    if was.job is some(job) and @job(tag) != job {
-      command is :act(stamp, action) and match action {
-        :take_over(named) => named == tag
-        :finish(scan) | :leave(scan) | :report_lost(scan) =>
-          scan.tag == tag and stamp.by == job.scanner
-        else => false
-      }
-    }
-  }
+  claim @accepts_check_out(before, command, succeeds)
+  claim if succeeds { @tells_counter_the_place(command, result) }
+  claim @checks_out_only_for_owner(before, command)
+  claim @keeps_check_outs(before, command)
+  claim @accepts_cancel(before, command, succeeds)
+  claim if succeeds { @keeps_line_in_order(before, command, result) }
+  claim if succeeds { @sends_scanner_to_the_set(command, result) }
+  claim @gives_no_job_unasked(before, command)
+  claim @restarts_settling_only_by_scan(before, command)
+  claim @keeps_count_of_jobs(before)
+  claim @gives_new_job_numbers(before)
+  claim @finishes_by_right_scan(before, command, succeeds)
+  claim @leaves_job_by_right_scan(before, command, succeeds)
+  claim accepts_take_over(before, command, succeeds)
+  claim if succeeds { takes_over_same_task(before, command, result) }
+  claim @keeps_jobs_with_scanners(before, command)
 
   // A scanner that asks for a job is refused only if there's no work for it.
   claim if command is :act(stamp, :next_job) {
     if before.has_work(stamp) { succeeds and result is :go(_) } else { fails Refusal.no_work }
   }
 
-  // A scanner that has a job is told it again, and any other starts the one that comes next.
-  claim if succeeds and command is :act(stamp, :next_job) and result is :go(told) {
-    if before.warehouse.is_idle(stamp.by) {
-      planner.comes_next(before.warehouse, told.tag, told.job.task, stamp.at, before.settle_time)
-    } else {
-      identical(self, before)
-    }
-  }
+  claim if succeeds { @gives_job_that_comes_next(before, command, result) }
 
   // While a set waits to be fetched, a scanner that has no job and asks for one is given a fetch.
   // The two claims above imply this. It's repeated on purpose, without `has_work` and `comes_next`,
@@ -473,10 +366,6 @@ spec fn Hotel.is_own_job(self, scanner: Device, scan: Scan) -> Bool {
 // Whether the set is in this slot with no job, and its settling time began at `at`.
 spec fn Hotel.is_put_down(self, tag: Tag, slot: Slot, at: Moment) -> Bool {
   @stay(tag) is some(stay) and stay.slot == slot and stay.job is none and stay.put_down_at == at
-}
-
-spec fn Hotel.has_work(self, stamp: Stamp) -> Bool {
-  planner.has_work(@warehouse, stamp.by, stamp.at, @settle_time)
 }
 
 spec fn is_find_of(command: Command, tag: Tag, slot: Slot) -> Bool {
