@@ -4,6 +4,7 @@ must only panic explicitly
 
 part actions, snapshot
 part claims/history, claims/slots, claims/closed_slots, claims/jobs
+part claims/lost_sets, claims/put_backs, claims/swaps, claims/terms
 
 import bytes { Bytes }
 import server/state_machine
@@ -121,6 +122,7 @@ pub fn Hotel.precheck(self, command: Command) fails Refusal {
 }
 
 // The headings here are README.md's, and each has a file in claims/ that spells its claims out.
+// A claim's proof can use those above it, so history, which says what's left alone, comes first.
 pub fn Hotel.execute(edit self, command: Command) -> Answer fails Refusal {
   spec before = old self
 
@@ -184,151 +186,28 @@ pub fn Hotel.execute(edit self, command: Command) -> Answer fails Refusal {
 
   // ## Lost sets
 
-  // A scan that could leave a job can report its set lost instead. That ends the job, but the set
-  // keeps a move's target, and nothing else about it changes.
-  claim if command is :act(stamp, :report_lost(scan)) {
-    succeeds == (before.is_own_job(stamp.by, scan) and scan.slot == before.stay(scan.tag)?.slot)
-      and (fails
-        or (before.stay(scan.tag) is some(was)
-          and @stay(scan.tag)
-            == Stay { ..was, job: none, is_lost: true, lost_target: was.target() }))
-  }
-
-  // No worker is sent for a lost set.
-  claim if succeeds and result is :go(told) { not before.is_lost(told.tag) }
-
-  // A lost set's slot goes to no other until the set is found elsewhere.
-  claim every tag, was in before.warehouse.stays {
-    if was.is_lost and not (was.lost_target is some(to) and is_find_of(command, tag, to)) {
-      @stay(tag)?.slot == was.slot and @warehouse.holders.get(was.slot) == tag
-    }
-  }
-
-  // A lost set may be in any slot that it held, so it gives none up, and no other set gets one.
-  claim every slot, tag in before.warehouse.holders {
-    if @is_lost(tag) { @warehouse.holders.get(slot) == tag }
-  }
-
-  // Any scanner can find a lost set, in a slot that it holds and no other. It then has just that.
-  claim if command is :act(stamp, :report_found(tag, slot)) {
-    succeeds == (before.is_lost(tag) and before.warehouse.holders.get(slot) == tag)
-      and (fails
-        or (not @is_lost(tag)
-          and @is_put_down(tag, slot, stamp.at)
-          and @stay(tag)?.target() is none))
-  }
-
-  // Only LOST makes a set lost, and only FOUND ends that.
-  claim every tag, stay in @warehouse.stays {
-    if stay.is_lost != before.is_lost(tag) {
-      command is :act(_, action) and match action {
-        :report_lost(scan) => scan.tag == tag
-        :report_found(named, _) => named == tag
-        else => false
-      }
-    }
-  }
+  claim @loses_by_right_scan(before, command, succeeds)
+  claim if succeeds { sends_nobody_for_lost_set(before, result) }
+  claim @keeps_lost_sets_in_place(before, command)
+  claim @frees_no_slot_of_lost_set(before)
+  claim @finds_in_held_slot(before, command, succeeds)
+  claim @loses_and_finds_only_by_report(before, command)
 
   // ## Put-backs
 
-  // The owner of a set that has been fetched can put it back, unless there's no slot for it.
-  claim if fails and command is :act(_, :put_back(customer, tag)) {
-    if before.owner(tag) == customer
-        and before.stay(tag) is none
-        and before.old_slot(tag) is some(old_slot) {
-      not before.may_go_back(tag, old_slot)
-        and every slot: Slot { not before.warehouse.is_free_for(tag, slot) }
-    }
-  }
-
-  // A set whose reserved slot is open is never turned away, if it has ever been fetched.
-  claim if command is :act(_, :put_back(customer, tag)) and before.owner(tag) == customer {
-    if before.swap_of(tag) is some(:reserved(slot)) and not before.is_closed(slot) {
-      succeeds or before.old_slot(tag) is none
-    }
-  }
-
-  // A set that's put back is in the slot that the counter is told. That's the one that it was last
-  // fetched from if it may have that, and otherwise the one that a check-in would get.
-  claim if succeeds and command is :act(stamp, :put_back(customer, tag)) {
-    before.owner(tag) == customer
-      and before.stay(tag) is none
-      and result is :put_in(slot)
-      and @is_put_down(tag, slot, stamp.at)
-      and before.old_slot(tag) is some(old_slot)
-      and if before.may_go_back(tag, old_slot) {
-        slot == old_slot
-      } else {
-        before.warehouse.is_lowest_free_for(tag, slot)
-      }
-  }
-
-  // A put-back never disturbs a set that's in the racks, or another customer's swap.
-  claim if command is :act(_, :put_back(customer, _)) {
-    (every tag, was in before.warehouse.stays { @stay(tag) == was })
-      and every tag, was in before.warehouse.swaps {
-        before.owner(tag) == customer or @swap_of(tag) == was
-      }
-  }
+  claim accepts_put_back(before, command, succeeds)
+  claim accepts_reserved_put_back(before, command, succeeds)
+  claim if succeeds { @puts_back_in_right_slot(before, command, result) }
+  claim @puts_back_without_disturbing(before, command)
 
   // ## Swaps
 
-  // A customer can swap a stored set for a new one or for one of theirs that's away, unless either
-  // is in a swap already. The first is then checked out, and the second is expected.
-  claim if command is :act(_, :swap(customer, outgoing, incoming)) {
-    succeeds
-        == (before.owner(outgoing) == customer
-          and before.stay(outgoing) is not none
-          and (before.owner(incoming) is none or before.owner(incoming) == customer)
-          and before.stay(incoming) is none
-          and before.swap_of(incoming) is none
-          and every _, swap in before.warehouse.swaps { swap != :expected(outgoing) })
-      and (fails
-        or (@is_wanted(outgoing)
-          and @swap_of(incoming) == :expected(outgoing)
-          and @owner(incoming) == customer))
-  }
-
-  // Only SWAP starts a swap.
-  claim every tag, _ in @warehouse.swaps {
-    if before.swap_of(tag) is none { command is :act(_, :swap(_, _, named)) and named == tag }
-  }
-
-  // The owner of an incoming set can always release it.
-  claim if command is :act(_, :release(customer, tag)) {
-    succeeds == (before.owner(tag) == customer and before.swap_of(tag) is not none)
-  }
-
-  // A swap ends just when its incoming set is checked in, put back or released, its outgoing one's
-  // check-out is canceled, or its owner puts back a set that was last fetched from its reserved
-  // slot. Until then it changes only in the step that fetches the outgoing set, which reserves the
-  // slot that that was in.
-  claim every tag, was in before.warehouse.swaps {
-    if succeeds and command is :act(_, action) and before.ends_swap(action, tag, was) {
-      @swap_of(tag) is none
-    } else if was is :expected(outgoing) and @stay(outgoing) is none {
-      before.stay(outgoing) is some(fetched) and @swap_of(tag) == :reserved(fetched.slot)
-    } else {
-      @swap_of(tag) == was
-    }
-  }
-
-  // No other set is put in a reserved slot or is sent there, unless a put-back has released it.
-  claim every tag, was in before.warehouse.swaps {
-    is_released = command is :act(_, :put_back(customer, _))
-      and before.owner(tag) == customer
-      and @swap_of(tag) is none
-    if was is :reserved(slot) and not is_released {
-      every other, stay in @warehouse.stays {
-        other == tag or (stay.slot != slot and stay.target() != slot)
-      }
-    }
-  }
-
-  // A customer whose reserved slot is open is never turned away.
-  claim if command is :act(_, :check_in(customer, tag)) and before.owner(tag) == customer {
-    if before.swap_of(tag) is some(:reserved(slot)) and not before.is_closed(slot) { succeeds }
-  }
+  claim @accepts_swap(before, command, succeeds)
+  claim @starts_no_other_swap(before, command)
+  claim accepts_release(before, command, succeeds)
+  claim @keeps_swaps_until_ended(before, command, succeeds)
+  claim @keeps_reserved_slots_empty(before, command)
+  claim accepts_reserved_check_in(before, command, succeeds)
 
   match command {
     :act(stamp, action) => @act(stamp, action)
@@ -337,58 +216,5 @@ pub fn Hotel.execute(edit self, command: Command) -> Answer fails Refusal {
       @settle_time = settings.settle_time
       :done
     }
-  }
-}
-
-spec fn Hotel.owner(self, tag: Tag) -> Customer? { @records.get(tag)?.owner }
-spec fn Hotel.event_count(self, tag: Tag) -> Int { @records.get(tag)?.history.size else 0 }
-spec fn Hotel.stay(self, tag: Tag) -> Stay? { @warehouse.stays.get(tag) }
-spec fn Hotel.job(self, tag: Tag) -> Job? { @stay(tag)?.job }
-spec fn Hotel.swap_of(self, tag: Tag) -> Swap? { @warehouse.swaps.get(tag) }
-spec fn Hotel.is_wanted(self, tag: Tag) -> Bool { @stay(tag)?.turn is not none }
-spec fn Hotel.is_lost(self, tag: Tag) -> Bool { @stay(tag) is some(stay) and stay.is_lost }
-spec fn Hotel.is_closed(self, slot: Slot) -> Bool { @warehouse.closed.has(slot) }
-spec fn Hotel.old_slot(self, tag: Tag) -> Slot? { @records.get(tag)?.last_fetched_from() }
-
-// Whether the slot is free, or is open and reserved for this set or another of its owner's.
-spec fn Hotel.may_go_back(self, tag: Tag, slot: Slot) -> Bool {
-  @warehouse.is_free(slot)
-    or (not @is_closed(slot) and any other, swap in @warehouse.swaps {
-      swap == :reserved(slot) and @owner(other) == @owner(tag)
-    })
-}
-
-// Whether the scanned set has a job, which is this scanner's and has the number that it gave.
-spec fn Hotel.is_own_job(self, scanner: Device, scan: Scan) -> Bool {
-  @job(scan.tag) is some(job) and job.scanner == scanner and job.number == scan.job_number
-}
-
-// Whether the set is in this slot with no job, and its settling time began at `at`.
-spec fn Hotel.is_put_down(self, tag: Tag, slot: Slot, at: Moment) -> Bool {
-  @stay(tag) is some(stay) and stay.slot == slot and stay.job is none and stay.put_down_at == at
-}
-
-spec fn is_find_of(command: Command, tag: Tag, slot: Slot) -> Bool {
-  command is :act(_, :report_found(named, scanned)) and named == tag and scanned == slot
-}
-
-spec fn subject(action: Action, answer: Answer) -> Tag? {
-  match action {
-    :check_in(_, tag) | :check_out(_, tag) | :cancel(_, tag) | :take_over(tag) => tag
-    :finish(scan) | :leave(scan) | :report_lost(scan) => scan.tag
-    :report_found(tag, _) | :release(_, tag) | :put_back(_, tag) => tag
-    :swap(_, outgoing, _) => outgoing
-    :next_job => if answer is :go(told) { told.tag } else { none }
-    :set_closed(_, _) => none
-  }
-}
-
-spec fn Hotel.ends_swap(self, action: Action, incoming: Tag, swap: Swap) -> Bool {
-  match action {
-    :check_in(_, tag) | :release(_, tag) => tag == incoming
-    :cancel(_, tag) => swap == :expected(tag)
-    :put_back(customer, tag) => tag == incoming
-      or (@owner(incoming) == customer and swap is :reserved(slot) and @old_slot(tag) == slot)
-    else => false
   }
 }
