@@ -8,24 +8,24 @@ import ./protocol
 import ./queries { Query }
 import ./refusal { Refusal }
 
-pub shared port Engine = state_machine.Machine<Hotel, Command, Question, Answer, Refusal, Finding>
+pub shared port Engine = state_machine.Machine<Hotel, Command, Query?, Answer, Refusal, Reading>
 
-// The engine answers clients' look-ups, and tells this module what it needs to know.
-pub type Question = client(Query) | status
-pub type Finding = reply(Text) | status(Status)
+// The engine has one way to read the hotel. It always gives the status, which is all that this
+// module needs, and the reply to a client's query if there is one.
+pub data Reading { status: Status, reply: Text = "" }
 pub data Status { settings: Settings, sets_known: Size, sets_stored: Size }
 
 // A reply is worded here, one at a time, so that a connection holds only its text. When memory is
 // short, the runtime stops a connection that takes more than 64 KB, as wording a full page can.
-fn find(state: Hotel, question: Question) -> Finding {
-  match question {
-    :client(query) => :reply(protocol.format_report(queries.look_up(state, query)))
-    :status => :status(Status {
-      settings: state.settings(),
-      sets_known: state.records.size,
-      sets_stored: state.warehouse.stays.size,
-    })
+fn read_hotel(state: Hotel, query: Query?) -> Reading {
+  status = Status {
+    settings: state.settings(),
+    sets_known: state.records.size,
+    sets_stored: state.warehouse.stays.size,
   }
+
+  asked = query else return Reading { status }
+  Reading { status, reply: protocol.format_report(queries.look_up(state, asked)) }
 }
 
 // Loads the hotel from `folder`, and keeps it open while `serve` runs.
@@ -36,7 +36,7 @@ pub fn run(folder: Path, settings: Settings, serve: concurrent fn() fails error.
     () => Hotel.new(settings),
     config: state_machine.Config<Command> { may_grow: may_add_a_set },
     execute: (edit state, command) => state.execute(command),
-    look_up: find,
+    look_up: read_hotel,
     serve: () => {
       {
         check_that_data_fits()
@@ -59,7 +59,7 @@ fn may_add_a_set(command: Command) -> Bool {
 
 // Nothing stops the data from being loaded past the limit, but no client could then be answered.
 fn check_that_data_fits() {
-  _ = status()  // This waits until it's loaded.
+  _ = read_status()  // This waits until it's loaded.
   if not memory.has_room_to_serve() {
     fail config.exit_error(1, "the data doesn't fit in the memory limit, so raise STET_MEMORY")
   }
@@ -67,7 +67,7 @@ fn check_that_data_fits() {
 
 // Writes only if the settings have changed, so that the server can still start on a full disk.
 fn configure(settings: Settings) {
-  if status().settings == settings { return }
+  if read_status().settings == settings { return }
   _ = state_machine.execute(Engine, :configure(settings)) catch Refusal(_) {
     fail config.exit_error(2, "a slot that's in use is outside --racks, --levels or --positions")
   }
@@ -84,17 +84,11 @@ pub fn execute(command: Command) -> Answer {
 
 fn has_room_for_new_sets() -> Bool {
   if memory.is_plentiful() { return true }  // Counting the sets would wait for the disk.
-  Status { sets_known, sets_stored, .. } = status()
+  Status { sets_known, sets_stored, .. } = read_status()
   memory.has_room_for_new_sets(sets_known, sets_stored)
 }
 
 // Returns the reply to send.
-pub fn look_up(query: Query) -> Text {
-  :reply(reply) = state_machine.look_up(Engine, :client(query)) else panic("`find` gives one")
-  reply
-}
+pub fn look_up(query: Query) -> Text { state_machine.look_up(Engine, query).reply }
 
-fn status() -> Status {
-  :status(found) = state_machine.look_up(Engine, :status) else panic("`find` gives one")
-  found
-}
+fn read_status() -> Status { state_machine.look_up(Engine, none).status }

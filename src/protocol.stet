@@ -2,7 +2,7 @@
 must only panic explicitly
 
 import ./access { Role }
-import ./hotel { Action, Answer, Event, Instruction, Settings }
+import ./hotel { Action, Answer, Event, Instruction }
 import ./names { Customer, Tag }
 import ./queries { Query, Report, Summary }
 import ./refusal { Refusal }
@@ -48,7 +48,7 @@ pub fn parse(line: [u8]) -> Request fails Refusal {
     ["CLOSED", after] => :query(:closed(read_slot(after)))
     ["SWAPS"] => :query(:swaps(none))
     ["SWAPS", after] => :query(:swaps(read_tag(after)))
-    ["LAYOUT"] => :query(:settings)
+    ["LAYOUT"] => :query(:layout)
     [word, ..] if is_command(word) => fail Refusal.bad
     else => fail Refusal.unknown
   }
@@ -101,7 +101,7 @@ pub fn format_report(report: Report) -> Text {
     :slots(listed) => format_listing(listed.map(slot => slot.label()))
     :empty_slot => "OK empty"
     :closed_slot => "OK closed"
-    :settings(Settings { layout, .. }) => "OK {layout.racks} {layout.levels} {layout.positions}"
+    :layout(layout) => "OK {layout.racks} {layout.levels} {layout.positions}"
     :refused(reason) => format_refusal(reason)
   }
 }

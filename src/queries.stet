@@ -1,10 +1,10 @@
 // The requests that only read. Each is answered from one state of the hotel.
 must only panic explicitly
 
-import ./hotel { Event, Hotel, Settings }
+import ./hotel { Event, Hotel }
 import ./names { Customer, Tag }
 import ./refusal { Refusal }
-import ./slots { Slot }
+import ./slots { Layout, Slot }
 import ./warehouse { Stay, Swap, Warehouse }
 
 const page_size = 100  // The most lines that one listing has.
@@ -16,7 +16,7 @@ pub type Query =
   | history(Tag, skip: Size)
   | closed(after: Slot?)
   | swaps(after: Tag?)
-  | settings
+  | layout
 
 pub data Summary { tag: Tag, owner: Customer, stay: Stay?, swap: Swap? }
 
@@ -27,7 +27,7 @@ pub type Report =
   | closed_slot
   | events(List<Event>)
   | slots(List<Slot>)
-  | settings(Settings)
+  | layout(Layout)
   | refused(Refusal)
 
 pub fn look_up(state: Hotel, query: Query) -> Report {
@@ -91,7 +91,7 @@ pub fn look_up(state: Hotel, query: Query) -> Report {
     }
     :closed(after) => :slots(closed_slots(state.warehouse, after))
     :swaps(after) => :sets(incoming_sets(state, after))
-    :settings => :settings(state.settings())
+    :layout => :layout(state.warehouse.layout)
   }
 }
 

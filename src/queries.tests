@@ -1,5 +1,5 @@
 import random
-import ./hotel { Action, Stamp }
+import ./hotel { Action, Settings, Stamp }
 import ./names { Device }
 import ./slots { Layout }
 import ./warehouse { Scan }
