@@ -22,56 +22,58 @@ pub fn parse_hello(line: [u8]) -> (Role, Text) fails Refusal {
 
 pub fn parse(line: [u8]) -> Request fails Refusal {
   text = line.utf8() else fail Refusal.unknown
-  match text.words().list() {
-    ["CHECKIN", customer, tag] => :action(:check_in(read_customer(customer), read_tag(tag)))
-    ["PUTBACK", customer, tag] => :action(:put_back(read_customer(customer), read_tag(tag)))
-    ["CHECKOUT", customer, tag] => :action(:check_out(read_customer(customer), read_tag(tag)))
-    ["CANCEL", customer, tag] => :action(:cancel(read_customer(customer), read_tag(tag)))
-    ["SWAP", customer, outgoing, incoming] =>
-      :action(:swap(read_customer(customer), read_tag(outgoing), read_tag(incoming)))
-    ["RELEASE", customer, tag] => :action(:release(read_customer(customer), read_tag(tag)))
-    ["NEXT"] => :action(:next_job)
-    ["DONE", job, tag, label] => :action(:finish(read_scan(job, tag, label)))
-    ["LEAVE", job, tag, label] => :action(:leave(read_scan(job, tag, label)))
-    ["TAKE", tag] => :action(:take_over(read_tag(tag)))
-    ["LOST", job, tag, label] => :action(:report_lost(read_scan(job, tag, label)))
-    ["FOUND", tag, label] => :action(:report_found(read_tag(tag), read_slot(label)))
-    ["CLOSE", label] => :action(:set_closed(read_slot(label), true))
-    ["OPEN", label] => :action(:set_closed(read_slot(label), false))
-    ["SHOW", tag] => :query(:show(read_tag(tag)))
-    ["SLOT", label] => :query(:slot(read_slot(label)))
-    ["SETS", customer] => :query(:sets(read_customer(customer), none))
-    ["SETS", customer, after] => :query(:sets(read_customer(customer), read_tag(after)))
-    ["HISTORY", tag] => :query(:history(read_tag(tag), 0))
-    ["HISTORY", tag, skip] => :query(:history(read_tag(tag), read_number(skip)))
-    ["CLOSED"] => :query(:closed(none))
-    ["CLOSED", after] => :query(:closed(read_slot(after)))
-    ["SWAPS"] => :query(:swaps(none))
-    ["SWAPS", after] => :query(:swaps(read_tag(after)))
-    ["LAYOUT"] => :query(:layout)
-    [word, ..] if is_command(word) => fail Refusal.bad
+  var words = Words { all: text.words().list() }
+  if not words.has_more() { fail Refusal.unknown }
+  request: Request = match words.next() {
+    "CHECKIN" => :action(:check_in(words.customer(), words.tag()))
+    "PUTBACK" => :action(:put_back(words.customer(), words.tag()))
+    "CHECKOUT" => :action(:check_out(words.customer(), words.tag()))
+    "CANCEL" => :action(:cancel(words.customer(), words.tag()))
+    "SWAP" => :action(:swap(words.customer(), outgoing: words.tag(), incoming: words.tag()))
+    "RELEASE" => :action(:release(words.customer(), words.tag()))
+    "NEXT" => :action(:next_job)
+    "DONE" => :action(:finish(words.scan()))
+    "LEAVE" => :action(:leave(words.scan()))
+    "TAKE" => :action(:take_over(words.tag()))
+    "LOST" => :action(:report_lost(words.scan()))
+    "FOUND" => :action(:report_found(words.tag(), words.slot()))
+    "CLOSE" => :action(:set_closed(words.slot(), true))
+    "OPEN" => :action(:set_closed(words.slot(), false))
+    "SHOW" => :query(:show(words.tag()))
+    "SLOT" => :query(:slot(words.slot()))
+    "SETS" => :query(:sets(words.customer(), if words.has_more() { words.tag() } else { none }))
+    "HISTORY" => :query(:history(words.tag(), if words.has_more() { words.number() } else { 0 }))
+    "CLOSED" => :query(:closed(if words.has_more() { words.slot() } else { none }))
+    "SWAPS" => :query(:swaps(if words.has_more() { words.tag() } else { none }))
+    "LAYOUT" => :query(:layout)
     else => fail Refusal.unknown
   }
+
+  if words.has_more() { fail Refusal.bad }
+  request
 }
 
-fn is_command(word: Str) -> Bool {
-  word is "CHECKIN" | "CHECKOUT" | "CANCEL" | "NEXT" | "DONE" | "LEAVE" | "TAKE" | "SHOW" | "SLOT"
-    | "SETS" | "HISTORY" | "LAYOUT" | "CLOSE" | "OPEN" | "CLOSED" | "LOST" | "FOUND" | "SWAP"
-    | "RELEASE" | "SWAPS" | "PUTBACK"
+// A line's words, which are read in order. One that's missing or malformed is refused as `bad`.
+type Words { all: List<Str>, used: Size = 0 }
+
+fn Words.has_more(self) -> Bool { @used < @all.size }
+
+fn Words.next(edit self) -> Str {
+  word = @all.get(@used) else fail Refusal.bad
+  @used += 1
+  word
 }
 
-fn read_customer(word: Str) -> Customer { names.parse_customer(word) else fail Refusal.bad }
-fn read_tag(word: Str) -> Tag { names.parse_tag(word) else fail Refusal.bad }
-fn read_slot(word: Str) -> Slot { slots.parse_label(word) else fail Refusal.bad }
+fn Words.customer(edit self) -> Customer { names.parse_customer(@next()) else fail Refusal.bad }
+fn Words.tag(edit self) -> Tag { names.parse_tag(@next()) else fail Refusal.bad }
+fn Words.slot(edit self) -> Slot { slots.parse_label(@next()) else fail Refusal.bad }
 
-fn read_number(word: Str) -> Size {
-  number = word.parse_digits(10) else fail Refusal.bad
+fn Words.number(edit self) -> Size {
+  number = @next().parse_digits(10) else fail Refusal.bad
   Size.of(number) else fail Refusal.bad
 }
 
-fn read_scan(job: Str, tag: Str, label: Str) -> Scan {
-  Scan { job_number: read_number(job), tag: read_tag(tag), slot: read_slot(label) }
-}
+fn Words.scan(edit self) -> Scan { Scan { job_number: @number(), tag: @tag(), slot: @slot() } }
 
 // ## Replies
 
