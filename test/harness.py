@@ -1,4 +1,4 @@
-"""Starts the built server under a memory limit, and talks to it. The scripts on memory share this.
+"""Starts the built server, and talks to it. All the scripts here share this.
 
 The test runner sets PROGRAM and PORT.
 """
@@ -20,34 +20,63 @@ def token(role, number):
     return f"{role}{number}-0123456789abcdef"
 
 
+class Server:
+    """With no folder or memory limit, it uses its defaults. Every event holds a device's name, so
+    `name_size` makes events larger."""
+
+    def __init__(self, folder, memory, layout=(99, 9, 99), name_size=0, settle="10m", log=None):
+        self.env = dict(os.environ, STET_MEMORY=memory) if memory else dict(os.environ)
+        for role, count in DEVICES.items():
+            pairs = [f"{device(role, i, name_size)}:{token(role, i)}" for i in range(count)]
+            self.env[f"{role.upper()}_TOKENS"] = ",".join(pairs)
+        flags = [f"--{name}={size}" for name, size in zip(["racks", "levels", "positions"], layout)]
+        flags += [f"--listen=127.0.0.1:{PORT}", f"--settle={settle}"]
+        if folder:
+            flags.append(f"--data={folder}")
+        self.command, self.log = [os.environ["PROGRAM"], *flags], log
+
+    def launch(self):
+        self.process = subprocess.Popen(
+            self.command, env=self.env, stdout=subprocess.PIPE, stderr=self.log
+        )
+
+    def wait_until_listening(self):
+        """Returns False if the server exits instead."""
+        said = self.process.stdout.readline()
+        assert said == b"" or said.startswith(b"listening"), said
+        return said != b""
+
+    def kill(self):
+        self.process.kill()
+        self.process.wait()
+
+    def stop(self):
+        self.process.terminate()
+        assert self.process.wait(30) == 0, "the server didn't stop cleanly"
+
+    def restart(self, end):
+        """`end` is Server.kill or Server.stop."""
+        end(self)
+        self.launch()
+        assert self.wait_until_listening(), "the server didn't start again"
+
+
 @contextlib.contextmanager
-def launch(folder, memory, layout=(99, 9, 99), name_size=0, settle="10m", log=None):
-    """Gives the process, which may yet fail to start. Every event holds a device's name."""
-    env = dict(os.environ, STET_MEMORY=memory)
-    for role, count in DEVICES.items():
-        pairs = [f"{device(role, i, name_size)}:{token(role, i)}" for i in range(count)]
-        env[f"{role.upper()}_TOKENS"] = ",".join(pairs)
-    flags = [f"--{name}={size}" for name, size in zip(["racks", "levels", "positions"], layout)]
-    flags += [f"--listen=127.0.0.1:{PORT}", f"--data={folder}", f"--settle={settle}"]
-    command = [os.environ["PROGRAM"], *flags]
-    process = subprocess.Popen(command, env=env, stdout=subprocess.PIPE, stderr=log)
+def launched_server(folder, memory, **options):
+    """Gives a server that may yet fail to start."""
+    server = Server(folder, memory, **options)
+    server.launch()
     try:
-        yield process
+        yield server
     finally:
-        process.kill()
-        process.wait()
+        server.kill()
 
 
 @contextlib.contextmanager
-def running_server(folder, memory, **options):
-    with launch(folder, memory, **options) as process:
-        assert process.stdout.readline().startswith(b"listening"), "the server didn't start"
-        yield process
-
-
-def stop(process):
-    process.terminate()
-    assert process.wait(60) == 0, "the server didn't stop cleanly"
+def running_server(folder=None, memory=None, **options):
+    with launched_server(folder, memory, **options) as server:
+        assert server.wait_until_listening(), "the server didn't start"
+        yield server
 
 
 class Client:

@@ -142,7 +142,7 @@ def expect_to_survive(kinds_of_work):
     # Another build only starts on data that ends in a snapshot.
     with tempfile.TemporaryFile("w+") as log, running_server(folder, log) as server:
         expect_an_event_for_each_change(lanes)
-        harness.stop(server)
+        server.stop()
         log.seek(0)
         assert "couldn't save a last snapshot" not in log.read()
 

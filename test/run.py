@@ -6,26 +6,21 @@ notices a worker who is sent to the wrong set, or to put one in a slot that's ta
 
 The test runner sets PROGRAM and PORT. Arguments, if any, are the racks, levels and positions.
 """
-import os
 import random
-import socket
-import subprocess
 import sys
 import threading
 import time
 from concurrent.futures import ThreadPoolExecutor
 
-RACKS, LEVELS, POSITIONS = [int(word) for word in sys.argv[1:]] or [20, 4, 25]
-PORT = int(os.environ["PORT"])
-COUNTERS = [f"desk{i}" for i in range(8)]
-SCANNERS = [f"scanner{i}" for i in range(16)]
+from harness import Client, Server, running_server
 
+RACKS, LEVELS, POSITIONS = [int(word) for word in sys.argv[1:]] or [20, 4, 25]
+COUNTERS, SCANNERS = 8, 16
+TAGS = [f"T{i}-".ljust(64, "x") for i in range(RACKS * LEVELS * POSITIONS)]
+
+pool = ThreadPoolExecutor(COUNTERS + SCANNERS)
 shelves = {}  # the tag that's physically in each slot
 shelves_lock = threading.Lock()
-
-
-def token(device):
-    return f"{device}-0123456789abcdef"
 
 
 def owner(tag):
@@ -35,29 +30,6 @@ def owner(tag):
 def other_set(tag):
     """The last letter of a tag is too far in to change its owner."""
     return tag[:-1] + "w"
-
-
-def start_server():
-    env = dict(os.environ)
-    env["COUNTER_TOKENS"] = ",".join(f"{name}:{token(name)}" for name in COUNTERS)
-    env["SCANNER_TOKENS"] = ",".join(f"{name}:{token(name)}" for name in SCANNERS)
-    flags = [f"--racks={RACKS}", f"--levels={LEVELS}", f"--positions={POSITIONS}", "--settle=0s"]
-    command = [os.environ["PROGRAM"], f"--listen=127.0.0.1:{PORT}", *flags]
-    process = subprocess.Popen(command, env=env, stdout=subprocess.PIPE)
-    assert process.stdout.readline().startswith(b"listening"), "the server didn't start"
-    return process
-
-
-class Client:
-    def __init__(self, device):
-        self.stream = socket.create_connection(("127.0.0.1", PORT), timeout=60).makefile("rw")
-        role = "counter" if device in COUNTERS else "scanner"
-        assert self.ask(f"HELLO {role} {token(device)}") == ["OK", device]
-
-    def ask(self, request):
-        self.stream.write(request + "\n")
-        self.stream.flush()
-        return self.stream.readline().split()
 
 
 def put(label, tag):
@@ -71,24 +43,45 @@ def pick_up(label, tag):
         assert shelves.pop(label, None) == tag, f"{tag} isn't in {label}"
 
 
-def check_in(device, tags):
-    client = Client(device)
+def labels_by_tag():
+    return {tag: label for label, tag in shelves.items()}
+
+
+# What one device does
+
+
+def check_in(client, tags):
     for tag in tags:
         status, label = client.ask(f"CHECKIN {owner(tag)} {tag}")
         assert status == "OK", label
         put(label, tag)
 
 
-def check_out(device, tags):
-    client = Client(device)
+def check_out(client, tags):
     for tag in tags:
         assert client.ask(f"CHECKOUT {owner(tag)} {tag}")[0] == "OK"
         time.sleep(0.01)  # so that workers have time for moves, which check-outs then run into
 
 
-def work(device, is_closing):
+def start_swaps(client, tags):
+    for tag in tags:
+        assert client.ask(f"SWAP {owner(tag)} {tag} {other_set(tag)}")[:2] == ["OK", "wanted"]
+
+
+def put_back(client, sets):
+    for tag, label in sets:
+        assert client.ask(f"PUTBACK {owner(tag)} {tag}") == ["OK", label]
+        put(label, tag)
+
+
+def tell(client, requests):
+    for request in requests:
+        assert client.ask(request) == ["OK"], request
+
+
+def work(client, is_closing=lambda: True):
     """Does jobs until there are none after closing time, and returns the tags that it fetched."""
-    client, fetched = Client(device), []
+    fetched = []
     while True:
         is_last_try = is_closing()
         reply = client.ask("NEXT")
@@ -108,15 +101,9 @@ def work(device, is_closing):
         assert client.ask(f"DONE {job} {tag} {labels[-1]}") == ["OK"]
 
 
-def tell(device, requests):
-    client = Client(device)
-    for request in requests:
-        assert client.ask(request) == ["OK"], request
-
-
-def lose_every_job(device):
+def lose_every_job(client):
     """Reports each set that it's sent for as lost, and returns their tags."""
-    client, lost = Client(device), []
+    lost = []
     while (reply := client.ask("NEXT")) != ["ERR", "no_work"]:
         _, _, job, tag, _, label = reply
         assert client.ask(f"LOST {job} {tag} {label}") == ["OK"]
@@ -124,158 +111,155 @@ def lose_every_job(device):
     return lost
 
 
-def list_closed():
-    client, labels = Client(COUNTERS[0]), []
-    while size := int(client.ask(" ".join(["CLOSED"] + labels[-1:]))[1]):
-        labels += [client.stream.readline().strip() for _ in range(size)]
-    return labels
+# All the devices at once
+
+
+def start_counters(task, items):
+    """Gives each counter its share of the items, and returns their futures."""
+
+    def do_share(i):
+        task(Client("counter", i), items[i::COUNTERS])
+
+    return [pool.submit(do_share, i) for i in range(COUNTERS)]
 
 
 def wait_for(futures):
-    return [future.result() for future in futures]
+    for future in futures:
+        future.result()
 
 
-def share(pool, task, tags):
-    return [pool.submit(task, name, tags[i :: len(COUNTERS)]) for i, name in enumerate(COUNTERS)]
+def at_counters(task, items):
+    wait_for(start_counters(task, items))
+
+
+def on_scanners(task):
+    """Returns all the tags that the scanners' tasks do, sorted."""
+    results = pool.map(lambda i: task(Client("scanner", i)), range(SCANNERS))
+    return sorted(tag for tags in results for tag in tags)
+
+
+# Checks
+
+
+def list_all(verb):
+    """Returns the words of each line, from every page."""
+    client, lines = Client("counter", 0), []
+    while page := client.page(f"{verb} {lines[-1][0]}" if lines else verb):
+        lines += page
+    return lines
 
 
 def expect_server_to_match_shelves():
-    client = Client(COUNTERS[0])
+    client = Client("counter", 0)
     for label, tag in shelves.items():
         assert client.ask(f"SLOT {label}") == ["OK", tag, owner(tag), "stored", label]
 
 
-def close_every_slot_and_lose_sets(pool, labels, lost):
-    wait_for(share(pool, tell, [f"CLOSE {label}" for label in labels]))
-    wait_for(share(pool, check_out, lost))
-    reported = wait_for([pool.submit(lose_every_job, name) for name in SCANNERS])
-    assert sorted(tag for tags in reported for tag in tags) == sorted(lost)
-
-
-def expect_nothing_to_be_given_out(labels, lost):
-    client = Client(COUNTERS[0])
-    assert list_closed() == labels
-    assert client.ask("CHECKIN ann one-more") == ["ERR", "full"]
-    assert Client(SCANNERS[0]).ask("NEXT") == ["ERR", "no_work"]
-    for tag, label in lost.items():
-        assert client.ask(f"SHOW {tag}") == ["OK", tag, owner(tag), "wanted", label, "lost"]
-
-
-def find_sets_and_open_every_slot(pool, labels, lost):
-    tell(SCANNERS[0], [f"FOUND {tag} {label}" for tag, label in lost.items()])
-    assert sorted(work(SCANNERS[0], lambda: True)) == sorted(lost)
-    wait_for(share(pool, tell, [f"OPEN {label}" for label in labels]))
-    assert list_closed() == []
-
-
-def start_swaps(device, tags):
-    client = Client(device)
-    for tag in tags:
-        assert client.ask(f"SWAP {owner(tag)} {tag} {other_set(tag)}")[:2] == ["OK", "wanted"]
-
-
-def list_swaps():
-    client, sets = Client(COUNTERS[0]), []
-    while size := int(client.ask(f"SWAPS {sets[-1][0] if sets else ''}")[1]):
-        sets += [client.stream.readline().split() for _ in range(size)]
-    return sets
-
-
-def swap_sets(pool, tags, swapping):
-    """Starts a swap of every set, calls off all but some, and fetches those."""
-    wait_for(share(pool, start_swaps, tags))
-    assert list_swaps() == sorted([other_set(tag), owner(tag), "expected", tag] for tag in tags)
-
-    staying = sorted(set(tags) - set(swapping))
-    wait_for(share(pool, tell, [f"RELEASE {owner(tag)} {other_set(tag)}" for tag in staying[::2]]))
-    wait_for(share(pool, tell, [f"CANCEL {owner(tag)} {tag}" for tag in staying]))
-    wait_for([pool.submit(work, name, lambda: True) for name in SCANNERS])
+def expect_nothing_to_be_given_out():
+    assert Client("counter", 0).ask("CHECKIN ann one-more") == ["ERR", "full"]
+    assert Client("scanner", 0).ask("NEXT") == ["ERR", "no_work"]
 
 
 def expect_slots_to_wait(swapping, label_of):
     reserved = [[other_set(tag), owner(tag), "reserved", label_of[tag]] for tag in swapping]
-    assert list_swaps() == sorted(reserved)
-    assert Client(COUNTERS[0]).ask("CHECKIN ann one-more") == ["ERR", "full"]
-    assert Client(SCANNERS[0]).ask("NEXT") == ["ERR", "no_work"]
+    assert list_all("SWAPS") == sorted(reserved)
+    expect_nothing_to_be_given_out()
 
 
-def put_back(device, sets):
-    client = Client(device)
-    for tag, label in sets:
-        assert client.ask(f"PUTBACK {owner(tag)} {tag}") == ["OK", label]
-        put(label, tag)
+# The scenes. Each starts with the racks as the one before it left them.
 
 
-def fetch_no_shows_and_put_them_back(pool, no_shows, label_of):
-    wait_for(share(pool, start_swaps, no_shows))
-    wait_for([pool.submit(work, name, lambda: True) for name in SCANNERS])
+def fill_the_racks(server):
+    at_counters(check_in, TAGS)
+    expect_nothing_to_be_given_out()
+    server.restart(Server.kill)
+    expect_server_to_match_shelves()
+
+
+def hand_sets_back_and_compact(server, leaving):
+    counters = start_counters(check_out, leaving)
+    is_closing = lambda: all(counter.done() for counter in counters)
+    fetched = on_scanners(lambda client: work(client, is_closing))
+    wait_for(counters)
+    assert fetched == sorted(leaving)
+
+    racks_needed = -(-len(shelves) // (LEVELS * POSITIONS))
+    assert max(shelves).startswith(f"R{racks_needed:02}"), "compaction left a gap"
+    server.restart(Server.stop)
+    expect_server_to_match_shelves()
+
+
+def close_every_slot_and_lose_sets(server, labels, lost):
+    label_of = labels_by_tag()
+    at_counters(tell, [f"CLOSE {label}" for label in labels])
+    at_counters(check_out, lost)
+    assert on_scanners(lose_every_job) == sorted(lost)
+
+    for end in [Server.kill, Server.stop]:
+        server.restart(end)
+        assert list_all("CLOSED") == [[label] for label in labels]
+        expect_nothing_to_be_given_out()
+        desk = Client("counter", 0)
+        for tag in lost:
+            place = ["wanted", label_of[tag], "lost"]
+            assert desk.ask(f"SHOW {tag}") == ["OK", tag, owner(tag), *place]
+
+
+def find_sets_and_open_every_slot(labels, lost):
+    scanner, label_of = Client("scanner", 0), labels_by_tag()
+    tell(scanner, [f"FOUND {tag} {label_of[tag]}" for tag in lost])
+    assert sorted(work(scanner)) == sorted(lost)
+    at_counters(tell, [f"OPEN {label}" for label in labels])
+    assert list_all("CLOSED") == []
+    expect_server_to_match_shelves()
+
+
+def swap_sets_in_full_racks(server, swapping):
+    """Starts a swap of every set, ends all but some, and sees those through."""
+    label_of = labels_by_tag()
+    at_counters(start_swaps, TAGS)
+    expected = [[other_set(tag), owner(tag), "expected", tag] for tag in TAGS]
+    assert list_all("SWAPS") == sorted(expected)
+
+    staying = sorted(set(TAGS) - set(swapping))
+    at_counters(tell, [f"RELEASE {owner(tag)} {other_set(tag)}" for tag in staying[::2]])
+    at_counters(tell, [f"CANCEL {owner(tag)} {tag}" for tag in staying])
+    on_scanners(work)
+    for end in [Server.kill, Server.stop]:
+        server.restart(end)
+        expect_slots_to_wait(swapping, label_of)
+
+    at_counters(check_in, [other_set(tag) for tag in swapping])
+    assert all(shelves[label_of[tag]] == other_set(tag) for tag in swapping)
+    expect_server_to_match_shelves()
+
+
+def fetch_no_shows_and_put_them_back(server, no_shows):
+    label_of = labels_by_tag()
+    at_counters(start_swaps, no_shows)
+    on_scanners(work)
     expect_slots_to_wait(no_shows, label_of)
-    wait_for(share(pool, put_back, [(tag, label_of[tag]) for tag in no_shows]))
+    at_counters(put_back, [(tag, label_of[tag]) for tag in no_shows])
+
+    server.restart(Server.kill)
+    assert list_all("SWAPS") == []
+    expect_server_to_match_shelves()
 
 
 def main():
-    tags = [f"T{i}-".ljust(64, "x") for i in range(RACKS * LEVELS * POSITIONS)]
-    leaving = random.Random(1).sample(tags, min(len(tags) * 3 // 4, 5000))
-    with ThreadPoolExecutor(len(COUNTERS) + len(SCANNERS)) as pool:
-        server = start_server()
-        try:
-            for counter in share(pool, check_in, tags):
-                counter.result()
-            assert Client(COUNTERS[0]).ask("CHECKIN ann one-more") == ["ERR", "full"]
-            labels = sorted(shelves)
+    leaving = random.Random(1).sample(TAGS, min(len(TAGS) * 3 // 4, 5000))
+    with running_server(layout=(RACKS, LEVELS, POSITIONS), settle="0s") as server:
+        fill_the_racks(server)
+        labels = sorted(shelves)
+        hand_sets_back_and_compact(server, leaving)
 
-            server.kill()
-            server.wait()
-            server = start_server()
-            expect_server_to_match_shelves()
+        lost = [shelves[label] for label in sorted(shelves)[:500]]
+        close_every_slot_and_lose_sets(server, labels, lost)
+        find_sets_and_open_every_slot(labels, lost)
 
-            counters = share(pool, check_out, leaving)
-            is_closing = lambda: all(counter.done() for counter in counters)
-            workers = [pool.submit(work, name, is_closing) for name in SCANNERS]
-            for counter in counters:
-                counter.result()
-            assert sorted(tag for worker in workers for tag in worker.result()) == sorted(leaving)
-
-            racks_needed = -(-len(shelves) // (LEVELS * POSITIONS))
-            assert max(shelves).startswith(f"R{racks_needed:02}"), "compaction left a gap"
-
-            server.terminate()
-            assert server.wait(30) == 0, "the server didn't stop cleanly"
-            server = start_server()
-            expect_server_to_match_shelves()
-
-            lost = {shelves[label]: label for label in sorted(shelves)[:500]}
-            close_every_slot_and_lose_sets(pool, labels, list(lost))
-            for stop in [subprocess.Popen.kill, subprocess.Popen.terminate]:
-                stop(server)
-                server.wait(30)
-                server = start_server()
-                expect_nothing_to_be_given_out(labels, lost)
-            find_sets_and_open_every_slot(pool, labels, lost)
-            expect_server_to_match_shelves()
-
-            wait_for(share(pool, check_in, leaving + list(lost)))  # The racks are full again.
-            label_of = {tag: label for label, tag in shelves.items()}
-            swap_sets(pool, tags, leaving)
-            for stop in [subprocess.Popen.kill, subprocess.Popen.terminate]:
-                stop(server)
-                server.wait(30)
-                server = start_server()
-                expect_slots_to_wait(leaving, label_of)
-            wait_for(share(pool, check_in, [other_set(tag) for tag in leaving]))
-            assert all(shelves[label_of[tag]] == other_set(tag) for tag in leaving)
-            expect_server_to_match_shelves()
-
-            no_shows = sorted(set(tags) - set(leaving))[:5000]
-            fetch_no_shows_and_put_them_back(pool, no_shows, label_of)
-            server.kill()
-            server.wait()
-            server = start_server()
-            assert list_swaps() == []
-            expect_server_to_match_shelves()
-        finally:
-            server.kill()
-            server.wait()
+        at_counters(check_in, leaving + lost)  # The racks are full again.
+        swap_sets_in_full_racks(server, leaving)
+        fetch_no_shows_and_put_them_back(server, sorted(set(TAGS) - set(leaving))[:5000])
 
 
 main()

@@ -4,13 +4,12 @@ sets in before it stops handing them back.
 
 With the argument `more`, it also plays the larger and slower ones.
 """
-import contextlib
 import random
 import sys
 import tempfile
 from concurrent.futures import ThreadPoolExecutor
 
-from harness import Client, fill_with_new_tags, running_server, stop
+from harness import Client, Server, fill_with_new_tags, running_server
 
 pool = ThreadPoolExecutor(16)
 
@@ -75,19 +74,15 @@ def hand_back_whatever_came_in(seed):
     customers = list(range(draw.choice([1000, 2100, 4200, 8300, 17000, 33000])))
     swapping_share, settle = draw.choice([0, 0.5, 1]), draw.choice(["0s", "10m"])
     print(f"seed {seed}: {memory}, {len(customers)} customers", file=sys.stderr)
-    folder, server = tempfile.mkdtemp(dir="."), contextlib.ExitStack()
+    folder = tempfile.mkdtemp(dir=".")
     tags = {c: [f"{kind}{c}-".ljust(name_size, "x") for kind in "WS"] for c in customers}
-
-    def start():
-        options = dict(name_size=name_size, settle=settle)
-        return server.enter_context(running_server(folder, memory, **options)), Shop()
 
     def check_out(leaving):
         replies = shop.ask_all({c: f"CHECKOUT c{c} {tags[c][0]}" for c in leaving})
         assert all(reply[:2] == ["OK", "wanted"] for reply in replies.values())
 
-    with server:
-        process, shop = start()
+    with running_server(folder, memory, name_size=name_size, settle=settle) as server:
+        shop = Shop()
         while True:
             draw.shuffle(customers)
             stored = shop.take_in({c: f"CHECKIN c{c} {tags[c][0]}" for c in customers})
@@ -96,10 +91,8 @@ def hand_back_whatever_came_in(seed):
             swapped = shop.take_in({c: f"SWAP c{c} {tags[c][0]} {tags[c][1]}" for c in asking})
             is_last = len(stored) < len(customers) or swapped != asking
             if is_last and draw.random() < 0.5:
-                if draw.random() < 0.5:
-                    stop(process)
-                server.close()
-                process, shop = start()
+                server.restart(Server.stop if draw.random() < 0.5 else Server.kill)
+                shop = Shop()
 
             # The rest come in two waves. With no settling time, compaction runs in between.
             rest = sorted(set(stored) - set(swapped), key=lambda _: draw.random())

@@ -3,7 +3,7 @@
 import tempfile
 from concurrent.futures import ThreadPoolExecutor
 
-from harness import Client, launch, running_server, stop
+from harness import Client, launched_server, running_server
 
 pool = ThreadPoolExecutor(16)
 
@@ -18,13 +18,12 @@ def look_up(desk):
 
 def answers_or_exits(folder, memory, replies):
     """Expects a start to give these replies, or to say that it can't. Returns whether it served."""
-    with tempfile.TemporaryFile("w+") as log, launch(folder, memory, log=log) as process:
-        if said := process.stdout.readline():
-            assert said.startswith(b"listening")
+    with tempfile.TemporaryFile("w+") as log, launched_server(folder, memory, log=log) as server:
+        if server.wait_until_listening():
             assert in_lanes(lambda desk, _: look_up(desk)) == [replies] * 16
             return True
 
-        assert process.wait(60) == 1
+        assert server.process.wait(60) == 1
         log.seek(0)
         assert "raise STET_MEMORY" in log.read()
         return False
@@ -44,11 +43,11 @@ def write_long_histories(desk, lane):
 def restart_under_each_limit(work, name_size, is_killed):
     """Closes in on the smallest limit that the server starts under, where it has least to spare."""
     folder = tempfile.mkdtemp(dir=".")
-    with running_server(folder, "512M", name_size=name_size) as process:
+    with running_server(folder, "512M", name_size=name_size) as server:
         in_lanes(work)
         replies = look_up(Client("counter", 0))
         if not is_killed:
-            stop(process)
+            server.stop()
 
     too_small, enough = 16 << 10, 24 << 10
     assert not answers_or_exits(folder, f"{too_small}K", replies)
