@@ -97,10 +97,10 @@ class Client:
         return [self.stream.readline().split() for _ in range(int(reply[1]))]
 
     def change(self, request):
-        """Returns False if the change was refused for lack of memory."""
+        """Returns the reply, or None if the change was refused for lack of memory."""
         reply = self.ask(request)
         assert reply[:1] == ["OK"] or reply == ["ERR", "down"], f"{request} got {reply}"
-        return reply[0] == "OK"
+        return reply if reply[0] == "OK" else None
 
 
 def fill_with_new_tags():

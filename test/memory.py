@@ -35,21 +35,21 @@ class Lane:
         self.scanners = [Client("scanner", 2 * number + i) for i in range(2)]
         self.stored = [f"stored{number}-{i}" for i in range(SETS)]
         self.tags = [f"wanted{number}"] + self.stored
-        self.changes = 0
+        self.events = 0
         self.closed = 0
         self.swaps = 0
         self.racks = range(1 + number, 100, len(LANES))  # the ones whose slots it closes
         for tag in self.tags:
-            self.change(self.desk, f"CHECKIN ann {tag}")
-        self.change(self.desk, f"CHECKOUT ann wanted{number}")
-        self.job = self.change(self.scanners[0], "NEXT")
+            self.tally(self.desk, f"CHECKIN ann {tag}")
+        self.tally(self.desk, f"CHECKOUT ann wanted{number}")
+        self.job = self.tally(self.scanners[0], "NEXT")
 
-    def change(self, client, request, events=1):
-        reply = client.ask(request)
-        if reply == ["ERR", "down"]:
+    def tally(self, client, request, events=1):
+        """Counts the events that a change adds, and returns what follows its OK."""
+        reply = client.change(request)
+        if reply is None:
             raise Down
-        assert reply[:1] == ["OK"], f"{request} got {reply}"
-        self.changes += events
+        self.events += events
         return reply[1:]
 
     def repeat_until_down(self, work):
@@ -61,47 +61,47 @@ class Lane:
 
     def check_out_and_cancel(self):
         for tag in self.stored:
-            self.change(self.desk, f"CHECKOUT ann {tag}")
-            self.change(self.desk, f"CANCEL ann {tag}")
+            self.tally(self.desk, f"CHECKOUT ann {tag}")
+            self.tally(self.desk, f"CANCEL ann {tag}")
 
     def take_job_over(self):
-        self.job = self.change(self.scanners[1], f"TAKE {self.job[2]}")
+        self.job = self.tally(self.scanners[1], f"TAKE {self.job[2]}")
         self.scanners.reverse()
 
     def leave_job_and_ask_again(self):
         _, number, tag, _, label = self.job
-        self.change(self.scanners[0], f"LEAVE {number} {tag} {label}")
+        self.tally(self.scanners[0], f"LEAVE {number} {tag} {label}")
         self.job = None
-        self.job = self.change(self.scanners[0], "NEXT")
+        self.job = self.tally(self.scanners[0], "NEXT")
 
     def lose_set_and_find_it(self):
         # Memory in use can dip, so this may run after a LEAVE whose NEXT was refused.
-        self.job = self.job or self.change(self.scanners[0], "NEXT")
+        self.job = self.job or self.tally(self.scanners[0], "NEXT")
         _, number, tag, _, label = self.job
-        self.change(self.scanners[0], f"LOST {number} {tag} {label}")
-        self.change(self.scanners[1], f"FOUND {tag} {label}")
-        self.job = self.change(self.scanners[0], "NEXT")
+        self.tally(self.scanners[0], f"LOST {number} {tag} {label}")
+        self.tally(self.scanners[1], f"FOUND {tag} {label}")
+        self.job = self.tally(self.scanners[0], "NEXT")
 
     def close_slots(self):
         for rack, level, position in itertools.product(self.racks, range(1, 10), range(1, 100)):
-            self.change(self.desk, f"CLOSE R{rack:02}-L{level}-P{position:02}", events=0)
+            self.tally(self.desk, f"CLOSE R{rack:02}-L{level}-P{position:02}", events=0)
             self.closed += 1
         raise Down  # This one does run out.
 
     def check_in_another(self):
         tag = f"{self.tags[0]}-{len(self.tags)}-".ljust(64, "x")
-        self.change(self.desk, f"CHECKIN ann {tag}")
+        self.tally(self.desk, f"CHECKIN ann {tag}")
         self.tags.append(tag)
 
     def start_swap(self, outgoing, events):
         tag = f"{self.tags[0]}-{len(self.tags)}"
-        self.change(self.desk, f"SWAP ann {outgoing} {tag}", events)
+        self.tally(self.desk, f"SWAP ann {outgoing} {tag}", events)
         self.tags.append(tag)
         self.swaps += 1
 
     def swap_for_a_new_tag_and_release(self):
         self.start_swap(self.tags[0], events=1)  # It's checked out already.
-        self.change(self.desk, f"RELEASE ann {self.tags[-1]}")
+        self.tally(self.desk, f"RELEASE ann {self.tags[-1]}")
         self.swaps -= 1
 
     def check_in_another_and_swap_it(self):
@@ -112,22 +112,18 @@ class Lane:
 def count_events(client, tag):
     count = 0
     while True:
-        status, size = client.ask(f"HISTORY {tag} {count}")
-        assert status == "OK", size
-        for _ in range(int(size)):
-            client.stream.readline()
-        count += int(size)
-        if int(size) < 100:
+        page = client.page(f"HISTORY {tag} {count}")
+        count += len(page)
+        if len(page) < 100:
             return count
 
 
 def expect_an_event_for_each_change(lanes):
     client = Client("scanner", 0)
     events = sum(count_events(client, tag) for lane in lanes for tag in lane.tags)
-    assert events == sum(lane.changes for lane in lanes)
-    assert client.ask("CLOSED") == ["OK", str(min(sum(lane.closed for lane in lanes), 100))]
-    client = Client("scanner", 0)  # The other has a page of labels left to read.
-    assert client.ask("SWAPS") == ["OK", str(min(sum(lane.swaps for lane in lanes), 100))]
+    assert events == sum(lane.events for lane in lanes)
+    assert len(client.page("CLOSED")) == min(sum(lane.closed for lane in lanes), 100)
+    assert len(client.page("SWAPS")) == min(sum(lane.swaps for lane in lanes), 100)
 
 
 def expect_to_survive(kinds_of_work):
@@ -150,6 +146,12 @@ def expect_to_survive(kinds_of_work):
         expect_an_event_for_each_change(lanes)
 
 
+def expect_every_swap_to_leave_room_for_its_release():
+    # Under this limit, the map of all records has to grow just as new sets are about to be refused.
+    with harness.running_server(tempfile.mkdtemp(dir="."), "16M"):
+        harness.fill_with_new_tags()
+
+
 REPEATS = [Lane.check_out_and_cancel, Lane.take_job_over, Lane.leave_job_and_ask_again]
 TROUBLE = [Lane.close_slots, Lane.lose_set_and_find_it]
 if sys.argv[4:] == ["trouble"]:
@@ -161,3 +163,6 @@ elif sys.argv[4:] == ["swaps"]:
 else:
     expect_to_survive(REPEATS + [Lane.check_in_another] + TROUBLE)  # long histories
     expect_to_survive([Lane.check_in_another] + REPEATS + TROUBLE)  # many sets
+
+if not sys.argv[1:]:
+    expect_every_swap_to_leave_room_for_its_release()

@@ -9,7 +9,7 @@ import sys
 import tempfile
 from concurrent.futures import ThreadPoolExecutor
 
-from harness import Client, Server, fill_with_new_tags, running_server
+from harness import Client, Server, running_server
 
 pool = ThreadPoolExecutor(16)
 
@@ -113,7 +113,3 @@ for seed in range(40) if has_more else [2, 3, 5, 10]:
 for memory, earliest in [("20M", 10)] + [("44M", 21), ("48M", 21)] * has_more:
     season = swap_until_refused(memory)
     assert season >= earliest, f"at {memory}, sets were refused in season {season}"
-
-# Under this limit, the map of all records has to grow just as new sets are about to be refused.
-with running_server(tempfile.mkdtemp(dir="."), "16M"):
-    fill_with_new_tags()
