@@ -1,4 +1,4 @@
-"""Starts the built server, and talks to it. All the scripts here share this.
+"""Starts the built server, and talks to it. The scripts here share this.
 
 The test runner sets PROGRAM and PORT.
 """
